@@ -1,0 +1,88 @@
+// The operator's table of which gantries can follow which, and how long each drive can take.
+
+// A tag, or a gantry's name. Names are compared byte for byte. An empty one is refused, since all
+// the tags that a gantry failed to read would otherwise pass for one vehicle.
+pub type Name = Text where not it.is_empty(), "can't be empty"
+
+// A vehicle under a gantry. Passages are ordered by time, and then by the gantry's name.
+pub data Passage { time: Moment, gantry: Name }
+
+Passage is Ordered
+
+// One row of the table. It allows one direction, and both of its bounds are inclusive.
+pub data Link { from: Name, to: Name, shortest: Duration, longest: Duration }
+
+pub table LinkProblem | message: Str {
+  negative_time       | "has a negative travel time"
+  reversed_times      | "has a shortest time that's above its longest"
+  conflict            | "is listed twice, with different times"
+}
+
+pub data BadLink { link: Link, problem: LinkProblem }
+
+BadLink is Shown {
+  fn text(self) -> Text {
+    "the link from {@link.from} to {@link.to} {@problem.message}"
+  }
+}
+
+pub type Roads { exits: Map<Text, Map<Text, Link>> = Map() }
+
+// What one row means, in exact arithmetic.
+spec fn allows(link: Link, from: Passage, to: Passage) -> Bool {
+  elapsed = to.time.micros() - from.time.micros()
+  link.from == from.gantry
+    and link.to == to.gantry
+    and elapsed > 0
+    and link.shortest.micros() <= elapsed <= link.longest.micros()
+}
+
+// Builds the table, or fails with its first bad row.
+pub fn Roads.new(links: [Link]) -> Roads fails BadLink {
+  // A drive is possible exactly when some row allows it.
+  claim if succeeds {
+    every from: Passage, to: Passage {
+      result.can_drive(from, to) == any link in links { allows(link, from, to) }
+    }
+  }
+
+  // A table is refused only for a bad row.
+  claim if fails {
+    any link in links {
+      not (0s <= link.shortest <= link.longest) or any other in links {
+        other.from == link.from and other.to == link.to and other != link
+      }
+    }
+  }
+
+  var roads = Roads {}
+  for done, link in links {
+    invariant every row in links[..done] { roads.link(row.from, row.to) == some(row) }
+    invariant every from: Name, to: Name {
+      if roads.link(from, to) is some(row) {
+        row.from == from and row.to == to and links[..done].has(row)
+      }
+    }
+
+    if roads.problem_with(link) is some(problem) { fail BadLink { link, problem } }
+    roads.exits.get_or_insert(link.from, Map())[link.to] = link
+  }
+
+  roads
+}
+
+fn Roads.problem_with(self, link: Link) -> LinkProblem? {
+  if link.shortest < 0s { return :negative_time }
+  if link.shortest > link.longest { return :reversed_times }
+  if @link(link.from, link.to) is some(listed) and listed != link { return :conflict }
+  none
+}
+
+fn Roads.link(self, from: Str, to: Str) -> read Link? { (try @exits.get(from)).get(to) }
+
+// Whether a vehicle could have driven straight from one passage to the other. No drive takes no
+// time, even where the table's shortest time is zero.
+pub fn Roads.can_drive(self, from: Passage, to: Passage) -> Bool {
+  link = @link(from.gantry, to.gantry) else return false
+  from.time < to.time and link.shortest <= to.time - from.time <= link.longest
+}
