@@ -26,7 +26,7 @@ BadLink is Shown {
   }
 }
 
-pub type Roads { exits: Map<Text, Map<Text, Link>> = Map() }
+pub type Roads { exits: Map<Name, Map<Name, Link>> = Map() }
 
 // What one row means, in exact arithmetic.
 spec fn allows(link: Link, from: Passage, to: Passage) -> Bool {
@@ -85,4 +85,43 @@ fn Roads.link(self, from: Str, to: Str) -> read Link? { (try @exits.get(from)).g
 pub fn Roads.can_drive(self, from: Passage, to: Passage) -> Bool {
   link = @link(from.gantry, to.gantry) else return false
   from.time < to.time and link.shortest <= to.time - from.time <= link.longest
+}
+
+// Whether a new passage would extend a trip that ends at `last`. The vehicle's `next` known
+// passage stands in the way of any that comes after it.
+pub spec fn Roads.extends(self, last: Passage, next: Passage?, new: Passage) -> Bool {
+  @can_drive(last, new) and (if next is some(known) { new < known } else { true })
+}
+
+// The latest time of a read that could alter a trip that ends at `last`. Up to `last`'s own time, a
+// read could land inside the trip, and after that it could only extend it.
+pub fn Roads.last_chance(self, last: Passage, next: Passage?) -> Moment {
+  claim result >= last.time
+
+  // No later read would extend the trip.
+  claim every new: Passage {
+    if @extends(last, next, new) { new.time <= result }
+  }
+
+  // The trip isn't kept waiting for a read that can't exist.
+  claim result == last.time or any new: Passage { new.time == result and @extends(last, next, new) }
+
+  exits = @exits.get(last.gantry) else return last.time
+  var latest = last.time
+  for gantry, link in exits {
+    invariant every new: Passage {
+      if @extends(last, next, new) and not _rest.has(new.gantry) { new.time <= latest }
+    }
+
+    var time = last.time + link.longest
+    if next is some(known) { time = min(time, latest_before(known, gantry)) }
+    if @can_drive(last, Passage { time, gantry }) { latest = max(latest, time) }
+  }
+
+  latest
+}
+
+// The latest time at which a passage under `gantry` sorts before `known`.
+fn latest_before(known: Passage, gantry: Str) -> Moment {
+  if gantry < known.gantry { known.time } else { known.time - 1us }
 }

@@ -33,3 +33,27 @@ test "a table that makes no sense is refused" {
 test "passages are ordered by time, and then by gantry" {
   expect at("B", 1) < at("A", 2) and at("A", 2) < at("B", 2)
 }
+
+test "a trip can be altered until the slowest drive onward has run out" {
+  expect highway().last_chance(at("B", 100), none) == second(600)
+}
+
+test "a trip that ends where nothing follows can be altered only up to its own end" {
+  expect highway().last_chance(at("E", 100), none) == second(100)
+  expect highway().last_chance(at("unlisted", 100), none) == second(100)
+}
+
+test "a later passage rules out the drives that would end after it" {
+  roads = highway()
+  last = at("B", 100)
+  expect roads.last_chance(last, at("A", 700)) == second(600)
+  expect roads.last_chance(last, at("A", 450)) == second(400)  // S is too far, but C isn't.
+  expect roads.last_chance(last, at("A", 110)) == second(100)
+}
+
+test "at the very time of a later passage, the gantries' names decide" {
+  roads = highway()
+  expect roads.last_chance(at("B", 100), at("D", 160)) == second(160)
+  expect roads.last_chance(at("B", 100), at("A", 160)) == second(100)
+  expect roads.last_chance(at("B", 100), at("A", 200)) == second(200) - 1us
+}
