@@ -1,7 +1,28 @@
 // All of one vehicle's passages, in order, and what has been issued for them.
-import ./roads { Passage }
+//
+// There's a *cut* between two neighboring passages if the vehicle couldn't have driven from one to
+// the other, and no standing trip reaches across them. The passages between two cuts are a
+// *stretch*, and what's issued for one stretch never affects another. A stretch is normally one
+// trip. After a very late read, it's the standing trips that the read disturbed, together with the
+// trips that should replace them.
+import ./roads { Name, Passage, Roads }
+import ./trips { Trip }
 
-pub type Timeline { pub readonly passages: List<Passage> = [] }
+// What has been issued for a passage. A trip is *standing* from when it's issued until it's
+// replaced.
+data Mark {
+  is_issued: Bool,   // It's in a standing trip.
+  is_bridged: Bool,  // A standing trip reaches across the gap before it.
+}
+
+// The stretch that ends at `last` can be settled once no read at or before `until` is expected.
+pub data Wait { until: Moment, last: Passage }
+
+// The trips that a stretch now has, and the standing trips that they replace, if any.
+pub data Revision { replaces: List<Trip>, trips: List<Trip> }
+
+pub type Timeline { pub readonly passages: List<Passage> = [], marks: List<Mark> = [] }
+  where marks.size == passages.size
   // Each passage is there once.
   claim every i in 0..@passages.size {
     every j in 0..i { @passages[j] < @passages[i] }
@@ -31,8 +52,61 @@ pub fn Timeline.add(edit self, passage: Passage) -> Size? {
 
   at = @position(passage)
   if @passages.get(at) is some(known) and known == passage { return none }
+  is_bridged = @marks.get(at) is some(next) and next.is_bridged
   @passages.insert(at, passage)
+  @marks.insert(at, Mark { is_issued: false, is_bridged })
   at
+}
+
+// Whether there's a cut just before position `at`. Both ends of the timeline are cuts.
+fn Timeline.is_cut(self, roads: Roads, at: Int) -> Bool {
+  if at <= 0 or at >= @passages.size { return true }
+  not @marks[at].is_bridged and not roads.can_drive(@passages[at - 1], @passages[at])
+}
+
+// What the stretch around position `at` is waiting for.
+pub fn Timeline.wait_at(self, roads: Roads, at: Size) -> Wait {
+  require at < @passages.size
+
+  var end = at + 1
+  while not @is_cut(roads, end) { end += 1 }
+  last = @passages[end - 1]
+  Wait { until: roads.last_chance(last, @passages.get(end)), last }
+}
+
+// Issues the stretch that ends at `wait.last`, given that no read at or before `wait.until` is
+// expected any more. Returns none if the stretch has since grown, or is already issued as it is.
+pub fn Timeline.settle(edit self, roads: Roads, tag: Name, wait: Wait) -> Revision? {
+  end = @position(wait.last) + 1
+  if end > @passages.size or not @is_cut(roads, end) { return none }
+  if roads.last_chance(@passages[end - 1], @passages.get(end)) > wait.until { return none }
+
+  var start = end - 1
+  while not @is_cut(roads, start) { start -= 1 }
+  stretch = @passages[start..end]
+  if @marks[start..end].all(mark => mark.is_issued) { return none }
+
+  replaces = standing_trips(tag, stretch, @marks[start..end])
+  for i in start..end {
+    is_bridged = i > start and roads.can_drive(@passages[i - 1], @passages[i])
+    @marks[i] = Mark { is_issued: true, is_bridged }
+  }
+
+  Revision { replaces, trips: trips.group(roads, tag, stretch) }
+}
+
+// Rebuilds the trips that stand for a stretch, without the passages that have arrived since.
+fn standing_trips(tag: Name, stretch: [Passage], marks: [Mark]) -> List<Trip> {
+  require marks.size == stretch.size
+
+  var standing = List<Trip>(), passages = List<Passage>()
+  for i, passage in stretch {
+    if marks[i].is_issued { passages.push(passage) }
+    if marks.get(i + 1) is some(next) and next.is_bridged { continue }
+    if not passages.is_empty() { standing.push(Trip(tag, replace(edit passages, []))) }
+  }
+
+  standing
 }
 
 // Timelines that were given the same passages have them in the same order, however they arrived.

@@ -1,4 +1,4 @@
-import ./samples { at }
+import ./samples { at, highway, second }
 
 test "passages are kept in order, and a duplicate is dropped" {
   var timeline = Timeline()
@@ -8,4 +8,46 @@ test "passages are kept in order, and a duplicate is dropped" {
   expect timeline.add(at("C", 200)) is none
   expect timeline.add(at("C", 201)) == 3
   expect timeline.passages == [at("A", 0), at("B", 200), at("C", 200), at("C", 201)]
+}
+
+fn Timeline.add_all(edit self, passages: [Passage]) {
+  for passage in passages { _ = @add(passage) }
+}
+
+// Settles the stretch around a position, as if its wait were over.
+fn Timeline.settle_at(edit self, position: Size) -> Revision? {
+  @settle(highway(), "car", @wait_at(highway(), position))
+}
+
+test "a stretch is issued once, when its wait is over" {
+  var timeline = Timeline()
+  timeline.add_all([at("A", 0), at("B", 100)])
+  wait = timeline.wait_at(highway(), 0)
+  expect wait == Wait { until: second(600), last: at("B", 100) }
+
+  expect timeline.settle(highway(), "car", Wait { ..wait, until: second(599) }) is none
+  expect timeline.settle(highway(), "car", wait)
+    == Revision { replaces: [], trips: [Trip("car", [at("A", 0), at("B", 100)])] }
+  expect timeline.settle(highway(), "car", wait) is none
+}
+
+test "a wait is void once its trip has gone further" {
+  var timeline = Timeline()
+  timeline.add_all([at("A", 0)])
+  wait = timeline.wait_at(highway(), 0)
+  timeline.add_all([at("B", 100)])
+  expect timeline.settle(highway(), "car", wait) is none
+}
+
+test "a passage inside a standing trip revises all of it" {
+  var timeline = Timeline()
+  timeline.add_all([at("A", 0), at("B", 100), at("C", 200)])
+  issued = timeline.settle_at(0) else panic("it's new")
+  timeline.add_all([at("E", 150)])
+  revision = timeline.settle_at(0) else panic("it has changed")
+  expect revision.replaces == issued.trips
+  expect revision.trips.map(trip => trip.passages.size) == [2, 1, 1]
+
+  // The pieces are now separate stretches.
+  expect timeline.wait_at(highway(), 0).last == at("B", 100)
 }
