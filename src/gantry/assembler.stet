@@ -1,0 +1,123 @@
+// Assembles gantry reads into trips, whatever order they arrive in.
+//
+//     var assembler = Assembler(Roads(links), lateness_limit: 10m)
+//     notices = assembler.receive(Read { tag, gantry, time }, arrived)   // for each read
+//     notices = assembler.advance(now)                                   // while none arrives
+//     notices = assembler.finish()                                       // after the last one
+//
+// It has no clock of its own, so a replay gives the same notices as the live run did.
+import ./roads { Name, Passage, Roads }
+import ./timeline { Revision, Timeline, Wait }
+import ./trips { Trip }
+
+// What a gantry recorded. A read that's equal to an earlier one is a duplicate.
+pub data Read { tag: Name, gantry: Name, time: Moment }
+
+// A read is within the limit if it arrives at most this long after its time.
+pub type LatenessLimit = Duration where it >= 0s, "can't be negative"
+
+// `at` is when the change was settled, however much later the assembler was called.
+pub data Notice { at: Moment, change: Change }
+
+pub type Change =
+  | final(Trip)          // A new trip or unmatched read, which replaces nothing.
+  | amendment(Revision)  // Final trips that take the place of ones that were issued before.
+
+// The failure for a read that's said to arrive before a time that the assembler has already seen.
+pub data OutOfTurn { arrived: Moment, now: Moment }
+
+OutOfTurn is Shown {
+  fn text(self) -> Text { "a read arrived at {@arrived}, but it's already {@now}" }
+}
+
+// A reminder to settle a stretch. One that's overtaken by later reads stays in the heap, and does
+// nothing when its time comes.
+data Timer { tag: Name, wait: Wait }
+
+// It's unique because a copy would issue the same trips again.
+pub unique type Assembler {
+  pub readonly roads: Roads,
+  pub readonly lateness_limit: LatenessLimit,
+  pub readonly now: Moment? = none,  // The latest time that it has been given.
+  timelines: Map<Name, Timeline> = Map(),
+  timers: Heap<Timer> = Heap(),
+}
+
+pub fn Assembler.new(take roads: Roads, lateness_limit: LatenessLimit) -> Assembler {
+  Assembler { roads, lateness_limit }
+}
+
+// Takes in a read, and returns all that's settled by the time that it arrived, oldest first. Reads
+// have to be given in order of arrival. A failure changes nothing.
+pub fn Assembler.receive(edit self, reading: Read, arrived: Moment) -> List<Notice>
+    fails OutOfTurn {
+  if @now is some(now) and arrived < now { fail OutOfTurn { arrived, now } }
+
+  // What was due before this read came is issued without it, as if the clock had been ticking.
+  var notices = @advance(arrived)
+  @record(reading)
+  notices.append(@advance(arrived))
+  notices
+}
+
+// Moves the clock on, and returns what that makes final. An earlier time does nothing.
+pub fn Assembler.advance(edit self, now: Moment) -> List<Notice> {
+  if @now is some(latest) and now < latest { return [] }
+
+  var notices = List<Notice>()
+  while @timers.peek() is some(timer) and now - timer.wait.until > @lateness_limit {
+    if @fire_timer() is some(notice) { notices.push(notice) }
+  }
+
+  @now = now
+  notices
+}
+
+// Returns all that's still open, as it would be issued if no more reads came.
+pub fn Assembler.finish(take self) -> List<Notice> {
+  var assembler = self, notices = List<Notice>()
+  while not assembler.timers.is_empty() {
+    if assembler.fire_timer() is some(notice) { notices.push(notice) }
+  }
+
+  notices
+}
+
+fn Assembler.record(edit self, reading: Read) {
+  edit timeline = @timelines.get_or_insert(reading.tag, Timeline())
+  at = timeline.add(Passage { time: reading.time, gantry: reading.gantry }) else return
+  wait = timeline.wait_at(@roads, at)
+
+  // The new passage may also have cut off the stretch before it, or shortened its wait.
+  if at > 0 {
+    earlier = timeline.wait_at(@roads, at - 1)
+    if earlier != wait {
+      @timers.push(Timer { tag: reading.tag, wait: earlier }, is_sooner)
+    }
+  }
+
+  @timers.push(Timer { tag: reading.tag, wait }, is_sooner)
+}
+
+// Removes the first timer, and settles its stretch.
+fn Assembler.fire_timer(edit self) -> Notice? {
+  timer = try @timers.pop(is_sooner)
+  edit timeline = @timelines.get(timer.tag) else panic("a timer's tag has a timeline")
+  revision = try timeline.settle(@roads, timer.tag, timer.wait)
+
+  // If the wait was over already, it's the read that has just arrived that settled it.
+  due = timer.wait.until + @lateness_limit
+  Notice { at: max(due, @now else due), change: change_for(revision) }
+}
+
+fn change_for(take revision: Revision) -> Change {
+  if not revision.replaces.is_empty() { return :amendment(revision) }
+  [trip] = revision.trips else panic("only a standing trip holds several trips in one stretch")
+  :final(trip)
+}
+
+// Ties are broken so that the order of the notices never depends on the heap's layout.
+fn is_sooner(a: Timer, b: Timer) -> Bool {
+  if a.wait.until != b.wait.until { return a.wait.until < b.wait.until }
+  if a.tag != b.tag { a.tag < b.tag } else { a.wait.last < b.wait.last }
+}

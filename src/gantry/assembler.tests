@@ -1,0 +1,130 @@
+import ./samples { highway, second }
+
+fn start() -> Assembler { Assembler(highway(), lateness_limit: 1000s) }
+
+fn route(trip: Trip) -> Text { trip.passages.map(passage => passage.gantry).join("") }
+
+// Shows a final trip as "ABC", and an amendment as "AB+D>ABCD".
+fn summary(notices: [Notice]) -> Text {
+  notices
+    .map(notice => match notice.change {
+      :final(trip) => route(trip)
+      :amendment(revision) =>
+        "{revision.replaces.map(route).join("+")}>{revision.trips.map(route).join("+")}"
+    })
+    .join(" ")
+}
+
+fn Assembler.see(edit self, gantry: Name, time: Int, arrived: Int, tag: Name = "car") -> Text {
+  summary(@receive(Read { tag, gantry, time: second(time) }, second(arrived)))
+}
+
+test "reads that are out of order and repeated make one trip" {
+  var assembler = start()
+  for (gantry, time) in [("C", 200), ("A", 0), ("C", 200), ("B", 100), ("A", 0)] {
+    expect assembler.see(gantry, time, arrived: 300) == ""
+  }
+
+  expect summary(assembler.finish()) == "ABC"
+}
+
+test "different tags never join" {
+  var assembler = start()
+  expect assembler.see("A", 0, arrived: 0, tag: "van") == ""
+  expect assembler.see("B", 100, arrived: 100) == ""
+  expect summary(assembler.finish()) == "A B"
+}
+
+test "a trip is final just after the last instant at which a read could extend it" {
+  var assembler = start()
+  expect assembler.see("C", 0, arrived: 0) + assembler.see("D", 100, arrived: 100) == ""
+  expect assembler.advance(second(1400)).is_empty()
+  notices = assembler.advance(second(1400) + 1us)
+  expect summary(notices) == "CD" and notices[0].at == second(1400)
+  expect assembler.finish().is_empty()
+}
+
+test "a read that's exactly at the limit still counts" {
+  var assembler = start()
+  expect assembler.see("D", 100, arrived: 100) + assembler.see("E", 400, arrived: 1400) == ""
+  expect summary(assembler.finish()) == "DE"
+}
+
+test "a read that rules out every way onward makes a trip final sooner" {
+  var assembler = start()
+  expect assembler.see("A", 0, arrived: 0) + assembler.see("B", 100, arrived: 100) == ""
+  expect assembler.see("E", 150, arrived: 1120) == "AB"
+}
+
+test "a duplicate adds nothing, however late it is" {
+  var assembler = start()
+  expect assembler.see("A", 0, arrived: 0) + assembler.see("B", 100, arrived: 100) == ""
+  expect assembler.see("B", 100, arrived: 5000) == "AB"
+  expect assembler.see("A", 0, arrived: 1_000_000_000) == ""
+  expect assembler.finish().is_empty()
+}
+
+test "a read from a gantry whose clock is ahead waits for its own time" {
+  var assembler = start()
+  expect assembler.see("E", 9000, arrived: 0) + assembler.see("D", 8900, arrived: 9900) == ""
+  expect summary(assembler.finish()) == "DE"
+}
+
+test "the clock never goes back" {
+  var assembler = start()
+  expect assembler.advance(second(50)).is_empty() and assembler.advance(second(10)).is_empty()
+  expect assembler.see("A", 0, arrived: 49) fails OutOfTurn { .. }
+  expect assembler.now == second(50)
+  expect assembler.finish().is_empty()
+}
+
+// An assembler that has issued the trips AB and DE, with a gap for C.
+fn with_two_trips() -> Assembler {
+  var assembler = start()
+  for (gantry, time) in [("A", 0), ("B", 100), ("D", 300), ("E", 400)] {
+    expect assembler.see(gantry, time, arrived: time) == ""
+  }
+
+  expect summary(assembler.advance(second(5000))) == "AB DE"
+  assembler
+}
+
+test "a very late read merges two trips in one amendment" {
+  var assembler = with_two_trips()
+  expect assembler.see("C", 200, arrived: 6000) == "AB+DE>ABCDE"
+  expect assembler.see("C", 200, arrived: 7000) == ""
+}
+
+test "a very late read extends or splits a trip" {
+  var assembler = with_two_trips()
+  expect assembler.see("C", 290, arrived: 6000) == "AB>ABC"
+  expect assembler.see("S", 50, arrived: 6000) == "ABC>A+S+BC"
+}
+
+test "a very late read that disturbs nothing amends nothing" {
+  var assembler = with_two_trips()
+  expect assembler.see("S", 200, arrived: 6000) == "S"
+  expect assembler.see("C", 700, arrived: 6000) == "C"
+  expect assembler.see("D", 800, arrived: 6000) == "C>CD"
+}
+
+// An assembler that issued AB, and then got a late C, which a D within the limit could follow.
+fn with_reopened_trip() -> Assembler {
+  var assembler = start()
+  expect assembler.see("A", 0, arrived: 0) + assembler.see("B", 100, arrived: 100) == ""
+  expect assembler.see("C", 390, arrived: 1650) == "AB"
+  assembler
+}
+
+test "an amendment waits until what it issues is final" {
+  var assembler = with_reopened_trip()
+  expect assembler.see("D", 680, arrived: 1660) == ""
+  expect assembler.advance(second(1980)).is_empty()
+  expect summary(assembler.advance(second(1981))) == "AB>ABCD"
+}
+
+test "an amendment is dropped if another late read undoes it while it waits" {
+  var assembler = with_reopened_trip()
+  expect assembler.see("E", 200, arrived: 1660) == "E"
+  expect summary(assembler.finish()) == "C"
+}
