@@ -1,0 +1,259 @@
+// Compares the assembler with a slow model that's written from the spec, and calls none of its
+// code. Times are a few microseconds, so the model can try every read that could still arrive.
+import random
+import ./assembler { Assembler, Notice, Read }
+import ./roads { Link, Name, Roads }
+import ./trips { Trip }
+
+const gantries: List<Text> = ["b", "c", "d"]
+const tags: List<Text> = ["car", "van"]
+const slowest_drive = 5
+
+// Reads can also come from gantries that aren't in the table, and sort on either side of the rest.
+const all_gantries: List<Text> = ["a", "b", "c", "d", "e"]
+
+type Sighting = (Int, Text)  // A time and a gantry.
+type Journey = List<Sighting>
+data Delivery { tag: Name, sighting: Sighting, arrived: Int }
+data World { links: List<Link>, limit: Int, deliveries: List<Delivery> }
+data Entry { at: Int, tag: Text, replaces: List<Journey>, issues: List<Journey> }
+
+Entry is Ordered
+
+fn moment(micros: Int) -> Moment { Moment.epoch() + micros * 1us }
+
+// Draws a table and some reads, a quarter of which are beyond the limit if `has_late_reads`.
+fn draw_world(edit rng: random.Rng, has_late_reads: Bool) -> World {
+  var world = World { links: [], limit: rng.below(6), deliveries: [] }
+  for from in gantries {
+    for to in gantries {
+      shortest = rng.below(4)
+      longest = shortest + rng.below(slowest_drive - shortest + 1)
+      if rng.below(4) > 0 {
+        world.links.push(Link { from, to, shortest: shortest * 1us, longest: longest * 1us })
+      }
+    }
+  }
+
+  var sighting: Sighting = (0, "b")
+  for _ in 0..rng.below(16) {
+    tag = tags[if rng.below(8) == 0 { 1 } else { 0 }]
+    sighting = world.draw_next(edit rng, sighting)
+    for _ in 0..if rng.below(4) == 0 { 2 } else { 1 } {
+      world.deliveries.push(Delivery { tag, sighting, arrived: 0 })
+    }
+
+    // A stray read, as from a cloned tag, which may land inside the drive.
+    if rng.below(6) == 0 {
+      stray: Sighting = (sighting.0 + rng.below(2), all_gantries[rng.below(all_gantries.size)])
+      world.deliveries.push(Delivery { tag, sighting: stray, arrived: 0 })
+    }
+  }
+
+  world.redeliver(edit rng, has_late_reads)
+  world
+}
+
+// Usually follows a link, since reads at random would seldom make a trip.
+fn World.draw_next(self, edit rng: random.Rng, last: Sighting) -> Sighting {
+  exits = @links.filter(link => link.from == last.1)
+  if rng.below(4) > 0 and rng.choice(exits) is some(link) {
+    slack = (link.longest - link.shortest).micros()
+    return (last.0 + link.shortest.micros() + rng.below(slack + 1), link.to)
+  }
+
+  (last.0 + rng.below(slowest_drive + 2), all_gantries[rng.below(all_gantries.size)])
+}
+
+// Gives the same reads new times of arrival. A few come early, as if a gantry's clock were ahead.
+fn World.redeliver(edit self, edit rng: random.Rng, has_late_reads: Bool) {
+  for edit delivery in @deliveries {
+    is_late = has_late_reads and rng.below(4) == 0
+    delay = if is_late { @limit + 1 + rng.below(20) } else { rng.below(@limit + 2) - 1 }
+    delivery.arrived = delivery.sighting.0 + delay
+  }
+
+  rng.shuffle(edit @deliveries)
+  @deliveries.sort_by(delivery => delivery.arrived)
+}
+
+// ## The model
+
+fn World.journeys(self, seen: [Sighting]) -> List<Journey> {
+  var journeys = List<Journey>()
+  for (time, gantry) in Set.of(seen).keys().sorted() {
+    is_onward = journeys.last() is some(journey)
+      and journey.last() is some((then, there))
+      and then < time
+      and @links.any(
+        link => link.from == there
+          and link.to == gantry
+          and link.shortest.micros() <= time - then <= link.longest.micros()
+      )
+    if not is_onward { journeys.push([]) }
+    journeys[journeys.size - 1].push((time, gantry))
+  }
+
+  journeys
+}
+
+// A journey is final if no read within the limit would alter it. Even a lone read waits until the
+// limit has passed for its own time.
+fn World.is_final(self, journey: Journey, seen: List<Sighting>, now: Int) -> Bool {
+  end = journey[journey.size - 1].0
+  if now - end <= @limit { return false }
+  for time in (now - @limit)..=(end + slowest_drive) {
+    for gantry in all_gantries {
+      if not @journeys(seen + [(time, copy gantry)]).has(journey) { return false }
+    }
+  }
+
+  true
+}
+
+fn overlap(a: Journey, b: Journey) -> Bool { a[0] <= b[b.size - 1] and b[0] <= a[a.size - 1] }
+
+data Account { tag: Text, seen: List<Sighting> = [], standing: List<Journey> = [] }
+
+// Brings what's standing into line with what's been seen, wherever that's final.
+fn Account.update(edit self, world: World, now: Int, at: Int) -> List<Entry> {
+  var entries = List<Entry>()
+  right = world.journeys(@seen)
+  for journey in right {
+    if @standing.has(journey) { continue }
+    var issues: List<Journey> = [journey], replaces = List<Journey>()
+    loop {
+      replaces = @standing.filter(standing => issues.any(new => overlap(standing, new)))
+      wider = right.filter(new => new == journey or replaces.any(gone => overlap(gone, new)))
+      if wider == issues { break }
+      issues = wider
+    }
+
+    if not issues.all(new => world.is_final(new, @seen, now)) { continue }
+    @standing = (@standing.filter(standing => not replaces.has(standing)) + issues).sorted()
+    entries.push(Entry { at, tag: @tag, replaces, issues })
+  }
+
+  entries
+}
+
+// Looks at every account at each tick of the clock, and after each read.
+fn World.expected(self) -> List<Entry> {
+  var entries = List<Entry>()
+  end = (@deliveries.last()?.arrived else 0) + @limit + 2 * slowest_drive
+  for tag in tags {
+    var account = Account { tag }
+    for now in -1..end {
+      entries.append(account.update(self, now, at: now - 1))
+      for delivery in @deliveries.filter(d => d.tag == tag and d.arrived == now) {
+        account.seen.push(delivery.sighting)
+        entries.append(account.update(self, now, at: now))
+      }
+    }
+  }
+
+  entries
+}
+
+// ## The real assembler
+
+// Also checks that each notice comes from the first call that could have returned it.
+fn World.assemble(self, is_ticking: Bool) -> List<Notice> {
+  var assembler = Assembler(Roads(@links), @limit * 1us), notices = List<Notice>(), clock = -2
+  for delivery in @deliveries {
+    while is_ticking and clock < delivery.arrived {
+      clock += 1
+      due = assembler.advance(moment(clock))
+      expect due.all(notice => notice.at == moment(clock - 1))
+      notices.append(due)
+    }
+
+    (time, gantry) = delivery.sighting
+    reading = Read { tag: delivery.tag, gantry, time: moment(time) }
+    due = assembler.receive(reading, moment(delivery.arrived))
+    expect due.all(notice => moment(clock) <= notice.at <= moment(delivery.arrived))
+    notices.append(due)
+    clock = delivery.arrived
+  }
+
+  notices + assembler.finish()
+}
+
+fn journey_of(trip: Trip) -> Journey { trip.passages.map(p => (p.time.micros(), copy p.gantry)) }
+
+fn entry_of(notice: Notice) -> Entry {
+  at = notice.at.micros()
+  match notice.change {
+    :final(trip) => Entry { at, tag: trip.tag, replaces: [], issues: [journey_of(trip)] }
+    :amendment(revision) => Entry {
+      at,
+      tag: revision.trips[0].tag,
+      replaces: revision.replaces.map(journey_of),
+      issues: revision.trips.map(journey_of),
+    }
+  }
+}
+
+// Keeps a billing office's books by id, and checks that no read is ever charged twice.
+fn books_after(notices: [Notice]) -> Map<Text, Trip> {
+  var books = Map<Text, Trip>()
+  for notice in notices {
+    match notice.change {
+      :final(trip) => expect books.put(trip.id, trip) is none
+      :amendment(revision) => {
+        for trip in revision.replaces { expect books.swap_remove(trip.id) == trip }
+        for trip in revision.trips { expect books.put(trip.id, trip) is none }
+      }
+    }
+
+    charged = books.values().flat_map(trip => trip.passages.map(p => (copy trip.tag, copy p)))
+    expect Set.of(charged).size == charged.size
+  }
+
+  books
+}
+
+test "every notice, and its time, is the model's" (seed: u64) {
+  var rng = random.new(seed)
+  world = draw_world(edit rng, has_late_reads: true)
+  notices = world.assemble(is_ticking: false)
+  expect notices.map(entry_of).sorted() == world.expected().sorted()
+  expect notices.map(notice => notice.at).is_sorted()
+  expect world.assemble(is_ticking: true) == notices
+}
+
+test "any order within the limit gives the same trips and ids, and no amendment" (seed: u64) {
+  var rng = random.new(seed), world = draw_world(edit rng, has_late_reads: false)
+  first = world.assemble(is_ticking: false)
+  world.redeliver(edit rng, has_late_reads: false)
+  second = world.assemble(is_ticking: false)
+  expect (first + second).all(notice => notice.change is :final(_))
+  expect books_after(first) == books_after(second)
+}
+
+test "amendments leave the books as if every read had been on time" (seed: u64) {
+  var rng = random.new(seed), world = draw_world(edit rng, has_late_reads: false)
+  on_time = books_after(world.assemble(is_ticking: false))
+  world.redeliver(edit rng, has_late_reads: true)
+  expect books_after(world.assemble(is_ticking: false)) == on_time
+
+  // No read is lost.
+  expect Set.of(
+    on_time.values().flat_map(trip => journey_of(trip).map(s => (copy trip.tag, copy s)))
+  ) == Set.of(world.deliveries.map(delivery => (copy delivery.tag, copy delivery.sighting)))
+}
+
+test "the drawn worlds include merges, splits and amendments that had to wait" {
+  var merges = 0, splits = 0, waits = 0
+  for seed in 0..200 {
+    var rng = random.new(u64(seed))
+    world = draw_world(edit rng, has_late_reads: true)
+    for entry in world.assemble(is_ticking: false).map(entry_of) {
+      if entry.replaces.size > 1 { merges += 1 }
+      if entry.issues.size > 1 { splits += 1 }
+      if entry.replaces.size > 0 and world.deliveries.all(d => d.arrived != entry.at) { waits += 1 }
+    }
+  }
+
+  expect merges >= 20 and splits >= 10 and waits >= 10
+}
