@@ -86,17 +86,9 @@ pub fn Assembler.finish(take self) -> List<Notice> {
 fn Assembler.record(edit self, reading: Read) {
   edit timeline = @timelines.get_or_insert(reading.tag, Timeline())
   at = timeline.add(Passage { time: reading.time, gantry: reading.gantry }) else return
-  wait = timeline.wait_at(@roads, at)
-
-  // The new passage may also have cut off the stretch before it, or shortened its wait.
-  if at > 0 {
-    earlier = timeline.wait_at(@roads, at - 1)
-    if earlier != wait {
-      @timers.push(Timer { tag: reading.tag, wait: earlier }, is_sooner)
-    }
+  for needed in [timeline.wait_before(@roads, at), timeline.wait_after(@roads, at)] {
+    if needed is some(wait) { @timers.push(Timer { tag: reading.tag, wait }, is_sooner) }
   }
-
-  @timers.push(Timer { tag: reading.tag, wait }, is_sooner)
 }
 
 // Removes the first timer, and settles its stretch.

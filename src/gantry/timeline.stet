@@ -64,12 +64,29 @@ fn Timeline.is_cut(self, roads: Roads, at: Int) -> Bool {
   not @marks[at].is_bridged and not roads.can_drive(@passages[at - 1], @passages[at])
 }
 
-// What the stretch around position `at` is waiting for.
-pub fn Timeline.wait_at(self, roads: Roads, at: Size) -> Wait {
+// The wait of the stretch that a newly added passage is in. It's none if a later passage in that
+// stretch is waiting already, which saves walking the length of a long trip for each of its reads.
+pub fn Timeline.wait_after(self, roads: Roads, at: Size) -> Wait? {
   require at < @passages.size
 
   var end = at + 1
-  while not @is_cut(roads, end) { end += 1 }
+  while not @is_cut(roads, end) {
+    if not @marks[end].is_issued { return none }
+    end += 1
+  }
+
+  @wait_for_cut(roads, end)
+}
+
+// The wait of the stretch that ends just before a newly added passage, if one does. That passage
+// may have cut it short, or ruled out some of its ways onward.
+pub fn Timeline.wait_before(self, roads: Roads, at: Size) -> Wait? {
+  require at < @passages.size
+
+  if at > 0 and @is_cut(roads, at) { @wait_for_cut(roads, at) } else { none }
+}
+
+fn Timeline.wait_for_cut(self, roads: Roads, end: Int) -> Wait {
   last = @passages[end - 1]
   Wait { until: roads.last_chance(last, @passages.get(end)), last }
 }
@@ -79,7 +96,7 @@ pub fn Timeline.wait_at(self, roads: Roads, at: Size) -> Wait {
 pub fn Timeline.settle(edit self, roads: Roads, tag: Name, wait: Wait) -> Revision? {
   end = @position(wait.last) + 1
   if end > @passages.size or not @is_cut(roads, end) { return none }
-  if roads.last_chance(@passages[end - 1], @passages.get(end)) > wait.until { return none }
+  if @wait_for_cut(roads, end).until > wait.until { return none }
 
   var start = end - 1
   while not @is_cut(roads, start) { start -= 1 }

@@ -14,15 +14,20 @@ fn Timeline.add_all(edit self, passages: [Passage]) {
   for passage in passages { _ = @add(passage) }
 }
 
+fn Timeline.wait_at(self, position: Size) -> Wait {
+  @wait_after(highway(), position) else panic("no later passage is waiting")
+}
+
 // Settles the stretch around a position, as if its wait were over.
 fn Timeline.settle_at(edit self, position: Size) -> Revision? {
-  @settle(highway(), "car", @wait_at(highway(), position))
+  @settle(highway(), "car", @wait_at(position))
 }
 
 test "a stretch is issued once, when its wait is over" {
   var timeline = Timeline()
   timeline.add_all([at("A", 0), at("B", 100)])
-  wait = timeline.wait_at(highway(), 0)
+  expect timeline.wait_after(highway(), 0) is none  // B's wait covers A.
+  wait = timeline.wait_at(1)
   expect wait == Wait { until: second(600), last: at("B", 100) }
 
   expect timeline.settle(highway(), "car", Wait { ..wait, until: second(599) }) is none
@@ -34,7 +39,7 @@ test "a stretch is issued once, when its wait is over" {
 test "a wait is void once its trip has gone further" {
   var timeline = Timeline()
   timeline.add_all([at("A", 0)])
-  wait = timeline.wait_at(highway(), 0)
+  wait = timeline.wait_at(0)
   timeline.add_all([at("B", 100)])
   expect timeline.settle(highway(), "car", wait) is none
 }
@@ -42,12 +47,12 @@ test "a wait is void once its trip has gone further" {
 test "a passage inside a standing trip revises all of it" {
   var timeline = Timeline()
   timeline.add_all([at("A", 0), at("B", 100), at("C", 200)])
-  issued = timeline.settle_at(0) else panic("it's new")
+  issued = timeline.settle_at(2) else panic("it's new")
   timeline.add_all([at("E", 150)])
-  revision = timeline.settle_at(0) else panic("it has changed")
+  revision = timeline.settle_at(2) else panic("it has changed")
   expect revision.replaces == issued.trips
   expect revision.trips.map(trip => trip.passages.size) == [2, 1, 1]
 
   // The pieces are now separate stretches.
-  expect timeline.wait_at(highway(), 0).last == at("B", 100)
+  expect timeline.wait_at(0).last == at("B", 100)
 }
