@@ -1,0 +1,85 @@
+#!/usr/bin/env python3
+"""Replays large files through $PROGRAM, and checks the books against a plain sort of the reads.
+
+An optional argument sets the number of reads in each file.
+"""
+import datetime, hashlib, json, os, random, subprocess, sys, time
+
+READS = int(sys.argv[1]) if len(sys.argv) > 1 else 200_000
+GANTRIES, SHORTEST, LONGEST = 40, 60, 300  # The gantries make a ring road.
+START = 1_800_000_000
+rng = random.Random(1)
+
+
+def stamp(seconds):
+    return datetime.datetime.fromtimestamp(seconds, datetime.timezone.utc).isoformat()
+
+
+def drive(tag, count, stop_chance):
+    now, gantry = START + rng.randrange(86_400), rng.randrange(GANTRIES)
+    for _ in range(count):
+        yield tag, now, f"G{gantry}"
+        now += rng.randint(SHORTEST, LONGEST) + (3600 if rng.random() < stop_chance else 0)
+        gantry = (gantry + 1) % GANTRIES
+
+
+def expected_ids(reads):
+    texts, last = [], None
+    for tag, seconds, gantry in sorted(set(reads)):
+        joins = (last and last[0] == tag and SHORTEST <= seconds - last[1] <= LONGEST
+                 and (int(last[2][1:]) + 1) % GANTRIES == int(gantry[1:]))
+        if not joins:
+            texts.append([f"{len(tag)}:{tag}"])
+        texts[-1].append(f"{seconds * 1_000_000} {len(gantry)}:{gantry}")
+        last = tag, seconds, gantry
+    return {hashlib.sha256(" ".join(text).encode()).hexdigest()[:32] for text in texts}
+
+
+def check(name, reads, limit, arrival, has_amendments):
+    with open("reads.csv", "w") as out:
+        out.write("tag,gantry,time,arrived\n")
+        for tag, seconds, gantry in reads:
+            out.write(f"{tag},{gantry},{stamp(seconds)},{stamp(arrival(seconds))}\n")
+
+    command = [os.environ["PROGRAM"], "roads.csv", "reads.csv", "--limit", limit]
+    started = time.monotonic()
+    output = subprocess.run(command, stdout=subprocess.PIPE, check=True, timeout=120).stdout
+    elapsed = time.monotonic() - started
+
+    books, amendments = set(), 0
+    for line in map(json.loads, output.splitlines()):
+        issued = [line]
+        if line["type"] == "amendment":
+            amendments += 1
+            issued = line["trips"] + line["unmatched"]
+            for replaced in line["replaces"]:
+                books.remove(replaced)
+        for trip in issued:
+            assert trip["id"] not in books, f"{name}: {trip['id']} is issued twice"
+            books.add(trip["id"])
+
+    assert books == expected_ids(reads), f"{name}: the books are wrong"
+    assert (amendments > 0) == has_amendments, f"{name}: {amendments} amendments"
+    print(f"{name}: {len(reads)} reads, {len(books)} trips, {amendments} amendments, {elapsed:.1f} s")
+
+
+with open("roads.csv", "w") as out:
+    out.write("from,to,shortest,longest\n")
+    for n in range(GANTRIES):
+        out.write(f"G{n},G{(n + 1) % GANTRIES},{SHORTEST}s,{LONGEST}s\n")
+
+fleet = [read for n in range(READS // 22) for read in drive(f"T{n}", 20, 0.2)]
+fleet += rng.sample(fleet, len(fleet) // 10)
+check("a fleet, on time", fleet, "10m", lambda t: t + rng.randint(0, 600), False)
+check("a fleet, often late", fleet, "10m", lambda t: t + int(rng.expovariate(1 / 400)), True)
+
+bus = list(drive("bus", READS, 0.1))
+check("one tag, often late", bus, "10m", lambda t: t + int(rng.expovariate(1 / 400)), True)
+
+endless = list(drive("bus", READS, 0))
+check("one endless trip", endless, "24h", lambda t: t + rng.randint(0, 86_400), False)
+
+# A read that's older than all of its tag's others moves them along in memory, so these are shorter.
+bus, endless = bus[:READS // 5], endless[:READS // 5]
+check("one tag, backwards", bus, "10m", lambda t: 2 * bus[-1][1] + 86400 - t, True)
+check("one endless trip, backwards", endless, "100000h", lambda t: 2 * endless[-1][1] - t, False)
