@@ -8,7 +8,7 @@
 // It has no clock of its own, so a replay gives the same notices as the live run did.
 import ./roads { Name, Passage, Roads }
 import ./timeline { Revision, Timeline, Wait }
-import ./trips { Trip }
+import ./trips { Trip, is_feasible }
 
 // What a gantry recorded. A read that's equal to an earlier one is a duplicate.
 pub data Read { tag: Name, gantry: Name, time: Moment }
@@ -22,6 +22,14 @@ pub data Notice { at: Moment, change: Change }
 pub type Change =
   | final(Trip)          // A new trip or unmatched read, which replaces nothing.
   | amendment(Revision)  // Final trips that take the place of ones that were issued before.
+
+// Whether the vehicle could have driven every trip that a change issues.
+pub spec fn Change.is_believable(self, roads: Roads) -> Bool {
+  match self {
+    :final(trip) => is_feasible(roads, trip.passages)
+    :amendment(revision) => every trip in revision.trips { is_feasible(roads, trip.passages) }
+  }
+}
 
 // The failure for a read that's said to arrive before a time that the assembler has already seen.
 pub data OutOfTurn { arrived: Moment, now: Moment }
@@ -42,6 +50,13 @@ pub unique type Assembler {
   timelines: Map<Name, Timeline> = Map(),
   timers: Heap<Timer> = Heap(),
 }
+  claim every method { identical(@roads, old @roads) }
+
+// Whether the assembler has been given this read.
+pub spec fn Assembler.has_seen(self, reading: Read) -> Bool {
+  @timelines.get(reading.tag) is some(timeline)
+    and timeline.passages.has(Passage { time: reading.time, gantry: reading.gantry })
+}
 
 pub fn Assembler.new(take roads: Roads, lateness_limit: LatenessLimit) -> Assembler {
   Assembler { roads, lateness_limit }
@@ -51,6 +66,18 @@ pub fn Assembler.new(take roads: Roads, lateness_limit: LatenessLimit) -> Assemb
 // have to be given in order of arrival. A failure changes nothing.
 pub fn Assembler.receive(edit self, reading: Read, arrived: Moment) -> List<Notice>
     fails OutOfTurn {
+  claim fails == (old @now is some(latest) and arrived < latest)
+  claim if fails { identical(self, old self) }
+  claim if succeeds {
+    every notice in result { notice.change.is_believable(@roads) }
+  }
+
+  claim if succeeds {
+    every other: Read {
+      @has_seen(other) == (other == reading or (old self).has_seen(other))
+    }
+  }
+
   if @now is some(now) and arrived < now { fail OutOfTurn { arrived, now } }
 
   // What was due before this read came is issued without it, as if the clock had been ticking.
@@ -62,6 +89,9 @@ pub fn Assembler.receive(edit self, reading: Read, arrived: Moment) -> List<Noti
 
 // Moves the clock on, and returns what that makes final. An earlier time does nothing.
 pub fn Assembler.advance(edit self, now: Moment) -> List<Notice> {
+  claim every notice in result { notice.change.is_believable(@roads) }
+  claim every reading: Read { @has_seen(reading) == (old self).has_seen(reading) }
+
   if @now is some(latest) and now < latest { return [] }
 
   var notices = List<Notice>()
@@ -75,6 +105,8 @@ pub fn Assembler.advance(edit self, now: Moment) -> List<Notice> {
 
 // Returns all that's still open, as it would be issued if no more reads came.
 pub fn Assembler.finish(take self) -> List<Notice> {
+  claim every notice in result { notice.change.is_believable(old @roads) }
+
   var assembler = self, notices = List<Notice>()
   while not assembler.timers.is_empty() {
     if assembler.fire_timer() is some(notice) { notices.push(notice) }
@@ -84,6 +116,12 @@ pub fn Assembler.finish(take self) -> List<Notice> {
 }
 
 fn Assembler.record(edit self, reading: Read) {
+  // A duplicate changes nothing.
+  claim if (old self).has_seen(reading) { identical(self, old self) }
+  claim every other: Read {
+    @has_seen(other) == (other == reading or (old self).has_seen(other))
+  }
+
   edit timeline = @timelines.get_or_insert(reading.tag, Timeline())
   at = timeline.add(Passage { time: reading.time, gantry: reading.gantry }) else return
   for needed in [timeline.wait_before(@roads, at), timeline.wait_after(@roads, at)] {
@@ -93,6 +131,9 @@ fn Assembler.record(edit self, reading: Read) {
 
 // Removes the first timer, and settles its stretch.
 fn Assembler.fire_timer(edit self) -> Notice? {
+  claim if result is some(notice) { notice.change.is_believable(@roads) }
+  claim every reading: Read { @has_seen(reading) == (old self).has_seen(reading) }
+
   timer = try @timers.pop(is_sooner)
   edit timeline = @timelines.get(timer.tag) else panic("a timer's tag has a timeline")
   revision = try timeline.settle(@roads, timer.tag, timer.wait)

@@ -6,7 +6,7 @@
 // trip. After a very late read, it's the standing trips that the read disturbed, together with the
 // trips that should replace them.
 import ./roads { Name, Passage, Roads }
-import ./trips { Trip }
+import ./trips { Trip, is_feasible }
 
 // What has been issued for a passage. A trip is *standing* from when it's issued until it's
 // replaced.
@@ -50,6 +50,14 @@ pub fn Timeline.add(edit self, passage: Passage) -> Size? {
     @passages.has(other) == (other == passage or (old @passages).has(other))
   }
 
+  // The new passage isn't issued, and the others stay as they were.
+  claim if result is some(at) {
+    at <= old @passages.size
+      and @passages == old @passages[..at] + [passage] + old @passages[at..]
+      and @marks == old @marks[..at] + [@marks[at]] + old @marks[at..]
+      and not @marks[at].is_issued
+  }
+
   at = @position(passage)
   if @passages.get(at) is some(known) and known == passage { return none }
   is_bridged = @marks.get(at) is some(next) and next.is_bridged
@@ -91,9 +99,34 @@ fn Timeline.wait_for_cut(self, roads: Roads, end: Int) -> Wait {
   Wait { until: roads.last_chance(last, @passages.get(end)), last }
 }
 
+spec fn covers(list: [Trip], passage: Passage) -> Bool {
+  list.flat_map(trip => trip.passages).has(passage)
+}
+
 // Issues the stretch that ends at `wait.last`, given that no read at or before `wait.until` is
 // expected any more. Returns none if the stretch has since grown, or is already issued as it is.
 pub fn Timeline.settle(edit self, roads: Roads, tag: Name, wait: Wait) -> Revision? {
+  claim @passages == old @passages
+  claim if result is none { identical(self, old self) }
+  claim if result is some(revision) {
+    every trip in revision.trips { trip.tag == tag and is_feasible(roads, trip.passages) }
+  }
+
+  // A passage is issued again only by a revision that replaces it, and a replaced one isn't lost.
+  claim if result is some(revision) {
+    every i, passage in @passages {
+      covers(revision.replaces, passage)
+        == (old @marks[i].is_issued and covers(revision.trips, passage))
+    }
+  }
+
+  // The marks remember exactly what has been issued.
+  claim if result is some(revision) {
+    every i, passage in @passages {
+      @marks[i].is_issued == (old @marks[i].is_issued or covers(revision.trips, passage))
+    }
+  }
+
   end = @position(wait.last) + 1
   if end > @passages.size or not @is_cut(roads, end) { return none }
   if @wait_for_cut(roads, end).until > wait.until { return none }
@@ -115,9 +148,19 @@ pub fn Timeline.settle(edit self, roads: Roads, tag: Name, wait: Wait) -> Revisi
 // Rebuilds the trips that stand for a stretch, without the passages that have arrived since.
 fn standing_trips(tag: Name, stretch: [Passage], marks: [Mark]) -> List<Trip> {
   require marks.size == stretch.size
+  claim every passage: Passage {
+    covers(result, passage)
+      == any i in 0..stretch.size { stretch[i] == passage and marks[i].is_issued }
+  }
 
   var standing = List<Trip>(), passages = List<Passage>()
   for i, passage in stretch {
+    invariant i < stretch.size or passages.is_empty()
+    invariant every other: Passage {
+      (covers(standing, other) or passages.has(other))
+        == any j in 0..i { stretch[j] == other and marks[j].is_issued }
+    }
+
     if marks[i].is_issued { passages.push(passage) }
     if marks.get(i + 1) is some(next) and next.is_bridged { continue }
     if not passages.is_empty() { standing.push(Trip(tag, replace(edit passages, []))) }
