@@ -50,7 +50,9 @@ pub unique type Assembler {
   timelines: Map<Name, Timeline> = Map(),
   timers: Heap<Timer> = Heap(),
 }
-  claim every method { identical(@roads, old @roads) }
+  claim every method {
+    identical(@roads, old @roads) and @lateness_limit == old @lateness_limit
+  }
 
 // Whether the assembler has been given this read.
 pub spec fn Assembler.has_seen(self, reading: Read) -> Bool {
@@ -58,7 +60,25 @@ pub spec fn Assembler.has_seen(self, reading: Read) -> Bool {
     and timeline.passages.has(Passage { time: reading.time, gantry: reading.gantry })
 }
 
+// Whether no amendment is due, and no read within the limit could cause one. This holds at first,
+// and goes on holding until a read arrives beyond the limit.
+pub spec fn Assembler.is_undisturbed(self) -> Bool {
+  now = @now else return @timelines.is_empty()
+  @is_safe_from(now.micros() - @lateness_limit.micros())
+}
+
+spec fn Assembler.is_safe_from(self, horizon: Int) -> Bool {
+  every _, timeline in @timelines { timeline.is_safe_from(@roads, horizon) }
+}
+
+pub spec fn has_no_amendment(notices: [Notice]) -> Bool {
+  every notice in notices { notice.change is :final(_) }
+}
+
 pub fn Assembler.new(take roads: Roads, lateness_limit: LatenessLimit) -> Assembler {
+  claim identical(result.roads, old roads) and result.lateness_limit == lateness_limit
+  claim result.is_undisturbed() and every reading: Read { not result.has_seen(reading) }
+
   Assembler { roads, lateness_limit }
 }
 
@@ -78,6 +98,10 @@ pub fn Assembler.receive(edit self, reading: Read, arrived: Moment) -> List<Noti
     }
   }
 
+  claim if succeeds and (old self).is_undisturbed() and arrived - reading.time <= @lateness_limit {
+    @is_undisturbed() and has_no_amendment(result)
+  }
+
   if @now is some(now) and arrived < now { fail OutOfTurn { arrived, now } }
 
   // What was due before this read came is issued without it, as if the clock had been ticking.
@@ -91,11 +115,17 @@ pub fn Assembler.receive(edit self, reading: Read, arrived: Moment) -> List<Noti
 pub fn Assembler.advance(edit self, now: Moment) -> List<Notice> {
   claim every notice in result { notice.change.is_believable(@roads) }
   claim every reading: Read { @has_seen(reading) == (old self).has_seen(reading) }
+  claim if (old self).is_undisturbed() { @is_undisturbed() and has_no_amendment(result) }
+  claim @now == some(max(now, old @now else now))
 
   if @now is some(latest) and now < latest { return [] }
 
   var notices = List<Notice>()
   while @timers.peek() is some(timer) and now - timer.wait.until > @lateness_limit {
+    invariant if (old self).is_undisturbed() {
+      @is_safe_from(now.micros() - @lateness_limit.micros()) and has_no_amendment(notices)
+    }
+
     if @fire_timer() is some(notice) { notices.push(notice) }
   }
 
@@ -106,9 +136,15 @@ pub fn Assembler.advance(edit self, now: Moment) -> List<Notice> {
 // Returns all that's still open, as it would be issued if no more reads came.
 pub fn Assembler.finish(take self) -> List<Notice> {
   claim every notice in result { notice.change.is_believable(old @roads) }
+  claim if (old self).is_undisturbed() { has_no_amendment(result) }
 
   var assembler = self, notices = List<Notice>()
   while not assembler.timers.is_empty() {
+    // No more reads will come, so the horizon is past every Moment.
+    invariant if (old self).is_undisturbed() {
+      assembler.is_safe_from(1 << 62) and has_no_amendment(notices)
+    }
+
     if assembler.fire_timer() is some(notice) { notices.push(notice) }
   }
 
@@ -122,6 +158,12 @@ fn Assembler.record(edit self, reading: Read) {
     @has_seen(other) == (other == reading or (old self).has_seen(other))
   }
 
+  claim every horizon: Int {
+    if (old self).is_safe_from(horizon) and reading.time.micros() >= horizon {
+      @is_safe_from(horizon)
+    }
+  }
+
   edit timeline = @timelines.get_or_insert(reading.tag, Timeline())
   at = timeline.add(Passage { time: reading.time, gantry: reading.gantry }) else return
   for needed in [timeline.wait_before(@roads, at), timeline.wait_after(@roads, at)] {
@@ -133,6 +175,13 @@ fn Assembler.record(edit self, reading: Read) {
 fn Assembler.fire_timer(edit self) -> Notice? {
   claim if result is some(notice) { notice.change.is_believable(@roads) }
   claim every reading: Read { @has_seen(reading) == (old self).has_seen(reading) }
+  claim every horizon: Int {
+    if (old self).is_safe_from(horizon)
+        and old @timers.peek() is some(timer)
+        and timer.wait.until.micros() < horizon {
+      @is_safe_from(horizon) and (result is none or result?.change is some(:final(_)))
+    }
+  }
 
   timer = try @timers.pop(is_sooner)
   edit timeline = @timelines.get(timer.tag) else panic("a timer's tag has a timeline")

@@ -34,6 +34,25 @@ pub fn Timeline.new() -> Timeline {
   Timeline {}
 }
 
+// Whether nothing that's issued needs amending, and no read at or after `horizon`, in microseconds,
+// could change that.
+pub spec fn Timeline.is_safe_from(self, roads: Roads, horizon: Int) -> Bool {
+  every i, passage in @passages {
+    (if i > 0 and @marks[i - 1].is_issued != @marks[i].is_issued {
+      @is_cut(roads, i)
+    } else {
+      true
+    })
+      and if @marks[i].is_issued {
+        passage.time.micros() < horizon and every new: Passage {
+          if roads.extends(passage, @passages.get(i + 1), new) { new.time.micros() < horizon }
+        }
+      } else {
+        not @marks[i].is_bridged
+      }
+  }
+}
+
 // Where a passage is, or where it would go.
 fn Timeline.position(self, passage: Passage) -> Size {
   claim result <= @passages.size
@@ -56,6 +75,13 @@ pub fn Timeline.add(edit self, passage: Passage) -> Size? {
       and @passages == old @passages[..at] + [passage] + old @passages[at..]
       and @marks == old @marks[..at] + [@marks[at]] + old @marks[at..]
       and not @marks[at].is_issued
+  }
+
+  // A read within the limit disturbs nothing that's issued.
+  claim every roads: Roads, horizon: Int {
+    if (old self).is_safe_from(roads, horizon) and passage.time.micros() >= horizon {
+      @is_safe_from(roads, horizon)
+    }
   }
 
   at = @position(passage)
@@ -127,12 +153,29 @@ pub fn Timeline.settle(edit self, roads: Roads, tag: Name, wait: Wait) -> Revisi
     }
   }
 
+  // While reads keep within the limit, nothing is replaced.
+  claim every horizon: Int {
+    if (old self).is_safe_from(roads, horizon) and wait.until.micros() < horizon {
+      @is_safe_from(roads, horizon)
+        and (if result is some(revision) { revision.replaces.is_empty() } else { true })
+    }
+  }
+
   end = @position(wait.last) + 1
   if end > @passages.size or not @is_cut(roads, end) { return none }
   if @wait_for_cut(roads, end).until > wait.until { return none }
 
   var start = end - 1
-  while not @is_cut(roads, start) { start -= 1 }
+  while not @is_cut(roads, start) {
+    invariant every horizon: Int {
+      if @is_safe_from(roads, horizon) {
+        every i in start..end { @marks[i].is_issued == @marks[end - 1].is_issued }
+      }
+    }
+
+    start -= 1
+  }
+
   stretch = @passages[start..end]
   if @marks[start..end].all(mark => mark.is_issued) { return none }
 
@@ -148,6 +191,7 @@ pub fn Timeline.settle(edit self, roads: Roads, tag: Name, wait: Wait) -> Revisi
 // Rebuilds the trips that stand for a stretch, without the passages that have arrived since.
 fn standing_trips(tag: Name, stretch: [Passage], marks: [Mark]) -> List<Trip> {
   require marks.size == stretch.size
+  claim if marks.all(mark => not mark.is_issued) { result.is_empty() }
   claim every passage: Passage {
     covers(result, passage)
       == any i in 0..stretch.size { stretch[i] == passage and marks[i].is_issued }
