@@ -218,5 +218,6 @@ pub proof fn arrival_order_is_forgotten(a: Timeline, b: Timeline) {
   require every passage: Passage { a.passages.has(passage) == b.passages.has(passage) }
   claim a.passages == b.passages
 
+  // Both are sorted without repeats, and there is only one such order.
   same_members_sorted(a.passages, b.passages, (x, y) => x < y)
 }

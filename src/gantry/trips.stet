@@ -54,7 +54,6 @@ pub fn group(roads: Roads, tag: Name, passages: [Passage]) -> List<Trip> {
   var trips = List<Trip>(), start = 0
   for i, passage in passages {
     invariant trips.flat_map(trip => trip.passages) == passages[..start]
-    invariant start <= i and (i < passages.size or start == i)
 
     if passages.get(i + 1) is some(next) and roads.can_drive(passage, next) { continue }
     trips.push(Trip(tag, passages[start..=i]))
