@@ -128,3 +128,32 @@ test "an amendment is dropped if another late read undoes it while it waits" {
   expect assembler.see("E", 200, arrived: 1660) == "E"
   expect summary(assembler.finish()) == "C"
 }
+
+test "no time, travel time or limit is too extreme to account for every read" (
+  times: List<(Moment, Moment)>,
+  longest: Duration,
+  limit: LatenessLimit,
+) {
+  ring = Roads([roads.Link { from: "A", to: "A", shortest: 0s, longest: longest.abs() }])
+  var assembler = Assembler(ring, limit), notices = List<Notice>()
+  for (time, arrived) in times.sorted_by(pair => pair.1) {
+    notices.append(assembler.receive(Read { tag: "car", gantry: "A", time }, arrived))
+  }
+
+  charged = (notices + assembler.finish()).sum(notice => match notice.change {
+    :final(trip) => trip.passages.size
+    :amendment(revision) => revision.trips.sum(trip => trip.passages.size)
+      - revision.replaces.sum(trip => trip.passages.size)
+  })
+
+  expect charged == Set.of(times.map(pair => pair.0)).size
+}
+
+test "a trip that an amendment replaced can come back, with its old id" {
+  var assembler = start()
+  expect assembler.see("A", 0, arrived: 0) + assembler.see("B", 100, arrived: 100) == ""
+  [Notice { change: :final(first), .. }] = assembler.advance(second(5000)) else panic("one trip")
+  expect assembler.see("C", 200, arrived: 6000) == "AB>ABC"
+  notices = assembler.receive(Read { tag: "car", gantry: "E", time: second(150) }, second(7000))
+  expect notices[0].change is :amendment(revision) and revision.trips[0] == first
+}
