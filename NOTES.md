@@ -19,3 +19,19 @@
 4. The same reads give the same final trips and identifiers, in any order of arrival.
 5. A trip is final as soon as no read within the lateness limit could alter it, and no sooner.
 6. A final trip changes only by an amendment that names all that it replaces.
+
+## Other rules
+- A read that arrives exactly the limit after its time is within the limit.
+- A read that arrives before its own time, from a gantry whose clock is ahead, is accepted.
+- A link allows one direction, and both its bounds are inclusive. It may lead back to its own gantry.
+- Two reads at the same instant never join, even if the link's shortest time is zero.
+- A table is refused for a negative time, a shortest time above the longest, or two rows for one
+  link with different times.
+- A gantry that isn't in the table has no links, so its read is unmatched, and cuts a trip that it
+  falls inside.
+- An unmatched read waits at least until the limit has passed for its own time.
+- A very late read that changes nothing final is issued as an ordinary trip or unmatched read.
+- If another late read undoes a change while its amendment is waiting, there's no amendment.
+- The library refuses a read that arrives before a time that it has already been given.
+- Tags and gantry names can't be empty, and their case matters. The command trims spaces around them.
+- Times are kept to the microsecond, and finer digits are dropped.
