@@ -1,4 +1,6 @@
 // Groups one vehicle's passages into trips, and gives each trip its identifier.
+part proofs/trips
+
 import codec
 import sha256
 import ./roads { Name, Passage, Roads }
@@ -10,9 +12,15 @@ const id_bytes = 16
 pub data Trip { id: Text, tag: Name, passages: List<Passage> }
 
 pub fn Trip.new(tag: Name, take passages: List<Passage>) -> Trip {
-  claim result.tag == tag and result.passages == old passages
+  claim result.tag == tag and result.passages == old passages and result.has_own_id()
 
   Trip { id: trip_id(tag, passages), tag, passages }
+}
+
+// Whether the id is the one for this tag and these passages.
+pub spec fn Trip.has_own_id(self) -> Bool {
+  opaque
+  @id == trip_id(@tag, @passages)
 }
 
 // Whether this is a lone read that joins nothing, and so shows no drive.
@@ -41,6 +49,31 @@ spec fn could_join(roads: Roads, earlier: Trip, later: Trip) -> Bool {
     and roads.can_drive(from, to)
 }
 
+pub spec fn is_ascending(passages: [Passage]) -> Bool {
+  every i in 0..passages.size {
+    every j in 0..i { passages[j] < passages[i] }
+  }
+}
+
+// Whether a vehicle could have made a drive, and wasn't seen anywhere else on the way.
+pub spec fn joins(roads: Roads, seen: [Passage], from: Passage, to: Passage) -> Bool {
+  roads.can_drive(from, to) and not any other in seen { from < other < to }
+}
+
+// The rule for grouping. `seen` is all of a vehicle's passages, in any order and with any repeats.
+// A *journey* is a drivable series of them that steps over none, and that no other one joins.
+pub spec fn is_journey(roads: Roads, seen: [Passage], journey: [Passage]) -> Bool {
+  opaque
+  if not (is_feasible(roads, journey) and is_ascending(journey)) { return false }
+  first = journey[0]
+  last = journey[journey.size - 1]
+  (every passage in journey { seen.has(passage) }) and every other in seen {
+    (if first <= other <= last { journey.has(other) } else { true })
+      and not joins(roads, seen, other, first)
+      and not joins(roads, seen, last, other)
+  }
+}
+
 // Cuts a vehicle's sorted passages wherever it couldn't have driven from one to the next.
 pub fn group(roads: Roads, tag: Name, passages: [Passage]) -> List<Trip> {
   claim every trip in result { trip.tag == tag and is_feasible(roads, trip.passages) }
@@ -51,11 +84,21 @@ pub fn group(roads: Roads, tag: Name, passages: [Passage]) -> List<Trip> {
   // A journey is never cut where it could have gone on.
   claim every i in 1..result.size { not could_join(roads, result[i - 1], result[i]) }
 
+  // The trips are the ones that the rule asks for.
+  claim every trip in result { trip.has_own_id() }
+  claim if is_ascending(passages) {
+    every trip in result { is_journey(roads, passages, trip.passages) }
+  }
+
   var trips = List<Trip>(), start = 0
   for i, passage in passages {
     invariant trips.flat_map(trip => trip.passages) == passages[..start]
+    invariant start <= i and (i < passages.size or start == i)
+    invariant not drives_to(roads, passages, start)
+    invariant every j in (start + 1)..=i { drives_to(roads, passages, j) }
 
     if passages.get(i + 1) is some(next) and roads.can_drive(passage, next) { continue }
+    proof run_is_journey(roads, passages, start, i + 1)
     trips.push(Trip(tag, passages[start..=i]))
     start = i + 1
   }

@@ -1,0 +1,73 @@
+// Lemmas about the rule for grouping. In a sorted list, a journey is a *run* of neighbors.
+part of trips
+
+// Whether the vehicle could have driven to position `at` from the one before it.
+pub spec fn drives_to(roads: Roads, passages: [Passage], at: Int) -> Bool {
+  0 < at < passages.size and roads.can_drive(passages[at - 1], passages[at])
+}
+
+pub spec fn is_run(roads: Roads, passages: [Passage], start: Int, end: Int) -> Bool {
+  0 <= start < end <= passages.size
+    and not drives_to(roads, passages, start)
+    and not drives_to(roads, passages, end)
+    and every i in (start + 1)..end { drives_to(roads, passages, i) }
+}
+
+// In a sorted list, only neighbors join.
+proof fn neighbors_join(roads: Roads, passages: [Passage], from: Int, to: Int) {
+  require is_ascending(passages), 0 <= from < passages.size, 0 <= to < passages.size
+  claim joins(roads, passages, passages[from], passages[to])
+    == (to == from + 1 and drives_to(roads, passages, to))
+
+  if from + 1 < to { prove passages[from] < passages[from + 1] < passages[to] }
+}
+
+pub proof fn run_is_journey(roads: Roads, passages: [Passage], start: Int, end: Int) {
+  require is_run(roads, passages, start, end)
+  claim if is_ascending(passages) { is_journey(roads, passages, passages[start..end]) }
+
+  if is_ascending(passages) {
+    prove every i in 0..passages.size {
+      not joins(roads, passages, passages[i], passages[start])
+        and not joins(roads, passages, passages[end - 1], passages[i])
+    } by {
+      neighbors_join(roads, passages, i, start)
+      neighbors_join(roads, passages, end - 1, i)
+    }
+
+    prove is_feasible(roads, passages[start..end]) and is_ascending(passages[start..end])
+  }
+}
+
+// Where a journey starts in a sorted list.
+pub spec fn start_of(passages: [Passage], journey: [Passage]) -> Int {
+  first = journey.first() else return 0
+  passages.find(first) else 0
+}
+
+pub proof fn journey_is_run(roads: Roads, passages: [Passage], journey: [Passage]) {
+  require is_ascending(passages), is_journey(roads, passages, journey)
+
+  spec start = start_of(passages, journey)
+  claim is_run(roads, passages, start, start + journey.size)
+  claim journey == passages[start..start + journey.size]
+
+  prove journey.size > 0 and passages.has(journey[0]) and passages.has(journey[journey.size - 1])
+  if passages.find(journey[journey.size - 1]) is some(last) {
+    run = passages[start..=last]
+    prove is_ascending(run)
+    prove every passage in run { journey.has(passage) }
+    prove every passage in journey { run.has(passage) }
+    same_members_sorted(journey, run, (a, b) => a < b)
+    if start > 0 { neighbors_join(roads, passages, start - 1, start) }
+    if last + 1 < passages.size { neighbors_join(roads, passages, last, last + 1) }
+  }
+}
+
+// The rule takes no notice of order or of repeats.
+pub proof fn only_members_matter(roads: Roads, a: [Passage], b: [Passage], journey: [Passage]) {
+  require every passage: Passage { a.has(passage) == b.has(passage) }
+  claim is_journey(roads, a, journey) == is_journey(roads, b, journey)
+
+  prove every from: Passage, to: Passage { joins(roads, a, from, to) == joins(roads, b, from, to) }
+}
