@@ -5,8 +5,10 @@
 // *stretch*, and what's issued for one stretch never affects another. A stretch is normally one
 // trip. After a very late read, it's the standing trips that the read disturbed, together with the
 // trips that should replace them.
+part proofs/timeline
+
 import ./roads { Name, Passage, Roads }
-import ./trips { Trip, is_feasible }
+import ./trips { Trip, are_apart, drives_to, is_ascending, is_feasible }
 
 // What has been issued for a passage. A trip is *standing* from when it's issued until it's
 // replaced.
@@ -27,6 +29,33 @@ pub type Timeline { pub readonly passages: List<Passage> = [], marks: List<Mark>
   claim every i in 0..@passages.size {
     every j in 0..i { @passages[j] < @passages[i] }
   }
+  // A standing trip starts and ends at passages that are issued.
+  claim not bridged(@marks, 0)
+  claim every i, mark in @marks { mark.is_issued or mark.is_bridged == bridged(@marks, i + 1) }
+
+spec fn bridged(marks: [Mark], at: Int) -> Bool { 0 <= at < marks.size and marks[at].is_bridged }
+
+// Whether a passage is in a standing trip.
+pub spec fn Timeline.is_issued(self, passage: Passage) -> Bool {
+  any i in 0..@passages.size { @passages[i] == passage and @marks[i].is_issued }
+}
+
+// Whether the marks show a standing trip with exactly these passages.
+pub spec fn Timeline.holds(self, trip: [Passage]) -> Bool {
+  opaque
+  if trip.is_empty() { return false }
+  first = trip[0]
+  last = trip[trip.size - 1]
+  is_ascending(trip)
+    and (every passage in trip { @is_issued(passage) })
+    and every i, passage in @passages {
+      passage < first
+        or passage > last
+        or (trip.has(passage) == @marks[i].is_issued
+          and @marks[i].is_bridged == (passage != first)
+          and bridged(@marks, i + 1) == (passage != last))
+    }
+}
 
 pub fn Timeline.new() -> Timeline {
   claim result.passages.is_empty()
@@ -77,6 +106,9 @@ pub fn Timeline.add(edit self, passage: Passage) -> Size? {
       and not @marks[at].is_issued
   }
 
+  // The same trips stand.
+  claim every trip: List<Passage> { @holds(trip) == (old self).holds(trip) }
+
   // A read within the limit disturbs nothing that's issued.
   claim every roads: Roads, horizon: Int {
     if (old self).is_safe_from(roads, horizon) and passage.time.micros() >= horizon {
@@ -86,9 +118,14 @@ pub fn Timeline.add(edit self, passage: Passage) -> Size? {
 
   at = @position(passage)
   if @passages.get(at) is some(known) and known == passage { return none }
+  spec before = self
   is_bridged = @marks.get(at) is some(next) and next.is_bridged
   @passages.insert(at, passage)
   @marks.insert(at, Mark { is_issued: false, is_bridged })
+  prove every trip: List<Passage> { @holds(trip) == before.holds(trip) } by {
+    adding_keeps_trips(before, self, at, trip)
+  }
+
   at
 }
 
@@ -129,6 +166,10 @@ spec fn covers(list: [Trip], passage: Passage) -> Bool {
   list.flat_map(trip => trip.passages).has(passage)
 }
 
+pub spec fn lists(list: [Trip], passages: [Passage]) -> Bool {
+  any trip in list { trip.passages == passages }
+}
+
 // Issues the stretch that ends at `wait.last`, given that no read at or before `wait.until` is
 // expected any more. Returns none if the stretch has since grown, or is already issued as it is.
 pub fn Timeline.settle(edit self, roads: Roads, tag: Name, wait: Wait) -> Revision? {
@@ -150,6 +191,25 @@ pub fn Timeline.settle(edit self, roads: Roads, tag: Name, wait: Wait) -> Revisi
   claim if result is some(revision) {
     every i, passage in @passages {
       @marks[i].is_issued == (old @marks[i].is_issued or covers(revision.trips, passage))
+    }
+  }
+
+  // It replaces trips that were standing, whole. The new ones stand instead, and the rest remain.
+  claim if result is some(revision) {
+    (every trip in revision.replaces {
+      trip.tag == tag and trip.has_own_id() and (old self).holds(trip.passages)
+    })
+      and (every trip in revision.trips { trip.has_own_id() })
+      and are_apart(revision.replaces)
+      and are_apart(revision.trips)
+      and not revision.trips.is_empty()
+  }
+
+  claim if result is some(revision) {
+    every trip: List<Passage> {
+      @holds(trip)
+        == (lists(revision.trips, trip)
+          or ((old self).holds(trip) and not lists(revision.replaces, trip)))
     }
   }
 
@@ -176,38 +236,57 @@ pub fn Timeline.settle(edit self, roads: Roads, tag: Name, wait: Wait) -> Revisi
     start -= 1
   }
 
-  stretch = @passages[start..end]
   if @marks[start..end].all(mark => mark.is_issued) { return none }
 
-  replaces = standing_trips(tag, stretch, @marks[start..end])
+  spec before = self
+  replaces = @standing_trips(tag, start, end)
   for i in start..end {
     is_bridged = i > start and roads.can_drive(@passages[i - 1], @passages[i])
     @marks[i] = Mark { is_issued: true, is_bridged }
   }
 
-  Revision { replaces, trips: trips.group(roads, tag, stretch) }
+  revision = Revision { replaces, trips: trips.group(roads, tag, @passages[start..end]) }
+  proof settling_swaps_trips(before, self, roads, start, end, revision)
+  revision
 }
 
 // Rebuilds the trips that stand for a stretch, without the passages that have arrived since.
-fn standing_trips(tag: Name, stretch: [Passage], marks: [Mark]) -> List<Trip> {
-  require marks.size == stretch.size
-  claim if marks.all(mark => not mark.is_issued) { result.is_empty() }
+fn Timeline.standing_trips(self, tag: Name, start: Int, end: Int) -> List<Trip> {
+  require 0 <= start < end <= @passages.size
+  proved require not bridged(@marks, start) and not bridged(@marks, end)
+  claim if (every i in start..end { not @marks[i].is_issued }) { result.is_empty() }
   claim every passage: Passage {
-    covers(result, passage)
-      == any i in 0..stretch.size { stretch[i] == passage and marks[i].is_issued }
+    covers(result, passage) == @is_issued_in(start, end, passage)
   }
 
+  claim every trip in result {
+    trip.tag == tag and trip.has_own_id() and @holds(trip.passages)
+  }
+
+  claim are_apart(result)
+
   var standing = List<Trip>(), passages = List<Passage>()
-  for i, passage in stretch {
-    invariant i < stretch.size or passages.is_empty()
-    invariant every other: Passage {
-      (covers(standing, other) or passages.has(other))
-        == any j in 0..i { stretch[j] == other and marks[j].is_issued }
+  spec var from = start
+  for i in start..end {
+    invariant start <= from <= i and (i < end or from == i)
+    invariant not bridged(@marks, from) and every j in (from + 1)..=i { bridged(@marks, j) }
+    invariant is_ascending(passages)
+    invariant every other: Passage { passages.has(other) == @is_issued_in(from, i, other) }
+    invariant every other: Passage { covers(standing, other) == @is_issued_in(start, from, other) }
+    invariant every trip in standing {
+      trip.tag == tag and trip.has_own_id() and @holds(trip.passages)
     }
 
-    if marks[i].is_issued { passages.push(passage) }
-    if marks.get(i + 1) is some(next) and next.is_bridged { continue }
-    if not passages.is_empty() { standing.push(Trip(tag, replace(edit passages, []))) }
+    invariant are_apart(standing)
+
+    if @marks[i].is_issued { passages.push(@passages[i]) }
+    if @marks.get(i + 1) is some(next) and next.is_bridged { continue }
+    if not passages.is_empty() {
+      proof bridges_make_a_trip(self, from, i + 1, passages)
+      standing.push(Trip(tag, replace(edit passages, [])))
+    }
+
+    spec from = i + 1
   }
 
   standing

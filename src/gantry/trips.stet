@@ -74,6 +74,15 @@ pub spec fn is_journey(roads: Roads, seen: [Passage], journey: [Passage]) -> Boo
   }
 }
 
+// Whether no passage is in two of the trips, and so no trip is listed twice.
+pub spec fn are_apart(list: [Trip]) -> Bool {
+  every i in 0..list.size {
+    every j in 0..i {
+      every passage in list[j].passages { not list[i].passages.has(passage) }
+    }
+  }
+}
+
 // Cuts a vehicle's sorted passages wherever it couldn't have driven from one to the next.
 pub fn group(roads: Roads, tag: Name, passages: [Passage]) -> List<Trip> {
   claim every trip in result { trip.tag == tag and is_feasible(roads, trip.passages) }
@@ -89,6 +98,8 @@ pub fn group(roads: Roads, tag: Name, passages: [Passage]) -> List<Trip> {
   claim if is_ascending(passages) {
     every trip in result { is_journey(roads, passages, trip.passages) }
   }
+
+  claim if is_ascending(passages) { are_apart(result) }
 
   var trips = List<Trip>(), start = 0
   for i, passage in passages {

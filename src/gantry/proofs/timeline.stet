@@ -1,0 +1,188 @@
+// Lemmas about a timeline's marks, and the trips that they show to be standing.
+part of timeline
+
+spec fn Timeline.is_issued_in(self, start: Int, end: Int, passage: Passage) -> Bool {
+  any i in 0..@passages.size {
+    start <= i < end and @passages[i] == passage and @marks[i].is_issued
+  }
+}
+
+// Whether `after` is `before` with one passage added, at position `at`.
+spec fn is_added(before: Timeline, after: Timeline, at: Int) -> Bool {
+  0 <= at <= before.passages.size
+    and after.passages.size == before.passages.size + 1
+    and after.passages == before.passages[..at] + [after.passages[at]] + before.passages[at..]
+    and after.marks == before.marks[..at] + [after.marks[at]] + before.marks[at..]
+    and not after.marks[at].is_issued
+}
+
+proof fn adding_keeps_trips(before: Timeline, after: Timeline, at: Int, trip: [Passage]) {
+  require is_added(before, after, at)
+  claim after.holds(trip) == before.holds(trip)
+
+  prove every i in 0..before.passages.size {
+    j = if i < at { i } else { i + 1 }
+    after.passages[j] == before.passages[i]
+      and after.marks[j] == before.marks[i]
+      and bridged(after.marks, j + 1) == bridged(before.marks, i + 1)
+  }
+
+  prove every passage: Passage { after.is_issued(passage) == before.is_issued(passage) }
+  prove if after.holds(trip) { before.holds(trip) }
+  prove if before.holds(trip) { after.holds(trip) }
+}
+
+// The issued passages from one gap that isn't bridged to the next are a standing trip.
+proof fn bridges_make_a_trip(timeline: Timeline, start: Int, end: Int, trip: [Passage]) {
+  require 0 <= start < end <= timeline.passages.size
+  require not bridged(timeline.marks, start), not bridged(timeline.marks, end)
+  require every i in (start + 1)..end { bridged(timeline.marks, i) }
+  require is_ascending(trip), not trip.is_empty()
+  require every passage: Passage {
+    trip.has(passage) == timeline.is_issued_in(start, end, passage)
+  }
+
+  claim timeline.holds(trip)
+
+  prove trip.has(trip[0]) and trip.has(trip[trip.size - 1])
+  prove timeline.marks[start].is_issued and timeline.marks[end - 1].is_issued
+  prove trip.has(timeline.passages[start]) and trip.has(timeline.passages[end - 1])
+  prove trip[0] == timeline.passages[start]
+  prove trip[trip.size - 1] == timeline.passages[end - 1]
+}
+
+// No passage is in two standing trips.
+pub proof fn standing_trips_are_apart(
+  timeline: Timeline,
+  a: [Passage],
+  b: [Passage],
+  passage: Passage,
+) {
+  require timeline.holds(a), timeline.holds(b), a.has(passage), b.has(passage)
+  claim a == b
+
+  prove timeline.is_issued(a[0]) and timeline.is_issued(b[0])
+  prove timeline.is_issued(a[a.size - 1]) and timeline.is_issued(b[b.size - 1])
+  prove a[0] <= passage <= a[a.size - 1] and b[0] <= passage <= b[b.size - 1]
+  prove a[0] == b[0]
+  prove a[a.size - 1] == b[b.size - 1]
+  prove every other in a { b.has(other) }
+  prove every other in b { a.has(other) }
+
+  same_members_sorted(a, b, (x, y) => x < y)
+}
+
+// Whether two timelines differ only in `start..end`, which no standing trip reaches out of.
+spec fn differ_only_in(a: Timeline, b: Timeline, start: Int, end: Int) -> Bool {
+  a.passages == b.passages
+    and 0 <= start < end <= a.passages.size
+    and not bridged(a.marks, start)
+    and not bridged(a.marks, end)
+    and not bridged(b.marks, start)
+    and not bridged(b.marks, end)
+    and every i in 0..a.passages.size { start <= i < end or a.marks[i] == b.marks[i] }
+}
+
+proof fn trips_elsewhere_remain(a: Timeline, b: Timeline, start: Int, end: Int, trip: [Passage]) {
+  require differ_only_in(a, b, start, end), a.holds(trip)
+  require not trip.is_empty(), not a.passages[start..end].has(trip[0])
+  claim b.holds(trip)
+
+  prove a.is_issued(trip[0]) and a.is_issued(trip[trip.size - 1])
+  prove trip[trip.size - 1] < a.passages[start] or a.passages[end - 1] < trip[0]
+}
+
+// Whether `after` is `before` with the stretch `start..end` issued.
+spec fn is_settled(before: Timeline, after: Timeline, roads: Roads, start: Int, end: Int) -> Bool {
+  differ_only_in(before, after, start, end)
+    and not drives_to(roads, before.passages, start)
+    and not drives_to(roads, before.passages, end)
+    and every i in start..end {
+      after.marks[i].is_issued and after.marks[i].is_bridged == drives_to(roads, after.passages, i)
+    }
+}
+
+proof fn new_trip_stands(
+  before: Timeline,
+  after: Timeline,
+  roads: Roads,
+  start: Int,
+  end: Int,
+  trip: [Passage],
+) {
+  require is_settled(before, after, roads, start, end)
+  require trips.is_journey(roads, after.passages[start..end], trip)
+  claim after.holds(trip)
+
+  stretch = after.passages[start..end]
+  trips.journey_is_run(roads, stretch, trip)
+  from = start + trips.start_of(stretch, trip)
+  prove trip == after.passages[from..from + trip.size]
+  prove every i in start..=end {
+    bridged(after.marks, i) == drives_to(roads, stretch, i - start)
+  }
+
+  bridges_make_a_trip(after, from, from + trip.size, trip)
+}
+
+// A list of standing trips that covers a passage has the standing trip that it's in.
+proof fn covered_trip_is_listed(timeline: Timeline, list: [Trip], trip: [Passage]) {
+  require every listed in list { timeline.holds(listed.passages) }
+  require timeline.holds(trip), not trip.is_empty(), covers(list, trip[0])
+  claim lists(list, trip)
+
+  if list.first_where(listed => listed.passages.has(trip[0])) is some(listed) {
+    standing_trips_are_apart(timeline, listed.passages, trip, trip[0])
+  }
+}
+
+proof fn settling_swaps_trips(
+  before: Timeline,
+  after: Timeline,
+  roads: Roads,
+  start: Int,
+  end: Int,
+  revision: Revision,
+) {
+  require is_settled(before, after, roads, start, end)
+  require every trip in revision.replaces { before.holds(trip.passages) }
+  require every passage: Passage {
+    covers(revision.replaces, passage) == before.is_issued_in(start, end, passage)
+  }
+
+  require every trip in revision.trips {
+    trips.is_journey(roads, after.passages[start..end], trip.passages)
+  }
+
+  require revision.trips.flat_map(trip => trip.passages) == after.passages[start..end]
+  claim every trip: List<Passage> {
+    after.holds(trip)
+      == (lists(revision.trips, trip)
+        or (before.holds(trip) and not lists(revision.replaces, trip)))
+  }
+
+  prove every trip in revision.trips { after.holds(trip.passages) } by {
+    new_trip_stands(before, after, roads, start, end, trip.passages)
+  }
+
+  prove every trip: List<Passage> {
+    after.holds(trip)
+      == (lists(revision.trips, trip)
+        or (before.holds(trip) and not lists(revision.replaces, trip)))
+  } by {
+    if trip.first() is some(first) {
+      if after.passages[start..end].has(first) {
+        if after.holds(trip) { covered_trip_is_listed(after, revision.trips, trip) }
+        if before.holds(trip) {
+          prove before.is_issued(first)
+          covered_trip_is_listed(before, revision.replaces, trip)
+        }
+      } else {
+        if before.holds(trip) { trips_elsewhere_remain(before, after, start, end, trip) }
+        if after.holds(trip) { trips_elsewhere_remain(after, before, start, end, trip) }
+        prove not covers(revision.replaces, first)
+        prove not lists(revision.replaces, trip)
+      }
+    }
+  }
+}
