@@ -6,6 +6,9 @@
 //     notices = assembler.finish()                                       // after the last one
 //
 // It has no clock of its own, so a replay gives the same notices as the live run did.
+part proofs/assembler
+
+import ./books
 import ./roads { Name, Passage, Roads }
 import ./timeline { Revision, Timeline, Wait }
 import ./trips { Trip, is_feasible }
@@ -49,7 +52,13 @@ pub unique type Assembler {
   pub readonly now: Moment? = none,  // The latest time that it has been given.
   timelines: Map<Name, Timeline> = Map(),
   timers: Heap<Timer> = Heap(),
+
+  // Every notice that it has returned, in order. It's for the claims, and isn't stored.
+  pub readonly issued: ProofOnly<List<Notice>> = proof_only([]),
 }
+  // Amendments name exactly what they replace, and no read is charged twice.
+  claim books.are_sound(@issued)
+  claim books_agree(@issued, @timelines)
   claim every method {
     identical(@roads, old @roads) and @lateness_limit == old @lateness_limit
   }
@@ -78,6 +87,7 @@ pub spec fn has_no_amendment(notices: [Notice]) -> Bool {
 pub fn Assembler.new(take roads: Roads, lateness_limit: LatenessLimit) -> Assembler {
   claim identical(result.roads, old roads) and result.lateness_limit == lateness_limit
   claim result.is_undisturbed() and every reading: Read { not result.has_seen(reading) }
+  claim result.issued.is_empty()
 
   Assembler { roads, lateness_limit }
 }
@@ -88,6 +98,7 @@ pub fn Assembler.receive(edit self, reading: Read, arrived: Moment) -> List<Noti
     fails OutOfTurn {
   claim fails == (old @now is some(latest) and arrived < latest)
   claim if fails { identical(self, old self) }
+  claim if succeeds { @issued == old @issued + result }
   claim if succeeds {
     every notice in result { notice.change.is_believable(@roads) }
   }
@@ -113,6 +124,7 @@ pub fn Assembler.receive(edit self, reading: Read, arrived: Moment) -> List<Noti
 
 // Moves the clock on, and returns what that makes final. An earlier time does nothing.
 pub fn Assembler.advance(edit self, now: Moment) -> List<Notice> {
+  claim @issued == old @issued + result
   claim every notice in result { notice.change.is_believable(@roads) }
   claim every reading: Read { @has_seen(reading) == (old self).has_seen(reading) }
   claim if (old self).is_undisturbed() { @is_undisturbed() and has_no_amendment(result) }
@@ -122,6 +134,7 @@ pub fn Assembler.advance(edit self, now: Moment) -> List<Notice> {
 
   var notices = List<Notice>()
   while @timers.peek() is some(timer) and now - timer.wait.until > @lateness_limit {
+    invariant @issued == old @issued + notices
     invariant if (old self).is_undisturbed() {
       @is_safe_from(now.micros() - @lateness_limit.micros()) and has_no_amendment(notices)
     }
@@ -135,11 +148,14 @@ pub fn Assembler.advance(edit self, now: Moment) -> List<Notice> {
 
 // Returns all that's still open, as it would be issued if no more reads came.
 pub fn Assembler.finish(take self) -> List<Notice> {
+  claim books.are_sound(old @issued + result)
   claim every notice in result { notice.change.is_believable(old @roads) }
   claim if (old self).is_undisturbed() { has_no_amendment(result) }
 
   var assembler = self, notices = List<Notice>()
   while not assembler.timers.is_empty() {
+    invariant assembler.issued == old @issued + notices
+
     // No more reads will come, so the horizon is past every Moment.
     invariant if (old self).is_undisturbed() {
       assembler.is_safe_from(1 << 62) and has_no_amendment(notices)
@@ -152,6 +168,8 @@ pub fn Assembler.finish(take self) -> List<Notice> {
 }
 
 fn Assembler.record(edit self, reading: Read) {
+  claim @issued == old @issued
+
   // A duplicate changes nothing.
   claim if (old self).has_seen(reading) { identical(self, old self) }
   claim every other: Read {
@@ -173,6 +191,7 @@ fn Assembler.record(edit self, reading: Read) {
 
 // Removes the first timer, and settles its stretch.
 fn Assembler.fire_timer(edit self) -> Notice? {
+  claim @issued == old @issued + if result is some(notice) { [notice] } else { [] }
   claim if result is some(notice) { notice.change.is_believable(@roads) }
   claim every reading: Read { @has_seen(reading) == (old self).has_seen(reading) }
   claim every horizon: Int {
@@ -189,10 +208,16 @@ fn Assembler.fire_timer(edit self) -> Notice? {
 
   // If the wait was over already, it's the read that has just arrived that settled it.
   due = timer.wait.until + @lateness_limit
-  Notice { at: max(due, @now else due), change: change_for(revision) }
+  spec settled = revision
+  notice = Notice { at: max(due, @now else due), change: change_for(revision) }
+  proof revision_is_booked(@issued, notice, old @timelines, @timelines, timer.tag, settled)
+  @issued = proof_only(@issued + [notice])
+  notice
 }
 
 fn change_for(take revision: Revision) -> Change {
+  claim is_change_for(result, old revision)
+
   if not revision.replaces.is_empty() { return :amendment(revision) }
   [trip] = revision.trips else panic("only a standing trip holds several trips in one stretch")
   :final(trip)

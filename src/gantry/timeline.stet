@@ -170,6 +170,35 @@ pub spec fn lists(list: [Trip], passages: [Passage]) -> Bool {
   any trip in list { trip.passages == passages }
 }
 
+// Whether a revision says just how the standing trips changed between two states of a timeline.
+pub spec fn Revision.turns(self, before: Timeline, after: Timeline, tag: Name) -> Bool {
+  opaque
+  is_well_formed = (every trip in @replaces { trip.tag == tag and trip.has_own_id() })
+    and (every trip in @trips { trip.tag == tag and trip.has_own_id() })
+    and are_apart(@replaces)
+    and are_apart(@trips)
+
+  // It replaces trips that were standing, whole. The new ones stand instead, and the rest remain.
+  swaps_trips = (every trip in @replaces { before.holds(trip.passages) })
+    and every trip: List<Passage> {
+      after.holds(trip)
+        == (lists(@trips, trip) or (before.holds(trip) and not lists(@replaces, trip)))
+    }
+
+  // It replaces each standing trip that shares a passage with a new one, and drops no passage.
+  replaces_enough = every standing: List<Passage> {
+    if before.holds(standing) and any passage in standing { covers(@trips, passage) } {
+      lists(@replaces, standing)
+    }
+  }
+
+  loses_nothing = every passage: Passage {
+    if covers(@replaces, passage) { covers(@trips, passage) }
+  }
+
+  is_well_formed and swaps_trips and replaces_enough and loses_nothing
+}
+
 // Issues the stretch that ends at `wait.last`, given that no read at or before `wait.until` is
 // expected any more. Returns none if the stretch has since grown, or is already issued as it is.
 pub fn Timeline.settle(edit self, roads: Roads, tag: Name, wait: Wait) -> Revision? {
@@ -194,24 +223,7 @@ pub fn Timeline.settle(edit self, roads: Roads, tag: Name, wait: Wait) -> Revisi
     }
   }
 
-  // It replaces trips that were standing, whole. The new ones stand instead, and the rest remain.
-  claim if result is some(revision) {
-    (every trip in revision.replaces {
-      trip.tag == tag and trip.has_own_id() and (old self).holds(trip.passages)
-    })
-      and (every trip in revision.trips { trip.has_own_id() })
-      and are_apart(revision.replaces)
-      and are_apart(revision.trips)
-      and not revision.trips.is_empty()
-  }
-
-  claim if result is some(revision) {
-    every trip: List<Passage> {
-      @holds(trip)
-        == (lists(revision.trips, trip)
-          or ((old self).holds(trip) and not lists(revision.replaces, trip)))
-    }
-  }
+  claim if result is some(revision) { revision.turns(old self, self, tag) }
 
   // While reads keep within the limit, nothing is replaced.
   claim every horizon: Int {
@@ -246,7 +258,7 @@ pub fn Timeline.settle(edit self, roads: Roads, tag: Name, wait: Wait) -> Revisi
   }
 
   revision = Revision { replaces, trips: trips.group(roads, tag, @passages[start..end]) }
-  proof settling_swaps_trips(before, self, roads, start, end, revision)
+  proof settling_swaps_trips(before, self, roads, start, end, tag, revision)
   revision
 }
 

@@ -126,13 +126,18 @@ proof fn new_trip_stands(
 }
 
 // A list of standing trips that covers a passage has the standing trip that it's in.
-proof fn covered_trip_is_listed(timeline: Timeline, list: [Trip], trip: [Passage]) {
+proof fn covered_trip_is_listed(
+  timeline: Timeline,
+  list: [Trip],
+  trip: [Passage],
+  passage: Passage,
+) {
   require every listed in list { timeline.holds(listed.passages) }
-  require timeline.holds(trip), not trip.is_empty(), covers(list, trip[0])
+  require timeline.holds(trip), trip.has(passage), covers(list, passage)
   claim lists(list, trip)
 
-  if list.first_where(listed => listed.passages.has(trip[0])) is some(listed) {
-    standing_trips_are_apart(timeline, listed.passages, trip, trip[0])
+  if list.first_where(listed => listed.passages.has(passage)) is some(listed) {
+    standing_trips_are_apart(timeline, listed.passages, trip, passage)
   }
 }
 
@@ -142,27 +147,41 @@ proof fn settling_swaps_trips(
   roads: Roads,
   start: Int,
   end: Int,
+  tag: Name,
   revision: Revision,
 ) {
   require is_settled(before, after, roads, start, end)
-  require every trip in revision.replaces { before.holds(trip.passages) }
+  require are_apart(revision.replaces), are_apart(revision.trips)
+  require every trip in revision.replaces {
+    trip.tag == tag and trip.has_own_id() and before.holds(trip.passages)
+  }
+
   require every passage: Passage {
     covers(revision.replaces, passage) == before.is_issued_in(start, end, passage)
   }
 
   require every trip in revision.trips {
-    trips.is_journey(roads, after.passages[start..end], trip.passages)
+    trip.tag == tag
+      and trip.has_own_id()
+      and trips.is_journey(roads, after.passages[start..end], trip.passages)
   }
 
   require revision.trips.flat_map(trip => trip.passages) == after.passages[start..end]
-  claim every trip: List<Passage> {
-    after.holds(trip)
-      == (lists(revision.trips, trip)
-        or (before.holds(trip) and not lists(revision.replaces, trip)))
-  }
+  claim revision.turns(before, after, tag)
 
   prove every trip in revision.trips { after.holds(trip.passages) } by {
     new_trip_stands(before, after, roads, start, end, trip.passages)
+  }
+
+  prove every standing: List<Passage> {
+    if before.holds(standing) and any passage in standing { covers(revision.trips, passage) } {
+      lists(revision.replaces, standing)
+    }
+  } by {
+    if standing.first_where(passage => covers(revision.trips, passage)) is some(passage) {
+      prove before.is_issued(passage) and after.passages[start..end].has(passage)
+      covered_trip_is_listed(before, revision.replaces, standing, passage)
+    }
   }
 
   prove every trip: List<Passage> {
@@ -172,11 +191,8 @@ proof fn settling_swaps_trips(
   } by {
     if trip.first() is some(first) {
       if after.passages[start..end].has(first) {
-        if after.holds(trip) { covered_trip_is_listed(after, revision.trips, trip) }
-        if before.holds(trip) {
-          prove before.is_issued(first)
-          covered_trip_is_listed(before, revision.replaces, trip)
-        }
+        prove covers(revision.trips, first)
+        if after.holds(trip) { covered_trip_is_listed(after, revision.trips, trip, first) }
       } else {
         if before.holds(trip) { trips_elsewhere_remain(before, after, start, end, trip) }
         if after.holds(trip) { trips_elsewhere_remain(after, before, start, end, trip) }

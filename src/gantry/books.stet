@@ -1,0 +1,75 @@
+// What a billing office holds if it applies every notice in order. These are the words for the
+// assembler's claims about its notices. They look at the notices alone, and none of them is built.
+import ./assembler { Change, Notice }
+import ./trips { Trip, are_apart }
+
+pub spec fn issued_by(change: Change) -> [Trip] {
+  match change {
+    :final(trip) => [trip]
+    :amendment(revision) => revision.trips
+  }
+}
+
+pub spec fn replaced_by(change: Change) -> [Trip] {
+  match change {
+    :final(_) => []
+    :amendment(revision) => revision.replaces
+  }
+}
+
+// Whether a trip, with this very id, has been issued and not since replaced.
+pub spec fn stands(notices: [Notice], trip: Trip) -> Bool {
+  last = notices.last() else return false
+  issued_by(last.change).has(trip)
+    or (stands(notices[..notices.size - 1], trip) and not replaced_by(last.change).has(trip))
+}
+
+pub spec fn share_a_read(a: Trip, b: Trip) -> Bool {
+  a.tag == b.tag and any passage in a.passages { b.passages.has(passage) }
+}
+
+// Whether a change can be applied to the books that the `earlier` notices left.
+pub spec fn fits(earlier: [Notice], change: Change) -> Bool {
+  opaque
+  issued = issued_by(change)
+  replaced = replaced_by(change)
+
+  // An amendment names at least one trip, and only trips that stand. Nothing is listed twice.
+  names_standing_trips = (change is :final(_) or not replaced.is_empty())
+    and (every trip in replaced { stands(earlier, trip) })
+    and are_apart(replaced)
+    and are_apart(issued)
+
+  // A read is issued again only by an amendment that names the trip that it was in.
+  charges_once = every standing: Trip {
+    if stands(earlier, standing) and any trip in issued { share_a_read(standing, trip) } {
+      replaced.has(standing)
+    }
+  }
+
+  // Each read of a replaced trip is in a new one.
+  loses_nothing = every gone in replaced {
+    every passage in gone.passages {
+      any trip in issued { trip.tag == gone.tag and trip.passages.has(passage) }
+    }
+  }
+
+  names_standing_trips and charges_once and loses_nothing
+}
+
+// Whether each notice fits the ones before it.
+pub spec fn are_sound(notices: [Notice]) -> Bool {
+  last = notices.last() else return true
+  earlier = notices[..notices.size - 1]
+  are_sound(earlier) and fits(earlier, last.change)
+}
+
+// No read is ever in two standing trips.
+pub proof fn nobody_is_charged_twice(notices: [Notice], a: Trip, b: Trip) {
+  require are_sound(notices), stands(notices, a), stands(notices, b), share_a_read(a, b)
+  claim a == b
+
+  earlier = notices[..notices.size - 1]
+  prove share_a_read(b, a)
+  if stands(earlier, a) and stands(earlier, b) { nobody_is_charged_twice(earlier, a, b) }
+}
