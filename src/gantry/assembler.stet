@@ -58,7 +58,8 @@ pub unique type Assembler {
 }
   // Amendments name exactly what they replace, and no read is charged twice.
   claim books.are_sound(@issued)
-  claim books_agree(@issued, @timelines)
+  claim books_agree(@issued, @timelines) and reads_agree(@issued, @timelines)
+  claim are_watched(@timelines, @roads, @timers.items())
   claim every method {
     identical(@roads, old @roads) and @lateness_limit == old @lateness_limit
   }
@@ -149,12 +150,19 @@ pub fn Assembler.advance(edit self, now: Moment) -> List<Notice> {
 // Returns all that's still open, as it would be issued if no more reads came.
 pub fn Assembler.finish(take self) -> List<Notice> {
   claim books.are_sound(old @issued + result)
+
+  // No read is lost, and none is made up.
+  claim every reading: Read {
+    books.account_for(old @issued + result, reading) == (old self).has_seen(reading)
+  }
+
   claim every notice in result { notice.change.is_believable(old @roads) }
   claim if (old self).is_undisturbed() { has_no_amendment(result) }
 
   var assembler = self, notices = List<Notice>()
   while not assembler.timers.is_empty() {
     invariant assembler.issued == old @issued + notices
+    invariant every reading: Read { assembler.has_seen(reading) == (old self).has_seen(reading) }
 
     // No more reads will come, so the horizon is past every Moment.
     invariant if (old self).is_undisturbed() {
@@ -182,11 +190,15 @@ fn Assembler.record(edit self, reading: Read) {
     }
   }
 
-  edit timeline = @timelines.get_or_insert(reading.tag, Timeline())
+  tag = reading.tag
+  edit timeline = @timelines.get_or_insert(tag, Timeline())
+  spec before = timeline
   at = timeline.add(Passage { time: reading.time, gantry: reading.gantry }) else return
-  for needed in [timeline.wait_before(@roads, at), timeline.wait_after(@roads, at)] {
-    if needed is some(wait) { @timers.push(Timer { tag: reading.tag, wait }, is_sooner) }
-  }
+  if timeline.wait_before(@roads, at) is some(wait) { @timers.push(Timer { tag, wait }, is_sooner) }
+  if timeline.wait_after(@roads, at) is some(wait) { @timers.push(Timer { tag, wait }, is_sooner) }
+
+  prove timeline.has_waits_around(@roads, at, waits_of(@timers.items(), tag))
+  proof new_read_is_watched(old self, @timelines, @timers.items(), tag, before, at)
 }
 
 // Removes the first timer, and settles its stretch.
@@ -204,13 +216,16 @@ fn Assembler.fire_timer(edit self) -> Notice? {
 
   timer = try @timers.pop(is_sooner)
   edit timeline = @timelines.get(timer.tag) else panic("a timer's tag has a timeline")
-  revision = try timeline.settle(@roads, timer.tag, timer.wait)
+  outcome = timeline.settle(@roads, timer.tag, timer.wait)
+  proof timer_is_spent(old self, @timelines, @timers.items(), timer)
+  revision = try outcome
 
   // If the wait was over already, it's the read that has just arrived that settled it.
   due = timer.wait.until + @lateness_limit
   spec settled = revision
   notice = Notice { at: max(due, @now else due), change: change_for(revision) }
   proof revision_is_booked(@issued, notice, old @timelines, @timelines, timer.tag, settled)
+  proof reads_are_booked(@issued, notice, old @timelines, @timelines, timer.tag)
   @issued = proof_only(@issued + [notice])
   notice
 }

@@ -1,6 +1,7 @@
 // What a billing office holds if it applies every notice in order. These are the words for the
 // assembler's claims about its notices. They look at the notices alone, and none of them is built.
-import ./assembler { Change, Notice }
+import ./assembler { Change, Notice, Read }
+import ./roads { Passage }
 import ./trips { Trip, are_apart }
 
 pub spec fn issued_by(change: Change) -> [Trip] {
@@ -22,6 +23,16 @@ pub spec fn stands(notices: [Notice], trip: Trip) -> Bool {
   last = notices.last() else return false
   issued_by(last.change).has(trip)
     or (stands(notices[..notices.size - 1], trip) and not replaced_by(last.change).has(trip))
+}
+
+pub spec fn has_read(trip: Trip, reading: Read) -> Bool {
+  trip.tag == reading.tag
+    and trip.passages.has(Passage { time: reading.time, gantry: reading.gantry })
+}
+
+// Whether a read is in a standing trip, or stands as unmatched.
+pub spec fn account_for(notices: [Notice], reading: Read) -> Bool {
+  any trip: Trip { stands(notices, trip) and has_read(trip, reading) }
 }
 
 pub spec fn share_a_read(a: Trip, b: Trip) -> Bool {
@@ -72,4 +83,22 @@ pub proof fn nobody_is_charged_twice(notices: [Notice], a: Trip, b: Trip) {
   earlier = notices[..notices.size - 1]
   prove share_a_read(b, a)
   if stands(earlier, a) and stands(earlier, b) { nobody_is_charged_twice(earlier, a, b) }
+}
+
+// A notice accounts for the reads that it issues, and for no others, and takes none off the books.
+pub proof fn no_read_is_dropped(earlier: [Notice], notice: Notice, reading: Read) {
+  require fits(earlier, notice.change)
+  claim account_for(earlier + [notice], reading)
+    == (account_for(earlier, reading)
+      or any trip in issued_by(notice.change) { has_read(trip, reading) })
+
+  prove (earlier + [notice])[..earlier.size] == earlier
+  prove every trip in issued_by(notice.change) { stands(earlier + [notice], trip) }
+  prove every trip: Trip {
+    if stands(earlier, trip) and has_read(trip, reading) {
+      account_for(earlier + [notice], reading)
+    }
+  } by {
+    if not replaced_by(notice.change).has(trip) { prove stands(earlier + [notice], trip) }
+  }
 }

@@ -93,6 +93,22 @@ pub spec fn Roads.extends(self, last: Passage, next: Passage?, new: Passage) -> 
   @can_drive(last, new) and (if next is some(known) { new < known } else { true })
 }
 
+// Whether `deadline` is what `last_chance` promises.
+pub spec fn Roads.is_deadline(self, last: Passage, next: Passage?, deadline: Moment) -> Bool {
+  opaque
+  deadline >= last.time
+    and (every new: Passage {
+      if @extends(last, next, new) { new.time <= deadline }
+    })
+    and (deadline == last.time
+      or any new: Passage { new.time == deadline and @extends(last, next, new) })
+}
+
+pub proof fn deadline_is_unique(roads: Roads, last: Passage, next: Passage?, a: Moment, b: Moment) {
+  require roads.is_deadline(last, next, a), roads.is_deadline(last, next, b)
+  claim a == b
+}
+
 // The latest time of a read that could alter a trip that ends at `last`. Up to `last`'s own time, a
 // read could land inside the trip, and after that it could only extend it.
 pub fn Roads.last_chance(self, last: Passage, next: Passage?) -> Moment {
@@ -105,6 +121,7 @@ pub fn Roads.last_chance(self, last: Passage, next: Passage?) -> Moment {
 
   // The trip isn't kept waiting for a read that can't exist.
   claim result == last.time or any new: Passage { new.time == result and @extends(last, next, new) }
+  claim @is_deadline(last, next, result)
 
   exits = @exits.get(last.gantry) else return last.time
   var latest = last.time

@@ -5,9 +5,9 @@
 // *stretch*, and what's issued for one stretch never affects another. A stretch is normally one
 // trip. After a very late read, it's the standing trips that the read disturbed, together with the
 // trips that should replace them.
-part proofs/timeline
+part proofs/timeline, proofs/waits
 
-import ./roads { Name, Passage, Roads }
+import ./roads { Name, Passage, Roads, deadline_is_unique }
 import ./trips { Trip, are_apart, drives_to, is_ascending, is_feasible }
 
 // What has been issued for a passage. A trip is *standing* from when it's issued until it's
@@ -107,6 +107,7 @@ pub fn Timeline.add(edit self, passage: Passage) -> Size? {
   }
 
   // The same trips stand.
+  claim every other: Passage { @is_issued(other) == (old self).is_issued(other) }
   claim every trip: List<Passage> { @holds(trip) == (old self).holds(trip) }
 
   // A read within the limit disturbs nothing that's issued.
@@ -139,9 +140,15 @@ fn Timeline.is_cut(self, roads: Roads, at: Int) -> Bool {
 // stretch is waiting already, which saves walking the length of a long trip for each of its reads.
 pub fn Timeline.wait_after(self, roads: Roads, at: Size) -> Wait? {
   require at < @passages.size
+  claim match result {
+    some(wait) => @is_wait_at(roads, @end_of(roads, at), wait)
+    none => @has_later_unissued(roads, at)
+  }
 
   var end = at + 1
   while not @is_cut(roads, end) {
+    invariant at < end <= @end_of(roads, at)
+
     if not @marks[end].is_issued { return none }
     end += 1
   }
@@ -153,16 +160,20 @@ pub fn Timeline.wait_after(self, roads: Roads, at: Size) -> Wait? {
 // may have cut it short, or ruled out some of its ways onward.
 pub fn Timeline.wait_before(self, roads: Roads, at: Size) -> Wait? {
   require at < @passages.size
+  claim (result is not none) == (at > 0 and @is_cut(roads, at))
+  claim if result is some(wait) { @is_wait_at(roads, at, wait) }
 
   if at > 0 and @is_cut(roads, at) { @wait_for_cut(roads, at) } else { none }
 }
 
 fn Timeline.wait_for_cut(self, roads: Roads, end: Int) -> Wait {
+  claim @is_wait_at(roads, end, result)
+
   last = @passages[end - 1]
   Wait { until: roads.last_chance(last, @passages.get(end)), last }
 }
 
-spec fn covers(list: [Trip], passage: Passage) -> Bool {
+pub spec fn covers(list: [Trip], passage: Passage) -> Bool {
   list.flat_map(trip => trip.passages).has(passage)
 }
 
@@ -223,7 +234,16 @@ pub fn Timeline.settle(edit self, roads: Roads, tag: Name, wait: Wait) -> Revisi
     }
   }
 
+  claim if result is some(revision) {
+    every passage: Passage {
+      @is_issued(passage) == ((old self).is_issued(passage) or covers(revision.trips, passage))
+    }
+  }
+
   claim if result is some(revision) { revision.turns(old self, self, tag) }
+
+  // If the wait was the right one for a stretch, all of that stretch is now issued.
+  claim is_spent(old self, self, roads, wait)
 
   // While reads keep within the limit, nothing is replaced.
   claim every horizon: Int {
@@ -259,6 +279,7 @@ pub fn Timeline.settle(edit self, roads: Roads, tag: Name, wait: Wait) -> Revisi
 
   revision = Revision { replaces, trips: trips.group(roads, tag, @passages[start..end]) }
   proof settling_swaps_trips(before, self, roads, start, end, tag, revision)
+  proof settling_spends_wait(before, self, roads, start, end, wait)
   revision
 }
 

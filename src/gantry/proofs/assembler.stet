@@ -12,6 +12,19 @@ spec fn books_agree(notices: [Notice], timelines: Map<Name, Timeline>) -> Bool {
   every trip: Trip { books.stands(notices, trip) == holds(timelines, trip) }
 }
 
+spec fn is_issued(timelines: Map<Name, Timeline>, reading: Read) -> Bool {
+  timelines.get(reading.tag) is some(timeline)
+    and timeline.is_issued(Passage { time: reading.time, gantry: reading.gantry })
+}
+
+// Whether the reads that the notices account for are the ones that the timelines show as issued.
+spec fn reads_agree(notices: [Notice], timelines: Map<Name, Timeline>) -> Bool {
+  opaque
+  every reading: Read {
+    books.account_for(notices, reading) == is_issued(timelines, reading)
+  }
+}
+
 // Whether two sets of timelines are the same for every other tag.
 spec fn differ_only_at(a: Map<Name, Timeline>, b: Map<Name, Timeline>, tag: Name) -> Bool {
   every other: Name { other == tag or identical(a.get(other), b.get(other)) }
@@ -62,4 +75,123 @@ spec fn is_change_for(change: Change, revision: Revision) -> Bool {
   books.issued_by(change) == revision.trips
     and books.replaced_by(change) == revision.replaces
     and (change is :final(_)) == revision.replaces.is_empty()
+}
+
+proof fn reads_are_booked(
+  earlier: [Notice],
+  notice: Notice,
+  before: Map<Name, Timeline>,
+  after: Map<Name, Timeline>,
+  tag: Name,
+) {
+  spec issued = books.issued_by(notice.change)
+
+  require reads_agree(earlier, before), books.fits(earlier, notice.change)
+  require differ_only_at(before, after, tag), before.has(tag), after.has(tag)
+  require every trip in issued { trip.tag == tag }
+  require every passage: Passage {
+    after[tag].is_issued(passage)
+      == (before[tag].is_issued(passage) or timeline.covers(issued, passage))
+  }
+
+  claim reads_agree(earlier + [notice], after)
+
+  prove every reading: Read {
+    books.account_for(earlier + [notice], reading) == is_issued(after, reading)
+  } by {
+    books.no_read_is_dropped(earlier, notice, reading)
+  }
+}
+
+spec fn waits_of(timers: [Timer], tag: Name) -> [Wait] {
+  opaque
+
+  claim every wait: Wait { result.has(wait) == timers.has(Timer { tag, wait }) }
+
+  timers.filter(timer => timer.tag == tag).map(timer => timer.wait)
+}
+
+// Whether every read that isn't issued has a timer that will issue it.
+spec fn are_watched(timelines: Map<Name, Timeline>, roads: Roads, timers: [Timer]) -> Bool {
+  opaque
+  every tag, timeline in timelines { timeline.is_watched_by(roads, waits_of(timers, tag)) }
+}
+
+// One tag's timeline and timers can change without harm to the others.
+proof fn others_stay_watched(
+  before: Map<Name, Timeline>,
+  after: Map<Name, Timeline>,
+  roads: Roads,
+  tag: Name,
+  earlier: [Timer],
+  timers: [Timer],
+) {
+  require are_watched(before, roads, earlier), differ_only_at(before, after, tag)
+  require every timer in earlier { timer.tag == tag or timers.has(timer) }
+  require after.has(tag), after[tag].is_watched_by(roads, waits_of(timers, tag))
+  claim are_watched(after, roads, timers)
+
+  prove every other, kept in after { kept.is_watched_by(roads, waits_of(timers, other)) } by {
+    if other != tag {
+      timeline.more_waits_keep_watch(kept, roads, waits_of(earlier, other), waits_of(timers, other))
+    }
+  }
+}
+
+proof fn new_read_is_watched(
+  was: Assembler,
+  timelines: Map<Name, Timeline>,
+  timers: [Timer],
+  tag: Name,
+  before: Timeline,
+  at: Int,
+) {
+  require differ_only_at(was.timelines, timelines, tag), timelines.has(tag)
+  require if was.timelines.get(tag) is some(known) {
+    identical(before, known)
+  } else {
+    before.passages.is_empty()
+  }
+
+  require timeline.is_added(before, timelines[tag], at)
+  require timelines[tag].has_waits_around(was.roads, at, waits_of(timers, tag))
+  require every timer in was.timers.items() { timers.has(timer) }
+  claim are_watched(timelines, was.roads, timers)
+
+  earlier = was.timers.items()
+  timeline.adding_keeps_watch(
+    before,
+    timelines[tag],
+    was.roads,
+    at,
+    waits_of(earlier, tag),
+    waits_of(timers, tag),
+  )
+  others_stay_watched(was.timelines, timelines, was.roads, tag, earlier, timers)
+}
+
+proof fn timer_is_spent(
+  was: Assembler,
+  timelines: Map<Name, Timeline>,
+  timers: [Timer],
+  spent: Timer,
+) {
+  spec tag = spent.tag
+
+  require differ_only_at(was.timelines, timelines, tag), was.timelines.has(tag), timelines.has(tag)
+  require timeline.is_spent(was.timelines[tag], timelines[tag], was.roads, spent.wait)
+  require every timer in was.timers.items() { timer == spent or timers.has(timer) }
+
+  claim are_watched(timelines, was.roads, timers)
+
+  earlier = was.timers.items()
+  timeline.spending_keeps_watch(
+    was.timelines[tag],
+    timelines[tag],
+    was.roads,
+    spent.wait,
+    waits_of(earlier, tag),
+    waits_of(timers, tag),
+  )
+  others_stay_watched(was.timelines, timelines, was.roads, tag, earlier, timers)
 }

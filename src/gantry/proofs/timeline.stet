@@ -8,7 +8,7 @@ spec fn Timeline.is_issued_in(self, start: Int, end: Int, passage: Passage) -> B
 }
 
 // Whether `after` is `before` with one passage added, at position `at`.
-spec fn is_added(before: Timeline, after: Timeline, at: Int) -> Bool {
+pub spec fn is_added(before: Timeline, after: Timeline, at: Int) -> Bool {
   0 <= at <= before.passages.size
     and after.passages.size == before.passages.size + 1
     and after.passages == before.passages[..at] + [after.passages[at]] + before.passages[at..]
