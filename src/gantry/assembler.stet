@@ -11,7 +11,7 @@ part proofs/assembler
 import ./books
 import ./roads { Name, Passage, Roads }
 import ./timeline { Revision, Timeline, Wait }
-import ./trips { Trip, is_feasible }
+import ./trips { Trip, is_feasible, is_journey }
 
 // What a gantry recorded. A read that's equal to an earlier one is a duplicate.
 pub data Read { tag: Name, gantry: Name, time: Moment }
@@ -59,6 +59,7 @@ pub unique type Assembler {
   // Amendments name exactly what they replace, and no read is charged twice.
   claim books.are_sound(@issued)
   claim books_agree(@issued, @timelines) and reads_agree(@issued, @timelines)
+  claim every _, timeline in @timelines { timeline.follows(@roads) }
   claim are_watched(@timelines, @roads, @timers.items())
   claim every method {
     identical(@roads, old @roads) and @lateness_limit == old @lateness_limit
@@ -68,6 +69,21 @@ pub unique type Assembler {
 pub spec fn Assembler.has_seen(self, reading: Read) -> Bool {
   @timelines.get(reading.tag) is some(timeline)
     and timeline.passages.has(Passage { time: reading.time, gantry: reading.gantry })
+}
+
+// The passages of one tag that the assembler has been given.
+pub spec fn Assembler.passages_of(self, tag: Name) -> [Passage] {
+  claim every passage: Passage {
+    result.has(passage) == @has_seen(Read { tag, gantry: passage.gantry, time: passage.time })
+  }
+
+  timeline = @timelines.get(tag) else return []
+  timeline.passages
+}
+
+// Whether the rule for grouping makes this trip, id and all, out of the reads so far.
+pub spec fn Assembler.calls_for(self, trip: Trip) -> Bool {
+  trip.has_own_id() and is_journey(@roads, @passages_of(trip.tag), trip.passages)
 }
 
 // Whether no amendment is due, and no read within the limit could cause one. This holds at first,
@@ -151,6 +167,11 @@ pub fn Assembler.advance(edit self, now: Moment) -> List<Notice> {
 pub fn Assembler.finish(take self) -> List<Notice> {
   claim books.are_sound(old @issued + result)
 
+  // The trips that stand in the end are the grouping of the reads, however those arrived.
+  claim every trip: Trip {
+    books.stands(old @issued + result, trip) == (old self).calls_for(trip)
+  }
+
   // No read is lost, and none is made up.
   claim every reading: Read {
     books.account_for(old @issued + result, reading) == (old self).has_seen(reading)
@@ -162,6 +183,7 @@ pub fn Assembler.finish(take self) -> List<Notice> {
   var assembler = self, notices = List<Notice>()
   while not assembler.timers.is_empty() {
     invariant assembler.issued == old @issued + notices
+    invariant every tag: Name { assembler.passages_of(tag) == (old self).passages_of(tag) }
     invariant every reading: Read { assembler.has_seen(reading) == (old self).has_seen(reading) }
 
     // No more reads will come, so the horizon is past every Moment.
@@ -172,6 +194,7 @@ pub fn Assembler.finish(take self) -> List<Notice> {
     if assembler.fire_timer() is some(notice) { notices.push(notice) }
   }
 
+  proof books_are_complete(assembler)
   notices
 }
 
@@ -204,6 +227,7 @@ fn Assembler.record(edit self, reading: Read) {
 // Removes the first timer, and settles its stretch.
 fn Assembler.fire_timer(edit self) -> Notice? {
   claim @issued == old @issued + if result is some(notice) { [notice] } else { [] }
+  claim every tag: Name { @passages_of(tag) == (old self).passages_of(tag) }
   claim if result is some(notice) { notice.change.is_believable(@roads) }
   claim every reading: Read { @has_seen(reading) == (old self).has_seen(reading) }
   claim every horizon: Int {
@@ -242,4 +266,14 @@ fn change_for(take revision: Revision) -> Change {
 fn is_sooner(a: Timer, b: Timer) -> Bool {
   if a.wait.until != b.wait.until { return a.wait.until < b.wait.until }
   if a.tag != b.tag { a.tag < b.tag } else { a.wait.last < b.wait.last }
+}
+
+// While reads keep within the limit, every standing trip is one that the reads so far call for.
+pub proof fn standing_trips_are_right(office: Assembler, trip: Trip) {
+  require office.is_undisturbed(), books.stands(office.issued, trip)
+  claim office.calls_for(trip)
+
+  prove holds(office.timelines, trip)
+
+  timeline.standing_trip_is_journey(office.timelines[trip.tag], office.roads, trip.passages)
 }

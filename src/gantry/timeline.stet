@@ -5,10 +5,10 @@
 // *stretch*, and what's issued for one stretch never affects another. A stretch is normally one
 // trip. After a very late read, it's the standing trips that the read disturbed, together with the
 // trips that should replace them.
-part proofs/timeline, proofs/waits
+part proofs/timeline, proofs/waits, proofs/journeys
 
 import ./roads { Name, Passage, Roads, deadline_is_unique }
-import ./trips { Trip, are_apart, drives_to, is_ascending, is_feasible }
+import ./trips { Trip, are_apart, drives_to, is_ascending, is_feasible, is_journey }
 
 // What has been issued for a passage. A trip is *standing* from when it's issued until it's
 // replaced.
@@ -107,6 +107,10 @@ pub fn Timeline.add(edit self, passage: Passage) -> Size? {
   }
 
   // The same trips stand.
+  claim every roads: Roads {
+    if (old self).follows(roads) { @follows(roads) }
+  }
+
   claim every other: Passage { @is_issued(other) == (old self).is_issued(other) }
   claim every trip: List<Passage> { @holds(trip) == (old self).holds(trip) }
 
@@ -241,6 +245,8 @@ pub fn Timeline.settle(edit self, roads: Roads, tag: Name, wait: Wait) -> Revisi
   }
 
   claim if result is some(revision) { revision.turns(old self, self, tag) }
+
+  claim if (old self).follows(roads) { @follows(roads) }
 
   // If the wait was the right one for a stretch, all of that stretch is now issued.
   claim is_spent(old self, self, roads, wait)

@@ -195,3 +195,21 @@ proof fn timer_is_spent(
   )
   others_stay_watched(was.timelines, timelines, was.roads, tag, earlier, timers)
 }
+
+proof fn books_are_complete(office: Assembler) {
+  require office.timers.items().is_empty()
+  claim every trip: Trip { books.stands(office.issued, trip) == office.calls_for(trip) }
+
+  prove every trip: Trip { books.stands(office.issued, trip) == office.calls_for(trip) } by {
+    prove books.stands(office.issued, trip) == holds(office.timelines, trip)
+    if office.timelines.get(trip.tag) is some(known) {
+      timeline.more_waits_keep_watch(
+        known,
+        office.roads,
+        waits_of(office.timers.items(), trip.tag),
+        [],
+      )
+      timeline.journeys_stand_at_last(known, office.roads, trip.passages)
+    }
+  }
+}

@@ -1,0 +1,95 @@
+// Claims about a whole run of the assembler, from `new` to `finish`. Nothing calls this code. It
+// makes the real calls, so that the prover can follow them.
+import ./assembler { Assembler, LatenessLimit, Notice, OutOfTurn, Read }
+import ./books
+import ./roads { Name, Passage, Roads }
+import ./trips { Trip, is_journey }
+
+// A call that a caller can make between `new` and `finish`.
+pub type Call = receive(Read, Moment) | advance(Moment)
+
+pub spec fn delivers(calls: [Call], reading: Read) -> Bool {
+  any call in calls { call is :receive(given, _) and given == reading }
+}
+
+// The passages of one tag that some calls deliver, in order of arrival and with any repeats.
+spec fn passages_in(calls: [Call], tag: Name) -> [Passage] {
+  claim every passage: Passage {
+    result.has(passage) == delivers(calls, Read { tag, gantry: passage.gantry, time: passage.time })
+  }
+
+  last = calls.last() else return []
+  earlier = passages_in(calls[..calls.size - 1], tag)
+  if last is :receive(reading, _) and reading.tag == tag {
+    earlier + [Passage { time: reading.time, gantry: reading.gantry }]
+  } else {
+    earlier
+  }
+}
+
+// Makes any series of calls, and returns all the notices.
+pub fn run(roads: Roads, limit: LatenessLimit, calls: [Call]) -> List<Notice> fails OutOfTurn {
+  // The trips that stand in the end are the journeys among the reads, each with its own id.
+  claim if succeeds {
+    every trip: Trip {
+      books.stands(result, trip)
+        == (trip.has_own_id() and is_journey(roads, passages_in(calls, trip.tag), trip.passages))
+    }
+  }
+
+  // Every notice can be applied, and every read ends up on the books.
+  claim if succeeds { books.are_sound(result) }
+  claim if succeeds {
+    every reading: Read {
+      books.account_for(result, reading) == delivers(calls, reading)
+    }
+  }
+
+  var office = Assembler(roads, limit), notices = List<Notice>()
+  for done, call in calls {
+    invariant office.issued == notices and identical(office.roads, roads)
+    invariant every reading: Read { office.has_seen(reading) == delivers(calls[..done], reading) }
+
+    match call {
+      :receive(reading, arrived) => notices.append(office.receive(reading, arrived))
+      :advance(now) => notices.append(office.advance(now))
+    }
+  }
+
+  prove every trip: Trip {
+    office.calls_for(trip)
+      == (trip.has_own_id() and is_journey(roads, passages_in(calls, trip.tag), trip.passages))
+  } by {
+    trips.only_members_matter(
+      roads,
+      office.passages_of(trip.tag),
+      passages_in(calls, trip.tag),
+      trip.passages,
+    )
+  }
+
+  notices + office.finish()
+}
+
+// The same reads leave the same trips standing, with the same ids, whatever their order, their
+// lateness and their repeats, and whatever the limit.
+pub proof fn arrival_is_forgotten(
+  roads: Roads,
+  a: [Call],
+  a_limit: LatenessLimit,
+  b: [Call],
+  b_limit: LatenessLimit,
+  trip: Trip,
+) {
+  require every reading: Read { delivers(a, reading) == delivers(b, reading) }
+  claim if run(roads, a_limit, a) returns first and run(roads, b_limit, b) returns second {
+    books.stands(first, trip) == books.stands(second, trip)
+  }
+
+  trips.only_members_matter(
+    roads,
+    passages_in(a, trip.tag),
+    passages_in(b, trip.tag),
+    trip.passages,
+  )
+}
