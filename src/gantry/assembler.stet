@@ -61,6 +61,7 @@ pub unique type Assembler {
   claim books_agree(@issued, @timelines) and reads_agree(@issued, @timelines)
   claim every _, timeline in @timelines { timeline.follows(@roads) }
   claim are_watched(@timelines, @roads, @timers.items())
+  claim is_heap(@timers.items(), is_sooner)
   claim every method {
     identical(@roads, old @roads) and @lateness_limit == old @lateness_limit
   }
@@ -84,6 +85,37 @@ pub spec fn Assembler.passages_of(self, tag: Name) -> [Passage] {
 // Whether the rule for grouping makes this trip, id and all, out of the reads so far.
 pub spec fn Assembler.calls_for(self, trip: Trip) -> Bool {
   trip.has_own_id() and is_journey(@roads, @passages_of(trip.tag), trip.passages)
+}
+
+// Whether the reads so far call for this trip, and at `now`, no read within the limit could alter
+// it.
+pub spec fn Assembler.is_final(self, trip: Trip, now: Moment) -> Bool {
+  horizon = now.micros() - @lateness_limit.micros()
+  trip.has_own_id() and trips.is_final(@roads, @passages_of(trip.tag), trip.passages, horizon)
+}
+
+// Whether a trip has to be standing by `now`, given a final one, `closing`, that's the same trip or
+// a later one of its tag. It has to unless a standing trip reaches past the end of `closing`, since
+// the amendment that replaces that one has to wait for a later trip too.
+pub spec fn Assembler.is_due(self, trip: Trip, closing: Trip, now: Moment) -> Bool {
+  end = closing.passages.last() else return false
+  @calls_for(trip)
+    and @is_final(closing, now)
+    and trip.tag == closing.tag
+    and (trip.passages.last() is some(last) and last <= end)
+    and not any standing: Trip {
+      books.stands(@issued, standing)
+        and standing.tag == trip.tag
+        and trips.reaches_past(standing.passages, end)
+    }
+}
+
+// Whether all that's final at `now` has been issued.
+pub spec fn Assembler.is_up_to_date(self, now: Moment) -> Bool {
+  opaque
+  every trip: Trip, closing: Trip {
+    if @is_due(trip, closing, now) { books.stands(@issued, trip) }
+  }
 }
 
 // Whether no amendment is due, and no read within the limit could cause one. This holds at first,
@@ -115,7 +147,18 @@ pub fn Assembler.receive(edit self, reading: Read, arrived: Moment) -> List<Noti
     fails OutOfTurn {
   claim fails == (old @now is some(latest) and arrived < latest)
   claim if fails { identical(self, old self) }
-  claim if succeeds { @issued == old @issued + result }
+  claim if succeeds { @issued == old @issued + result and @now == arrived }
+
+  // A trip is issued as soon as it's final, and no sooner. It may have been final before this read.
+  claim if succeeds { @is_up_to_date(arrived) }
+  claim if succeeds {
+    every notice in result {
+      every trip in books.issued_by(notice.change) {
+        (old self).is_final(trip, arrived) or @is_final(trip, arrived)
+      }
+    }
+  }
+
   claim if succeeds {
     every notice in result { notice.change.is_believable(@roads) }
   }
@@ -146,12 +189,31 @@ pub fn Assembler.advance(edit self, now: Moment) -> List<Notice> {
   claim every reading: Read { @has_seen(reading) == (old self).has_seen(reading) }
   claim if (old self).is_undisturbed() { @is_undisturbed() and has_no_amendment(result) }
   claim @now == some(max(now, old @now else now))
+  claim every tag: Name { @passages_of(tag) == (old self).passages_of(tag) }
+
+  // A trip is issued as soon as it's final, and no sooner.
+  claim if @now == now {
+    @is_up_to_date(now)
+  } else {
+    result.is_empty() and identical(self, old self)
+  }
+
+  claim every notice in result {
+    every trip in books.issued_by(notice.change) {
+      (old self).is_final(trip, now) and @is_final(trip, now)
+    }
+  }
 
   if @now is some(latest) and now < latest { return [] }
 
   var notices = List<Notice>()
   while @timers.peek() is some(timer) and now - timer.wait.until > @lateness_limit {
     invariant @issued == old @issued + notices
+    invariant every tag: Name { @passages_of(tag) == (old self).passages_of(tag) }
+    invariant every notice in notices {
+      every trip in books.issued_by(notice.change) { (old self).is_final(trip, now) }
+    }
+
     invariant if (old self).is_undisturbed() {
       @is_safe_from(now.micros() - @lateness_limit.micros()) and has_no_amendment(notices)
     }
@@ -160,6 +222,7 @@ pub fn Assembler.advance(edit self, now: Moment) -> List<Notice> {
   }
 
   @now = now
+  proof nothing_is_overdue(self, now)
   notices
 }
 
@@ -213,6 +276,7 @@ fn Assembler.record(edit self, reading: Read) {
     }
   }
 
+  proof timers_are_ordered()
   tag = reading.tag
   edit timeline = @timelines.get_or_insert(tag, Timeline())
   spec before = timeline
@@ -229,6 +293,14 @@ fn Assembler.fire_timer(edit self) -> Notice? {
   claim @issued == old @issued + if result is some(notice) { [notice] } else { [] }
   claim every tag: Name { @passages_of(tag) == (old self).passages_of(tag) }
   claim if result is some(notice) { notice.change.is_believable(@roads) }
+  claim every now: Moment {
+    if result is some(notice)
+        and old @timers.peek() is some(timer)
+        and now - timer.wait.until > @lateness_limit {
+      every trip in books.issued_by(notice.change) { (old self).is_final(trip, now) }
+    }
+  }
+
   claim every reading: Read { @has_seen(reading) == (old self).has_seen(reading) }
   claim every horizon: Int {
     if (old self).is_safe_from(horizon)
@@ -238,6 +310,7 @@ fn Assembler.fire_timer(edit self) -> Notice? {
     }
   }
 
+  proof timers_are_ordered()
   timer = try @timers.pop(is_sooner)
   edit timeline = @timelines.get(timer.tag) else panic("a timer's tag has a timeline")
   outcome = timeline.settle(@roads, timer.tag, timer.wait)

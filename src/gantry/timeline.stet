@@ -5,10 +5,10 @@
 // *stretch*, and what's issued for one stretch never affects another. A stretch is normally one
 // trip. After a very late read, it's the standing trips that the read disturbed, together with the
 // trips that should replace them.
-part proofs/timeline, proofs/waits, proofs/journeys
+part proofs/timeline, proofs/waits, proofs/journeys, proofs/finality
 
 import ./roads { Name, Passage, Roads, deadline_is_unique }
-import ./trips { Trip, are_apart, drives_to, is_ascending, is_feasible, is_journey }
+import ./trips { Trip, are_apart, drives_to, is_ascending, is_feasible, is_final, is_journey }
 
 // What has been issued for a passage. A trip is *standing* from when it's issued until it's
 // replaced.
@@ -248,6 +248,15 @@ pub fn Timeline.settle(edit self, roads: Roads, tag: Name, wait: Wait) -> Revisi
 
   claim if (old self).follows(roads) { @follows(roads) }
 
+  // It issues only trips that are final once the wait is over.
+  claim if result is some(revision) {
+    every horizon: Int {
+      if wait.until.micros() < horizon {
+        every trip in revision.trips { is_final(roads, @passages, trip.passages, horizon) }
+      }
+    }
+  }
+
   // If the wait was the right one for a stretch, all of that stretch is now issued.
   claim is_spent(old self, self, roads, wait)
 
@@ -261,7 +270,8 @@ pub fn Timeline.settle(edit self, roads: Roads, tag: Name, wait: Wait) -> Revisi
 
   end = @position(wait.last) + 1
   if end > @passages.size or not @is_cut(roads, end) { return none }
-  if @wait_for_cut(roads, end).until > wait.until { return none }
+  deadline = @wait_for_cut(roads, end).until
+  if deadline > wait.until { return none }
 
   var start = end - 1
   while not @is_cut(roads, start) {
@@ -286,6 +296,16 @@ pub fn Timeline.settle(edit self, roads: Roads, tag: Name, wait: Wait) -> Revisi
   revision = Revision { replaces, trips: trips.group(roads, tag, @passages[start..end]) }
   proof settling_swaps_trips(before, self, roads, start, end, tag, revision)
   proof settling_spends_wait(before, self, roads, start, end, wait)
+  prove every horizon: Int {
+    if wait.until.micros() < horizon {
+      every trip in revision.trips { is_final(roads, @passages, trip.passages, horizon) }
+    }
+  } by {
+    prove every trip in revision.trips { is_final(roads, @passages, trip.passages, horizon) } by {
+      stretch_is_final(self, roads, start, end, deadline, trip.passages, horizon)
+    }
+  }
+
   revision
 }
 

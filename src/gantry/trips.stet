@@ -74,6 +74,21 @@ pub spec fn is_journey(roads: Roads, seen: [Passage], journey: [Passage]) -> Boo
   }
 }
 
+// The rule for finality. A journey is *final* if no read at or after `horizon`, in microseconds,
+// would alter it. Even a lone read waits until the horizon has passed its own time.
+pub spec fn is_final(roads: Roads, seen: [Passage], journey: [Passage], horizon: Int) -> Bool {
+  opaque
+  last = journey.last() else return false
+  is_journey(roads, seen, journey) and last.time.micros() < horizon and every new: Passage {
+    if new.time.micros() >= horizon { is_journey(roads, seen + [new], journey) }
+  }
+}
+
+// Whether a trip starts at or before `passage`, and ends after it.
+pub spec fn reaches_past(trip: [Passage], passage: Passage) -> Bool {
+  trip.size > 0 and trip[0] <= passage < trip[trip.size - 1]
+}
+
 // Whether no passage is in two of the trips, and so no trip is listed twice.
 pub spec fn are_apart(list: [Trip]) -> Bool {
   every i in 0..list.size {

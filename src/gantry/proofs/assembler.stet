@@ -213,3 +213,54 @@ proof fn books_are_complete(office: Assembler) {
     }
   }
 }
+
+proof fn timers_are_ordered() {
+  claim every a: Timer, b: Timer { not (is_sooner(a, b) and is_sooner(b, a)) }
+  claim every a: Timer, b: Timer, c: Timer {
+    not is_sooner(a, c) or is_sooner(a, b) or is_sooner(b, c)
+  }
+}
+
+proof fn nothing_is_overdue(office: Assembler, now: Moment) {
+  require not (office.timers.peek() is some(timer)
+    and now - timer.wait.until > office.lateness_limit)
+  claim office.is_up_to_date(now)
+
+  timers_are_ordered()
+  heap_root_is_minimum(office.timers.items(), is_sooner)
+  horizon = now.micros() - office.lateness_limit.micros()
+  prove every timer in office.timers.items() { timer.wait.until.micros() >= horizon }
+  prove every trip: Trip, closing: Trip {
+    if office.is_due(trip, closing, now) { books.stands(office.issued, trip) }
+  } by {
+    due_trip_stands(office, now, trip, closing)
+  }
+}
+
+proof fn due_trip_stands(office: Assembler, now: Moment, trip: Trip, closing: Trip) {
+  spec horizon = now.micros() - office.lateness_limit.micros()
+
+  require every timer in office.timers.items() { timer.wait.until.micros() >= horizon }
+  require office.is_due(trip, closing, now)
+
+  claim books.stands(office.issued, trip)
+
+  prove office.timelines.has(trip.tag)
+  known = office.timelines[trip.tag]
+  end = closing.passages[closing.passages.size - 1]
+  prove every issued: Passage { not known.reaches_past(end, issued) } by {
+    reading = Read { tag: trip.tag, gantry: issued.gantry, time: issued.time }
+    prove books.account_for(office.issued, reading) == known.is_issued(issued)
+    prove every standing: Trip {
+      if books.stands(office.issued, standing) and standing.tag == trip.tag {
+        known.holds(standing.passages)
+      }
+    }
+  }
+
+  waits = waits_of(office.timers.items(), trip.tag)
+  timeline.final_journeys_stand(
+    known, office.roads, waits, horizon, trip.passages, closing.passages,
+  )
+  prove holds(office.timelines, trip)
+}

@@ -64,6 +64,27 @@ pub proof fn journey_is_run(roads: Roads, passages: [Passage], journey: [Passage
   }
 }
 
+pub proof fn later_read_keeps_journey(
+  roads: Roads,
+  seen: [Passage],
+  journey: [Passage],
+  new: Passage,
+) {
+  require is_journey(roads, seen, journey), not journey.is_empty()
+
+  spec last = journey[journey.size - 1]
+
+  require last < new, not joins(roads, seen, last, new)
+
+  claim is_journey(roads, seen + [new], journey)
+
+  prove every from: Passage, to: Passage {
+    if joins(roads, seen + [new], from, to) { joins(roads, seen, from, to) }
+  }
+
+  prove journey[0] <= last
+}
+
 // The rule takes no notice of order or of repeats.
 pub proof fn only_members_matter(roads: Roads, a: [Passage], b: [Passage], journey: [Passage]) {
   require every passage: Passage { a.has(passage) == b.has(passage) }

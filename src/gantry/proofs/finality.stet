@@ -1,0 +1,160 @@
+// Lemmas that a stretch's wait is over exactly when its trips are final.
+part of timeline
+
+// Whether no read at or after `horizon` could land before position `end` and alter what ends there.
+spec fn is_closed(roads: Roads, passages: [Passage], end: Int, horizon: Int) -> Bool {
+  0 < end <= passages.size and passages[end - 1].time.micros() < horizon and every new: Passage {
+    if roads.extends(passages[end - 1], passages.get(end), new) { new.time.micros() < horizon }
+  }
+}
+
+proof fn closed_run_is_final(
+  roads: Roads,
+  passages: [Passage],
+  start: Int,
+  end: Int,
+  horizon: Int,
+) {
+  require is_ascending(passages), trips.is_run(roads, passages, start, end)
+  require is_closed(roads, passages, end, horizon)
+  claim is_final(roads, passages, passages[start..end], horizon)
+
+  run = passages[start..end]
+  trips.run_is_journey(roads, passages, start, end)
+  prove every new: Passage {
+    if new.time.micros() >= horizon { is_journey(roads, passages + [new], run) }
+  } by {
+    prove not trips.joins(roads, passages, passages[end - 1], new)
+    trips.later_read_keeps_journey(roads, passages, run, new)
+  }
+}
+
+proof fn final_run_is_closed(
+  roads: Roads,
+  passages: [Passage],
+  start: Int,
+  end: Int,
+  horizon: Int,
+) {
+  require is_ascending(passages), 0 <= start < end <= passages.size
+  require is_final(roads, passages, passages[start..end], horizon)
+  claim is_closed(roads, passages, end, horizon)
+
+  last = passages[end - 1]
+  prove every new: Passage {
+    if roads.extends(last, passages.get(end), new) { new.time.micros() < horizon }
+  } by {
+    prove trips.joins(roads, passages + [new], last, new) and (passages + [new]).has(new)
+    prove not is_journey(roads, passages + [new], passages[start..end])
+  }
+}
+
+// No sooner: each trip of a stretch is final once the stretch's wait is over.
+proof fn stretch_is_final(
+  timeline: Timeline,
+  roads: Roads,
+  start: Int,
+  end: Int,
+  until: Moment,
+  trip: [Passage],
+  horizon: Int,
+) {
+  spec passages = timeline.passages
+
+  require 0 <= start < end <= passages.size
+  require not drives_to(roads, passages, start), not drives_to(roads, passages, end)
+  require is_journey(roads, passages[start..end], trip)
+  require roads.is_deadline(passages[end - 1], passages.get(end), until), until.micros() < horizon
+
+  claim is_final(roads, passages, trip, horizon)
+
+  stretch = passages[start..end]
+  trips.journey_is_run(roads, stretch, trip)
+  from = start + trips.start_of(stretch, trip)
+  prove trip == passages[from..from + trip.size]
+  prove every i in start..=end {
+    drives_to(roads, passages, i) == drives_to(roads, stretch, i - start)
+  }
+
+  prove is_closed(roads, passages, end, horizon)
+  closed_run_is_final(roads, passages, from, from + trip.size, horizon)
+}
+
+// The first position from `at` on that's issued.
+spec fn Timeline.next_issued(self, at: Int) -> Int {
+  claim if bridged(@marks, at) {
+    at <= result < @marks.size
+      and @marks[result].is_issued
+      and every i in at..=result { bridged(@marks, i) }
+  }
+
+  decreases @marks.size - at
+
+  if not bridged(@marks, at) or @marks[at].is_issued { at } else { @next_issued(at + 1) }
+}
+
+// Whether the standing trip of some issued passage reaches across the gap after `last`.
+pub spec fn Timeline.reaches_past(self, last: Passage, issued: Passage) -> Bool {
+  @is_issued(issued) and every trip: List<Passage> {
+    if @holds(trip) and trip.has(issued) { trips.reaches_past(trip, last) }
+  }
+}
+
+// As soon as it can be: if no wait is over, every journey stands, up to the end of any final one
+// that no standing trip reaches past.
+pub proof fn final_journeys_stand(
+  timeline: Timeline,
+  roads: Roads,
+  waits: [Wait],
+  horizon: Int,
+  trip: [Passage],
+  closing: [Passage],
+) {
+  spec passages = timeline.passages
+
+  require timeline.follows(roads), timeline.is_watched_by(roads, waits)
+  require every wait in waits { wait.until.micros() >= horizon }
+  require is_journey(roads, passages, trip), is_final(roads, passages, closing, horizon)
+  require not trip.is_empty(),
+    not closing.is_empty(),
+    trip[trip.size - 1] <= closing[closing.size - 1]
+  require every issued: Passage { not timeline.reaches_past(closing[closing.size - 1], issued) }
+
+  claim timeline.holds(trip)
+
+  trips.journey_is_run(roads, passages, closing)
+  end = trips.start_of(passages, closing) + closing.size
+  final_run_is_closed(roads, passages, end - closing.size, end, horizon)
+  prove closing[closing.size - 1] == passages[end - 1]
+  if bridged(timeline.marks, end) { bridge_has_a_trip(timeline, end) }
+  prove timeline.is_cut(roads, end)
+  prove every i in 0..end { timeline.marks[i].is_issued } by {
+    prove timeline.end_of(roads, i) <= end
+    prove is_closed(roads, passages, timeline.end_of(roads, i), horizon)
+    prove not timeline.has_wait_at(roads, timeline.end_of(roads, i), waits)
+  }
+
+  trips.journey_is_run(roads, passages, trip)
+  start = trips.start_of(passages, trip)
+  prove trip[trip.size - 1] == passages[start + trip.size - 1]
+  prove start + trip.size <= end
+  issued_run_stands(timeline, roads, start, start + trip.size)
+}
+
+proof fn bridge_has_a_trip(timeline: Timeline, at: Int) {
+  require bridged(timeline.marks, at)
+  claim timeline.reaches_past(
+    timeline.passages[at - 1],
+    timeline.passages[timeline.next_issued(at)],
+  )
+
+  issued = timeline.passages[timeline.next_issued(at)]
+  prove every trip: List<Passage> {
+    if timeline.holds(trip) and trip.has(issued) {
+      trips.reaches_past(trip, timeline.passages[at - 1])
+    }
+  } by {
+    prove timeline.is_issued(trip[0]) and trip[0] <= issued <= trip[trip.size - 1]
+    prove trip[0] <= timeline.passages[at - 1]
+  }
+}
