@@ -204,11 +204,18 @@ pub fn Assembler.advance(edit self, now: Moment) -> List<Notice> {
     }
   }
 
+  // Being told the same time again does nothing.
+  claim if @now == now { not @has_timer_due(now) }
+  claim if old @now == now and not (old self).has_timer_due(now) {
+    result.is_empty() and identical(self, old self)
+  }
+
   if @now is some(latest) and now < latest { return [] }
 
   var notices = List<Notice>()
   while @timers.peek() is some(timer) and now - timer.wait.until > @lateness_limit {
     invariant @issued == old @issued + notices
+    invariant (old self).has_timer_due(now) or (notices.is_empty() and identical(self, old self))
     invariant every tag: Name { @passages_of(tag) == (old self).passages_of(tag) }
     invariant every notice in notices {
       every trip in books.issued_by(notice.change) { (old self).is_final(trip, now) }

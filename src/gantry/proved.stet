@@ -93,3 +93,17 @@ pub proof fn arrival_is_forgotten(
     trip.passages,
   )
 }
+
+// A duplicate only moves the clock on. An assembler that's given one returns the same notices as
+// its twin that's just told the time, and nothing can tell the two apart afterward.
+pub fn duplicate_changes_nothing(
+  edit office: Assembler,
+  edit twin: Assembler,
+  reading: Read,
+  arrived: Moment,
+) -> Bool fails OutOfTurn {
+  proved require identical(office, twin) and office.has_seen(reading)
+  claim if succeeds { result and identical(office, twin) }
+
+  office.receive(reading, arrived) == twin.advance(arrived)
+}

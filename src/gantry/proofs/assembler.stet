@@ -221,9 +221,12 @@ proof fn timers_are_ordered() {
   }
 }
 
+spec fn Assembler.has_timer_due(self, now: Moment) -> Bool {
+  @timers.peek() is some(timer) and now - timer.wait.until > @lateness_limit
+}
+
 proof fn nothing_is_overdue(office: Assembler, now: Moment) {
-  require not (office.timers.peek() is some(timer)
-    and now - timer.wait.until > office.lateness_limit)
+  require not office.has_timer_due(now)
   claim office.is_up_to_date(now)
 
   timers_are_ordered()
