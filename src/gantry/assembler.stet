@@ -87,6 +87,12 @@ pub spec fn Assembler.calls_for(self, trip: Trip) -> Bool {
   trip.has_own_id() and is_journey(@roads, @passages_of(trip.tag), trip.passages)
 }
 
+// Whether the reads so far call for all that a change issues, and for nothing that it replaces.
+pub spec fn Assembler.justifies(self, change: Change) -> Bool {
+  (every trip in books.issued_by(change) { @calls_for(trip) })
+    and every trip in books.replaced_by(change) { not @calls_for(trip) }
+}
+
 // Whether the reads so far call for this trip, and at `now`, no read within the limit could alter
 // it.
 pub spec fn Assembler.is_final(self, trip: Trip, now: Moment) -> Bool {
@@ -149,6 +155,12 @@ pub fn Assembler.receive(edit self, reading: Read, arrived: Moment) -> List<Noti
   claim if fails { identical(self, old self) }
   claim if succeeds { @issued == old @issued + result and @now == arrived }
 
+  claim if succeeds {
+    every notice in result {
+      (old self).justifies(notice.change) or @justifies(notice.change)
+    }
+  }
+
   // A trip is issued as soon as it's final, and no sooner. It may have been final before this read.
   claim if succeeds { @is_up_to_date(arrived) }
   claim if succeeds {
@@ -188,6 +200,10 @@ pub fn Assembler.advance(edit self, now: Moment) -> List<Notice> {
   claim every notice in result { notice.change.is_believable(@roads) }
   claim every reading: Read { @has_seen(reading) == (old self).has_seen(reading) }
   claim if (old self).is_undisturbed() { @is_undisturbed() and has_no_amendment(result) }
+  claim every notice in result {
+    (old self).justifies(notice.change) and @justifies(notice.change)
+  }
+
   claim @now == some(max(now, old @now else now))
   claim every tag: Name { @passages_of(tag) == (old self).passages_of(tag) }
 
@@ -215,6 +231,7 @@ pub fn Assembler.advance(edit self, now: Moment) -> List<Notice> {
   var notices = List<Notice>()
   while @timers.peek() is some(timer) and now - timer.wait.until > @lateness_limit {
     invariant @issued == old @issued + notices
+    invariant every notice in notices { (old self).justifies(notice.change) }
     invariant (old self).has_timer_due(now) or (notices.is_empty() and identical(self, old self))
     invariant every tag: Name { @passages_of(tag) == (old self).passages_of(tag) }
     invariant every notice in notices {
@@ -236,6 +253,7 @@ pub fn Assembler.advance(edit self, now: Moment) -> List<Notice> {
 // Returns all that's still open, as it would be issued if no more reads came.
 pub fn Assembler.finish(take self) -> List<Notice> {
   claim books.are_sound(old @issued + result)
+  claim every notice in result { (old self).justifies(notice.change) }
 
   // The trips that stand in the end are the grouping of the reads, however those arrived.
   claim every trip: Trip {
@@ -253,6 +271,7 @@ pub fn Assembler.finish(take self) -> List<Notice> {
   var assembler = self, notices = List<Notice>()
   while not assembler.timers.is_empty() {
     invariant assembler.issued == old @issued + notices
+    invariant every notice in notices { (old self).justifies(notice.change) }
     invariant every tag: Name { assembler.passages_of(tag) == (old self).passages_of(tag) }
     invariant every reading: Read { assembler.has_seen(reading) == (old self).has_seen(reading) }
 
@@ -300,6 +319,7 @@ fn Assembler.fire_timer(edit self) -> Notice? {
   claim @issued == old @issued + if result is some(notice) { [notice] } else { [] }
   claim every tag: Name { @passages_of(tag) == (old self).passages_of(tag) }
   claim if result is some(notice) { notice.change.is_believable(@roads) }
+  claim if result is some(notice) { (old self).justifies(notice.change) }
   claim every now: Moment {
     if result is some(notice)
         and old @timers.peek() is some(timer)

@@ -248,6 +248,12 @@ pub fn Timeline.settle(edit self, roads: Roads, tag: Name, wait: Wait) -> Revisi
 
   claim if (old self).follows(roads) { @follows(roads) }
 
+  // It issues only trips that are right, and replaces only trips that have become wrong.
+  claim if result is some(revision) {
+    (every trip in revision.trips { is_journey(roads, @passages, trip.passages) })
+      and every trip in revision.replaces { not is_journey(roads, @passages, trip.passages) }
+  }
+
   // It issues only trips that are final once the wait is over.
   claim if result is some(revision) {
     every horizon: Int {
@@ -275,6 +281,7 @@ pub fn Timeline.settle(edit self, roads: Roads, tag: Name, wait: Wait) -> Revisi
 
   var start = end - 1
   while not @is_cut(roads, start) {
+    invariant every i in (start + 1)..end { not @is_cut(roads, i) }
     invariant every horizon: Int {
       if @is_safe_from(roads, horizon) {
         every i in start..end { @marks[i].is_issued == @marks[end - 1].is_issued }
@@ -288,6 +295,7 @@ pub fn Timeline.settle(edit self, roads: Roads, tag: Name, wait: Wait) -> Revisi
 
   spec before = self
   replaces = @standing_trips(tag, start, end)
+  proof replaced_trips_are_wrong(self, roads, start, end, replaces)
   for i in start..end {
     is_bridged = i > start and roads.can_drive(@passages[i - 1], @passages[i])
     @marks[i] = Mark { is_issued: true, is_bridged }
@@ -296,16 +304,7 @@ pub fn Timeline.settle(edit self, roads: Roads, tag: Name, wait: Wait) -> Revisi
   revision = Revision { replaces, trips: trips.group(roads, tag, @passages[start..end]) }
   proof settling_swaps_trips(before, self, roads, start, end, tag, revision)
   proof settling_spends_wait(before, self, roads, start, end, wait)
-  prove every horizon: Int {
-    if wait.until.micros() < horizon {
-      every trip in revision.trips { is_final(roads, @passages, trip.passages, horizon) }
-    }
-  } by {
-    prove every trip in revision.trips { is_final(roads, @passages, trip.passages, horizon) } by {
-      stretch_is_final(self, roads, start, end, deadline, trip.passages, horizon)
-    }
-  }
-
+  proof new_trips_are_final(self, roads, start, end, deadline, revision.trips)
   revision
 }
 

@@ -80,6 +80,43 @@ proof fn stretch_is_final(
   closed_run_is_final(roads, passages, from, from + trip.size, horizon)
 }
 
+proof fn new_trips_are_final(
+  timeline: Timeline,
+  roads: Roads,
+  start: Int,
+  end: Int,
+  until: Moment,
+  list: [Trip],
+) {
+  spec passages = timeline.passages
+
+  require 0 <= start < end <= passages.size
+  require not drives_to(roads, passages, start), not drives_to(roads, passages, end)
+  require every trip in list { is_journey(roads, passages[start..end], trip.passages) }
+  require roads.is_deadline(passages[end - 1], passages.get(end), until)
+
+  claim every trip in list { is_journey(roads, passages, trip.passages) }
+  claim every horizon: Int {
+    if until.micros() < horizon {
+      every trip in list { is_final(roads, passages, trip.passages, horizon) }
+    }
+  }
+
+  prove every trip in list { is_journey(roads, passages, trip.passages) } by {
+    stretch_is_final(timeline, roads, start, end, until, trip.passages, until.micros() + 1)
+  }
+
+  prove every horizon: Int {
+    if until.micros() < horizon {
+      every trip in list { is_final(roads, passages, trip.passages, horizon) }
+    }
+  } by {
+    prove every trip in list { is_final(roads, passages, trip.passages, horizon) } by {
+      stretch_is_final(timeline, roads, start, end, until, trip.passages, horizon)
+    }
+  }
+}
+
 // The first position from `at` on that's issued.
 spec fn Timeline.next_issued(self, at: Int) -> Int {
   claim if bridged(@marks, at) {

@@ -60,3 +60,54 @@ pub proof fn journeys_stand_at_last(timeline: Timeline, roads: Roads, trip: [Pas
     issued_run_stands(timeline, roads, start, start + trip.size)
   }
 }
+
+// If a standing trip is still a journey, it's a whole stretch, which has nothing left to issue.
+proof fn right_trip_is_left_alone(
+  timeline: Timeline,
+  roads: Roads,
+  start: Int,
+  end: Int,
+  trip: [Passage],
+) {
+  spec passages = timeline.passages
+
+  require 0 <= start < end <= passages.size
+  require every i in (start + 1)..end { not timeline.is_cut(roads, i) }
+  require any i in start..end { not timeline.marks[i].is_issued }
+  require timeline.holds(trip), not trip.is_empty(), timeline.is_issued_in(start, end, trip[0])
+
+  claim not is_journey(roads, passages, trip)
+
+  if is_journey(roads, passages, trip) {
+    trips.journey_is_run(roads, passages, trip)
+    from = trips.start_of(passages, trip)
+    to = from + trip.size
+    prove trip[0] == passages[from] and trip[trip.size - 1] == passages[to - 1]
+    prove timeline.is_cut(roads, from) and timeline.is_cut(roads, to)
+    prove from == start and end <= to
+    prove every i in from..to { trip.has(passages[i]) and timeline.marks[i].is_issued }
+  }
+}
+
+proof fn replaced_trips_are_wrong(
+  timeline: Timeline,
+  roads: Roads,
+  start: Int,
+  end: Int,
+  replaced: [Trip],
+) {
+  require 0 <= start < end <= timeline.passages.size
+  require every i in (start + 1)..end { not timeline.is_cut(roads, i) }
+  require any i in start..end { not timeline.marks[i].is_issued }
+  require every trip in replaced { timeline.holds(trip.passages) }
+  require every passage: Passage {
+    covers(replaced, passage) == timeline.is_issued_in(start, end, passage)
+  }
+
+  claim every trip in replaced { not is_journey(roads, timeline.passages, trip.passages) }
+
+  prove every trip in replaced { not is_journey(roads, timeline.passages, trip.passages) } by {
+    prove not trip.passages.is_empty() and covers(replaced, trip.passages[0])
+    right_trip_is_left_alone(timeline, roads, start, end, trip.passages)
+  }
+}
