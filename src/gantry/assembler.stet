@@ -61,6 +61,7 @@ pub unique type Assembler {
   claim books_agree(@issued, @timelines) and reads_agree(@issued, @timelines)
   claim every _, timeline in @timelines { timeline.follows(@roads) }
   claim are_watched(@timelines, @roads, @timers.items())
+  claim every timer in @timers.items() { @timelines.has(timer.tag) }
   claim is_heap(@timers.items(), is_sooner)
   claim every method {
     identical(@roads, old @roads) and @lateness_limit == old @lateness_limit
@@ -142,7 +143,7 @@ pub spec fn has_no_amendment(notices: [Notice]) -> Bool {
 pub fn Assembler.new(take roads: Roads, lateness_limit: LatenessLimit) -> Assembler {
   claim identical(result.roads, old roads) and result.lateness_limit == lateness_limit
   claim result.is_undisturbed() and every reading: Read { not result.has_seen(reading) }
-  claim result.issued.is_empty()
+  claim result.issued.is_empty() and result.now is none
 
   Assembler { roads, lateness_limit }
 }
@@ -151,6 +152,8 @@ pub fn Assembler.new(take roads: Roads, lateness_limit: LatenessLimit) -> Assemb
 // have to be given in order of arrival. A failure changes nothing.
 pub fn Assembler.receive(edit self, reading: Read, arrived: Moment) -> List<Notice>
     fails OutOfTurn {
+  claim never panics
+  claim terminates
   claim fails == (old @now is some(latest) and arrived < latest)
   claim if fails { identical(self, old self) }
   claim if succeeds { @issued == old @issued + result and @now == arrived }
@@ -196,6 +199,8 @@ pub fn Assembler.receive(edit self, reading: Read, arrived: Moment) -> List<Noti
 
 // Moves the clock on, and returns what that makes final. An earlier time does nothing.
 pub fn Assembler.advance(edit self, now: Moment) -> List<Notice> {
+  claim never panics
+  claim terminates
   claim @issued == old @issued + result
   claim every notice in result { notice.change.is_believable(@roads) }
   claim every reading: Read { @has_seen(reading) == (old self).has_seen(reading) }
@@ -230,6 +235,7 @@ pub fn Assembler.advance(edit self, now: Moment) -> List<Notice> {
 
   var notices = List<Notice>()
   while @timers.peek() is some(timer) and now - timer.wait.until > @lateness_limit {
+    decreases @timers.size
     invariant @issued == old @issued + notices
     invariant every notice in notices { (old self).justifies(notice.change) }
     invariant (old self).has_timer_due(now) or (notices.is_empty() and identical(self, old self))
@@ -252,6 +258,8 @@ pub fn Assembler.advance(edit self, now: Moment) -> List<Notice> {
 
 // Returns all that's still open, as it would be issued if no more reads came.
 pub fn Assembler.finish(take self) -> List<Notice> {
+  claim never panics
+  claim terminates
   claim books.are_sound(old @issued + result)
   claim every notice in result { (old self).justifies(notice.change) }
 
@@ -270,6 +278,7 @@ pub fn Assembler.finish(take self) -> List<Notice> {
 
   var assembler = self, notices = List<Notice>()
   while not assembler.timers.is_empty() {
+    decreases assembler.timers.size
     invariant assembler.issued == old @issued + notices
     invariant every notice in notices { (old self).justifies(notice.change) }
     invariant every tag: Name { assembler.passages_of(tag) == (old self).passages_of(tag) }
@@ -316,6 +325,7 @@ fn Assembler.record(edit self, reading: Read) {
 
 // Removes the first timer, and settles its stretch.
 fn Assembler.fire_timer(edit self) -> Notice? {
+  claim @timers.size == max(old @timers.size - 1, 0)
   claim @issued == old @issued + if result is some(notice) { [notice] } else { [] }
   claim every tag: Name { @passages_of(tag) == (old self).passages_of(tag) }
   claim if result is some(notice) { notice.change.is_believable(@roads) }

@@ -27,8 +27,26 @@ spec fn passages_in(calls: [Call], tag: Name) -> [Passage] {
   }
 }
 
+spec fn time_of(call: Call) -> Moment {
+  match call {
+    :receive(_, arrived) => arrived
+    :advance(now) => now
+  }
+}
+
+// Whether no read is said to arrive before the time of an earlier call.
+pub spec fn are_in_turn(calls: [Call]) -> Bool {
+  every i, call in calls {
+    call is :advance(_) or every j in 0..i { time_of(calls[j]) <= time_of(call) }
+  }
+}
+
 // Makes any series of calls, and returns all the notices.
 pub fn run(roads: Roads, limit: LatenessLimit, calls: [Call]) -> List<Notice> fails OutOfTurn {
+  claim never panics
+  claim terminates
+  claim if are_in_turn(calls) { succeeds }
+
   // The trips that stand in the end are the journeys among the reads, each with its own id.
   claim if succeeds {
     every trip: Trip {
@@ -47,6 +65,10 @@ pub fn run(roads: Roads, limit: LatenessLimit, calls: [Call]) -> List<Notice> fa
 
   var office = Assembler(roads, limit), notices = List<Notice>()
   for done, call in calls {
+    invariant if office.now is some(now) {
+      any j in 0..done { time_of(calls[j]) == now }
+    }
+
     invariant office.issued == notices and identical(office.roads, roads)
     invariant every reading: Read { office.has_seen(reading) == delivers(calls[..done], reading) }
 

@@ -248,6 +248,9 @@ pub fn Timeline.settle(edit self, roads: Roads, tag: Name, wait: Wait) -> Revisi
 
   claim if (old self).follows(roads) { @follows(roads) }
 
+  // Only a standing trip holds several trips together in one stretch.
+  claim if result is some(revision) and revision.replaces.is_empty() { revision.trips.size == 1 }
+
   // It issues only trips that are right, and replaces only trips that have become wrong.
   claim if result is some(revision) {
     (every trip in revision.trips { is_journey(roads, @passages, trip.passages) })
@@ -304,6 +307,7 @@ pub fn Timeline.settle(edit self, roads: Roads, tag: Name, wait: Wait) -> Revisi
   revision = Revision { replaces, trips: trips.group(roads, tag, @passages[start..end]) }
   proof settling_swaps_trips(before, self, roads, start, end, tag, revision)
   proof settling_spends_wait(before, self, roads, start, end, wait)
+  proof new_stretch_is_one_trip(before, roads, start, end, revision)
   proof new_trips_are_final(self, roads, start, end, deadline, revision.trips)
   revision
 }

@@ -29,6 +29,9 @@ pub fn Trip.is_unmatched(self) -> Bool { @passages.size == 1 }
 // Billing keeps these ids, so what's hashed must never change. Each name follows its size, so that
 // no two trips have the same text.
 fn trip_id(tag: Str, passages: [Passage]) -> Text {
+  claim never panics
+  claim terminates
+
   var text = "{tag.size}:{tag}"
   for passage in passages {
     text.add(" {passage.time.micros()} {passage.gantry.size}:{passage.gantry}")

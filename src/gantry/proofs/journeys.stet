@@ -111,3 +111,42 @@ proof fn replaced_trips_are_wrong(
     right_trip_is_left_alone(timeline, roads, start, end, trip.passages)
   }
 }
+
+proof fn new_stretch_is_one_trip(
+  timeline: Timeline,
+  roads: Roads,
+  start: Int,
+  end: Int,
+  revision: Revision,
+) {
+  require 0 <= start < end <= timeline.passages.size, not bridged(timeline.marks, start)
+
+  spec stretch = timeline.passages[start..end]
+
+  require every i in (start + 1)..end { not timeline.is_cut(roads, i) }
+  require every passage: Passage {
+    covers(revision.replaces, passage) == timeline.is_issued_in(start, end, passage)
+  }
+
+  require are_apart(revision.trips), not revision.trips.is_empty()
+  require every trip in revision.trips { is_journey(roads, stretch, trip.passages) }
+
+  claim if revision.replaces.is_empty() { revision.trips.size == 1 }
+
+  if revision.replaces.is_empty() {
+    prove every i in start..end {
+      not covers(revision.replaces, timeline.passages[i]) and not timeline.marks[i].is_issued
+    }
+
+    prove every i in start..end { not bridged(timeline.marks, i) }
+    prove every i in 1..stretch.size { drives_to(roads, stretch, i) }
+    prove every trip in revision.trips { trip.passages.has(stretch[0]) } by {
+      trips.journey_is_run(roads, stretch, trip.passages)
+    }
+
+    if revision.trips.size > 1 {
+      prove revision.trips[0].passages.has(stretch[0])
+        and revision.trips[1].passages.has(stretch[0])
+    }
+  }
+}
