@@ -1,6 +1,6 @@
 // Claims about a whole run of the assembler, from `new` to `finish`. Nothing calls this code. It
 // makes the real calls, so that the prover can follow them.
-import ./assembler { Assembler, LatenessLimit, Notice, OutOfTurn, Read }
+import ./assembler { Assembler, LatenessLimit, Notice, OutOfTurn, Read, has_no_amendment }
 import ./books
 import ./roads { Name, Passage, Roads }
 import ./trips { Trip, is_journey }
@@ -41,6 +41,12 @@ pub spec fn are_in_turn(calls: [Call]) -> Bool {
   }
 }
 
+pub spec fn are_within(calls: [Call], limit: Duration) -> Bool {
+  every call in calls {
+    if call is :receive(reading, arrived) { arrived - reading.time <= limit }
+  }
+}
+
 // Makes any series of calls, and returns all the notices.
 pub fn run(roads: Roads, limit: LatenessLimit, calls: [Call]) -> List<Notice> fails OutOfTurn {
   claim never panics
@@ -54,6 +60,9 @@ pub fn run(roads: Roads, limit: LatenessLimit, calls: [Call]) -> List<Notice> fa
         == (trip.has_own_id() and is_journey(roads, passages_in(calls, trip.tag), trip.passages))
     }
   }
+
+  // If every read is within the limit, those trips are all that was ever issued.
+  claim if succeeds and are_within(calls, limit) { has_no_amendment(result) }
 
   // Every notice can be applied, and every read ends up on the books.
   claim if succeeds { books.are_sound(result) }
@@ -70,6 +79,8 @@ pub fn run(roads: Roads, limit: LatenessLimit, calls: [Call]) -> List<Notice> fa
     }
 
     invariant office.issued == notices and identical(office.roads, roads)
+    invariant office.lateness_limit == limit
+    invariant if are_within(calls, limit) { office.is_undisturbed() and has_no_amendment(notices) }
     invariant every reading: Read { office.has_seen(reading) == delivers(calls[..done], reading) }
 
     match call {
@@ -125,6 +136,7 @@ pub fn duplicate_changes_nothing(
   arrived: Moment,
 ) -> Bool fails OutOfTurn {
   proved require identical(office, twin) and office.has_seen(reading)
+  claim fails == (old office.now is some(latest) and arrived < latest)
   claim if succeeds { result and identical(office, twin) }
 
   office.receive(reading, arrived) == twin.advance(arrived)

@@ -46,18 +46,17 @@ pub fn Roads.new(links: [Link]) -> Roads fails BadLink {
     }
   }
 
-  // A table is refused only for a bad row.
-  claim if fails {
-    any link in links {
-      not (0s <= link.shortest <= link.longest) or any other in links {
-        other.from == link.from and other.to == link.to and other != link
-      }
+  // A table is refused exactly if it has a bad row.
+  claim fails == any link in links {
+    not (0s <= link.shortest <= link.longest) or any other in links {
+      other.from == link.from and other.to == link.to and other != link
     }
   }
 
   var roads = Roads {}
   for done, link in links {
     invariant every row in links[..done] { roads.link(row.from, row.to) == some(row) }
+    invariant every row in links[..done] { 0s <= row.shortest <= row.longest }
     invariant every from: Name, to: Name {
       if roads.link(from, to) is some(row) {
         row.from == from and row.to == to and links[..done].has(row)
