@@ -184,6 +184,19 @@ pub fn Assembler.receive(edit self, reading: Read, arrived: Moment) -> List<Noti
     }
   }
 
+  // Only a read of its own tag, from beyond the limit, can disturb a final trip. That's so however
+  // late other reads have been.
+  claim every trip: Trip, then: Moment {
+    if succeeds
+        and (old self).is_final(trip, then)
+        and then <= arrived
+        and (reading.tag != trip.tag or arrived - reading.time <= @lateness_limit) {
+      @is_final(trip, arrived)
+    }
+  } by {
+    final_trip_is_kept(old self, self, reading, arrived, trip, then)
+  }
+
   claim if succeeds and (old self).is_undisturbed() and arrived - reading.time <= @lateness_limit {
     @is_undisturbed() and has_no_amendment(result)
   }

@@ -267,3 +267,31 @@ proof fn due_trip_stands(office: Assembler, now: Moment, trip: Trip, closing: Tr
   )
   prove holds(office.timelines, trip)
 }
+
+proof fn final_trip_is_kept(
+  was: Assembler,
+  office: Assembler,
+  reading: Read,
+  arrived: Moment,
+  trip: Trip,
+  then: Moment,
+) {
+  require identical(office.roads, was.roads), office.lateness_limit == was.lateness_limit
+  require every other: Read {
+    office.has_seen(other) == (other == reading or was.has_seen(other))
+  }
+
+  require was.is_final(trip, then), then <= arrived
+  require reading.tag != trip.tag or arrived - reading.time <= was.lateness_limit
+  claim office.is_final(trip, arrived)
+
+  limit = was.lateness_limit.micros()
+  trips.final_stays_final(
+    was.roads,
+    was.passages_of(trip.tag),
+    office.passages_of(trip.tag),
+    trip.passages,
+    then.micros() - limit,
+    arrived.micros() - limit,
+  )
+}

@@ -92,3 +92,54 @@ pub proof fn only_members_matter(roads: Roads, a: [Passage], b: [Passage], journ
 
   prove every from: Passage, to: Passage { joins(roads, a, from, to) == joins(roads, b, from, to) }
 }
+
+// A final journey stays final as the horizon moves on, whatever arrives from beyond the horizon.
+pub proof fn final_stays_final(
+  roads: Roads,
+  seen: [Passage],
+  more: [Passage],
+  journey: [Passage],
+  horizon: Int,
+  later: Int,
+) {
+  require is_final(roads, seen, journey, horizon), horizon <= later
+  require every passage in seen { more.has(passage) }
+  require every passage in more { seen.has(passage) or passage.time.micros() >= horizon }
+  claim is_final(roads, more, journey, later)
+
+  later_reads_keep_journey(roads, seen, more, journey, horizon)
+  prove every new: Passage {
+    if new.time.micros() >= later { is_journey(roads, more + [new], journey) }
+  } by {
+    later_reads_keep_journey(roads, seen, more + [new], journey, horizon)
+  }
+}
+
+proof fn later_reads_keep_journey(
+  roads: Roads,
+  seen: [Passage],
+  more: [Passage],
+  journey: [Passage],
+  horizon: Int,
+) {
+  require is_final(roads, seen, journey, horizon)
+  require every passage in seen { more.has(passage) }
+  require every passage in more { seen.has(passage) or passage.time.micros() >= horizon }
+  claim is_journey(roads, more, journey)
+
+  prove is_journey(roads, seen, journey) and not journey.is_empty()
+
+  last = journey[journey.size - 1]
+  prove journey[0] <= last
+  prove every from: Passage, to: Passage {
+    if joins(roads, more, from, to) { joins(roads, seen, from, to) }
+  }
+
+  prove every new in more { not joins(roads, more, last, new) } by {
+    if not seen.has(new) {
+      prove is_journey(roads, seen + [new], journey) and (seen + [new]).has(new)
+      prove not joins(roads, seen + [new], last, new)
+      prove not joins(roads, seen, last, new)
+    }
+  }
+}
