@@ -1,3 +1,4 @@
+import random
 import ./samples { highway, second }
 
 fn start() -> Assembler { Assembler(highway(), lateness_limit: 1000s) }
@@ -68,6 +69,25 @@ test "a read from a gantry whose clock is ahead waits for its own time" {
   var assembler = start()
   expect assembler.see("E", 9000, arrived: 0) + assembler.see("D", 8900, arrived: 9900) == ""
   expect summary(assembler.finish()) == "DE"
+}
+
+test "trips that become final together come in order of tag and time, however they arrived" (
+  seed: u64,
+) {
+  var rng = random.new(seed), reads = List<(Name, Name)>()
+  for tag in ["bus", "car", "van"] {
+    for gantry in ["X", "Y", "Z"] { reads.push((tag, gantry)) }
+  }
+
+  var assembler = start(), shuffled = copy reads
+  rng.shuffle(edit shuffled)
+  for (tag, gantry) in shuffled { expect assembler.see(gantry, 0, arrived: 0, tag: tag) == "" }
+  issued = assembler.finish().map(notice => match notice.change {
+    :final(trip) => "{trip.tag} {route(trip)}"
+    :amendment(_) => "amendment"
+  })
+
+  expect issued == reads.map(((tag, gantry)) => "{tag} {gantry}")
 }
 
 test "the clock never goes back" {

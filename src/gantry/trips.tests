@@ -26,6 +26,13 @@ test "an id is the start of the SHA-256 hash of the trip's text" {
   expect Trip("car", [at("A", 0), at("B", 100)]).id == "d484007975b3e7bd241df55adeca2fbf"
 }
 
+test "an id keeps a name's case, counts its bytes, and has the exact time" {
+  // The text is "5:Äb-1 -1500001 7:Brücke", and this hash of it is from sha256sum.
+  passage = Passage { time: Moment.epoch() - 1_500_001us, gantry: "Brücke" }
+  expect Trip("Äb-1", [passage]).id == "b6359bc0c0679a74f8702dfaeb537eb0"
+  expect Trip("CAR", [passage]).id != Trip("car", [passage]).id
+}
+
 test "different trips have different ids" (a: (Name, List<Passage>), b: (Name, List<Passage>)) {
   expect (Trip(a.0, a.1).id == Trip(b.0, b.1).id) == (a == b)
 }
