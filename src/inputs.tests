@@ -33,6 +33,12 @@ test "reads are put in order of arrival, whatever their time zone" {
     == Arrival { reading: Read { tag: "van", gantry: "C", time: second(9) }, arrived: second(10) }
 }
 
+test "a read keeps its names' case, and its times to the microsecond" {
+  row = " Car , gate a ,1970-01-01T00:00:01.0000029Z,1970-01-01T00:00:03.000004Z"
+  reading = Read { tag: "Car", gantry: "gate a", time: second(1) + 2us }
+  expect parse_arrivals(reads_header + row) == [Arrival { reading, arrived: second(3) + 4us }]
+}
+
 test "a read needs a tag, and a time with a zone" {
   time = "2027-01-05T08:00:00"
   expect parse_arrivals(reads_header + " ,A,{time}Z,{time}Z") fails csv.RecordError {

@@ -37,6 +37,13 @@ test "a longer limit gives the merged trip, with the same id, and no amendment" 
   })
 }
 
+data Stop { time: Text, gantry: Text }
+data Part is json.Json { id: Text, passages: List<Stop> }
+
+fn stop(gantry: Str, minute: Str) -> Stop {
+  Stop { time: "2027-01-05T08:{minute}:00.000Z", gantry }
+}
+
 test "an amendment lists its unmatched reads apart from its trips" with scenarios {
   input = header + """
     car,A,2027-01-05T08:00:00Z,2027-01-05T08:00:00Z
@@ -44,11 +51,28 @@ test "an amendment lists its unmatched reads apart from its trips" with scenario
     car,C,2027-01-05T08:04:00Z,2027-01-05T08:04:00Z
     car,X,2027-01-05T08:03:00Z,2027-01-06T08:00:00Z
     """
+
+  // These ids are from sha256sum.
+  ab = Part { id: "dbeda3f87d897e887fc4968f52a82104", passages: [stop("A", "00"), stop("B", "02")] }
+  x = Part { id: "7f147ffce78898a17fb490d881631d37", passages: [stop("X", "03")] }
+  c = Part { id: "07559dbea1f5733dbc7097ebe5c7c86b", passages: [stop("C", "04")] }
   with_tool(() => {
     [trip, amendment] = printed("roads - --limit 0s", input) else panic("expected two lines")
     expect amendment.at("replaces").decode<List<Text>>() == [trip.at("id").text()]
     expect amendment.at("trips").items().count() == 1
     expect amendment.at("unmatched").items().count() == 2
+    expect amendment.at("trips").decode<List<Part>>() == [ab]
+    expect amendment.at("unmatched").decode<List<Part>>() == [x, c]
+  })
+}
+
+test "reads a microsecond apart are printed apart" with scenarios {
+  times = ["2027-01-05T08:00:00.000001Z", "2027-01-05T08:00:00.000002Z"]
+  input = header + times.map(time => "car,X,{time},{time}\n").join("")
+  with_tool(() => {
+    lines = printed("roads - --limit 0s", input)
+    expect lines.map(line => copy line.at("passages").item(0).at("time").text())
+      == [times[0], times[1]]
   })
 }
 

@@ -35,6 +35,16 @@ def expected_ids(reads):
     return {hashlib.sha256(" ".join(text).encode()).hexdigest()[:32] for text in texts}
 
 
+def printed_id(tag, passages):
+    """The id of the passages that a line shows, so that it can't show others under a right id."""
+    text = [f"{len(tag)}:{tag}"]
+    for passage in passages:
+        moment = datetime.datetime.fromisoformat(passage["time"].replace("Z", "+00:00"))
+        gantry = passage["gantry"]
+        text.append(f"{int(moment.timestamp()) * 1_000_000} {len(gantry)}:{gantry}")
+    return hashlib.sha256(" ".join(text).encode()).hexdigest()[:32]
+
+
 def check(name, reads, limit, arrival, has_amendments):
     with open("reads.csv", "w") as out:
         out.write("tag,gantry,time,arrived\n")
@@ -49,12 +59,15 @@ def check(name, reads, limit, arrival, has_amendments):
     books, amendments = set(), 0
     for line in map(json.loads, output.splitlines()):
         issued = [line]
+        unmatched = [line] if line["type"] == "unmatched" else line.get("unmatched", [])
         if line["type"] == "amendment":
             amendments += 1
             issued = line["trips"] + line["unmatched"]
             for replaced in line["replaces"]:
                 books.remove(replaced)
+        assert unmatched == [trip for trip in issued if len(trip["passages"]) == 1], line
         for trip in issued:
+            assert trip["id"] == printed_id(line["tag"], trip["passages"]), line
             assert trip["id"] not in books, f"{name}: {trip['id']} is issued twice"
             books.add(trip["id"])
 
