@@ -6,6 +6,9 @@
 //     notices = assembler.finish()                                       // after the last one
 //
 // It has no clock of its own, so a replay gives the same notices as the live run did.
+//
+// The claims here are about one call, in the words of books.stet and trips.stet. Those about a
+// whole run are in proved.stet, and the lemmas behind them are in proofs/.
 part proofs/assembler
 
 import ./books
@@ -53,13 +56,15 @@ pub unique type Assembler {
   timelines: Map<Name, Timeline> = Map(),
   timers: Heap<Timer> = Heap(),
 
-  // Every notice that it has returned, in order. It's for the claims, and isn't stored.
+  // Every notice that it has returned, in order. It's for the claims, and a build leaves it out.
   pub readonly issued: ProofOnly<List<Notice>> = proof_only([]),
 }
   // Amendments name exactly what they replace, and no read is charged twice.
   claim books.are_sound(@issued)
+  // The timelines remember just what the notices said, and their trips follow the roads.
   claim books_agree(@issued, @timelines) and reads_agree(@issued, @timelines)
   claim every _, timeline in @timelines { timeline.follows(@roads) }
+  // Each read that isn't issued has a timer, and the soonest timer is first.
   claim are_watched(@timelines, @roads, @timers.items())
   claim every timer in @timers.items() { @timelines.has(timer.tag) }
   claim is_heap(@timers.items(), is_sooner)
@@ -158,6 +163,7 @@ pub fn Assembler.receive(edit self, reading: Read, arrived: Moment) -> List<Noti
   claim if fails { identical(self, old self) }
   claim if succeeds { @issued == old @issued + result and @now == arrived }
 
+  // It issues only trips that are right, and replaces only trips that have become wrong.
   claim if succeeds {
     every notice in result {
       (old self).justifies(notice.change) or @justifies(notice.change)
@@ -215,15 +221,16 @@ pub fn Assembler.advance(edit self, now: Moment) -> List<Notice> {
   claim never panics
   claim terminates
   claim @issued == old @issued + result
-  claim every notice in result { notice.change.is_believable(@roads) }
+  claim @now == some(max(now, old @now else now))
   claim every reading: Read { @has_seen(reading) == (old self).has_seen(reading) }
+  claim every tag: Name { @passages_of(tag) == (old self).passages_of(tag) }
   claim if (old self).is_undisturbed() { @is_undisturbed() and has_no_amendment(result) }
+
+  // It issues only trips that are right, and replaces only trips that have become wrong.
+  claim every notice in result { notice.change.is_believable(@roads) }
   claim every notice in result {
     (old self).justifies(notice.change) and @justifies(notice.change)
   }
-
-  claim @now == some(max(now, old @now else now))
-  claim every tag: Name { @passages_of(tag) == (old self).passages_of(tag) }
 
   // A trip is issued as soon as it's final, and no sooner.
   claim if @now == now {

@@ -106,11 +106,11 @@ pub fn Timeline.add(edit self, passage: Passage) -> Size? {
       and not @marks[at].is_issued
   }
 
-  // The same trips stand.
   claim every roads: Roads {
     if (old self).follows(roads) { @follows(roads) }
   }
 
+  // The same trips stand.
   claim every other: Passage { @is_issued(other) == (old self).is_issued(other) }
   claim every trip: List<Passage> { @holds(trip) == (old self).holds(trip) }
 
