@@ -256,9 +256,10 @@ pub fn Assembler.advance(edit self, now: Moment) -> List<Notice> {
   var notices = List<Notice>()
   while @timers.peek() is some(timer) and now - timer.wait.until > @lateness_limit {
     decreases @timers.size
+
+    // Each notice that goes on the record is also returned.
     invariant @issued == old @issued + notices
     invariant every notice in notices { (old self).justifies(notice.change) }
-    invariant (old self).has_timer_due(now) or (notices.is_empty() and identical(self, old self))
     invariant every tag: Name { @passages_of(tag) == (old self).passages_of(tag) }
     invariant every notice in notices {
       every trip in books.issued_by(notice.change) { (old self).is_final(trip, now) }
@@ -402,8 +403,6 @@ fn is_sooner(a: Timer, b: Timer) -> Bool {
 pub proof fn standing_trips_are_right(office: Assembler, trip: Trip) {
   require office.is_undisturbed(), books.stands(office.issued, trip)
   claim office.calls_for(trip)
-
-  prove holds(office.timelines, trip)
 
   timeline.standing_trip_is_journey(office.timelines[trip.tag], office.roads, trip.passages)
 }

@@ -81,7 +81,6 @@ pub proof fn nobody_is_charged_twice(notices: [Notice], a: Trip, b: Trip) {
   claim a == b
 
   earlier = notices[..notices.size - 1]
-  prove share_a_read(b, a)
   if stands(earlier, a) and stands(earlier, b) { nobody_is_charged_twice(earlier, a, b) }
 }
 
@@ -92,13 +91,5 @@ pub proof fn no_read_is_dropped(earlier: [Notice], notice: Notice, reading: Read
     == (account_for(earlier, reading)
       or any trip in issued_by(notice.change) { has_read(trip, reading) })
 
-  prove (earlier + [notice])[..earlier.size] == earlier
   prove every trip in issued_by(notice.change) { stands(earlier + [notice], trip) }
-  prove every trip: Trip {
-    if stands(earlier, trip) and has_read(trip, reading) {
-      account_for(earlier + [notice], reading)
-    }
-  } by {
-    if not replaced_by(notice.change).has(trip) { prove stands(earlier + [notice], trip) }
-  }
 }

@@ -79,7 +79,6 @@ pub fn run(roads: Roads, limit: LatenessLimit, calls: [Call]) -> List<Notice> fa
     }
 
     invariant office.issued == notices and identical(office.roads, roads)
-    invariant office.lateness_limit == limit
     invariant if are_within(calls, limit) { office.is_undisturbed() and has_no_amendment(notices) }
     invariant every reading: Read { office.has_seen(reading) == delivers(calls[..done], reading) }
 

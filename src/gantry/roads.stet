@@ -103,11 +103,6 @@ pub spec fn Roads.is_deadline(self, last: Passage, next: Passage?, deadline: Mom
       or any new: Passage { new.time == deadline and @extends(last, next, new) })
 }
 
-pub proof fn deadline_is_unique(roads: Roads, last: Passage, next: Passage?, a: Moment, b: Moment) {
-  require roads.is_deadline(last, next, a), roads.is_deadline(last, next, b)
-  claim a == b
-}
-
 // The latest time of a read that could alter a trip that ends at `last`. Up to `last`'s own time, a
 // read could land inside the trip, and after that it could only extend it.
 pub fn Roads.last_chance(self, last: Passage, next: Passage?) -> Moment {

@@ -7,7 +7,7 @@
 // trips that should replace them.
 part proofs/timeline, proofs/waits, proofs/journeys, proofs/finality
 
-import ./roads { Name, Passage, Roads, deadline_is_unique }
+import ./roads { Name, Passage, Roads }
 import ./trips { Trip, are_apart, drives_to, is_ascending, is_feasible, is_final, is_journey }
 
 // What has been issued for a passage. A trip is *standing* from when it's issued until it's

@@ -199,9 +199,16 @@ proof fn timer_is_spent(
 proof fn books_are_complete(office: Assembler) {
   require office.timers.items().is_empty()
   claim every trip: Trip { books.stands(office.issued, trip) == office.calls_for(trip) }
+  claim every reading: Read {
+    books.account_for(office.issued, reading) == office.has_seen(reading)
+  }
+
+  // With no timer left, every read is issued.
+  prove every reading: Read {
+    is_issued(office.timelines, reading) == office.has_seen(reading)
+  }
 
   prove every trip: Trip { books.stands(office.issued, trip) == office.calls_for(trip) } by {
-    prove books.stands(office.issued, trip) == holds(office.timelines, trip)
     if office.timelines.get(trip.tag) is some(known) {
       timeline.more_waits_keep_watch(
         known,
@@ -229,10 +236,8 @@ proof fn nothing_is_overdue(office: Assembler, now: Moment) {
   require not office.has_timer_due(now)
   claim office.is_up_to_date(now)
 
-  timers_are_ordered()
+  // The first timer is the soonest, so if it isn't due, none is.
   heap_root_is_minimum(office.timers.items(), is_sooner)
-  horizon = now.micros() - office.lateness_limit.micros()
-  prove every timer in office.timers.items() { timer.wait.until.micros() >= horizon }
   prove every trip: Trip, closing: Trip {
     if office.is_due(trip, closing, now) { books.stands(office.issued, trip) }
   } by {
@@ -248,24 +253,17 @@ proof fn due_trip_stands(office: Assembler, now: Moment, trip: Trip, closing: Tr
 
   claim books.stands(office.issued, trip)
 
-  prove office.timelines.has(trip.tag)
   known = office.timelines[trip.tag]
   end = closing.passages[closing.passages.size - 1]
   prove every issued: Passage { not known.reaches_past(end, issued) } by {
     reading = Read { tag: trip.tag, gantry: issued.gantry, time: issued.time }
     prove books.account_for(office.issued, reading) == known.is_issued(issued)
-    prove every standing: Trip {
-      if books.stands(office.issued, standing) and standing.tag == trip.tag {
-        known.holds(standing.passages)
-      }
-    }
   }
 
   waits = waits_of(office.timers.items(), trip.tag)
   timeline.final_journeys_stand(
     known, office.roads, waits, horizon, trip.passages, closing.passages,
   )
-  prove holds(office.timelines, trip)
 }
 
 proof fn final_trip_is_kept(

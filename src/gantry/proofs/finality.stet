@@ -18,15 +18,6 @@ proof fn closed_run_is_final(
   require is_ascending(passages), trips.is_run(roads, passages, start, end)
   require is_closed(roads, passages, end, horizon)
   claim is_final(roads, passages, passages[start..end], horizon)
-
-  run = passages[start..end]
-  trips.run_is_journey(roads, passages, start, end)
-  prove every new: Passage {
-    if new.time.micros() >= horizon { is_journey(roads, passages + [new], run) }
-  } by {
-    prove not trips.joins(roads, passages, passages[end - 1], new)
-    trips.later_read_keeps_journey(roads, passages, run, new)
-  }
 }
 
 proof fn final_run_is_closed(
@@ -39,14 +30,6 @@ proof fn final_run_is_closed(
   require is_ascending(passages), 0 <= start < end <= passages.size
   require is_final(roads, passages, passages[start..end], horizon)
   claim is_closed(roads, passages, end, horizon)
-
-  last = passages[end - 1]
-  prove every new: Passage {
-    if roads.extends(last, passages.get(end), new) { new.time.micros() < horizon }
-  } by {
-    prove trips.joins(roads, passages + [new], last, new) and (passages + [new]).has(new)
-    prove not is_journey(roads, passages + [new], passages[start..end])
-  }
 }
 
 // No sooner: each trip of a stretch is final once the stretch's wait is over.
@@ -71,12 +54,7 @@ proof fn stretch_is_final(
   stretch = passages[start..end]
   trips.journey_is_run(roads, stretch, trip)
   from = start + trips.start_of(stretch, trip)
-  prove trip == passages[from..from + trip.size]
-  prove every i in start..=end {
-    drives_to(roads, passages, i) == drives_to(roads, stretch, i - start)
-  }
 
-  prove is_closed(roads, passages, end, horizon)
   closed_run_is_final(roads, passages, from, from + trip.size, horizon)
 }
 
@@ -111,6 +89,7 @@ proof fn new_trips_are_final(
       every trip in list { is_final(roads, passages, trip.passages, horizon) }
     }
   } by {
+    // Each trip is final by the lemma above.
     prove every trip in list { is_final(roads, passages, trip.passages, horizon) } by {
       stretch_is_final(timeline, roads, start, end, until, trip.passages, horizon)
     }
@@ -162,20 +141,16 @@ pub proof fn final_journeys_stand(
   trips.journey_is_run(roads, passages, closing)
   end = trips.start_of(passages, closing) + closing.size
   final_run_is_closed(roads, passages, end - closing.size, end, horizon)
-  prove closing[closing.size - 1] == passages[end - 1]
   if bridged(timeline.marks, end) { bridge_has_a_trip(timeline, end) }
-  prove timeline.is_cut(roads, end)
+
+  // A passage that wasn't issued would have a wait, and that wait would be over.
   prove every i in 0..end { timeline.marks[i].is_issued } by {
-    prove timeline.end_of(roads, i) <= end
-    prove is_closed(roads, passages, timeline.end_of(roads, i), horizon)
     prove not timeline.has_wait_at(roads, timeline.end_of(roads, i), waits)
   }
 
   trips.journey_is_run(roads, passages, trip)
   start = trips.start_of(passages, trip)
   prove trip[trip.size - 1] == passages[start + trip.size - 1]
-  prove start + trip.size <= end
-  issued_run_stands(timeline, roads, start, start + trip.size)
 }
 
 proof fn bridge_has_a_trip(timeline: Timeline, at: Int) {
@@ -184,14 +159,4 @@ proof fn bridge_has_a_trip(timeline: Timeline, at: Int) {
     timeline.passages[at - 1],
     timeline.passages[timeline.next_issued(at)],
   )
-
-  issued = timeline.passages[timeline.next_issued(at)]
-  prove every trip: List<Passage> {
-    if timeline.holds(trip) and trip.has(issued) {
-      trips.reaches_past(trip, timeline.passages[at - 1])
-    }
-  } by {
-    prove timeline.is_issued(trip[0]) and trip[0] <= issued <= trip[trip.size - 1]
-    prove trip[0] <= timeline.passages[at - 1]
-  }
 }

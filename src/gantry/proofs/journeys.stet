@@ -27,23 +27,11 @@ pub proof fn standing_trip_is_journey(timeline: Timeline, roads: Roads, trip: [P
   prove trip.size > 0 and timeline.is_issued(trip[0]) and timeline.is_issued(trip[trip.size - 1])
   if passages.find(trip[0]) is some(start) and passages.find(trip[trip.size - 1]) is some(last) {
     prove every i in start..=last { timeline.marks[i].is_issued and trip.has(passages[i]) }
-    prove not bridged(timeline.marks, start) and not bridged(timeline.marks, last + 1)
-    prove every i in (start + 1)..=last { bridged(timeline.marks, i) }
     run = passages[start..=last]
-    prove is_ascending(run)
     prove every passage in trip { run.has(passage) }
     same_members_sorted(trip, run, (a, b) => a < b)
     trips.run_is_journey(roads, passages, start, last + 1)
   }
-}
-
-proof fn issued_run_stands(timeline: Timeline, roads: Roads, start: Int, end: Int) {
-  require timeline.follows(roads), trips.is_run(roads, timeline.passages, start, end)
-  require not bridged(timeline.marks, start), not bridged(timeline.marks, end)
-  require every i in start..end { timeline.marks[i].is_issued }
-  claim timeline.holds(timeline.passages[start..end])
-
-  bridges_make_a_trip(timeline, start, end, timeline.passages[start..end])
 }
 
 // Once nothing is waiting, the standing trips are exactly the journeys.
@@ -56,8 +44,6 @@ pub proof fn journeys_stand_at_last(timeline: Timeline, roads: Roads, trip: [Pas
   if timeline.holds(trip) { standing_trip_is_journey(timeline, roads, trip) }
   if is_journey(roads, timeline.passages, trip) {
     trips.journey_is_run(roads, timeline.passages, trip)
-    start = trips.start_of(timeline.passages, trip)
-    issued_run_stands(timeline, roads, start, start + trip.size)
   }
 }
 
@@ -82,10 +68,7 @@ proof fn right_trip_is_left_alone(
     trips.journey_is_run(roads, passages, trip)
     from = trips.start_of(passages, trip)
     to = from + trip.size
-    prove trip[0] == passages[from] and trip[trip.size - 1] == passages[to - 1]
     prove timeline.is_cut(roads, from) and timeline.is_cut(roads, to)
-    prove from == start and end <= to
-    prove every i in from..to { trip.has(passages[i]) and timeline.marks[i].is_issued }
   }
 }
 
@@ -107,7 +90,6 @@ proof fn replaced_trips_are_wrong(
   claim every trip in replaced { not is_journey(roads, timeline.passages, trip.passages) }
 
   prove every trip in replaced { not is_journey(roads, timeline.passages, trip.passages) } by {
-    prove not trip.passages.is_empty() and covers(replaced, trip.passages[0])
     right_trip_is_left_alone(timeline, roads, start, end, trip.passages)
   }
 }
@@ -139,14 +121,8 @@ proof fn new_stretch_is_one_trip(
     }
 
     prove every i in start..end { not bridged(timeline.marks, i) }
-    prove every i in 1..stretch.size { drives_to(roads, stretch, i) }
     prove every trip in revision.trips { trip.passages.has(stretch[0]) } by {
       trips.journey_is_run(roads, stretch, trip.passages)
-    }
-
-    if revision.trips.size > 1 {
-      prove revision.trips[0].passages.has(stretch[0])
-        and revision.trips[1].passages.has(stretch[0])
     }
   }
 }

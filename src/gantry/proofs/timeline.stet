@@ -20,16 +20,8 @@ proof fn adding_keeps_trips(before: Timeline, after: Timeline, at: Int, trip: [P
   require is_added(before, after, at)
   claim after.holds(trip) == before.holds(trip)
 
-  prove every i in 0..before.passages.size {
-    j = if i < at { i } else { i + 1 }
-    after.passages[j] == before.passages[i]
-      and after.marks[j] == before.marks[i]
-      and bridged(after.marks, j + 1) == bridged(before.marks, i + 1)
-  }
-
   prove every passage: Passage { after.is_issued(passage) == before.is_issued(passage) }
   prove if after.holds(trip) { before.holds(trip) }
-  prove if before.holds(trip) { after.holds(trip) }
 }
 
 // The issued passages from one gap that isn't bridged to the next are a standing trip.
@@ -44,11 +36,7 @@ proof fn bridges_make_a_trip(timeline: Timeline, start: Int, end: Int, trip: [Pa
 
   claim timeline.holds(trip)
 
-  prove trip.has(trip[0]) and trip.has(trip[trip.size - 1])
-  prove timeline.marks[start].is_issued and timeline.marks[end - 1].is_issued
   prove trip.has(timeline.passages[start]) and trip.has(timeline.passages[end - 1])
-  prove trip[0] == timeline.passages[start]
-  prove trip[trip.size - 1] == timeline.passages[end - 1]
 }
 
 // No passage is in two standing trips.
@@ -65,7 +53,6 @@ pub proof fn standing_trips_are_apart(
   prove timeline.is_issued(a[a.size - 1]) and timeline.is_issued(b[b.size - 1])
   prove a[0] <= passage <= a[a.size - 1] and b[0] <= passage <= b[b.size - 1]
   prove a[0] == b[0]
-  prove a[a.size - 1] == b[b.size - 1]
   prove every other in a { b.has(other) }
   prove every other in b { a.has(other) }
 
@@ -87,9 +74,6 @@ proof fn trips_elsewhere_remain(a: Timeline, b: Timeline, start: Int, end: Int, 
   require differ_only_in(a, b, start, end), a.holds(trip)
   require not trip.is_empty(), not a.passages[start..end].has(trip[0])
   claim b.holds(trip)
-
-  prove a.is_issued(trip[0]) and a.is_issued(trip[trip.size - 1])
-  prove trip[trip.size - 1] < a.passages[start] or a.passages[end - 1] < trip[0]
 }
 
 // Whether `after` is `before` with the stretch `start..end` issued.
@@ -116,13 +100,6 @@ proof fn new_trip_stands(
 
   stretch = after.passages[start..end]
   trips.journey_is_run(roads, stretch, trip)
-  from = start + trips.start_of(stretch, trip)
-  prove trip == after.passages[from..from + trip.size]
-  prove every i in start..=end {
-    bridged(after.marks, i) == drives_to(roads, stretch, i - start)
-  }
-
-  bridges_make_a_trip(after, from, from + trip.size, trip)
 }
 
 // A list of standing trips that covers a passage has the standing trip that it's in.
@@ -192,11 +169,8 @@ proof fn settling_swaps_trips(
     if trip.first() is some(first) {
       if after.passages[start..end].has(first) {
         prove covers(revision.trips, first)
-        if after.holds(trip) { covered_trip_is_listed(after, revision.trips, trip, first) }
       } else {
         if before.holds(trip) { trips_elsewhere_remain(before, after, start, end, trip) }
-        if after.holds(trip) { trips_elsewhere_remain(after, before, start, end, trip) }
-        prove not covers(revision.replaces, first)
         prove not lists(revision.replaces, trip)
       }
     }

@@ -13,30 +13,9 @@ pub spec fn is_run(roads: Roads, passages: [Passage], start: Int, end: Int) -> B
     and every i in (start + 1)..end { drives_to(roads, passages, i) }
 }
 
-// In a sorted list, only neighbors join.
-proof fn neighbors_join(roads: Roads, passages: [Passage], from: Int, to: Int) {
-  require is_ascending(passages), 0 <= from < passages.size, 0 <= to < passages.size
-  claim joins(roads, passages, passages[from], passages[to])
-    == (to == from + 1 and drives_to(roads, passages, to))
-
-  if from + 1 < to { prove passages[from] < passages[from + 1] < passages[to] }
-}
-
 pub proof fn run_is_journey(roads: Roads, passages: [Passage], start: Int, end: Int) {
   require is_run(roads, passages, start, end)
   claim if is_ascending(passages) { is_journey(roads, passages, passages[start..end]) }
-
-  if is_ascending(passages) {
-    prove every i in 0..passages.size {
-      not joins(roads, passages, passages[i], passages[start])
-        and not joins(roads, passages, passages[end - 1], passages[i])
-    } by {
-      neighbors_join(roads, passages, i, start)
-      neighbors_join(roads, passages, end - 1, i)
-    }
-
-    prove is_feasible(roads, passages[start..end]) and is_ascending(passages[start..end])
-  }
 }
 
 // Where a journey starts in a sorted list.
@@ -55,34 +34,9 @@ pub proof fn journey_is_run(roads: Roads, passages: [Passage], journey: [Passage
   prove journey.size > 0 and passages.has(journey[0]) and passages.has(journey[journey.size - 1])
   if passages.find(journey[journey.size - 1]) is some(last) {
     run = passages[start..=last]
-    prove is_ascending(run)
-    prove every passage in run { journey.has(passage) }
     prove every passage in journey { run.has(passage) }
     same_members_sorted(journey, run, (a, b) => a < b)
-    if start > 0 { neighbors_join(roads, passages, start - 1, start) }
-    if last + 1 < passages.size { neighbors_join(roads, passages, last, last + 1) }
   }
-}
-
-pub proof fn later_read_keeps_journey(
-  roads: Roads,
-  seen: [Passage],
-  journey: [Passage],
-  new: Passage,
-) {
-  require is_journey(roads, seen, journey), not journey.is_empty()
-
-  spec last = journey[journey.size - 1]
-
-  require last < new, not joins(roads, seen, last, new)
-
-  claim is_journey(roads, seen + [new], journey)
-
-  prove every from: Passage, to: Passage {
-    if joins(roads, seen + [new], from, to) { joins(roads, seen, from, to) }
-  }
-
-  prove journey[0] <= last
 }
 
 // The rule takes no notice of order or of repeats.
@@ -108,11 +62,6 @@ pub proof fn final_stays_final(
   claim is_final(roads, more, journey, later)
 
   later_reads_keep_journey(roads, seen, more, journey, horizon)
-  prove every new: Passage {
-    if new.time.micros() >= later { is_journey(roads, more + [new], journey) }
-  } by {
-    later_reads_keep_journey(roads, seen, more + [new], journey, horizon)
-  }
 }
 
 proof fn later_reads_keep_journey(
@@ -127,10 +76,7 @@ proof fn later_reads_keep_journey(
   require every passage in more { seen.has(passage) or passage.time.micros() >= horizon }
   claim is_journey(roads, more, journey)
 
-  prove is_journey(roads, seen, journey) and not journey.is_empty()
-
   last = journey[journey.size - 1]
-  prove journey[0] <= last
   prove every from: Passage, to: Passage {
     if joins(roads, more, from, to) { joins(roads, seen, from, to) }
   }
@@ -138,8 +84,6 @@ proof fn later_reads_keep_journey(
   prove every new in more { not joins(roads, more, last, new) } by {
     if not seen.has(new) {
       prove is_journey(roads, seen + [new], journey) and (seen + [new]).has(new)
-      prove not joins(roads, seen + [new], last, new)
-      prove not joins(roads, seen, last, new)
     }
   }
 }

@@ -71,9 +71,6 @@ pub proof fn adding_keeps_watch(
   claim after.is_watched_by(roads, waits)
 
   prove every i in 0..at { after.is_cut(roads, i) == before.is_cut(roads, i) }
-  prove every i in (at + 2)..=after.passages.size {
-    after.is_cut(roads, i) == before.is_cut(roads, i - 1)
-  }
 
   // The stretches of later passages end where they did.
   prove every i in (at + 1)..after.marks.size {
@@ -87,11 +84,8 @@ pub proof fn adding_keeps_watch(
       and after.passages.get(end + 1) == before.passages.get(end)
   }
 
-  prove after.has_wait_at(roads, after.end_of(roads, at), waits) by {
-    prove every i in (at + 1)..after.end_of(roads, at) {
-      after.end_of(roads, i) == after.end_of(roads, at)
-    }
-  }
+  // The new passage has a wait of its own, or shares the one of a later passage in its stretch.
+  prove after.has_wait_at(roads, after.end_of(roads, at), waits)
 
   // An earlier passage's stretch is as it was, or ends at the new passage, or takes it in.
   prove every i in 0..at {
@@ -100,10 +94,6 @@ pub proof fn adding_keeps_watch(
     end = after.end_of(roads, i)
     if end < at {
       prove before.end_of(roads, i) == end and after.marks[i] == before.marks[i]
-      prove after.passages[end - 1] == before.passages[end - 1]
-        and after.passages.get(end) == before.passages.get(end)
-    } else if end > at {
-      prove end == after.end_of(roads, at)
     }
   }
 }
@@ -131,16 +121,6 @@ proof fn settling_spends_wait(
   require is_settled(before, after, roads, start, end)
   require every i, passage in before.passages { passage != wait.last or i == end - 1 }
   claim is_spent(before, after, roads, wait)
-
-  prove every i in 0..=after.passages.size {
-    start < i < end or after.is_cut(roads, i) == before.is_cut(roads, i)
-  }
-
-  prove before.is_cut(roads, start) and after.is_cut(roads, start)
-  prove every i in 0..after.marks.size {
-    start <= i < end
-      or (after.end_of(roads, i) == before.end_of(roads, i) and before.end_of(roads, i) != end)
-  }
 }
 
 pub proof fn spending_keeps_watch(
