@@ -32,6 +32,8 @@
 - An unmatched read waits at least until the limit has passed for its own time.
 - A very late read that changes nothing final is issued as an ordinary trip or unmatched read.
 - If another late read undoes a change while its amendment is waiting, there's no amendment.
+- Trips that the clock makes final at the same instant come in order of tag, and then of their last
+  read.
 - The library refuses a read that arrives before a time that it has already been given.
 - Tags and gantry names can't be empty, and their case matters. The command trims spaces around them.
 - Times are kept to the microsecond, and finer digits are dropped.

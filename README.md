@@ -75,22 +75,43 @@ in proportion to its own tag's later reads, so 200,000 reads of one tag, backwar
 
 ## What's proved, and what's tested
 
-Proved of the library, for every input, on calls that return:
-- Each step of every trip that's issued, or that an amendment puts in, is a drive that a row of the
-  table allows. The test for a drive accepts all that a row allows.
-- Recording a duplicate changes nothing. No read that was received is forgotten, and a tag's reads
-  are stored in the same order however they arrived.
-- When a tag's reads are settled, one that was issued before is issued again only if that same
-  amendment replaces it, and each read of a replaced trip is in a new one.
-- As long as every read arrives within the limit, there's no amendment.
-- No read after a trip's deadline could extend it, and if the deadline is after the trip's end, a
-  read at the deadline could.
+Proved of the library, for every table, limit and series of calls. The numbers are those of the rules
+in [NOTES.md](NOTES.md). A trip here may be an unmatched read, and it *stands* from the notice that
+issues it until an amendment names it.
 
-Only tested, against a slow model that tries every read that could still arrive:
-- Every read is in fact issued, once, and as soon as it's final.
-- Any order of arrival gives the same trips and ids, and amendments leave the books as if every read
-  had been on time.
-- An amendment names exactly the ids that were standing.
+1. **Only real drives.** Every trip that's issued is made of reads that were received for its tag, and
+   each step is a drive that a row of the table allows. The test for a drive accepts all that a row
+   allows, and a table is refused exactly if it has a bad row.
+2. **No double charge.** Receiving a duplicate returns the same notices, and leaves the same state, as
+   just advancing the clock. No read is ever in two standing trips.
+3. **No read is lost.** After `finish`, every read is in a standing trip. An amendment puts each read
+   of the trips that it replaces into a new one.
+4. **Arrival doesn't matter.** After `finish`, the standing trips are exactly the grouping of the
+   reads. So the same reads leave the same trips and ids, whatever their order, repeats and lateness.
+   If every read is within the limit, there's no amendment on the way.
+5. **Final on time.** `receive` and `advance` issue a trip only if the limit has passed for its last
+   read, and no read within the limit could alter it. When they return, every such trip stands,
+   unless it's part of an amendment that's waiting for a later trip to be final.
+6. **Amendments are exact.** An amendment names only trips that stand, by the ids that they were
+   issued with, and names every standing trip that shares a read with a new one. It replaces only
+   trips that the reads have made wrong, and only a read of its own tag from beyond the limit can do
+   that to a final trip.
 
-The command's CSV and JSON are only tested too, by examples and by files of 200,000 reads that a
-separate Python version checks. That different trips have different ids rests on 128 bits of SHA-256.
+`receive`, `advance` and `finish` always end, and never panic unless memory runs out. A read is
+refused only if it arrives before a time that the assembler was already given, which changes nothing.
+
+The claims about one call are in src/gantry/assembler.stet, and those about a whole run in
+proved.stet. They mean what the definitions in books.stet and trips.stet say, so read those too.
+
+The proofs stop at these, which are only tested:
+- **A notice's `at`,** and that notices come oldest first, against a slow model that tries every read
+  that could still arrive. That model is written apart from the claims, and checks the six rules too.
+  The order of notices that tie has a test of its own.
+- **How an id is spelled.** It's proved to depend on the tag and the passages alone. The text that's
+  hashed is tested against `sha256sum` and Python. That different trips have different ids is tested,
+  and rests on 128 bits of SHA-256.
+- **The command:** reading CSV, feeding the library, telling trips from unmatched reads, writing JSON
+  and its exit codes. It's tested by examples, and by files of 200,000 reads whose printed trips and
+  ids a separate Python version checks.
+
+Checked at run time: that a name isn't empty, and that the limit isn't negative.
