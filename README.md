@@ -23,11 +23,11 @@ amendment that merges the trips when the read between them arrives three hours l
 
 ## The library
 
-It's the folder src/gantry, which uses no files and no clock. From a module in src/:
+It uses no files and no clock. In your own project, run `stet add THIS_FOLDER toll/gantry`.
+[gantry.stet](gantry.stet) lists its types.
 
 ```stet
-import ./gantry/assembler { Assembler, Read }
-import ./gantry/roads { Link, Roads }
+import toll/gantry { Assembler, Link, Read, Roads }
 
 fn main() {
   links = [Link { from: "A", to: "B", shortest: 1m, longest: 5m }]

@@ -186,7 +186,7 @@ pub spec fn lists(list: [Trip], passages: [Passage]) -> Bool {
 }
 
 // Whether a revision says just how the standing trips changed between two states of a timeline.
-pub spec fn Revision.turns(self, before: Timeline, after: Timeline, tag: Name) -> Bool {
+internal spec fn Revision.turns(self, before: Timeline, after: Timeline, tag: Name) -> Bool {
   opaque
   is_well_formed = (every trip in @replaces { trip.tag == tag and trip.has_own_id() })
     and (every trip in @trips { trip.tag == tag and trip.has_own_id() })
