@@ -39,6 +39,38 @@ test "a read keeps its names' case, and its times to the microsecond" {
   expect parse_arrivals(reads_header + row) == [Arrival { reading, arrived: second(3) + 4us }]
 }
 
+// Spaces that come with text from a spreadsheet or a web page: no-break, narrow and ideographic.
+const other_spaces: List<Text> = ["\u{a0}", "\u{202f}", "\u{3000}"]
+const instant = "1970-01-01T00:00:00Z"
+
+test "a space of any kind around a name in the table doesn't break its link" {
+  space = each(other_spaces)
+  roads = parse_roads("from,to,shortest,longest\n{space}A{space},{space} B {space},1m,5m\n")
+  expect roads.can_drive(at("A", 0), at("B", 100))
+}
+
+test "a space of any kind around a read's names doesn't make it another read" {
+  space = each(other_spaces)
+  row = "{space}my{space}car{space},{space} A {space},{instant},{instant}"
+  expect parse_arrivals(reads_header + row)[0].reading
+    == Read { tag: "my{space}car", gantry: "A", time: second(0) }
+}
+
+test "a name that's only a space of any kind is refused" {
+  space = each(other_spaces)
+  expect parse_arrivals(reads_header + "{space},A,{instant},{instant}") fails csv.RecordError {
+    column: "tag",
+    line: 2,
+    ..,
+  }
+
+  expect parse_roads("from,to,shortest,longest\nA,{space},1m,5m\n") fails csv.RecordError {
+    column: "to",
+    line: 2,
+    ..,
+  }
+}
+
 test "a read needs a tag, and a time with a zone" {
   time = "2027-01-05T08:00:00"
   expect parse_arrivals(reads_header + " ,A,{time}Z,{time}Z") fails csv.RecordError {
