@@ -35,5 +35,6 @@
 - Trips that the clock makes final at the same instant come in order of tag, and then of their last
   read.
 - The library refuses a read that arrives before a time that it has already been given.
-- Tags and gantry names can't be empty, and their case matters. The command trims spaces around them.
+- Tags and gantry names can't be empty, and their case matters. The command trims spaces around them,
+  no-break and other Unicode spaces included. The library takes them exactly as they're given.
 - Times are kept to the microsecond, and finer digits are dropped.

@@ -1,22 +1,29 @@
 // Reads the command's two CSV files.
 import csv
+import unicode
 import ./gantry/assembler { Read }
 import ./gantry/roads { Link, Name, Roads }
 
 // A read, and when it reached the billing office.
 pub data Arrival { reading: Read, arrived: Moment }
 
-data LinkRow is csv.Csv { from: Name, to: Name, shortest: Duration, longest: Duration }
-data ReadRow is csv.Csv { tag: Name, gantry: Name, time: Moment, arrived: Moment }
+// A name as it's written in a file. A space around it, even a no-break one, would make another tag
+// or gantry, which nothing joins.
+type NameCell = Text where not unicode.trim(it).is_empty(), "can't be empty"
 
-// A space after a comma would otherwise make another tag or gantry, which nothing joins.
+fn name_in(cell: NameCell) -> Name { unicode.trim(cell) }
+
+data LinkRow is csv.Csv { from: NameCell, to: NameCell, shortest: Duration, longest: Duration }
+data ReadRow is csv.Csv { tag: NameCell, gantry: NameCell, time: Moment, arrived: Moment }
+
+// This allows a plain space after any comma, the header's included.
 const trimmed = csv.RecordOptions { trim_cells: true }
 
 pub fn parse_roads(text: Str) -> Roads {
   rows = csv.decode<LinkRow>(text, ',', trimmed)
   Roads(rows.map(row => Link {
-    from: row.from,
-    to: row.to,
+    from: name_in(row.from),
+    to: name_in(row.to),
     shortest: row.shortest,
     longest: row.longest,
   }))
@@ -25,7 +32,7 @@ pub fn parse_roads(text: Str) -> Roads {
 // Returns the reads in order of arrival. Those that arrived together keep the file's order.
 pub fn parse_arrivals(text: Str) -> List<Arrival> {
   var arrivals = csv.decode<ReadRow>(text, ',', trimmed).map(row => Arrival {
-    reading: Read { tag: row.tag, gantry: row.gantry, time: row.time },
+    reading: Read { tag: name_in(row.tag), gantry: name_in(row.gantry), time: row.time },
     arrived: row.arrived,
   })
 
