@@ -95,7 +95,8 @@ issues it until an amendment names it.
 6. **Amendments are exact.** An amendment names only trips that stand, by the ids that they were
    issued with, and names every standing trip that shares a read with a new one. It replaces only
    trips that the reads have made wrong, and only a read of its own tag from beyond the limit can do
-   that to a final trip.
+   that to a final trip. A trip that was due when a read arrived is issued all the same, even if you
+   hadn't called `advance`, so the read can change it only by an amendment.
 
 `receive`, `advance` and `finish` always end, and never panic unless memory runs out. A read is
 refused only if it arrives before a time that the assembler was already given, which changes nothing.

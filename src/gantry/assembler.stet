@@ -190,6 +190,14 @@ pub fn Assembler.receive(edit self, reading: Read, arrived: Moment) -> List<Noti
     }
   }
 
+  // A trip that was due when the read arrived is never changed silently, even if the caller hadn't
+  // advanced the clock to get it. It stands, or an amendment names it.
+  claim every trip: Trip, closing: Trip {
+    if succeeds and (old self).is_due(trip, closing, arrived) {
+      books.stands(@issued, trip) or books.is_replaced_in(result, trip)
+    }
+  }
+
   // Only a read of its own tag, from beyond the limit, can disturb a final trip. That's so however
   // late other reads have been.
   claim every trip: Trip, then: Moment {
@@ -211,8 +219,19 @@ pub fn Assembler.receive(edit self, reading: Read, arrived: Moment) -> List<Noti
 
   // What was due before this read came is issued without it, as if the clock had been ticking.
   var notices = @advance(arrived)
+  spec earlier = @issued
+  proof due_trips_are_issued(old self, self, notices, arrived)
   @record(reading)
-  notices.append(@advance(arrived))
+  later = @advance(arrived)
+  prove every trip: Trip {
+    if books.stands(earlier, trip) {
+      books.stands(earlier + later, trip) or books.is_replaced_in(later, trip)
+    }
+  } by {
+    books.only_notices_change_what_stands(earlier, later, trip)
+  }
+
+  notices.append(later)
   notices
 }
 

@@ -25,6 +25,10 @@ pub spec fn stands(notices: [Notice], trip: Trip) -> Bool {
     or (stands(notices[..notices.size - 1], trip) and not replaced_by(last.change).has(trip))
 }
 
+pub spec fn is_replaced_in(notices: [Notice], trip: Trip) -> Bool {
+  any notice in notices { replaced_by(notice.change).has(trip) }
+}
+
 pub spec fn has_read(trip: Trip, reading: Read) -> Bool {
   trip.tag == reading.tag
     and trip.passages.has(Passage { time: reading.time, gantry: reading.gantry })
@@ -92,4 +96,21 @@ pub proof fn no_read_is_dropped(earlier: [Notice], notice: Notice, reading: Read
       or any trip in issued_by(notice.change) { has_read(trip, reading) })
 
   prove every trip in issued_by(notice.change) { stands(earlier + [notice], trip) }
+}
+
+// A trip starts to stand only when a notice issues it, and stops only when one replaces it.
+pub proof fn only_notices_change_what_stands(earlier: [Notice], later: [Notice], trip: Trip) {
+  claim if stands(earlier + later, trip) and not stands(earlier, trip) {
+    any notice in later { issued_by(notice.change).has(trip) }
+  }
+
+  claim if stands(earlier, trip) and not stands(earlier + later, trip) {
+    is_replaced_in(later, trip)
+  }
+
+  if not later.is_empty() {
+    rest = later[..later.size - 1]
+    prove (earlier + later)[..earlier.size + later.size - 1] == earlier + rest
+    only_notices_change_what_stands(earlier, rest, trip)
+  }
 }

@@ -266,6 +266,33 @@ proof fn due_trip_stands(office: Assembler, now: Moment, trip: Trip, closing: Tr
   )
 }
 
+// A trip that's due before the clock moves on is still due afterward, and so it stands.
+proof fn due_trips_are_issued(was: Assembler, office: Assembler, notices: [Notice], now: Moment) {
+  require identical(office.roads, was.roads), office.lateness_limit == was.lateness_limit
+  require every tag: Name { office.passages_of(tag) == was.passages_of(tag) }
+  require office.issued == was.issued + notices, office.is_up_to_date(now)
+  require every notice in notices { was.justifies(notice.change) }
+  claim every trip: Trip, closing: Trip {
+    if was.is_due(trip, closing, now) { books.stands(office.issued, trip) }
+  } by {
+    end = closing.passages[closing.passages.size - 1]
+    prove every standing: Trip {
+      if books.stands(office.issued, standing) and standing.tag == trip.tag {
+        not trips.reaches_past(standing.passages, end)
+      }
+    } by {
+      books.only_notices_change_what_stands(was.issued, notices, standing)
+      if not books.stands(was.issued, standing) {
+        prove was.calls_for(standing)
+        seen = was.passages_of(trip.tag)
+        trips.journeys_end_apart(was.roads, seen, standing.passages, closing.passages)
+      }
+    }
+
+    prove office.is_due(trip, closing, now)
+  }
+}
+
 proof fn final_trip_is_kept(
   was: Assembler,
   office: Assembler,

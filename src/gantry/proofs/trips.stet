@@ -87,3 +87,18 @@ proof fn later_reads_keep_journey(
     }
   }
 }
+
+// No journey reaches past the end of another, since its next passage would join that one.
+pub proof fn journeys_end_apart(roads: Roads, seen: [Passage], a: [Passage], b: [Passage]) {
+  require is_journey(roads, seen, a), is_journey(roads, seen, b), not b.is_empty()
+  claim not reaches_past(a, b[b.size - 1])
+
+  end = b[b.size - 1]
+  if reaches_past(a, end) {
+    prove seen.has(end) and a.has(end)
+    if a.find(end) is some(at) {
+      prove at + 1 < a.size and seen.has(a[at + 1])
+      prove joins(roads, seen, end, a[at + 1])
+    }
+  }
+}
