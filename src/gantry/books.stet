@@ -110,7 +110,6 @@ pub proof fn only_notices_change_what_stands(earlier: [Notice], later: [Notice],
 
   if not later.is_empty() {
     rest = later[..later.size - 1]
-    prove (earlier + later)[..earlier.size + later.size - 1] == earlier + rest
     only_notices_change_what_stands(earlier, rest, trip)
   }
 }

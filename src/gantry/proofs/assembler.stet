@@ -283,13 +283,10 @@ proof fn due_trips_are_issued(was: Assembler, office: Assembler, notices: [Notic
     } by {
       books.only_notices_change_what_stands(was.issued, notices, standing)
       if not books.stands(was.issued, standing) {
-        prove was.calls_for(standing)
         seen = was.passages_of(trip.tag)
         trips.journeys_end_apart(was.roads, seen, standing.passages, closing.passages)
       }
     }
-
-    prove office.is_due(trip, closing, now)
   }
 }
 

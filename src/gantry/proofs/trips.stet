@@ -95,10 +95,6 @@ pub proof fn journeys_end_apart(roads: Roads, seen: [Passage], a: [Passage], b: 
 
   end = b[b.size - 1]
   if reaches_past(a, end) {
-    prove seen.has(end) and a.has(end)
-    if a.find(end) is some(at) {
-      prove at + 1 < a.size and seen.has(a[at + 1])
-      prove joins(roads, seen, end, a[at + 1])
-    }
+    if a.find(end) is some(at) { prove joins(roads, seen, end, a[at + 1]) }
   }
 }
