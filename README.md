@@ -72,6 +72,8 @@ fn main() {
 All reads stay in memory, and nothing is saved: after a restart, replay the reads to get the same
 notices. The command takes about 10 seconds and 750 MB for 3 million reads. A late read costs time
 in proportion to its own tag's later reads, so 200,000 reads of one tag, backwards, take 40 seconds.
+It also costs the length of any issued trip that it lands in or next to, and an amendment repeats
+its trips whole. So one trip of 4,000 reads that are all very late prints 400 MB.
 
 ## What's proved, and what's tested
 
@@ -95,8 +97,8 @@ issues it until an amendment names it.
 6. **Amendments are exact.** An amendment names only trips that stand, by the ids that they were
    issued with, and names every standing trip that shares a read with a new one. It replaces only
    trips that the reads have made wrong, and only a read of its own tag from beyond the limit can do
-   that to a final trip. A trip that was due when a read arrived is issued all the same, even if you
-   hadn't called `advance`, so the read can change it only by an amendment.
+   that to a final trip. If rule 5 called for a trip by the time that a read arrived, it's issued
+   even if you hadn't called `advance`, so the read can change it only by an amendment.
 
 `receive`, `advance` and `finish` always end, and never panic unless memory runs out. A read is
 refused only if it arrives before a time that the assembler was already given, which changes nothing.
@@ -111,8 +113,11 @@ The proofs stop at these, which are only tested:
 - **How an id is spelled.** It's proved to depend on the tag and the passages alone. The text that's
   hashed is tested against `sha256sum` and Python. That different trips have different ids is tested,
   and rests on 128 bits of SHA-256.
-- **The command:** reading CSV, feeding the library, telling trips from unmatched reads, writing JSON
-  and its exit codes. It's tested by examples, and by files of 200,000 reads whose printed trips and
-  ids a separate Python version checks.
+- **Telling a trip from an unmatched read,** which `Trip.is_unmatched` does.
+- **The command:** reading CSV, feeding the library, writing JSON and its exit codes. It's tested by
+  examples, and by files of 200,000 reads whose printed trips and ids a separate Python version
+  checks.
 
-Checked at run time: that a name isn't empty, and that the limit isn't negative.
+Checked at run time: that a name isn't empty, and that the limit isn't negative. Code that builds a
+`Read`, a `Link` or an `Assembler` that breaks those panics, so test outside input first, as with
+`Name.of`.
