@@ -3,14 +3,27 @@
 ## Open questions
 - **Can a gantry record one passage twice, with different times?** SPEC.md speaks only of reads that
   arrive repeatedly, so a duplicate is a read with the same tag, gantry and time. Two reads a moment
-  apart count as two passages, and the second starts a new trip. If gantries do that, the operator
-  has to say how close is too close.
+  apart count as two passages, and the second starts a new trip, so one drive is billed as two. If
+  gantries do that, the operator has to say how close is too close.
 - **Is a single read chargeable?** It shows no drive, so it's reported as unmatched, and billing
   decides.
 - **Should a trip step over a read that doesn't fit?** It doesn't: if the tag was seen elsewhere
   between two reads, the vehicle can't be shown to have driven from one to the other. So a misread
   or a cloned tag cuts a trip in two.
 - **How late can a read be?** SPEC.md gives no end, so every read is remembered.
+- **Do gantries send a placeholder, such as `UNKNOWN`, for a tag that they couldn't read?** It's
+  taken for one vehicle, so different cars can join in a trip. It's also how one tag could get
+  enough reads to be slow: a million, a tenth of them three days late, take 35 seconds. Such reads
+  could be refused or set aside, given the placeholder's name.
+- **Should very late reads that arrive together share one amendment?** Each is settled as it comes,
+  so a backlog of one trip's 10 reads gives an unmatched read and 9 amendments. A call that took a
+  batch could issue just the outcome.
+- **Can the office's clock jump?** One time of arrival that's far ahead makes all that's open final,
+  and the library then refuses reads with true times until it's rebuilt by a replay. The alternative
+  is a limit on how far the clock may move at once.
+- **Should a name with a line break or an invisible character in it be refused?** It's kept, as
+  another tag or gantry. So a byte-order mark in the middle of a file parts a read from its trip,
+  and two stray quotes can turn the rows between them into one tag.
 
 ## Rules that must always hold
 1. Nobody is billed for a drive that they couldn't have made.
