@@ -116,3 +116,45 @@ test "a reader that goes away ends the tool with 141" with scenarios {
     expect process.wait_for_exit(1m) == 141
   })
 }
+
+const abcd = "from,to,shortest,longest\nA,B,1m,5m\nB,C,1m,5m\nC,D,1m,5m\n"
+const plain_id = "c00ae65842b671e779b95aaedf86bdf1"
+
+// A row for a read on 2027-01-05, which arrives at its own time unless another is given.
+fn row(gantry: Str, time: Str, arrived: Str? = none, tag: Str = "car") -> Text {
+  "{tag},{gantry},2027-01-05T{time}Z,2027-01-05T{arrived else time}Z\n"
+}
+
+fn plain_drive(tags: [Str] = ["car", "car", "car"]) -> Text {
+  row("A", "08:00:00", tag: tags[0])
+    + row("B", "08:02:00", tag: tags[1])
+    + row("C", "08:04:00", tag: tags[2])
+}
+
+fn refusal(file: Str, column: Str, line: Int) -> CommandResult {
+  problem = "can't hold a control character or an invisible one"
+  CommandResult { exit_code: 1, stderr: "gantry: {file}: {column}: {problem}, on line {line}\n" }
+}
+
+test "a damaged name is a bad row" with scenarios {
+  with_tool(() => {
+    write_file("roads", abcd)
+    write_file("reads", header + plain_drive(["\"car", "car", "car\""]))
+    expect run_command("roads reads --limit 10m") == refusal("reads", "tag", 2)
+
+    write_file("reads", header + plain_drive(["car", "\u{feff}car", "car"]))
+    expect run_command("roads reads --limit 10m") == refusal("reads", "tag", 3)
+
+    write_file("roads", abcd.replace("B,C", "B,C\u{200b}"))
+    write_file("reads", header + plain_drive())
+    expect run_command("roads reads --limit 10m") == refusal("roads", "to", 3)
+  })
+}
+
+test "either file may begin with a byte-order mark" with scenarios {
+  with_tool(() => {
+    write_file("roads", "\u{feff}" + abcd)
+    lines = printed("roads - --limit 10m", "\u{feff}" + header + plain_drive())
+    expect lines.map(line => copy line.at("id").text()) == [plain_id]
+  })
+}
