@@ -91,3 +91,45 @@ test "a damaged file is read or refused, and never panics" (position: u16, new_b
   if new_byte is some(byte) { input[index] = byte } else { input.truncate(index) }
   _ = parse_arrivals(input.utf8() else return) catch _ { return }
 }
+
+// The four names of a table with one link and of a file with one read, if both are accepted.
+fn names_read_from(cells: [Text]) -> List<Text>? {
+  quoted = cells.map(cell => "\"{cell.replace("\"", "\"\"")}\"")
+  table_text = "from,to,shortest,longest\n{quoted[0]},{quoted[1]},1m,5m\n"
+  reads_text = reads_header + "{quoted[2]},{quoted[3]},{instant},{instant}\n"
+  roads = parse_roads(table_text) catch _ { return none }
+  reading = (parse_arrivals(reads_text) catch _ { return none })[0].reading
+  expect roads.can_drive(at(cells[0], 0), at(cells[1], 100))
+  [cells[0], cells[1], reading.tag, reading.gantry]
+}
+
+test "a name in any column is kept exactly, unless it holds a control or an invisible character" {
+  column = each(0..4)
+  controls = List.filled_by(0x20, i => i) + List.filled_by(0x21, i => 0x7f + i)
+  invisible = [0x200b, 0x200c, 0x200d, 0x200e, 0x200f, 0x2028, 0x2029, 0x2060, 0xfeff]
+  for (first, last) in [(0, 0x2100), (0xfe00, 0xffff), (0x1f697, 0x1f697)] {
+    for code in first..=last {
+      var cells: List<Text> = ["A", "B", "car", "A"]
+      cells[column] = "x{Char.of(u32(code)) else panic("it's no surrogate")}y"
+      is_damaged = controls.has(code) or invisible.has(code)
+      expect names_read_from(cells) == if is_damaged { none } else { some(cells) }
+    }
+  }
+}
+
+test "a line break or a tab around a name is trimmed, but an invisible character isn't" {
+  expect parse_arrivals(reads_header + "\"\ncar\t\",A\u{2028},{instant},{instant}")[0].reading
+    == Read { tag: "car", gantry: "A", time: second(0) }
+  expect names_read_from(["A", "B", "car", each("\u{200b}", "\u{feff}A", "A\u{2060} ")]) is none
+}
+
+test "wherever two stray quotes land, every row is read or the file is refused" {
+  rows = ["A", "B", "C"].map(gantry => "car,{gantry},{instant},{instant}\n").join("")
+  for open in 0..rows.size {
+    for close in open..rows.size {
+      text = "{reads_header}{rows[..open]}\"{rows[open..close]}\"{rows[close..]}"
+      arrivals = parse_arrivals(text) catch _ { continue }
+      expect arrivals.size == 3
+    }
+  }
+}
