@@ -21,9 +21,6 @@
 - **Can the office's clock jump?** One time of arrival that's far ahead makes all that's open final,
   and the library then refuses reads with true times until it's rebuilt by a replay. The alternative
   is a limit on how far the clock may move at once.
-- **Should a name with a line break or an invisible character in it be refused?** It's kept, as
-  another tag or gantry. So a byte-order mark in the middle of a file parts a read from its trip,
-  and two stray quotes can turn the rows between them into one tag.
 
 ## Rules that must always hold
 1. Nobody is billed for a drive that they couldn't have made.

@@ -15,6 +15,9 @@ amendment that merges the trips when the read between them arrives three hours l
 - The reads file is CSV with the columns `tag,gantry,time,arrived`, or `-` for standard input. Times
   are RFC 3339, with a zone. Rows are replayed in order of `arrived`, and then the clock runs on
   until all is final.
+- In both files, spaces around a name are trimmed. It's a bad row if the name then holds a control
+  character, such as a line break or a tab, or any of U+200B to U+200F, U+2028, U+2029, U+2060 and
+  U+FEFF. A file may begin with a byte-order mark.
 - Each line of output has a `type`, a `tag`, and `at`, the time when it was settled. A `trip` or an
   `unmatched` has an `id` and its `passages`. An `amendment` has the ids that it `replaces`, and the
   `trips` and `unmatched` that take their place.

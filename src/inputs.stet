@@ -9,7 +9,16 @@ pub data Arrival { reading: Read, arrived: Moment }
 
 // A name as it's written in a file. A space around it, even a no-break one, would make another tag
 // or gantry, which nothing joins.
-type NameCell = Text where not unicode.trim(it).is_empty(), "can't be empty"
+type NameCell = Text
+  where not unicode.trim(it).is_empty(), "can't be empty",
+    not unicode.trim(it).chars.any(is_damage), "can't hold a control character or an invisible one"
+
+// A line break in a name means that stray quotes have swallowed rows, and an invisible character
+// makes a second name that looks the same.
+fn is_damage(c: Char) -> Bool {
+  is_control = c is '\u{0}'..='\u{1f}' | '\u{7f}'..='\u{9f}'
+  is_control or c is '\u{200b}'..='\u{200f}' | '\u{2028}' | '\u{2029}' | '\u{2060}' | '\u{feff}'
+}
 
 fn name_in(cell: NameCell) -> Name { unicode.trim(cell) }
 
