@@ -37,7 +37,7 @@ test "a longer limit gives the merged trip, with the same id, and no amendment" 
   })
 }
 
-data Stop { time: Text, gantry: Text }
+data Stop is json.Json { time: Text, gantry: Text }
 data Part is json.Json { id: Text, passages: List<Stop> }
 
 fn stop(gantry: Str, minute: Str) -> Stop {
@@ -156,5 +156,118 @@ test "either file may begin with a byte-order mark" with scenarios {
     write_file("roads", "\u{feff}" + abcd)
     lines = printed("roads - --limit 10m", "\u{feff}" + header + plain_drive())
     expect lines.map(line => copy line.at("id").text()) == [plain_id]
+  })
+}
+
+fn clock(time: Str) -> Str {
+  time.trim_prefix("2027-01-05T").trim_suffix("Z").trim_suffix(".000")
+}
+
+// Replays rows with a limit of 10m, and shows each notice as "AT: TRIP" or "AT: OLD + OLD > NEW".
+fn replayed(rows: Str, options: Str = " --repeat-window 2s") -> List<Text> {
+  var shown = List<Text>(), routes = Map<Text, Text>()
+  for line in printed("roads - --limit 10m{options}", header + rows) {
+    var replaced = "", parts = List<Part>()
+    if line.at("type").text() == "amendment" {
+      replaced = line.at("replaces").decode<List<Text>>().map(id => routes[id]).join(" + ") + " > "
+      parts = line.at("trips").decode<List<Part>>() + line.at("unmatched").decode<List<Part>>()
+    } else {
+      passages = line.at("passages").decode<List<Stop>>()
+      parts.push(Part { id: line.at("id").text(), passages })
+    }
+
+    for part in parts {
+      routes[part.id] = part.passages.map(it => "{it.gantry} {clock(it.time)}").join(", ")
+    }
+
+    at = clock(line.at("at").text())
+    shown.push("{at}: {replaced}{parts.map(part => routes[part.id]).join(" + ")}")
+  }
+
+  shown
+}
+
+fn with_abcd(scene: fn()) {
+  with_tool(() => {
+    write_file("roads", abcd)
+    scene()
+  })
+}
+
+const plain_trip = "A 08:00:00, B 08:02:00, C 08:04:00"
+
+test "a passage that's stamped twice is billed once, whichever read comes first" with scenarios {
+  rows = row("A", "08:00:00")
+    + row("B", "08:02:00", arrived: each("08:02:00", "08:11:00"))
+    + row("B", "08:02:00.2")
+    + row("C", "08:04:00")
+  with_abcd(() => {
+    expect replayed(rows) == ["08:19:00: {plain_trip}"]
+    expect printed("roads - --limit 10m --repeat-window 2s", header + rows)[0].at("id").text()
+      == plain_id
+    expect replayed(rows, each("", " --repeat-window 0s"))
+      == ["08:12:00: A 08:00:00, B 08:02:00", "08:19:00: B 08:02:00.200, C 08:04:00"]
+  })
+}
+
+test "a read is a repeat up to the very end of the window" with scenarios {
+  with_abcd(() => {
+    expect replayed(plain_drive() + row("B", "08:02:02")) == ["08:19:00: {plain_trip}"]
+    expect replayed(plain_drive() + row("B", "08:02:02.000001"))
+      == ["08:12:02: A 08:00:00, B 08:02:00", "08:19:00: B 08:02:02.000001, C 08:04:00"]
+  })
+}
+
+test "a link from a gantry to itself doesn't make a repeat a drive" with scenarios {
+  rows = row("D", "08:00:00") + row("D", "08:00:01")
+  with_abcd(() => {
+    expect replayed(rows) == ["08:10:03: D 08:00:00"]
+    write_file("roads", abcd + "D,D,0s,5s\n")
+    expect replayed(rows) == ["08:10:05: D 08:00:00"]
+  })
+}
+
+test "a trip waits while several repeats together could alter it" with scenarios {
+  rows = plain_drive()
+    + row("B", "08:02:05")
+    + row("B", "08:02:01.5", arrived: "08:12:01")
+    + row("B", "08:02:03", arrived: "08:12:02.5")
+  with_abcd(() => { expect replayed(rows) == ["08:19:00: {plain_trip}"] })
+}
+
+test "a very late repeat that makes two passages one merges their trips" with scenarios {
+  rows = plain_drive() + row("B", "08:02:03") + row("B", "08:02:01.5", arrived: "12:00:00")
+  with_abcd(() => {
+    expect replayed(rows) == [
+      "08:12:02: A 08:00:00, B 08:02:00",
+      "08:19:00: B 08:02:03, C 08:04:00",
+      "12:00:00: A 08:00:00, B 08:02:00 + B 08:02:03, C 08:04:00 > {plain_trip}",
+    ]
+  })
+}
+
+test "a very late read amends a trip only if it moves a passage" with scenarios {
+  rows = plain_drive() + row("B", "08:02:01", arrived: "12:00:00")
+  with_abcd(() => {
+    expect replayed(rows) == ["08:19:00: {plain_trip}"]
+    expect replayed(rows + row("B", "08:01:59", arrived: "13:00:00"))
+      == ["08:19:00: {plain_trip}", "13:00:00: {plain_trip} > A 08:00:00, B 08:01:59, C 08:04:00"]
+  })
+}
+
+test "a read at another gantry doesn't part a repeat from its passage" with scenarios {
+  rows = row("B", "08:02:00") + row("X", "08:02:00.1") + row("B", "08:02:00.2")
+  with_abcd(() => {
+    expect replayed(rows) == ["08:12:02.200: B 08:02:00", "08:12:02.200: X 08:02:00.100"]
+  })
+}
+
+test "a bad window is refused as a bad limit is" with scenarios {
+  bad = each("-1s", "soon", "2")
+  with_tool(() => {
+    limit = run_command("roads reads --limit={bad}")
+    window = run_command("roads reads --limit 1m --repeat-window={bad}")
+    expect window.exit_code == 2 and window.stdout == ""
+    expect window.stderr.lines()[0] == limit.stderr.lines()[0].replace("--limit", "--repeat-window")
   })
 }
