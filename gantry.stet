@@ -5,6 +5,7 @@
 pub module
 
 import ./src/gantry/assembler
+import ./src/gantry/repeats
 import ./src/gantry/roads
 import ./src/gantry/timeline
 import ./src/gantry/trips
@@ -19,6 +20,7 @@ pub type LinkProblem = roads.LinkProblem
 // Taking in reads.
 pub type Assembler = assembler.Assembler
 pub type LatenessLimit = assembler.LatenessLimit
+pub type RepeatWindow = repeats.RepeatWindow
 pub type Read = assembler.Read
 pub type OutOfTurn = assembler.OutOfTurn
 

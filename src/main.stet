@@ -3,18 +3,23 @@ import cli
 import io
 import system
 import ./gantry/assembler { Assembler, LatenessLimit }
+import ./gantry/repeats { RepeatWindow }
 import ./inputs { Arrival }
 import ./report
 
 // Replays toll gantry reads, and prints trips and amendments as lines of JSON.
 data Options {
-  roads: cli.File,        // a CSV file with the columns from, to, shortest and longest
+  roads: cli.File,  // a CSV file with the columns from, to, shortest and longest
   reads: cli.FileOrDash,  // a CSV file with the columns tag, gantry, time and arrived
-  limit: LatenessLimit,   // how late a read may arrive without amending a trip, such as 10m
+  limit: LatenessLimit,  // how late a read may arrive without amending a trip, such as 10m
+  repeat_window: RepeatWindow = 0s,  // how soon a second read at a gantry is a repeat, such as 2s
 }
 
 Options is cli.Cli {
-  roads as "ROADS", reads as "READS", limit as "--limit DURATION"
+  roads as "ROADS",
+  reads as "READS",
+  limit as "--limit DURATION",
+  repeat_window as "--repeat-window DURATION"
 }
 
 data Failure { exit_code: u8, message: Text }
@@ -46,7 +51,9 @@ fn replay(take assembler: Assembler, arrivals: [Arrival], print: fn([u8]) fails 
 fn run(options: Options) {
   roads = load(options.roads.path(), "{options.roads}", inputs.parse_roads)
   arrivals = load(options.reads.path(), "{options.reads}", inputs.parse_arrivals)
-  io.with_stdout(print => replay(Assembler(roads, options.limit), arrivals, print)) catch e {
+  io.with_stdout(print => {
+    replay(Assembler(roads, options.limit, options.repeat_window), arrivals, print)
+  }) catch e {
     fail Failure { exit_code: 3, message: "the output is incomplete: {e}" }
   }
 }

@@ -12,6 +12,7 @@
 part proofs/assembler
 
 import ./books
+import ./repeats { RepeatWindow }
 import ./roads { Name, Passage, Roads }
 import ./timeline { Revision, Timeline, Wait }
 import ./trips { Trip, is_feasible, is_journey }
@@ -52,6 +53,7 @@ data Timer { tag: Name, wait: Wait }
 pub unique type Assembler {
   pub readonly roads: Roads,
   pub readonly lateness_limit: LatenessLimit,
+  pub readonly repeat_window: RepeatWindow,
   pub readonly now: Moment? = none,  // The latest time that it has been given.
   timelines: Map<Name, Timeline> = Map(),
   timers: Heap<Timer> = Heap(),
@@ -69,7 +71,9 @@ pub unique type Assembler {
   claim every timer in @timers.items() { @timelines.has(timer.tag) }
   claim is_heap(@timers.items(), is_sooner)
   claim every method {
-    identical(@roads, old @roads) and @lateness_limit == old @lateness_limit
+    identical(@roads, old @roads)
+      and @lateness_limit == old @lateness_limit
+      and @repeat_window == old @repeat_window
   }
 
 // Whether the assembler has been given this read.
@@ -145,12 +149,17 @@ pub spec fn has_no_amendment(notices: [Notice]) -> Bool {
   every notice in notices { notice.change is :final(_) }
 }
 
-pub fn Assembler.new(take roads: Roads, lateness_limit: LatenessLimit) -> Assembler {
+pub fn Assembler.new(
+  take roads: Roads,
+  lateness_limit: LatenessLimit,
+  repeat_window: RepeatWindow = 0s,
+) -> Assembler {
   claim identical(result.roads, old roads) and result.lateness_limit == lateness_limit
+  claim result.repeat_window == repeat_window
   claim result.is_undisturbed() and every reading: Read { not result.has_seen(reading) }
   claim result.issued.is_empty() and result.now is none
 
-  Assembler { roads, lateness_limit }
+  Assembler { roads, lateness_limit, repeat_window }
 }
 
 // Takes in a read, and returns all that's settled by the time that it arrived, oldest first. Reads

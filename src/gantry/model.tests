@@ -8,6 +8,7 @@ import ./trips { Trip }
 const gantries: List<Text> = ["b", "c", "d"]
 const tags: List<Text> = ["car", "van"]
 const slowest_drive = 5
+const widest_window = 3
 
 // Reads can also come from gantries that aren't in the table, and sort on either side of the rest.
 const all_gantries: List<Text> = ["a", "b", "c", "d", "e"]
@@ -15,7 +16,7 @@ const all_gantries: List<Text> = ["a", "b", "c", "d", "e"]
 type Sighting = (Int, Text)  // A time and a gantry.
 type Journey = List<Sighting>
 data Delivery { tag: Name, sighting: Sighting, arrived: Int }
-data World { links: List<Link>, limit: Int, deliveries: List<Delivery> }
+data World { links: List<Link>, limit: Int, window: Int, deliveries: List<Delivery> }
 data Entry { at: Int, tag: Text, replaces: List<Journey>, issues: List<Journey> }
 
 Entry is Ordered
@@ -23,8 +24,9 @@ Entry is Ordered
 fn moment(micros: Int) -> Moment { Moment.epoch() + micros * 1us }
 
 // Draws a table and some reads, a quarter of which are beyond the limit if `has_late_reads`.
-fn draw_world(edit rng: random.Rng, has_late_reads: Bool) -> World {
-  var world = World { links: [], limit: rng.below(6), deliveries: [] }
+fn draw_world(edit rng: random.Rng, has_late_reads: Bool, has_window: Bool) -> World {
+  window = if has_window { 1 + rng.below(widest_window) } else { 0 }
+  var world = World { links: [], limit: rng.below(6), window, deliveries: [] }
   for from in gantries {
     for to in gantries {
       shortest = rng.below(4)
@@ -41,6 +43,13 @@ fn draw_world(edit rng: random.Rng, has_late_reads: Bool) -> World {
     sighting = world.draw_next(edit rng, sighting)
     for _ in 0..if rng.below(4) == 0 { 2 } else { 1 } {
       world.deliveries.push(Delivery { tag, sighting, arrived: 0 })
+    }
+
+    // The gantry stamps it again, perhaps several times, and sometimes just too late for a repeat.
+    var again = sighting.0
+    while has_window and rng.below(5) < 2 {
+      again += 1 + rng.below(window + 1)
+      world.deliveries.push(Delivery { tag, sighting: (again, sighting.1), arrived: 0 })
     }
 
     // A stray read, as from a cloned tag, which may land inside the drive.
@@ -79,9 +88,22 @@ fn World.redeliver(edit self, edit rng: random.Rng, has_late_reads: Bool) {
 
 // ## The model
 
+// The read at the same gantry that this one repeats, if any.
+fn World.repeated_by(self, sighting: Sighting, seen: [Sighting]) -> Sighting? {
+  seen.first_where(other => 0 < sighting.0 - other.0 <= @window and other.1 == sighting.1)
+}
+
+// The passage that a read is part of.
+fn World.passage_of(self, sighting: Sighting, seen: [Sighting]) -> Sighting {
+  var earliest = sighting
+  while @repeated_by(earliest, seen) is some(earlier) { earliest = earlier }
+  earliest
+}
+
 fn World.journeys(self, seen: [Sighting]) -> List<Journey> {
   var journeys = List<Journey>()
   for (time, gantry) in Set.of(seen).keys().sorted() {
+    if @repeated_by((time, gantry), seen) is not none { continue }
     is_onward = journeys.last() is some(journey)
       and journey.last() is some((then, there))
       and then < time
@@ -98,10 +120,15 @@ fn World.journeys(self, seen: [Sighting]) -> List<Journey> {
 }
 
 // A journey is final if no read within the limit would alter it. Even a lone read waits until the
-// limit has passed for its own time.
+// limit has passed for its own time, and for any repeat of its passages or of earlier ones.
 fn World.is_final(self, journey: Journey, seen: List<Sighting>, now: Int) -> Bool {
   end = journey[journey.size - 1].0
   if now - end <= @limit { return false }
+  for other in seen {
+    is_open = now - (other.0 + @window) <= @limit
+    if is_open and @passage_of(other, seen) <= journey[journey.size - 1] { return false }
+  }
+
   for time in (now - @limit)..=(end + slowest_drive) {
     for gantry in all_gantries {
       if not @journeys(seen + [(time, copy gantry)]).has(journey) { return false }
@@ -111,7 +138,11 @@ fn World.is_final(self, journey: Journey, seen: List<Sighting>, now: Int) -> Boo
   true
 }
 
-fn overlap(a: Journey, b: Journey) -> Bool { a[0] <= b[b.size - 1] and b[0] <= a[a.size - 1] }
+// A standing trip reaches back to the passages that its reads are now part of.
+fn World.overlap(self, standing: Journey, new: Journey, seen: [Sighting]) -> Bool {
+  new[0] <= standing[standing.size - 1]
+    and standing.any(sighting => @passage_of(sighting, seen) <= new[new.size - 1])
+}
 
 data Account { tag: Text, seen: List<Sighting> = [], standing: List<Journey> = [] }
 
@@ -120,16 +151,19 @@ fn Account.update(edit self, world: World, now: Int, at: Int) -> List<Entry> {
   var entries = List<Entry>()
   right = world.journeys(@seen)
   for journey in right {
-    if @standing.has(journey) { continue }
-    var issues: List<Journey> = [journey], replaces = List<Journey>()
+    if @standing == right { break }
+    var wanted: List<Journey> = [journey], touched = List<Journey>()
     loop {
-      replaces = @standing.filter(standing => issues.any(new => overlap(standing, new)))
-      wider = right.filter(new => new == journey or replaces.any(gone => overlap(gone, new)))
-      if wider == issues { break }
-      issues = wider
+      touched = @standing.filter(standing => wanted.any(new => world.overlap(standing, new, @seen)))
+      wider =
+        right.filter(new => new == journey or touched.any(it => world.overlap(it, new, @seen)))
+      if wider == wanted { break }
+      wanted = wider
     }
 
-    if not issues.all(new => world.is_final(new, @seen, now)) { continue }
+    if touched == wanted or not wanted.all(new => world.is_final(new, @seen, now)) { continue }
+    replaces = touched.filter(standing => not wanted.has(standing))
+    issues = wanted.filter(new => not touched.has(new))
     @standing = (@standing.filter(standing => not replaces.has(standing)) + issues).sorted()
     entries.push(Entry { at, tag: @tag, replaces, issues })
   }
@@ -159,7 +193,8 @@ fn World.expected(self) -> List<Entry> {
 
 // Also checks that each notice comes from the first call that could have returned it.
 fn World.assemble(self, is_ticking: Bool) -> List<Notice> {
-  var assembler = Assembler(Roads(@links), @limit * 1us), notices = List<Notice>(), clock = -2
+  var assembler = Assembler(Roads(@links), @limit * 1us, @window * 1us)
+  var notices = List<Notice>(), clock = -2
   for delivery in @deliveries {
     while is_ticking and clock < delivery.arrived {
       clock += 1
@@ -187,7 +222,7 @@ fn entry_of(notice: Notice) -> Entry {
     :final(trip) => Entry { at, tag: trip.tag, replaces: [], issues: [journey_of(trip)] }
     :amendment(revision) => Entry {
       at,
-      tag: revision.trips[0].tag,
+      tag: revision.replaces[0].tag,
       replaces: revision.replaces.map(journey_of),
       issues: revision.trips.map(journey_of),
     }
@@ -215,7 +250,7 @@ fn books_after(notices: [Notice]) -> Map<Text, Trip> {
 
 test "every notice, and its time, is the model's" (seed: u64) {
   var rng = random.new(seed)
-  world = draw_world(edit rng, has_late_reads: true)
+  world = draw_world(edit rng, has_late_reads: true, has_window: each(false, true))
   notices = world.assemble(is_ticking: false)
   expect notices.map(entry_of).sorted() == world.expected().sorted()
   expect notices.map(notice => notice.at).is_sorted()
@@ -223,7 +258,8 @@ test "every notice, and its time, is the model's" (seed: u64) {
 }
 
 test "any order within the limit gives the same trips and ids, and no amendment" (seed: u64) {
-  var rng = random.new(seed), world = draw_world(edit rng, has_late_reads: false)
+  var rng = random.new(seed)
+  var world = draw_world(edit rng, has_late_reads: false, has_window: each(false, true))
   first = world.assemble(is_ticking: false)
   world.redeliver(edit rng, has_late_reads: false)
   second = world.assemble(is_ticking: false)
@@ -232,7 +268,8 @@ test "any order within the limit gives the same trips and ids, and no amendment"
 }
 
 test "amendments leave the books as if every read had been on time" (seed: u64) {
-  var rng = random.new(seed), world = draw_world(edit rng, has_late_reads: false)
+  var rng = random.new(seed)
+  var world = draw_world(edit rng, has_late_reads: false, has_window: each(false, true))
   on_time = books_after(world.assemble(is_ticking: false))
   world.redeliver(edit rng, has_late_reads: true)
   expect books_after(world.assemble(is_ticking: false)) == on_time
@@ -240,14 +277,27 @@ test "amendments leave the books as if every read had been on time" (seed: u64) 
   // No read is lost.
   expect Set.of(
     on_time.values().flat_map(trip => journey_of(trip).map(s => (copy trip.tag, copy s)))
-  ) == Set.of(world.deliveries.map(delivery => (copy delivery.tag, copy delivery.sighting)))
+  ) == Set.of(world.deliveries.map(delivery => (copy delivery.tag, world.passage_in(delivery))))
+}
+
+fn World.passage_in(self, delivery: Delivery) -> Sighting {
+  seen = @deliveries.filter(other => other.tag == delivery.tag).map(other => copy other.sighting)
+  @passage_of(delivery.sighting, seen)
+}
+
+test "the books end as they would with the repeats left out, and no window" (seed: u64) {
+  var rng = random.new(seed)
+  world = draw_world(edit rng, has_late_reads: true, has_window: true)
+  deliveries = world.deliveries.filter(delivery => world.passage_in(delivery) == delivery.sighting)
+  expect books_after(world.assemble(is_ticking: false))
+    == books_after(World { ..world, window: 0, deliveries }.assemble(is_ticking: false))
 }
 
 test "the drawn worlds include merges, splits and amendments that had to wait" {
   var merges = 0, splits = 0, waits = 0
   for seed in 0..200 {
     var rng = random.new(u64(seed))
-    world = draw_world(edit rng, has_late_reads: true)
+    world = draw_world(edit rng, has_late_reads: true, has_window: false)
     for entry in world.assemble(is_ticking: false).map(entry_of) {
       if entry.replaces.size > 1 { merges += 1 }
       if entry.issues.size > 1 { splits += 1 }
@@ -256,4 +306,21 @@ test "the drawn worlds include merges, splits and amendments that had to wait" {
   }
 
   expect merges >= 20 and splits >= 10 and waits >= 10
+}
+
+test "the drawn worlds include final passages that move, and that turn out to be repeats" {
+  var moves = 0, merges = 0, withdrawals = 0
+  for seed in 0..200 {
+    var rng = random.new(u64(seed))
+    world = draw_world(edit rng, has_late_reads: true, has_window: true)
+    for entry in world.expected() {
+      before = entry.replaces.flat_map(journey => copy journey)
+      after = entry.issues.flat_map(journey => copy journey)
+      if after.size == before.size and after != before { moves += 1 }
+      if after.size < before.size { merges += 1 }
+      if after.is_empty() { withdrawals += 1 }
+    }
+  }
+
+  expect moves >= 20 and merges >= 20 and withdrawals >= 5
 }

@@ -2,6 +2,7 @@
 // makes the real calls, so that the prover can follow them.
 import ./assembler { Assembler, LatenessLimit, Notice, OutOfTurn, Read, has_no_amendment }
 import ./books
+import ./repeats { RepeatWindow, passages_among }
 import ./roads { Name, Passage, Roads }
 import ./trips { Trip, is_journey }
 
@@ -12,19 +13,24 @@ pub spec fn delivers(calls: [Call], reading: Read) -> Bool {
   any call in calls { call is :receive(given, _) and given == reading }
 }
 
-// The passages of one tag that some calls deliver, in order of arrival and with any repeats.
-spec fn passages_in(calls: [Call], tag: Name) -> [Passage] {
+// The reads of one tag that some calls deliver, in order of arrival and with any duplicates.
+spec fn reads_in(calls: [Call], tag: Name) -> [Passage] {
   claim every passage: Passage {
     result.has(passage) == delivers(calls, Read { tag, gantry: passage.gantry, time: passage.time })
   }
 
   last = calls.last() else return []
-  earlier = passages_in(calls[..calls.size - 1], tag)
+  earlier = reads_in(calls[..calls.size - 1], tag)
   if last is :receive(reading, _) and reading.tag == tag {
     earlier + [Passage { time: reading.time, gantry: reading.gantry }]
   } else {
     earlier
   }
+}
+
+// The same reads, with their repeats left out.
+spec fn passages_in(calls: [Call], window: RepeatWindow, tag: Name) -> [Passage] {
+  passages_among(reads_in(calls, tag), window)
 }
 
 spec fn time_of(call: Call) -> Moment {
@@ -48,16 +54,31 @@ pub spec fn are_within(calls: [Call], limit: Duration) -> Bool {
 }
 
 // Makes any series of calls, and returns all the notices.
-pub fn run(roads: Roads, limit: LatenessLimit, calls: [Call]) -> List<Notice> fails OutOfTurn {
+pub fn run(roads: Roads, limit: LatenessLimit, window: RepeatWindow, calls: [Call]) -> List<Notice>
+    fails OutOfTurn {
   claim never panics
   claim terminates
   claim if are_in_turn(calls) { succeeds }
 
-  // The trips that stand in the end are the journeys among the reads, each with its own id.
+  // The trips that stand in the end are the journeys among the reads that aren't repeats, each with
+  // its own id.
   claim if succeeds {
     every trip: Trip {
       books.stands(result, trip)
-        == (trip.has_own_id() and is_journey(roads, passages_in(calls, trip.tag), trip.passages))
+        == (trip.has_own_id()
+          and is_journey(roads, passages_in(calls, window, trip.tag), trip.passages))
+    }
+  }
+
+  // No gantry is charged twice within the window, whether in one trip or in two.
+  claim every first: Read, second: Read {
+    if succeeds
+        and books.account_for(result, first)
+        and books.account_for(result, second)
+        and first.tag == second.tag
+        and first.gantry == second.gantry
+        and first.time < second.time {
+      second.time - first.time > window
     }
   }
 
@@ -72,7 +93,7 @@ pub fn run(roads: Roads, limit: LatenessLimit, calls: [Call]) -> List<Notice> fa
     }
   }
 
-  var office = Assembler(roads, limit), notices = List<Notice>()
+  var office = Assembler(roads, limit, window), notices = List<Notice>()
   for done, call in calls {
     invariant if office.now is some(now) {
       any j in 0..done { time_of(calls[j]) == now }
@@ -90,12 +111,13 @@ pub fn run(roads: Roads, limit: LatenessLimit, calls: [Call]) -> List<Notice> fa
 
   prove every trip: Trip {
     office.calls_for(trip)
-      == (trip.has_own_id() and is_journey(roads, passages_in(calls, trip.tag), trip.passages))
+      == (trip.has_own_id()
+        and is_journey(roads, passages_in(calls, window, trip.tag), trip.passages))
   } by {
     trips.only_members_matter(
       roads,
       office.passages_of(trip.tag),
-      passages_in(calls, trip.tag),
+      passages_in(calls, window, trip.tag),
       trip.passages,
     )
   }
@@ -111,17 +133,19 @@ pub proof fn arrival_is_forgotten(
   a_limit: LatenessLimit,
   b: [Call],
   b_limit: LatenessLimit,
+  window: RepeatWindow,
   trip: Trip,
 ) {
   require every reading: Read { delivers(a, reading) == delivers(b, reading) }
-  claim if run(roads, a_limit, a) returns first and run(roads, b_limit, b) returns second {
+  claim if run(roads, a_limit, window, a) returns first
+      and run(roads, b_limit, window, b) returns second {
     books.stands(first, trip) == books.stands(second, trip)
   }
 
   trips.only_members_matter(
     roads,
-    passages_in(a, trip.tag),
-    passages_in(b, trip.tag),
+    passages_in(a, window, trip.tag),
+    passages_in(b, window, trip.tag),
     trip.passages,
   )
 }
