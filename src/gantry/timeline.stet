@@ -5,26 +5,45 @@
 // *stretch*, and what's issued for one stretch never affects another. A stretch is normally one
 // trip. After a very late read, it's the standing trips that the read disturbed, together with the
 // trips that should replace them.
+//
+// A passage that turns out to be a repeat is taken out. If it was in a standing trip, that trip is
+// *outdated*. It's kept aside until it's replaced, and reaches back to the passage that was
+// repeated.
 part proofs/timeline, proofs/waits, proofs/journeys, proofs/finality
 
+import ./repeats { Merge, is_part_of }
 import ./roads { Name, Passage, Roads }
 import ./trips { Trip, are_apart, drives_to, is_ascending, is_feasible, is_final, is_journey }
 
-// What has been issued for a passage. A trip is *standing* from when it's issued until it's
-// replaced.
+// What has been issued for a passage, apart from outdated trips. A trip is *standing* from when
+// it's issued until it's replaced.
 data Mark {
   is_issued: Bool,   // It's in a standing trip.
   is_bridged: Bool,  // A standing trip reaches across the gap before it.
 }
 
+// A standing trip that lists a repeat. Each read in `listed` is now part of the passage at the same
+// position in `current`.
+data Outdated { listed: List<Passage>, current: List<Passage> }
+  where current.size == listed.size, listed.size > 0
+
+// Whether it reaches across the gap before a passage.
+fn Outdated.reaches(self, passage: Passage) -> Bool {
+  passage <= @listed[@listed.size - 1] and @current.any(known => known < passage)
+}
+
 // The stretch that ends at `last` can be settled once no read at or before `until` is expected.
 pub data Wait { until: Moment, last: Passage }
 
-// The trips that a stretch now has, and the standing trips that they replace, if any.
+// The new trips of a stretch, and the standing trips that they replace, if any. There's no new trip
+// if all that's replaced has turned out to repeat the passages of trips that still stand.
 pub data Revision { replaces: List<Trip>, trips: List<Trip> }
 
-pub type Timeline { pub readonly passages: List<Passage> = [], marks: List<Mark> = [] }
-  where marks.size == passages.size
+pub type Timeline {
+  pub readonly passages: List<Passage> = [],
+  marks: List<Mark> = [],
+  outdated: List<Outdated> = [],
+} where marks.size == passages.size
   // Each passage is there once.
   claim every i in 0..@passages.size {
     every j in 0..i { @passages[j] < @passages[i] }
@@ -134,13 +153,63 @@ pub fn Timeline.add(edit self, passage: Passage) -> Size? {
   at
 }
 
+// Takes out a passage that has turned out to be a repeat, and returns the waits that this calls
+// for.
+pub fn Timeline.merge(edit self, roads: Roads, merge: Merge) -> List<Wait> {
+  at = @position(merge.repeat)
+  var waits = List<Wait>()
+  if @marks[at].is_issued {
+    if @wait_after(roads, at) is some(wait) { waits.push(wait) }
+    @set_aside(at)
+  }
+
+  @remove(at, merge.into)
+  if @wait_after(roads, at - 1) is some(wait) { waits.push(wait) }
+  waits
+}
+
+// Moves the standing trip that position `at` is in from the marks to the outdated trips.
+fn Timeline.set_aside(edit self, at: Size) {
+  var start: Int = at, end = at + 1
+  while @marks[start].is_bridged { start -= 1 }
+  while @marks.get(end) is some(next) and next.is_bridged { end += 1 }
+
+  var listed = List<Passage>()
+  for i in start..end {
+    if @marks[i].is_issued { listed.push(@passages[i]) }
+    @marks[i] = Mark { is_issued: false, is_bridged: false }
+  }
+
+  @outdated.push(Outdated { listed, current: listed })
+}
+
+// Removes the passage at position `at`, whose reads are now part of `into`.
+fn Timeline.remove(edit self, at: Size, into: Passage) {
+  repeat = @passages.remove(at)
+  _ = @marks.remove(at)
+  for edit trip in @outdated {
+    trip.current = trip.current.map(known => if known == repeat { into } else { known })
+  }
+}
+
 // Whether there's a cut just before position `at`. Both ends of the timeline are cuts.
 fn Timeline.is_cut(self, roads: Roads, at: Int) -> Bool {
   if at <= 0 or at >= @passages.size { return true }
-  not @marks[at].is_bridged and not roads.can_drive(@passages[at - 1], @passages[at])
+  not @marks[at].is_bridged
+    and not roads.can_drive(@passages[at - 1], @passages[at])
+    and not @outdated.any(trip => trip.reaches(@passages[at]))
 }
 
-// The wait of the stretch that a newly added passage is in. It's none if a later passage in that
+// Whether a passage is issued, and joins the one before it as it should. Two trips can come to be
+// neighbors that should join, when a repeat between them is taken out.
+fn Timeline.is_in_order(self, roads: Roads, at: Int) -> Bool {
+  @marks[at].is_issued
+    and (at == 0
+      or not @marks[at - 1].is_issued
+      or @marks[at].is_bridged == roads.can_drive(@passages[at - 1], @passages[at]))
+}
+
+// The wait of the stretch that a passage is in. It's none if a later passage in that
 // stretch is waiting already, which saves walking the length of a long trip for each of its reads.
 pub fn Timeline.wait_after(self, roads: Roads, at: Size) -> Wait? {
   require at < @passages.size
@@ -278,7 +347,10 @@ pub fn Timeline.settle(edit self, roads: Roads, tag: Name, wait: Wait) -> Revisi
   }
 
   end = @position(wait.last) + 1
-  if end > @passages.size or not @is_cut(roads, end) { return none }
+  if end > @passages.size or @passages[end - 1] != wait.last or not @is_cut(roads, end) {
+    return none
+  }
+
   deadline = @wait_for_cut(roads, end).until
   if deadline > wait.until { return none }
 
@@ -294,7 +366,8 @@ pub fn Timeline.settle(edit self, roads: Roads, tag: Name, wait: Wait) -> Revisi
     start -= 1
   }
 
-  if @marks[start..end].all(mark => mark.is_issued) { return none }
+  outdated = @take_outdated(tag, start, end)
+  if outdated.is_empty() and every i in start..end { @is_in_order(roads, i) } { return none }
 
   spec before = self
   replaces = @standing_trips(tag, start, end)
@@ -309,7 +382,26 @@ pub fn Timeline.settle(edit self, roads: Roads, tag: Name, wait: Wait) -> Revisi
   proof settling_spends_wait(before, self, roads, start, end, wait)
   proof new_stretch_is_one_trip(before, roads, start, end, revision)
   proof new_trips_are_final(self, roads, start, end, deadline, revision.trips)
-  revision
+  if outdated.is_empty() { revision } else { revision.replacing(outdated) }
+}
+
+// Removes the outdated trips of a stretch, and returns them.
+fn Timeline.take_outdated(edit self, tag: Name, start: Int, end: Int) -> List<Trip> {
+  first = @passages[start]
+  last = @passages[end - 1]
+  taken = @outdated.filter(trip => first <= trip.current[0] <= last)
+  @outdated.retain(trip => not (first <= trip.current[0] <= last))
+  taken.map(trip => Trip(tag, trip.listed))
+}
+
+// Adds outdated trips to what's replaced. They can reach across trips that are still right, and
+// those are left standing.
+fn Revision.replacing(self, outdated: [Trip]) -> Revision {
+  wrong = @replaces.filter(trip => not @trips.has(trip)) + outdated
+  Revision {
+    replaces: wrong.sorted_by(trip => trip.passages[0]),
+    trips: @trips.filter(trip => not @replaces.has(trip)),
+  }
 }
 
 // Rebuilds the trips that stand for a stretch, without the passages that have arrived since.

@@ -56,3 +56,46 @@ test "a passage inside a standing trip revises all of it" {
   // The pieces are now separate stretches.
   expect timeline.wait_at(0).last == at("B", 100)
 }
+
+// Takes out a repeat, and settles each stretch that then has a wait.
+fn Timeline.settle_merge(edit self, repeat: Passage, into: Passage) -> List<Revision> {
+  var revisions = List<Revision>()
+  for wait in @merge(highway(), Merge { repeat, into }) {
+    if @settle(highway(), "car", wait) is some(revision) { revisions.push(revision) }
+  }
+
+  revisions
+}
+
+fn with_issued(passages: [Passage]) -> Timeline {
+  var timeline = Timeline()
+  timeline.add_all(passages)
+  for position in reverse 0..passages.size { _ = timeline.settle_at(position) }
+  timeline
+}
+
+fn lone(passage: Passage) -> Trip { Trip("car", [passage]) }
+
+test "a passage that moves earlier replaces its old self, and not a trip in between" {
+  var timeline = with_issued([at("X", 9), at("B", 10)])
+  timeline.add_all([at("B", 8)])
+  expect timeline.settle_merge(at("B", 10), into: at("B", 8))
+    == [Revision { replaces: [lone(at("B", 10))], trips: [lone(at("B", 8))] }]
+  expect timeline.passages == [at("B", 8), at("X", 9)]
+}
+
+test "a trip that only repeats another is replaced by nothing" {
+  var timeline = with_issued([at("A", 0), at("B", 100), at("B", 103)])
+  expect timeline.settle_merge(at("B", 103), into: at("B", 100))
+    == [Revision { replaces: [lone(at("B", 103))], trips: [] }]
+}
+
+test "the trips on either side of a repeat join when it's taken out" {
+  var timeline = with_issued([at("X", 0), at("A", 1), at("X", 3), at("B", 100)])
+  expect timeline.settle_merge(at("X", 3), into: at("X", 0)) == [
+    Revision {
+      replaces: [lone(at("A", 1)), lone(at("X", 3)), lone(at("B", 100))],
+      trips: [Trip("car", [at("A", 1), at("B", 100)])],
+    },
+  ]
+}
