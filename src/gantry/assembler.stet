@@ -1,6 +1,6 @@
 // Assembles gantry reads into trips, whatever order they arrive in.
 //
-//     var assembler = Assembler(Roads(links), lateness_limit: 10m)
+//     var assembler = Assembler(Roads(links), lateness_limit: 10m, repeat_window: 2s)
 //     notices = assembler.receive(Read { tag, gantry, time }, arrived)   // for each read
 //     notices = assembler.advance(now)                                   // while none arrives
 //     notices = assembler.finish()                                       // after the last one
@@ -12,7 +12,7 @@
 part proofs/assembler
 
 import ./books
-import ./repeats { RepeatWindow }
+import ./repeats { RepeatWindow, Stays }
 import ./roads { Name, Passage, Roads }
 import ./timeline { Revision, Timeline, Wait }
 import ./trips { Trip, is_feasible, is_journey }
@@ -46,8 +46,24 @@ OutOfTurn is Shown {
 }
 
 // A reminder to settle a stretch. One that's overtaken by later reads stays in the heap, and does
-// nothing when its time comes.
-data Timer { tag: Name, wait: Wait }
+// nothing when its time comes. `until` is the wait's own, unless it has been put off for repeats.
+data Timer { tag: Name, wait: Wait, until: Moment }
+
+// All that's known of one tag. Its stays decide which reads are the passages of its timeline.
+type Vehicle { stays: Stays, timeline: Timeline = Timeline() }
+
+// Takes in a read, and returns the waits that it calls for.
+fn Vehicle.record(edit self, roads: Roads, reading: Passage) -> List<Wait> {
+  finding = @stays.add(reading)
+  var waits = List<Wait>()
+  if not finding.is_repeat and @timeline.add(reading) is some(at) {
+    if @timeline.wait_before(roads, at) is some(wait) { waits.push(wait) }
+    if @timeline.wait_after(roads, at) is some(wait) { waits.push(wait) }
+  }
+
+  if finding.merge is some(merge) { waits.append(@timeline.merge(roads, merge)) }
+  waits
+}
 
 // It's unique because a copy would issue the same trips again.
 pub unique type Assembler {
@@ -55,7 +71,7 @@ pub unique type Assembler {
   pub readonly lateness_limit: LatenessLimit,
   pub readonly repeat_window: RepeatWindow,
   pub readonly now: Moment? = none,  // The latest time that it has been given.
-  timelines: Map<Name, Timeline> = Map(),
+  vehicles: Map<Name, Vehicle> = Map(),
   timers: Heap<Timer> = Heap(),
 
   // Every notice that it has returned, in order. It's for the claims, and a build leaves it out.
@@ -64,11 +80,11 @@ pub unique type Assembler {
   // Amendments name exactly what they replace, and no read is charged twice.
   claim books.are_sound(@issued)
   // The timelines remember just what the notices said, and their trips follow the roads.
-  claim books_agree(@issued, @timelines) and reads_agree(@issued, @timelines)
-  claim every _, timeline in @timelines { timeline.follows(@roads) }
+  claim books_agree(@issued, @vehicles) and reads_agree(@issued, @vehicles)
+  claim every _, vehicle in @vehicles { vehicle.timeline.follows(@roads) }
   // Each read that isn't issued has a timer, and the soonest timer is first.
-  claim are_watched(@timelines, @roads, @timers.items())
-  claim every timer in @timers.items() { @timelines.has(timer.tag) }
+  claim are_watched(@vehicles, @roads, @timers.items())
+  claim every timer in @timers.items() { @vehicles.has(timer.tag) }
   claim is_heap(@timers.items(), is_sooner)
   claim every method {
     identical(@roads, old @roads)
@@ -78,8 +94,8 @@ pub unique type Assembler {
 
 // Whether the assembler has been given this read.
 pub spec fn Assembler.has_seen(self, reading: Read) -> Bool {
-  @timelines.get(reading.tag) is some(timeline)
-    and timeline.passages.has(Passage { time: reading.time, gantry: reading.gantry })
+  @vehicles.get(reading.tag) is some(vehicle)
+    and vehicle.timeline.passages.has(Passage { time: reading.time, gantry: reading.gantry })
 }
 
 // The passages of one tag that the assembler has been given.
@@ -88,8 +104,8 @@ pub spec fn Assembler.passages_of(self, tag: Name) -> [Passage] {
     result.has(passage) == @has_seen(Read { tag, gantry: passage.gantry, time: passage.time })
   }
 
-  timeline = @timelines.get(tag) else return []
-  timeline.passages
+  vehicle = @vehicles.get(tag) else return []
+  vehicle.timeline.passages
 }
 
 // Whether the rule for grouping makes this trip, id and all, out of the reads so far.
@@ -137,12 +153,12 @@ pub spec fn Assembler.is_up_to_date(self, now: Moment) -> Bool {
 // Whether no amendment is due, and no read within the limit could cause one. This holds at first,
 // and goes on holding until a read arrives beyond the limit.
 pub spec fn Assembler.is_undisturbed(self) -> Bool {
-  now = @now else return @timelines.is_empty()
+  now = @now else return @vehicles.is_empty()
   @is_safe_from(now.micros() - @lateness_limit.micros())
 }
 
 spec fn Assembler.is_safe_from(self, horizon: Int) -> Bool {
-  every _, timeline in @timelines { timeline.is_safe_from(@roads, horizon) }
+  every _, vehicle in @vehicles { vehicle.timeline.is_safe_from(@roads, horizon) }
 }
 
 pub spec fn has_no_amendment(notices: [Notice]) -> Bool {
@@ -282,7 +298,7 @@ pub fn Assembler.advance(edit self, now: Moment) -> List<Notice> {
   if @now is some(latest) and now < latest { return [] }
 
   var notices = List<Notice>()
-  while @timers.peek() is some(timer) and now - timer.wait.until > @lateness_limit {
+  while @timers.peek() is some(timer) and now - timer.until > @lateness_limit {
     decreases @timers.size
 
     // Each notice that goes on the record is also returned.
@@ -362,17 +378,13 @@ fn Assembler.record(edit self, reading: Read) {
 
   proof timers_are_ordered()
   tag = reading.tag
-  edit timeline = @timelines.get_or_insert(tag, Timeline())
-  spec before = timeline
-  at = timeline.add(Passage { time: reading.time, gantry: reading.gantry }) else return
-  if timeline.wait_before(@roads, at) is some(wait) { @timers.push(Timer { tag, wait }, is_sooner) }
-  if timeline.wait_after(@roads, at) is some(wait) { @timers.push(Timer { tag, wait }, is_sooner) }
-
-  prove timeline.has_waits_around(@roads, at, waits_of(@timers.items(), tag))
-  proof new_read_is_watched(old self, @timelines, @timers.items(), tag, before, at)
+  edit vehicle = @vehicles.get_or_insert(tag, Vehicle { stays: Stays(@repeat_window) })
+  for wait in take vehicle.record(@roads, Passage { time: reading.time, gantry: reading.gantry }) {
+    @timers.push(Timer { tag, until: wait.until, wait }, is_sooner)
+  }
 }
 
-// Removes the first timer, and settles its stretch.
+// Removes the first timer, and settles its stretch or puts that off.
 fn Assembler.fire_timer(edit self) -> Notice? {
   claim @timers.size == max(old @timers.size - 1, 0)
   claim @issued == old @issued + if result is some(notice) { [notice] } else { [] }
@@ -382,7 +394,7 @@ fn Assembler.fire_timer(edit self) -> Notice? {
   claim every now: Moment {
     if result is some(notice)
         and old @timers.peek() is some(timer)
-        and now - timer.wait.until > @lateness_limit {
+        and now - timer.until > @lateness_limit {
       every trip in books.issued_by(notice.change) { (old self).is_final(trip, now) }
     }
   }
@@ -391,24 +403,32 @@ fn Assembler.fire_timer(edit self) -> Notice? {
   claim every horizon: Int {
     if (old self).is_safe_from(horizon)
         and old @timers.peek() is some(timer)
-        and timer.wait.until.micros() < horizon {
+        and timer.until.micros() < horizon {
       @is_safe_from(horizon) and (result is none or result?.change is some(:final(_)))
     }
   }
 
   proof timers_are_ordered()
   timer = try @timers.pop(is_sooner)
-  edit timeline = @timelines.get(timer.tag) else panic("a timer's tag has a timeline")
-  outcome = timeline.settle(@roads, timer.tag, timer.wait)
-  proof timer_is_spent(old self, @timelines, @timers.items(), timer)
+  edit vehicle = @vehicles.get(timer.tag) else panic("a timer's tag has been seen")
+
+  // Repeats could still swallow a later passage, and so let the trip go further.
+  until = vehicle.stays.last_chance(timer.wait.last)
+  if until > timer.until {
+    @timers.push(Timer { ..timer, until }, is_sooner)
+    return none
+  }
+
+  outcome = vehicle.timeline.settle(@roads, timer.tag, timer.wait)
+  proof timer_is_spent(old self, @vehicles, @timers.items(), timer)
   revision = try outcome
 
   // If the wait was over already, it's the read that has just arrived that settled it.
-  due = timer.wait.until + @lateness_limit
+  due = timer.until + @lateness_limit
   spec settled = revision
   notice = Notice { at: max(due, @now else due), change: change_for(revision) }
-  proof revision_is_booked(@issued, notice, old @timelines, @timelines, timer.tag, settled)
-  proof reads_are_booked(@issued, notice, old @timelines, @timelines, timer.tag)
+  proof revision_is_booked(@issued, notice, old @vehicles, @vehicles, timer.tag, settled)
+  proof reads_are_booked(@issued, notice, old @vehicles, @vehicles, timer.tag)
   @issued = proof_only(@issued + [notice])
   notice
 }
@@ -423,7 +443,7 @@ fn change_for(take revision: Revision) -> Change {
 
 // Ties are broken so that the order of the notices never depends on the heap's layout.
 fn is_sooner(a: Timer, b: Timer) -> Bool {
-  if a.wait.until != b.wait.until { return a.wait.until < b.wait.until }
+  if a.until != b.until { return a.until < b.until }
   if a.tag != b.tag { a.tag < b.tag } else { a.wait.last < b.wait.last }
 }
 
@@ -432,5 +452,5 @@ pub proof fn standing_trips_are_right(office: Assembler, trip: Trip) {
   require office.is_undisturbed(), books.stands(office.issued, trip)
   claim office.calls_for(trip)
 
-  timeline.standing_trip_is_journey(office.timelines[trip.tag], office.roads, trip.passages)
+  timeline.standing_trip_is_journey(office.vehicles[trip.tag].timeline, office.roads, trip.passages)
 }

@@ -2,44 +2,48 @@
 part of assembler
 
 // Whether a tag's timeline shows this trip to be standing.
-spec fn holds(timelines: Map<Name, Timeline>, trip: Trip) -> Bool {
-  trip.has_own_id() and timelines.get(trip.tag) is some(timeline) and timeline.holds(trip.passages)
+spec fn holds(vehicles: Map<Name, Vehicle>, trip: Trip) -> Bool {
+  trip.has_own_id()
+    and vehicles.get(trip.tag) is some(vehicle)
+    and vehicle.timeline.holds(trip.passages)
 }
 
 // Whether the trips that stand by the notices are the ones that the timelines show.
-spec fn books_agree(notices: [Notice], timelines: Map<Name, Timeline>) -> Bool {
+spec fn books_agree(notices: [Notice], vehicles: Map<Name, Vehicle>) -> Bool {
   opaque
-  every trip: Trip { books.stands(notices, trip) == holds(timelines, trip) }
+  every trip: Trip { books.stands(notices, trip) == holds(vehicles, trip) }
 }
 
-spec fn is_issued(timelines: Map<Name, Timeline>, reading: Read) -> Bool {
-  timelines.get(reading.tag) is some(timeline)
-    and timeline.is_issued(Passage { time: reading.time, gantry: reading.gantry })
+spec fn is_issued(vehicles: Map<Name, Vehicle>, reading: Read) -> Bool {
+  vehicles.get(reading.tag) is some(vehicle)
+    and vehicle.timeline.is_issued(Passage { time: reading.time, gantry: reading.gantry })
 }
 
 // Whether the reads that the notices account for are the ones that the timelines show as issued.
-spec fn reads_agree(notices: [Notice], timelines: Map<Name, Timeline>) -> Bool {
+spec fn reads_agree(notices: [Notice], vehicles: Map<Name, Vehicle>) -> Bool {
   opaque
   every reading: Read {
-    books.account_for(notices, reading) == is_issued(timelines, reading)
+    books.account_for(notices, reading) == is_issued(vehicles, reading)
   }
 }
 
 // Whether two sets of timelines are the same for every other tag.
-spec fn differ_only_at(a: Map<Name, Timeline>, b: Map<Name, Timeline>, tag: Name) -> Bool {
+spec fn differ_only_at(a: Map<Name, Vehicle>, b: Map<Name, Vehicle>, tag: Name) -> Bool {
   every other: Name { other == tag or identical(a.get(other), b.get(other)) }
 }
 
 proof fn revision_is_booked(
   earlier: [Notice],
   notice: Notice,
-  before: Map<Name, Timeline>,
-  after: Map<Name, Timeline>,
+  before: Map<Name, Vehicle>,
+  after: Map<Name, Vehicle>,
   tag: Name,
   revision: Revision,
 ) {
   require books_agree(earlier, before), differ_only_at(before, after, tag)
-  require before.has(tag), after.has(tag), revision.turns(before[tag], after[tag], tag)
+  require before.has(tag),
+    after.has(tag),
+    revision.turns(before[tag].timeline, after[tag].timeline, tag)
   require is_change_for(notice.change, revision)
   claim books_agree(earlier + [notice], after) and books.fits(earlier, notice.change)
 
@@ -80,8 +84,8 @@ spec fn is_change_for(change: Change, revision: Revision) -> Bool {
 proof fn reads_are_booked(
   earlier: [Notice],
   notice: Notice,
-  before: Map<Name, Timeline>,
-  after: Map<Name, Timeline>,
+  before: Map<Name, Vehicle>,
+  after: Map<Name, Vehicle>,
   tag: Name,
 ) {
   spec issued = books.issued_by(notice.change)
@@ -90,8 +94,8 @@ proof fn reads_are_booked(
   require differ_only_at(before, after, tag), before.has(tag), after.has(tag)
   require every trip in issued { trip.tag == tag }
   require every passage: Passage {
-    after[tag].is_issued(passage)
-      == (before[tag].is_issued(passage) or timeline.covers(issued, passage))
+    after[tag].timeline.is_issued(passage)
+      == (before[tag].timeline.is_issued(passage) or timeline.covers(issued, passage))
   }
 
   claim reads_agree(earlier + [notice], after)
@@ -106,21 +110,23 @@ proof fn reads_are_booked(
 spec fn waits_of(timers: [Timer], tag: Name) -> [Wait] {
   opaque
 
-  claim every wait: Wait { result.has(wait) == timers.has(Timer { tag, wait }) }
+  claim every wait: Wait {
+    result.has(wait) == any timer in timers { timer.tag == tag and timer.wait == wait }
+  }
 
   timers.filter(timer => timer.tag == tag).map(timer => timer.wait)
 }
 
 // Whether every read that isn't issued has a timer that will issue it.
-spec fn are_watched(timelines: Map<Name, Timeline>, roads: Roads, timers: [Timer]) -> Bool {
+spec fn are_watched(vehicles: Map<Name, Vehicle>, roads: Roads, timers: [Timer]) -> Bool {
   opaque
-  every tag, timeline in timelines { timeline.is_watched_by(roads, waits_of(timers, tag)) }
+  every tag, vehicle in vehicles { vehicle.timeline.is_watched_by(roads, waits_of(timers, tag)) }
 }
 
 // One tag's timeline and timers can change without harm to the others.
 proof fn others_stay_watched(
-  before: Map<Name, Timeline>,
-  after: Map<Name, Timeline>,
+  before: Map<Name, Vehicle>,
+  after: Map<Name, Vehicle>,
   roads: Roads,
   tag: Name,
   earlier: [Timer],
@@ -128,72 +134,52 @@ proof fn others_stay_watched(
 ) {
   require are_watched(before, roads, earlier), differ_only_at(before, after, tag)
   require every timer in earlier { timer.tag == tag or timers.has(timer) }
-  require after.has(tag), after[tag].is_watched_by(roads, waits_of(timers, tag))
+  require after.has(tag), after[tag].timeline.is_watched_by(roads, waits_of(timers, tag))
   claim are_watched(after, roads, timers)
 
-  prove every other, kept in after { kept.is_watched_by(roads, waits_of(timers, other)) } by {
+  prove every other, kept in after {
+    kept.timeline.is_watched_by(roads, waits_of(timers, other))
+  } by {
     if other != tag {
-      timeline.more_waits_keep_watch(kept, roads, waits_of(earlier, other), waits_of(timers, other))
+      timeline.more_waits_keep_watch(
+        kept.timeline,
+        roads,
+        waits_of(earlier, other),
+        waits_of(timers, other),
+      )
     }
   }
 }
 
-proof fn new_read_is_watched(
-  was: Assembler,
-  timelines: Map<Name, Timeline>,
-  timers: [Timer],
-  tag: Name,
-  before: Timeline,
-  at: Int,
-) {
-  require differ_only_at(was.timelines, timelines, tag), timelines.has(tag)
-  require if was.timelines.get(tag) is some(known) {
-    identical(before, known)
-  } else {
-    before.passages.is_empty()
-  }
-
-  require timeline.is_added(before, timelines[tag], at)
-  require timelines[tag].has_waits_around(was.roads, at, waits_of(timers, tag))
-  require every timer in was.timers.items() { timers.has(timer) }
-  claim are_watched(timelines, was.roads, timers)
-
-  earlier = was.timers.items()
-  timeline.adding_keeps_watch(
-    before,
-    timelines[tag],
-    was.roads,
-    at,
-    waits_of(earlier, tag),
-    waits_of(timers, tag),
-  )
-  others_stay_watched(was.timelines, timelines, was.roads, tag, earlier, timers)
-}
-
 proof fn timer_is_spent(
   was: Assembler,
-  timelines: Map<Name, Timeline>,
+  vehicles: Map<Name, Vehicle>,
   timers: [Timer],
   spent: Timer,
 ) {
   spec tag = spent.tag
 
-  require differ_only_at(was.timelines, timelines, tag), was.timelines.has(tag), timelines.has(tag)
-  require timeline.is_spent(was.timelines[tag], timelines[tag], was.roads, spent.wait)
+  require differ_only_at(was.vehicles, vehicles, tag), was.vehicles.has(tag), vehicles.has(tag)
+  require timeline.is_spent(
+    was.vehicles[tag].timeline,
+    vehicles[tag].timeline,
+    was.roads,
+    spent.wait,
+  )
   require every timer in was.timers.items() { timer == spent or timers.has(timer) }
 
-  claim are_watched(timelines, was.roads, timers)
+  claim are_watched(vehicles, was.roads, timers)
 
   earlier = was.timers.items()
   timeline.spending_keeps_watch(
-    was.timelines[tag],
-    timelines[tag],
+    was.vehicles[tag].timeline,
+    vehicles[tag].timeline,
     was.roads,
     spent.wait,
     waits_of(earlier, tag),
     waits_of(timers, tag),
   )
-  others_stay_watched(was.timelines, timelines, was.roads, tag, earlier, timers)
+  others_stay_watched(was.vehicles, vehicles, was.roads, tag, earlier, timers)
 }
 
 proof fn books_are_complete(office: Assembler) {
@@ -205,18 +191,18 @@ proof fn books_are_complete(office: Assembler) {
 
   // With no timer left, every read is issued.
   prove every reading: Read {
-    is_issued(office.timelines, reading) == office.has_seen(reading)
+    is_issued(office.vehicles, reading) == office.has_seen(reading)
   }
 
   prove every trip: Trip { books.stands(office.issued, trip) == office.calls_for(trip) } by {
-    if office.timelines.get(trip.tag) is some(known) {
+    if office.vehicles.get(trip.tag) is some(known) {
       timeline.more_waits_keep_watch(
-        known,
+        known.timeline,
         office.roads,
         waits_of(office.timers.items(), trip.tag),
         [],
       )
-      timeline.journeys_stand_at_last(known, office.roads, trip.passages)
+      timeline.journeys_stand_at_last(known.timeline, office.roads, trip.passages)
     }
   }
 }
@@ -229,7 +215,7 @@ proof fn timers_are_ordered() {
 }
 
 spec fn Assembler.has_timer_due(self, now: Moment) -> Bool {
-  @timers.peek() is some(timer) and now - timer.wait.until > @lateness_limit
+  @timers.peek() is some(timer) and now - timer.until > @lateness_limit
 }
 
 proof fn nothing_is_overdue(office: Assembler, now: Moment) {
@@ -248,12 +234,12 @@ proof fn nothing_is_overdue(office: Assembler, now: Moment) {
 proof fn due_trip_stands(office: Assembler, now: Moment, trip: Trip, closing: Trip) {
   spec horizon = now.micros() - office.lateness_limit.micros()
 
-  require every timer in office.timers.items() { timer.wait.until.micros() >= horizon }
+  require every timer in office.timers.items() { timer.until.micros() >= horizon }
   require office.is_due(trip, closing, now)
 
   claim books.stands(office.issued, trip)
 
-  known = office.timelines[trip.tag]
+  known = office.vehicles[trip.tag].timeline
   end = closing.passages[closing.passages.size - 1]
   prove every issued: Passage { not known.reaches_past(end, issued) } by {
     reading = Read { tag: trip.tag, gantry: issued.gantry, time: issued.time }
