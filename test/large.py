@@ -23,9 +23,23 @@ def drive(tag, count, stop_chance):
         gantry = (gantry + 1) % GANTRIES
 
 
-def expected_ids(reads):
+def stamped_again(reads, chance):
+    """Adds reads 1 to 3 seconds after others, so a window of 2 seconds leaves some as passages."""
+    for tag, seconds, gantry in reads:
+        yield tag, seconds, gantry
+        while rng.random() < chance:
+            seconds += rng.randint(1, 3)
+            yield tag, seconds, gantry
+
+
+def without_repeats(reads, window):
+    return [(tag, seconds, gantry) for tag, seconds, gantry in reads
+            if not any((tag, seconds - gap, gantry) in reads for gap in range(1, window + 1))]
+
+
+def expected_ids(reads, window):
     texts, last = [], None
-    for tag, seconds, gantry in sorted(set(reads)):
+    for tag, seconds, gantry in sorted(without_repeats(set(reads), window)):
         joins = (last and last[0] == tag and SHORTEST <= seconds - last[1] <= LONGEST
                  and (int(last[2][1:]) + 1) % GANTRIES == int(gantry[1:]))
         if not joins:
@@ -45,13 +59,15 @@ def printed_id(tag, passages):
     return hashlib.sha256(" ".join(text).encode()).hexdigest()[:32]
 
 
-def check(name, reads, limit, arrival, has_amendments):
+def check(name, reads, limit, arrival, has_amendments, window=0):
     with open("reads.csv", "w") as out:
         out.write("tag,gantry,time,arrived\n")
         for tag, seconds, gantry in reads:
             out.write(f"{tag},{gantry},{stamp(seconds)},{stamp(arrival(seconds))}\n")
 
     command = [os.environ["PROGRAM"], "roads.csv", "reads.csv", "--limit", limit]
+    if window:
+        command += ["--repeat-window", f"{window}s"]
     started = time.monotonic()
     output = subprocess.run(command, stdout=subprocess.PIPE, check=True, timeout=120).stdout
     elapsed = time.monotonic() - started
@@ -71,7 +87,7 @@ def check(name, reads, limit, arrival, has_amendments):
             assert trip["id"] not in books, f"{name}: {trip['id']} is issued twice"
             books.add(trip["id"])
 
-    assert books == expected_ids(reads), f"{name}: the books are wrong"
+    assert books == expected_ids(reads, window), f"{name}: the books are wrong"
     assert (amendments > 0) == has_amendments, f"{name}: {amendments} amendments"
     print(f"{name}: {len(reads)} reads, {len(books)} trips, {amendments} amendments, {elapsed:.1f} s")
 
@@ -96,3 +112,10 @@ check("one endless trip", endless, "24h", lambda t: t + rng.randint(0, 86_400), 
 bus, endless = bus[:READS // 5], endless[:READS // 5]
 check("one tag, backwards", bus, "10m", lambda t: 2 * bus[-1][1] + 86400 - t, True)
 check("one endless trip, backwards", endless, "100000h", lambda t: 2 * endless[-1][1] - t, False)
+
+stamped = list(stamped_again(fleet[:READS // 2], 0.3))
+check("repeats, on time", stamped, "10m", lambda t: t + rng.randint(0, 600), False, window=2)
+check("repeats, often late", stamped, "10m", lambda t: t + int(rng.expovariate(1 / 400)), True, 2)
+
+parked = [("bus", START + n, "G0") for n in range(READS // 2)]
+check("one long wait", parked, "10m", lambda t: t + rng.randint(0, 600), False, window=2)

@@ -412,9 +412,10 @@ fn Assembler.fire_timer(edit self) -> Notice? {
   timer = try @timers.pop(is_sooner)
   edit vehicle = @vehicles.get(timer.tag) else panic("a timer's tag has been seen")
 
-  // Repeats could still swallow a later passage, and so let the trip go further.
+  // Repeats could still swallow a later passage, and so let the trip go further. A timer for a
+  // passage that's gone isn't kept, or a car that waits under a gantry would pile them up.
   until = vehicle.stays.last_chance(timer.wait.last)
-  if until > timer.until {
+  if until > timer.until and vehicle.timeline.has(timer.wait.last) {
     @timers.push(Timer { ..timer, until }, is_sooner)
     return none
   }

@@ -109,6 +109,12 @@ fn Timeline.position(self, passage: Passage) -> Size {
   @passages.partition_point(known => known < passage)
 }
 
+pub fn Timeline.has(self, passage: Passage) -> Bool {
+  claim result == @passages.has(passage)
+
+  @passages.get(@position(passage)) is some(known) and known == passage
+}
+
 // Adds a passage and returns its position, or returns none for a duplicate.
 pub fn Timeline.add(edit self, passage: Passage) -> Size? {
   claim (result is none) == (old @passages).has(passage)
