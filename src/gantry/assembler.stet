@@ -12,7 +12,7 @@
 part proofs/assembler
 
 import ./books
-import ./repeats { RepeatWindow, Stays }
+import ./repeats { RepeatWindow, Stays, is_part_of }
 import ./roads { Name, Passage, Roads }
 import ./timeline { Revision, Timeline, Wait }
 import ./trips { Trip, is_feasible, is_journey }
@@ -51,17 +51,82 @@ data Timer { tag: Name, wait: Wait, until: Moment }
 
 // All that's known of one tag. Its stays decide which reads are the passages of its timeline.
 type Vehicle { stays: Stays, timeline: Timeline = Timeline() }
+  claim every passage: Passage {
+    @timeline.passages.has(passage) == @stays.passages().has(passage)
+  }
+  claim every reading: Passage {
+    not @timeline.is_set_aside(reading) or @stays.reads.has(reading)
+  }
+  claim @timeline.sets_aside_only_repeats()
 
 // Takes in a read, and returns the waits that it calls for.
 fn Vehicle.record(edit self, roads: Roads, reading: Passage) -> List<Wait> {
+  claim @stays.window == old @stays.window
+  claim every other: Passage {
+    @stays.reads.has(other) == (other == reading or (old @stays.reads).has(other))
+  }
+
+  claim if (old @stays.reads).has(reading) { identical(self, old self) and result.is_empty() }
+  claim every other: Passage {
+    @timeline.is_listed(other) == (old @timeline).is_listed(other)
+  }
+
+  claim every trip: List<Passage> { @timeline.stands(trip) == (old @timeline).stands(trip) }
+  claim timeline.needs_only(old @timeline, @timeline, roads, result)
+  claim every last: Passage, horizon: Int {
+    if @stays.is_quiet(last, horizon) { (old @stays).is_quiet(last, horizon) }
+  }
+
+  // A read within the limit disturbs nothing that's issued or final.
+  claim every horizon: Int {
+    if (old self).is_safe_from(roads, horizon) and reading.time.micros() >= horizon {
+      @is_safe_from(roads, horizon)
+    }
+  }
+
+  claim every trip: List<Passage>, horizon: Int {
+    if (old self).is_final(roads, trip, horizon) and reading.time.micros() >= horizon {
+      @is_final(roads, trip, horizon)
+    }
+  }
+
+  spec before = self
   finding = @stays.add(reading)
   var waits = List<Wait>()
+  proof new_passage_has_room(before, reading)
+  prove timeline.needs_only(@timeline, @timeline, roads, waits)
   if not finding.is_repeat and @timeline.add(reading) is some(at) {
     if @timeline.wait_before(roads, at) is some(wait) { waits.push(wait) }
     if @timeline.wait_after(roads, at) is some(wait) { waits.push(wait) }
+    proof timeline.adding_needs_waits_around(before.timeline, @timeline, roads, at, waits)
   }
 
-  if finding.merge is some(merge) { waits.append(@timeline.merge(roads, merge)) }
+  spec added = @timeline
+  spec first = waits
+  prove every other: Passage {
+    added.passages.has(other)
+      == (before.timeline.passages.has(other) or (other == reading and not finding.is_repeat))
+  }
+
+  if finding.merge is some(merge) {
+    more = @timeline.merge(roads, merge)
+    proof timeline.needs_add_up(before.timeline, added, @timeline, roads, first, more)
+    waits.append(more)
+  }
+
+  prove every trip: List<Passage>, horizon: Int {
+    if before.is_final(roads, trip, horizon) and reading.time.micros() >= horizon {
+      trips.is_final(roads, @timeline.passages, trip, horizon)
+    }
+  } by {
+    trips.final_stays_final(roads, before.timeline.passages, added.passages, trip, horizon, horizon)
+    if finding.merge is some(merge) {
+      trips.final_outlasts_removal(
+        roads, added.passages, @timeline.passages, trip, horizon, merge.into,
+      )
+    }
+  }
+
   waits
 }
 
@@ -79,12 +144,12 @@ pub unique type Assembler {
 }
   // Amendments name exactly what they replace, and no read is charged twice.
   claim books.are_sound(@issued)
-  // The timelines remember just what the notices said, and their trips follow the roads.
+  // The timelines remember just what the notices said.
   claim books_agree(@issued, @vehicles) and reads_agree(@issued, @vehicles)
-  claim every _, vehicle in @vehicles { vehicle.timeline.follows(@roads) }
-  // Each read that isn't issued has a timer, and the soonest timer is first.
+  claim every _, vehicle in @vehicles { vehicle.stays.window == @repeat_window }
+  // Each stretch with something to settle has a timer, and the soonest timer is first.
   claim are_watched(@vehicles, @roads, @timers.items())
-  claim every timer in @timers.items() { @vehicles.has(timer.tag) }
+  claim every timer in @timers.items() { timer.is_set_rightly(@vehicles) }
   claim is_heap(@timers.items(), is_sooner)
   claim every method {
     identical(@roads, old @roads)
@@ -94,18 +159,45 @@ pub unique type Assembler {
 
 // Whether the assembler has been given this read.
 pub spec fn Assembler.has_seen(self, reading: Read) -> Bool {
-  @vehicles.get(reading.tag) is some(vehicle)
-    and vehicle.timeline.passages.has(Passage { time: reading.time, gantry: reading.gantry })
+  @reads_of(reading.tag).has(Passage { time: reading.time, gantry: reading.gantry })
 }
 
-// The passages of one tag that the assembler has been given.
+// The reads of one tag that the assembler has been given.
+pub spec fn Assembler.reads_of(self, tag: Name) -> [Passage] {
+  vehicle = @vehicles.get(tag) else return []
+  vehicle.stays.reads
+}
+
+// Whether it has been given this read, and that isn't a repeat.
+pub spec fn Assembler.has_passage(self, reading: Read) -> Bool {
+  @passages_of(reading.tag).has(Passage { time: reading.time, gantry: reading.gantry })
+}
+
+// The same reads, with their repeats left out.
 pub spec fn Assembler.passages_of(self, tag: Name) -> [Passage] {
   claim every passage: Passage {
-    result.has(passage) == @has_seen(Read { tag, gantry: passage.gantry, time: passage.time })
+    result.has(passage) == repeats.passages_among(@reads_of(tag), @repeat_window).has(passage)
   }
 
   vehicle = @vehicles.get(tag) else return []
   vehicle.timeline.passages
+}
+
+// Whether two assemblers have the same reads.
+pub spec fn Assembler.knows_as_much_as(self, other: Assembler) -> Bool {
+  every tag: Name {
+    @reads_of(tag) == other.reads_of(tag) and @passages_of(tag) == other.passages_of(tag)
+  }
+}
+
+// Whether a notice loses no read and charges none twice, by the reads so far.
+pub spec fn Assembler.moves_reads(self, earlier: [Notice], notice: Notice) -> Bool {
+  every tag: Name { books.moves_reads(earlier, notice, tag, @passages_of(tag)) }
+}
+
+// The same, for each of the `notices` from position `from` on.
+pub spec fn Assembler.moves_reads_from(self, notices: [Notice], from: Int) -> Bool {
+  every i, notice in notices { i < from or @moves_reads(notices[..i], notice) }
 }
 
 // Whether the rule for grouping makes this trip, id and all, out of the reads so far.
@@ -120,33 +212,57 @@ pub spec fn Assembler.justifies(self, change: Change) -> Bool {
 }
 
 // Whether the reads so far call for this trip, and at `now`, no read within the limit could alter
-// it.
+// it, or repeat one of its passages or an earlier one.
 pub spec fn Assembler.is_final(self, trip: Trip, now: Moment) -> Bool {
   horizon = now.micros() - @lateness_limit.micros()
-  trip.has_own_id() and trips.is_final(@roads, @passages_of(trip.tag), trip.passages, horizon)
+  last = trip.passages.last() else return false
+  trip.has_own_id()
+    and trips.is_final(@roads, @passages_of(trip.tag), trip.passages, horizon)
+    and repeats.is_quiet(@reads_of(trip.tag), @repeat_window, last, horizon)
 }
 
-// Whether a trip has to be standing by `now`, given a final one, `closing`, that's the same trip or
-// a later one of its tag. It has to unless a standing trip reaches past the end of `closing`, since
-// the amendment that replaces that one has to wait for a later trip too.
+// Whether a tag's books have to be right by `now`, up to the end of a final trip, `closing`. They
+// have to unless a standing trip reaches past that, since the amendment that replaces that one has
+// to wait for a later trip too.
+pub spec fn Assembler.closes_books(self, closing: Trip, now: Moment) -> Bool {
+  end = closing.passages.last() else return false
+  @is_final(closing, now) and not any standing: Trip {
+    books.stands(@issued, standing)
+      and standing.tag == closing.tag
+      and trips.reaches_past(@passages_of(closing.tag), standing.passages, end)
+  }
+}
+
+// Whether a trip has to be standing by `now`, given one that closes the books, and that's the same
+// trip or a later one of its tag.
 pub spec fn Assembler.is_due(self, trip: Trip, closing: Trip, now: Moment) -> Bool {
   end = closing.passages.last() else return false
   @calls_for(trip)
-    and @is_final(closing, now)
+    and @closes_books(closing, now)
     and trip.tag == closing.tag
     and (trip.passages.last() is some(last) and last <= end)
-    and not any standing: Trip {
-      books.stands(@issued, standing)
-        and standing.tag == trip.tag
-        and trips.reaches_past(standing.passages, end)
-    }
 }
 
-// Whether all that's final at `now` has been issued.
+// Whether a trip lists a repeat of a passage that's in `closing`, or before it.
+pub spec fn Assembler.repeats_up_to(self, trip: Trip, closing: Trip) -> Bool {
+  end = closing.passages.last() else return false
+  passages = @passages_of(closing.tag)
+  trip.tag == closing.tag and any reading in trip.passages {
+    any passage in passages {
+      passage != reading and passage <= end and is_part_of(passages, reading, passage)
+    }
+  }
+}
+
+// Whether all that's final at `now` has been issued, and what only repeats it has been withdrawn.
 pub spec fn Assembler.is_up_to_date(self, now: Moment) -> Bool {
   opaque
   every trip: Trip, closing: Trip {
-    if @is_due(trip, closing, now) { books.stands(@issued, trip) }
+    if books.stands(@issued, trip) {
+      not (@closes_books(closing, now) and @repeats_up_to(trip, closing))
+    } else {
+      not @is_due(trip, closing, now)
+    }
   }
 }
 
@@ -158,7 +274,7 @@ pub spec fn Assembler.is_undisturbed(self) -> Bool {
 }
 
 spec fn Assembler.is_safe_from(self, horizon: Int) -> Bool {
-  every _, vehicle in @vehicles { vehicle.timeline.is_safe_from(@roads, horizon) }
+  every _, vehicle in @vehicles { vehicle.is_safe_from(@roads, horizon) }
 }
 
 pub spec fn has_no_amendment(notices: [Notice]) -> Bool {
@@ -192,6 +308,15 @@ pub fn Assembler.receive(edit self, reading: Read, arrived: Moment) -> List<Noti
   claim if succeeds {
     every notice in result {
       (old self).justifies(notice.change) or @justifies(notice.change)
+    }
+  }
+
+  // Each notice keeps every read on the books once, whether it's from before this read or after.
+  claim if succeeds {
+    every i, notice in @issued {
+      i < old @issued.size
+        or (old self).moves_reads(@issued[..i], notice)
+        or @moves_reads(@issued[..i], notice)
     }
   }
 
@@ -232,8 +357,6 @@ pub fn Assembler.receive(edit self, reading: Read, arrived: Moment) -> List<Noti
         and (reading.tag != trip.tag or arrived - reading.time <= @lateness_limit) {
       @is_final(trip, arrived)
     }
-  } by {
-    final_trip_is_kept(old self, self, reading, arrived, trip, then)
   }
 
   claim if succeeds and (old self).is_undisturbed() and arrived - reading.time <= @lateness_limit {
@@ -246,8 +369,15 @@ pub fn Assembler.receive(edit self, reading: Read, arrived: Moment) -> List<Noti
   var notices = @advance(arrived)
   spec earlier = @issued
   proof due_trips_are_issued(old self, self, notices, arrived)
+  prove every trip: Trip, then: Moment {
+    if (old self).is_final(trip, then) and then <= arrived { @is_final(trip, arrived) }
+  } by {
+    final_trip_stays_final(old self, self, trip, then, arrived)
+  }
+
   @record(reading)
   later = @advance(arrived)
+  prove every i in 0..earlier.size { @issued[..i] == earlier[..i] and @issued[i] == earlier[i] }
   prove every trip: Trip {
     if books.stands(earlier, trip) {
       books.stands(earlier + later, trip) or books.is_replaced_in(later, trip)
@@ -266,8 +396,9 @@ pub fn Assembler.advance(edit self, now: Moment) -> List<Notice> {
   claim terminates
   claim @issued == old @issued + result
   claim @now == some(max(now, old @now else now))
-  claim every reading: Read { @has_seen(reading) == (old self).has_seen(reading) }
-  claim every tag: Name { @passages_of(tag) == (old self).passages_of(tag) }
+  claim @knows_as_much_as(old self)
+  claim (old self).moves_reads_from(@issued, old @issued.size)
+    and @moves_reads_from(@issued, old @issued.size)
   claim if (old self).is_undisturbed() { @is_undisturbed() and has_no_amendment(result) }
 
   // It issues only trips that are right, and replaces only trips that have become wrong.
@@ -299,12 +430,13 @@ pub fn Assembler.advance(edit self, now: Moment) -> List<Notice> {
 
   var notices = List<Notice>()
   while @timers.peek() is some(timer) and now - timer.until > @lateness_limit {
-    decreases @timers.size
+    decreases firings_left(@vehicles, @timers.items())
 
     // Each notice that goes on the record is also returned.
     invariant @issued == old @issued + notices
     invariant every notice in notices { (old self).justifies(notice.change) }
-    invariant every tag: Name { @passages_of(tag) == (old self).passages_of(tag) }
+    invariant @knows_as_much_as(old self)
+    invariant (old self).moves_reads_from(@issued, old @issued.size)
     invariant every notice in notices {
       every trip in books.issued_by(notice.change) { (old self).is_final(trip, now) }
     }
@@ -333,9 +465,21 @@ pub fn Assembler.finish(take self) -> List<Notice> {
     books.stands(old @issued + result, trip) == (old self).calls_for(trip)
   }
 
-  // No read is lost, and none is made up.
+  // No read is lost, and none is made up. A repeat isn't listed, but its passage is.
+  claim (old self).moves_reads_from(old @issued + result, old @issued.size)
   claim every reading: Read {
-    books.account_for(old @issued + result, reading) == (old self).has_seen(reading)
+    books.account_for(old @issued + result, reading) == (old self).has_passage(reading)
+  }
+
+  claim every tag: Name {
+    every reading in (old self).reads_of(tag) {
+      any passage in (old self).passages_of(tag) {
+        is_part_of((old self).passages_of(tag), reading, passage)
+          and books.account_for(old @issued + result, books.read_at(tag, passage))
+      }
+    }
+  } by {
+    read_has_a_passage(old self, tag, reading)
   }
 
   claim every notice in result { notice.change.is_believable(old @roads) }
@@ -343,11 +487,11 @@ pub fn Assembler.finish(take self) -> List<Notice> {
 
   var assembler = self, notices = List<Notice>()
   while not assembler.timers.is_empty() {
-    decreases assembler.timers.size
+    decreases firings_left(assembler.vehicles, assembler.timers.items())
     invariant assembler.issued == old @issued + notices
     invariant every notice in notices { (old self).justifies(notice.change) }
-    invariant every tag: Name { assembler.passages_of(tag) == (old self).passages_of(tag) }
-    invariant every reading: Read { assembler.has_seen(reading) == (old self).has_seen(reading) }
+    invariant assembler.knows_as_much_as(old self)
+    invariant (old self).moves_reads_from(assembler.issued, old @issued.size)
 
     // No more reads will come, so the horizon is past every Moment.
     invariant if (old self).is_undisturbed() {
@@ -376,19 +520,38 @@ fn Assembler.record(edit self, reading: Read) {
     }
   }
 
+  claim every trip: Trip, now: Moment {
+    if (old self).is_final(trip, now)
+        and (reading.tag != trip.tag or now - reading.time <= @lateness_limit) {
+      @is_final(trip, now)
+    }
+  }
+
   proof timers_are_ordered()
   tag = reading.tag
   edit vehicle = @vehicles.get_or_insert(tag, Vehicle { stays: Stays(@repeat_window) })
-  for wait in take vehicle.record(@roads, Passage { time: reading.time, gantry: reading.gantry }) {
+  spec before = vehicle
+  waits = vehicle.record(@roads, Passage { time: reading.time, gantry: reading.gantry })
+  spec added = waits
+  for done, wait in take waits {
+    invariant is_heap(@timers.items(), is_sooner)
+    invariant are_added(old @timers.items(), @timers.items(), tag, added[..done])
+    invariant done > 0 or identical(@timers, old @timers)
+
     @timers.push(Timer { tag, until: wait.until, wait }, is_sooner)
   }
+
+  proof new_read_leaves_books(@issued, old @vehicles, @vehicles, tag, before)
+  proof new_read_is_watched(old self, @vehicles, @timers.items(), tag, before, added)
 }
 
 // Removes the first timer, and settles its stretch or puts that off.
 fn Assembler.fire_timer(edit self) -> Notice? {
-  claim @timers.size == max(old @timers.size - 1, 0)
+  claim old @timers.is_empty()
+    or firings_left(@vehicles, @timers.items()) < firings_left(old @vehicles, old @timers.items())
   claim @issued == old @issued + if result is some(notice) { [notice] } else { [] }
-  claim every tag: Name { @passages_of(tag) == (old self).passages_of(tag) }
+  claim @knows_as_much_as(old self)
+  claim if result is some(notice) { (old self).moves_reads(old @issued, notice) }
   claim if result is some(notice) { notice.change.is_believable(@roads) }
   claim if result is some(notice) { (old self).justifies(notice.change) }
   claim every now: Moment {
@@ -399,7 +562,6 @@ fn Assembler.fire_timer(edit self) -> Notice? {
     }
   }
 
-  claim every reading: Read { @has_seen(reading) == (old self).has_seen(reading) }
   claim every horizon: Int {
     if (old self).is_safe_from(horizon)
         and old @timers.peek() is some(timer)
@@ -410,6 +572,8 @@ fn Assembler.fire_timer(edit self) -> Notice? {
 
   proof timers_are_ordered()
   timer = try @timers.pop(is_sooner)
+  spec left = @timers.items()
+  spec fired = timer
   edit vehicle = @vehicles.get(timer.tag) else panic("a timer's tag has been seen")
 
   // Repeats could still swallow a later passage, and so let the trip go further. A timer for a
@@ -417,11 +581,22 @@ fn Assembler.fire_timer(edit self) -> Notice? {
   until = vehicle.stays.last_chance(timer.wait.last)
   if until > timer.until and vehicle.timeline.has(timer.wait.last) {
     @timers.push(Timer { ..timer, until }, is_sooner)
+    proof timer_is_put_off(old self, left, @timers.items(), fired, until)
     return none
   }
 
   outcome = vehicle.timeline.settle(@roads, timer.tag, timer.wait)
   proof timer_is_spent(old self, @vehicles, @timers.items(), timer)
+  prove every horizon: Int {
+    if timer.until.micros() < horizon and vehicle.timeline.passages.has(timer.wait.last) {
+      every passage: Passage {
+        passage > timer.wait.last or vehicle.stays.is_quiet(passage, horizon)
+      }
+    }
+  } by {
+    repeats.quiet_lasts(vehicle.stays.reads, vehicle.stays.window, timer.wait.last, horizon)
+  }
+
   revision = try outcome
 
   // If the wait was over already, it's the read that has just arrived that settled it.
@@ -429,7 +604,8 @@ fn Assembler.fire_timer(edit self) -> Notice? {
   spec settled = revision
   notice = Notice { at: max(due, @now else due), change: change_for(revision) }
   proof revision_is_booked(@issued, notice, old @vehicles, @vehicles, timer.tag, settled)
-  proof reads_are_booked(@issued, notice, old @vehicles, @vehicles, timer.tag)
+  proof reads_are_booked(@issued, notice, old @vehicles, @vehicles, timer.tag, settled)
+  proof reads_are_moved(old self, notice, @vehicles, timer.tag, settled)
   @issued = proof_only(@issued + [notice])
   notice
 }
@@ -454,4 +630,30 @@ pub proof fn standing_trips_are_right(office: Assembler, trip: Trip) {
   claim office.calls_for(trip)
 
   timeline.standing_trip_is_journey(office.vehicles[trip.tag].timeline, office.roads, trip.passages)
+}
+
+// Once its repeats are over, a trip waits only for a read that would really alter it, and not for
+// one that would be a repeat.
+pub proof fn only_real_reads_delay_a_trip(office: Assembler, trip: Trip, now: Moment) {
+  spec horizon = now.micros() - office.lateness_limit.micros()
+  spec reads = office.reads_of(trip.tag)
+  spec window = office.repeat_window
+
+  require office.calls_for(trip)
+  require trip.passages.last() is some(last) and repeats.is_quiet(reads, window, last, horizon)
+  require every new: Passage {
+    new.time.micros() < horizon
+      or is_journey(office.roads, repeats.passages_among(reads + [new], window), trip.passages)
+  }
+
+  claim office.is_final(trip, now)
+
+  vehicle = office.vehicles[trip.tag]
+  prove every new: Passage {
+    if new.time.micros() >= horizon {
+      is_journey(office.roads, vehicle.timeline.passages + [new], trip.passages)
+    }
+  } by {
+    harmless_read_is_harmless_passage(vehicle, office.roads, trip.passages, horizon, new)
+  }
 }

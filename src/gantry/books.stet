@@ -1,7 +1,9 @@
 // What a billing office holds if it applies every notice in order. These are the words for the
-// assembler's claims about its notices. They look at the notices alone, and none of them is built.
+// assembler's claims about its notices. Apart from `moves_reads`, they look at the notices alone.
+// None is built.
 import ./assembler { Change, Notice, Read }
-import ./roads { Passage }
+import ./repeats { is_part_of }
+import ./roads { Name, Passage }
 import ./trips { Trip, are_apart }
 
 pub spec fn issued_by(change: Change) -> [Trip] {
@@ -29,12 +31,16 @@ pub spec fn is_replaced_in(notices: [Notice], trip: Trip) -> Bool {
   any notice in notices { replaced_by(notice.change).has(trip) }
 }
 
+pub spec fn read_at(tag: Name, passage: Passage) -> Read {
+  Read { tag, gantry: passage.gantry, time: passage.time }
+}
+
 pub spec fn has_read(trip: Trip, reading: Read) -> Bool {
   trip.tag == reading.tag
     and trip.passages.has(Passage { time: reading.time, gantry: reading.gantry })
 }
 
-// Whether a read is in a standing trip, or stands as unmatched.
+// Whether a read is listed in a standing trip, or stands as unmatched.
 pub spec fn account_for(notices: [Notice], reading: Read) -> Bool {
   any trip: Trip { stands(notices, trip) and has_read(trip, reading) }
 }
@@ -62,14 +68,39 @@ pub spec fn fits(earlier: [Notice], change: Change) -> Bool {
     }
   }
 
-  // Each read of a replaced trip is in a new one.
-  loses_nothing = every gone in replaced {
-    every passage in gone.passages {
-      any trip in issued { trip.tag == gone.tag and trip.passages.has(passage) }
+  names_standing_trips and charges_once
+}
+
+// Whether a notice leaves each read of a tag on the books, and on them once. A repeat counts as
+// part of its passage, so this needs the tag's `passages` as they are at the time.
+pub spec fn moves_reads(earlier: [Notice], notice: Notice, tag: Name, passages: [Passage]) -> Bool {
+  opaque
+  replaced = replaced_by(notice.change)
+
+  // A passage is issued only by a notice that names every standing trip with a read of it.
+  charges_once = every standing: Trip, reading: Passage, passage: Passage {
+    if stands(earlier, standing)
+        and standing.tag == tag
+        and standing.passages.has(reading)
+        and is_part_of(passages, reading, passage)
+        and any trip in issued_by(notice.change) {
+          trip.tag == tag and trip.passages.has(passage)
+        } {
+      replaced.has(standing)
     }
   }
 
-  names_standing_trips and charges_once and loses_nothing
+  // Each read of a replaced trip is part of a passage that stands afterward.
+  loses_nothing = every gone in replaced {
+    gone.tag != tag or every reading in gone.passages {
+      any passage in passages {
+        is_part_of(passages, reading, passage)
+          and account_for(earlier + [notice], read_at(tag, passage))
+      }
+    }
+  }
+
+  charges_once and loses_nothing
 }
 
 // Whether each notice fits the ones before it.
@@ -88,12 +119,14 @@ pub proof fn nobody_is_charged_twice(notices: [Notice], a: Trip, b: Trip) {
   if stands(earlier, a) and stands(earlier, b) { nobody_is_charged_twice(earlier, a, b) }
 }
 
-// A notice accounts for the reads that it issues, and for no others, and takes none off the books.
+// A notice accounts for the reads that it issues, and takes none off the books that it doesn't
+// name.
 pub proof fn no_read_is_dropped(earlier: [Notice], notice: Notice, reading: Read) {
-  require fits(earlier, notice.change)
-  claim account_for(earlier + [notice], reading)
-    == (account_for(earlier, reading)
-      or any trip in issued_by(notice.change) { has_read(trip, reading) })
+  claim if (any trip in issued_by(notice.change) { has_read(trip, reading) })
+      or (account_for(earlier, reading)
+        and not any trip in replaced_by(notice.change) { has_read(trip, reading) }) {
+    account_for(earlier + [notice], reading)
+  }
 
   prove every trip in issued_by(notice.change) { stands(earlier + [notice], trip) }
 }

@@ -2,7 +2,7 @@
 // makes the real calls, so that the prover can follow them.
 import ./assembler { Assembler, LatenessLimit, Notice, OutOfTurn, Read, has_no_amendment }
 import ./books
-import ./repeats { RepeatWindow, passages_among }
+import ./repeats { RepeatWindow, is_part_of, passages_among }
 import ./roads { Name, Passage, Roads }
 import ./trips { Trip, is_journey }
 
@@ -85,11 +85,22 @@ pub fn run(roads: Roads, limit: LatenessLimit, window: RepeatWindow, calls: [Cal
   // If every read is within the limit, those trips are all that was ever issued.
   claim if succeeds and are_within(calls, limit) { has_no_amendment(result) }
 
-  // Every notice can be applied, and every read ends up on the books.
+  // Every notice can be applied, and the books end up listing just the reads that aren't repeats.
   claim if succeeds { books.are_sound(result) }
   claim if succeeds {
     every reading: Read {
-      books.account_for(result, reading) == delivers(calls, reading)
+      books.account_for(result, reading) == passages_in(calls, window, reading.tag)
+        .has(Passage { time: reading.time, gantry: reading.gantry })
+    }
+  }
+
+  // No read is lost. The books list the passage that it's part of.
+  claim every tag: Name {
+    fails or every reading in reads_in(calls, tag) {
+      any passage in passages_in(calls, window, tag) {
+        is_part_of(passages_in(calls, window, tag), reading, passage)
+          and books.account_for(result, books.read_at(tag, passage))
+      }
     }
   }
 
@@ -100,12 +111,40 @@ pub fn run(roads: Roads, limit: LatenessLimit, window: RepeatWindow, calls: [Cal
     }
 
     invariant office.issued == notices and identical(office.roads, roads)
+    invariant office.repeat_window == window
     invariant if are_within(calls, limit) { office.is_undisturbed() and has_no_amendment(notices) }
     invariant every reading: Read { office.has_seen(reading) == delivers(calls[..done], reading) }
 
     match call {
       :receive(reading, arrived) => notices.append(office.receive(reading, arrived))
       :advance(now) => notices.append(office.advance(now))
+    }
+  }
+
+  prove every tag: Name, passage: Passage {
+    office.passages_of(tag).has(passage) == passages_in(calls, window, tag).has(passage)
+  } by {
+    prove every other: Passage {
+      office.reads_of(tag).has(other) == reads_in(calls, tag).has(other)
+    } by {
+      prove office.has_seen(books.read_at(tag, other)) == delivers(calls, books.read_at(tag, other))
+    }
+
+    repeats.only_members_matter(office.reads_of(tag), reads_in(calls, tag), window)
+  }
+
+  prove every tag: Name {
+    every reading in reads_in(calls, tag) {
+      any passage in passages_in(calls, window, tag) {
+        is_part_of(passages_in(calls, window, tag), reading, passage)
+      }
+    }
+  } by {
+    prove office.has_seen(books.read_at(tag, reading))
+    assembler.read_has_a_passage(office, tag, reading)
+    known = office.passages_of(tag)
+    if known.first_where(it => is_part_of(known, reading, it)) is some(passage) {
+      prove is_part_of(passages_in(calls, window, tag), reading, passage)
     }
   }
 
@@ -126,7 +165,7 @@ pub fn run(roads: Roads, limit: LatenessLimit, window: RepeatWindow, calls: [Cal
 }
 
 // The same reads leave the same trips standing, with the same ids, whatever their order, their
-// lateness and their repeats, and whatever the limit.
+// lateness and their duplicates, and whatever the limit.
 pub proof fn arrival_is_forgotten(
   roads: Roads,
   a: [Call],
@@ -142,10 +181,38 @@ pub proof fn arrival_is_forgotten(
     books.stands(first, trip) == books.stands(second, trip)
   }
 
+  repeats.only_members_matter(reads_in(a, trip.tag), reads_in(b, trip.tag), window)
   trips.only_members_matter(
     roads,
     passages_in(a, window, trip.tag),
     passages_in(b, window, trip.tag),
+    trip.passages,
+  )
+}
+
+// Reads leave the same trips standing, with the same ids, as they would with their repeats left out
+// and no window.
+pub proof fn repeats_are_forgotten(
+  roads: Roads,
+  limit: LatenessLimit,
+  window: RepeatWindow,
+  all: [Call],
+  bare: [Call],
+  trip: Trip,
+) {
+  require every tag: Name, passage: Passage {
+    reads_in(bare, tag).has(passage) == passages_in(all, window, tag).has(passage)
+  }
+
+  claim if run(roads, limit, window, all) returns first
+      and run(roads, limit, 0s, bare) returns second {
+    books.stands(first, trip) == books.stands(second, trip)
+  }
+
+  trips.only_members_matter(
+    roads,
+    passages_in(all, window, trip.tag),
+    passages_in(bare, 0s, trip.tag),
     trip.passages,
   )
 }

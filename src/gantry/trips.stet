@@ -3,6 +3,7 @@ part proofs/trips
 
 import codec
 import sha256
+import ./repeats { is_part_of }
 import ./roads { Name, Passage, Roads }
 
 // An identifier is this many bytes of a SHA-256 hash, in hex.
@@ -87,9 +88,13 @@ pub spec fn is_final(roads: Roads, seen: [Passage], journey: [Passage], horizon:
   }
 }
 
-// Whether a trip starts at or before `passage`, and ends after it.
-pub spec fn reaches_past(trip: [Passage], passage: Passage) -> Bool {
-  trip.size > 0 and trip[0] <= passage < trip[trip.size - 1]
+// Whether a trip has a read that's part of `end` or an earlier passage, and goes on as far as a
+// later one.
+pub spec fn reaches_past(seen: [Passage], trip: [Passage], end: Passage) -> Bool {
+  last = trip.last() else return false
+  (any later in seen { end < later <= last }) and any reading in trip {
+    any passage in seen { passage <= end and is_part_of(seen, reading, passage) }
+  }
 }
 
 // Whether no passage is in two of the trips, and so no trip is listed twice.

@@ -1,11 +1,90 @@
 // Lemmas that carry what's proved of one timeline over to the whole assembler.
 part of assembler
 
+// Whether nothing that's issued needs amending, and no read at or after `horizon` could change
+// that.
+spec fn Vehicle.is_safe_from(self, roads: Roads, horizon: Int) -> Bool {
+  @timeline.is_safe_from(roads, horizon) and every passage: Passage {
+    not @timeline.is_issued(passage) or @stays.is_quiet(passage, horizon)
+  }
+}
+
+spec fn Vehicle.is_final(self, roads: Roads, trip: [Passage], horizon: Int) -> Bool {
+  last = trip.last() else return false
+  trips.is_final(roads, @timeline.passages, trip, horizon) and @stays.is_quiet(last, horizon)
+}
+
+proof fn new_passage_has_room(vehicle: Vehicle, new: Passage) {
+  claim repeats.is_repeat(vehicle.stays.reads, vehicle.stays.window, new)
+    or vehicle.timeline.has_room_for(new)
+
+  prove every reading: Passage, passage: Passage {
+    if vehicle.timeline.is_set_aside(reading)
+        and is_part_of(vehicle.timeline.passages, reading, passage)
+        and new.gantry == reading.gantry
+        and passage.time < new.time <= reading.time {
+      repeats.is_repeat(vehicle.stays.reads, vehicle.stays.window, new)
+    }
+  } by {
+    repeats.read_keeps_its_passage(vehicle.stays, reading)
+    prove is_part_of(vehicle.stays.passages(), reading, passage)
+  }
+}
+
+pub proof fn read_has_a_passage(office: Assembler, tag: Name, reading: Passage) {
+  require office.reads_of(tag).has(reading)
+  claim any passage in office.passages_of(tag) {
+    is_part_of(office.passages_of(tag), reading, passage)
+  }
+
+  stays = office.vehicles[tag].stays
+  repeats.read_keeps_its_passage(stays, reading)
+  if stays.passages().first_where(it => is_part_of(stays.passages(), reading, it))
+      is some(passage) {
+    prove is_part_of(office.passages_of(tag), reading, passage)
+  }
+}
+
+// If a new read would be a repeat, its passage is after the trip, and stands in its way.
+proof fn harmless_read_is_harmless_passage(
+  vehicle: Vehicle,
+  roads: Roads,
+  trip: [Passage],
+  horizon: Int,
+  new: Passage,
+) {
+  spec stays = vehicle.stays
+  spec seen = vehicle.timeline.passages
+  spec more = repeats.passages_among(stays.reads + [new], stays.window)
+
+  require is_journey(roads, seen, trip), is_journey(roads, more, trip), not trip.is_empty()
+  require stays.is_quiet(trip[trip.size - 1], horizon), new.time.micros() >= horizon
+
+  claim is_journey(roads, seen + [new], trip)
+
+  last = trip[trip.size - 1]
+  prove trip[0] <= last < new
+  if repeats.is_repeat(stays.reads, stays.window, new) {
+    repeats.read_keeps_its_passage(stays, new)
+    if stays.passages().first_where(it => is_part_of(stays.passages(), new, it)) is some(passage) {
+      prove last < passage < new and (seen + [new]).has(passage)
+    }
+  } else {
+    prove more.has(new) and not trips.joins(roads, more, last, new)
+    prove every passage in more { passage == new or seen.has(passage) }
+  }
+
+  prove not trips.joins(roads, seen + [new], last, new)
+  prove every from: Passage, to: Passage {
+    if trips.joins(roads, seen + [new], from, to) { trips.joins(roads, seen, from, to) }
+  }
+}
+
 // Whether a tag's timeline shows this trip to be standing.
 spec fn holds(vehicles: Map<Name, Vehicle>, trip: Trip) -> Bool {
   trip.has_own_id()
     and vehicles.get(trip.tag) is some(vehicle)
-    and vehicle.timeline.holds(trip.passages)
+    and vehicle.timeline.stands(trip.passages)
 }
 
 // Whether the trips that stand by the notices are the ones that the timelines show.
@@ -14,22 +93,47 @@ spec fn books_agree(notices: [Notice], vehicles: Map<Name, Vehicle>) -> Bool {
   every trip: Trip { books.stands(notices, trip) == holds(vehicles, trip) }
 }
 
-spec fn is_issued(vehicles: Map<Name, Vehicle>, reading: Read) -> Bool {
+spec fn is_listed(vehicles: Map<Name, Vehicle>, reading: Read) -> Bool {
   vehicles.get(reading.tag) is some(vehicle)
-    and vehicle.timeline.is_issued(Passage { time: reading.time, gantry: reading.gantry })
+    and vehicle.timeline.is_listed(Passage { time: reading.time, gantry: reading.gantry })
 }
 
-// Whether the reads that the notices account for are the ones that the timelines show as issued.
+// Whether the notices account for each read that the timelines show to be in a standing trip.
 spec fn reads_agree(notices: [Notice], vehicles: Map<Name, Vehicle>) -> Bool {
   opaque
   every reading: Read {
-    books.account_for(notices, reading) == is_issued(vehicles, reading)
+    books.account_for(notices, reading) or not is_listed(vehicles, reading)
   }
 }
 
 // Whether two sets of timelines are the same for every other tag.
 spec fn differ_only_at(a: Map<Name, Vehicle>, b: Map<Name, Vehicle>, tag: Name) -> Bool {
   every other: Name { other == tag or identical(a.get(other), b.get(other)) }
+}
+
+proof fn new_read_leaves_books(
+  notices: [Notice],
+  before: Map<Name, Vehicle>,
+  after: Map<Name, Vehicle>,
+  tag: Name,
+  was: Vehicle,
+) {
+  require books_agree(notices, before), differ_only_at(before, after, tag), after.has(tag)
+  require if before.get(tag) is some(known) {
+    identical(was, known)
+  } else {
+    was.timeline.passages.is_empty()
+  }
+
+  require every trip: List<Passage> {
+    after[tag].timeline.stands(trip) == was.timeline.stands(trip)
+  }
+
+  claim books_agree(notices, after)
+
+  prove every trip: Trip { holds(after, trip) == holds(before, trip) } by {
+    prove before.has(tag) or not was.timeline.stands(trip.passages)
+  }
 }
 
 proof fn revision_is_booked(
@@ -45,14 +149,18 @@ proof fn revision_is_booked(
     after.has(tag),
     revision.turns(before[tag].timeline, after[tag].timeline, tag)
   require is_change_for(notice.change, revision)
+  require every passage: Passage {
+    not timeline.covers(revision.trips, passage) or before[tag].timeline.passages.has(passage)
+  }
+
   claim books_agree(earlier + [notice], after) and books.fits(earlier, notice.change)
 
   prove every trip: Trip { books.stands(earlier + [notice], trip) == holds(after, trip) } by {
     prove (earlier + [notice])[..earlier.size] == earlier
     prove books.stands(earlier, trip) == holds(before, trip)
     if trip.tag == tag and trip.has_own_id() {
-      listed_by_passages(revision.trips, trip)
-      listed_by_passages(revision.replaces, trip)
+      timeline.listed_by_passages(revision.trips, trip)
+      timeline.listed_by_passages(revision.replaces, trip)
     }
   }
 
@@ -63,16 +171,13 @@ proof fn revision_is_booked(
     }
   } by {
     prove holds(before, standing) and standing.tag == tag
-    listed_by_passages(revision.replaces, standing)
+    timeline.listed_by_passages(revision.replaces, standing)
+    if standing.passages.first_where(it => timeline.covers(revision.trips, it)) is some(passage) {
+      prove is_part_of(before[tag].timeline.passages, passage, passage)
+    }
   }
 
   prove every trip in revision.replaces { books.stands(earlier, trip) }
-}
-
-// A tag and its passages make only one trip.
-proof fn listed_by_passages(list: [Trip], trip: Trip) {
-  require trip.has_own_id(), every listed in list { listed.tag == trip.tag and listed.has_own_id() }
-  claim list.has(trip) == timeline.lists(list, trip.passages)
 }
 
 spec fn is_change_for(change: Change, revision: Revision) -> Bool {
@@ -87,24 +192,76 @@ proof fn reads_are_booked(
   before: Map<Name, Vehicle>,
   after: Map<Name, Vehicle>,
   tag: Name,
+  revision: Revision,
 ) {
-  spec issued = books.issued_by(notice.change)
-
-  require reads_agree(earlier, before), books.fits(earlier, notice.change)
-  require differ_only_at(before, after, tag), before.has(tag), after.has(tag)
-  require every trip in issued { trip.tag == tag }
-  require every passage: Passage {
-    after[tag].timeline.is_issued(passage)
-      == (before[tag].timeline.is_issued(passage) or timeline.covers(issued, passage))
-  }
-
+  require reads_agree(earlier, before), differ_only_at(before, after, tag)
+  require before.has(tag),
+    after.has(tag),
+    revision.turns(before[tag].timeline, after[tag].timeline, tag)
+  require is_change_for(notice.change, revision)
   claim reads_agree(earlier + [notice], after)
 
   prove every reading: Read {
-    books.account_for(earlier + [notice], reading) == is_issued(after, reading)
+    if is_listed(after, reading) { books.account_for(earlier + [notice], reading) }
   } by {
     books.no_read_is_dropped(earlier, notice, reading)
+    passage = Passage { time: reading.time, gantry: reading.gantry }
+    prove (reading.tag == tag and timeline.covers(revision.trips, passage))
+      or (is_listed(before, reading)
+        and not (reading.tag == tag and timeline.covers(revision.replaces, passage)))
   }
+}
+
+proof fn reads_are_moved(
+  was: Assembler,
+  notice: Notice,
+  after: Map<Name, Vehicle>,
+  tag: Name,
+  revision: Revision,
+) {
+  require was.vehicles.has(tag),
+    after.has(tag),
+    revision.turns(was.vehicles[tag].timeline, after[tag].timeline, tag)
+  require is_change_for(notice.change, revision), reads_agree(was.issued + [notice], after)
+  require every passage: Passage {
+    not timeline.covers(revision.trips, passage) or was.passages_of(tag).has(passage)
+  }
+
+  claim was.moves_reads(was.issued, notice)
+
+  passages = was.passages_of(tag)
+  prove every standing: Trip, reading: Passage, passage: Passage {
+    if books.stands(was.issued, standing)
+        and standing.tag == tag
+        and standing.passages.has(reading)
+        and is_part_of(passages, reading, passage)
+        and timeline.covers(revision.trips, passage) {
+      revision.replaces.has(standing)
+    }
+  } by {
+    prove holds(was.vehicles, standing)
+    timeline.listed_by_passages(revision.replaces, standing)
+  }
+
+  prove every reading: Passage {
+    if timeline.covers(revision.replaces, reading) {
+      any passage in passages {
+        is_part_of(passages, reading, passage)
+          and books.account_for(was.issued + [notice], books.read_at(tag, passage))
+      }
+    }
+  } by {
+    if timeline.covers(revision.trips, reading) {
+      books.no_read_is_dropped(was.issued, notice, books.read_at(tag, reading))
+      prove is_part_of(passages, reading, reading)
+    } else if passages.first_where(
+      it => is_part_of(passages, reading, it) and after[tag].timeline.is_listed(it)
+    ) is some(passage) {
+      prove is_listed(after, books.read_at(tag, passage))
+    }
+  }
+
+  prove books.moves_reads(was.issued, notice, tag, passages)
 }
 
 spec fn waits_of(timers: [Timer], tag: Name) -> [Wait] {
@@ -151,6 +308,99 @@ proof fn others_stay_watched(
   }
 }
 
+// Whether a timer is for a tag that has been seen, and is put off no further than repeats call for.
+spec fn Timer.is_set_rightly(self, vehicles: Map<Name, Vehicle>) -> Bool {
+  vehicles.get(@tag) is some(vehicle)
+    and (@until == @wait.until
+      or (@until > @wait.until and not vehicle.stays.is_quiet(@wait.last, @until.micros())))
+}
+
+// Whether `timers` is the `earlier` ones, and one for each of a tag's new waits.
+spec fn are_added(earlier: [Timer], timers: [Timer], tag: Name, waits: [Wait]) -> Bool {
+  every timer: Timer {
+    timers.has(timer)
+      == (earlier.has(timer)
+        or (timer.tag == tag and waits.has(timer.wait) and timer.until == timer.wait.until))
+  }
+}
+
+proof fn new_read_is_watched(
+  was: Assembler,
+  vehicles: Map<Name, Vehicle>,
+  timers: [Timer],
+  tag: Name,
+  before: Vehicle,
+  added: [Wait],
+) {
+  require differ_only_at(was.vehicles, vehicles, tag), vehicles.has(tag)
+  require if was.vehicles.get(tag) is some(known) {
+    identical(before, known)
+  } else {
+    before.timeline.passages.is_empty()
+  }
+
+  require timeline.needs_only(before.timeline, vehicles[tag].timeline, was.roads, added)
+  require are_added(was.timers.items(), timers, tag, added)
+  claim are_watched(vehicles, was.roads, timers)
+
+  earlier = was.timers.items()
+  prove every wait in added { waits_of(timers, tag).has(wait) } by {
+    prove timers.has(Timer { tag, wait, until: wait.until })
+  }
+
+  timeline.new_waits_keep_watch(
+    before.timeline,
+    vehicles[tag].timeline,
+    was.roads,
+    added,
+    waits_of(earlier, tag),
+    waits_of(timers, tag),
+  )
+  others_stay_watched(was.vehicles, vehicles, was.roads, tag, earlier, timers)
+}
+
+// A timer fires once, or twice if it has to be put off, unless more reads come.
+spec fn firings(vehicles: Map<Name, Vehicle>, timer: Timer) -> Int {
+  vehicle = vehicles.get(timer.tag) else return 1
+  if vehicle.stays.is_quiet(timer.wait.last, timer.until.micros() + 1) { 1 } else { 2 }
+}
+
+spec fn firings_left(vehicles: Map<Name, Vehicle>, timers: [Timer]) -> Int {
+  opaque
+
+  claim result >= 0
+
+  timers.sum(timer => firings(vehicles, timer))
+}
+
+proof fn timer_is_put_off(
+  was: Assembler,
+  left: [Timer],
+  timers: [Timer],
+  timer: Timer,
+  until: Moment,
+) {
+  spec later = Timer { ..timer, until }
+
+  require is_permutation(left + [timer], was.timers.items()), is_permutation(timers, left + [later])
+  require firings(was.vehicles, later) < firings(was.vehicles, timer), was.vehicles.has(timer.tag)
+
+  claim are_watched(was.vehicles, was.roads, timers)
+  claim firings_left(was.vehicles, timers) < firings_left(was.vehicles, was.timers.items())
+
+  earlier = was.timers.items()
+  permutation_sum(left + [timer], earlier, it => firings(was.vehicles, it))
+  permutation_sum(timers, left + [later], it => firings(was.vehicles, it))
+  prove timers.has(later) and every other in earlier { other == timer or timers.has(other) }
+  timeline.more_waits_keep_watch(
+    was.vehicles[timer.tag].timeline,
+    was.roads,
+    waits_of(earlier, timer.tag),
+    waits_of(timers, timer.tag),
+  )
+  others_stay_watched(was.vehicles, was.vehicles, was.roads, timer.tag, earlier, timers)
+}
+
 proof fn timer_is_spent(
   was: Assembler,
   vehicles: Map<Name, Vehicle>,
@@ -166,11 +416,17 @@ proof fn timer_is_spent(
     was.roads,
     spent.wait,
   )
-  require every timer in was.timers.items() { timer == spent or timers.has(timer) }
+  require identical(vehicles[tag].stays, was.vehicles[tag].stays)
+  require is_permutation(timers + [spent], was.timers.items())
 
   claim are_watched(vehicles, was.roads, timers)
+  claim firings_left(vehicles, timers) < firings_left(was.vehicles, was.timers.items())
 
   earlier = was.timers.items()
+  permutation_sum(timers + [spent], earlier, it => firings(was.vehicles, it))
+  prove every timer in timers { firings(vehicles, timer) == firings(was.vehicles, timer) }
+  prove firings_left(vehicles, timers) == firings_left(was.vehicles, timers)
+  prove every timer in earlier { timer == spent or timers.has(timer) }
   timeline.spending_keeps_watch(
     was.vehicles[tag].timeline,
     vehicles[tag].timeline,
@@ -186,12 +442,22 @@ proof fn books_are_complete(office: Assembler) {
   require office.timers.items().is_empty()
   claim every trip: Trip { books.stands(office.issued, trip) == office.calls_for(trip) }
   claim every reading: Read {
-    books.account_for(office.issued, reading) == office.has_seen(reading)
+    books.account_for(office.issued, reading) == office.has_passage(reading)
   }
 
-  // With no timer left, every read is issued.
+  // With no timer left, every passage is issued.
   prove every reading: Read {
-    is_issued(office.vehicles, reading) == office.has_seen(reading)
+    not office.has_passage(reading) or is_listed(office.vehicles, reading)
+  } by {
+    if office.vehicles.get(reading.tag) is some(known) {
+      timeline.more_waits_keep_watch(
+        known.timeline,
+        office.roads,
+        waits_of(office.timers.items(), reading.tag),
+        [],
+      )
+      timeline.nothing_waits_at_last(known.timeline, office.roads)
+    }
   }
 
   prove every trip: Trip { books.stands(office.issued, trip) == office.calls_for(trip) } by {
@@ -227,26 +493,44 @@ proof fn nothing_is_overdue(office: Assembler, now: Moment) {
   prove every trip: Trip, closing: Trip {
     if office.is_due(trip, closing, now) { books.stands(office.issued, trip) }
   } by {
-    due_trip_stands(office, now, trip, closing)
+    books_are_closed(office, now, trip, closing)
+  }
+
+  prove every trip: Trip, closing: Trip {
+    if office.closes_books(closing, now) and books.stands(office.issued, trip) {
+      not office.repeats_up_to(trip, closing)
+    }
+  } by {
+    books_are_closed(office, now, closing, closing)
+    prove holds(office.vehicles, trip)
   }
 }
 
-proof fn due_trip_stands(office: Assembler, now: Moment, trip: Trip, closing: Trip) {
+proof fn books_are_closed(office: Assembler, now: Moment, trip: Trip, closing: Trip) {
   spec horizon = now.micros() - office.lateness_limit.micros()
 
   require every timer in office.timers.items() { timer.until.micros() >= horizon }
   require office.is_due(trip, closing, now)
 
   claim books.stands(office.issued, trip)
+  claim every reading: Passage, passage: Passage {
+    if office.vehicles[trip.tag].timeline.is_set_aside(reading)
+        and is_part_of(office.passages_of(trip.tag), reading, passage) {
+      passage > closing.passages[closing.passages.size - 1]
+    }
+  }
 
   known = office.vehicles[trip.tag].timeline
   end = closing.passages[closing.passages.size - 1]
   prove every issued: Passage { not known.reaches_past(end, issued) } by {
-    reading = Read { tag: trip.tag, gantry: issued.gantry, time: issued.time }
-    prove books.account_for(office.issued, reading) == known.is_issued(issued)
+    prove books.account_for(office.issued, books.read_at(trip.tag, issued))
+      or not known.is_listed(issued)
   }
 
+  // No timer up to there has been put off this far, since the repeats are over.
+  repeats.quiet_lasts(office.reads_of(trip.tag), office.repeat_window, end, horizon)
   waits = waits_of(office.timers.items(), trip.tag)
+  prove every wait in waits { wait.last > end or wait.until.micros() >= horizon }
   timeline.final_journeys_stand(
     known, office.roads, waits, horizon, trip.passages, closing.passages,
   )
@@ -255,7 +539,7 @@ proof fn due_trip_stands(office: Assembler, now: Moment, trip: Trip, closing: Tr
 // A trip that's due before the clock moves on is still due afterward, and so it stands.
 proof fn due_trips_are_issued(was: Assembler, office: Assembler, notices: [Notice], now: Moment) {
   require identical(office.roads, was.roads), office.lateness_limit == was.lateness_limit
-  require every tag: Name { office.passages_of(tag) == was.passages_of(tag) }
+  require office.repeat_window == was.repeat_window, office.knows_as_much_as(was)
   require office.issued == was.issued + notices, office.is_up_to_date(now)
   require every notice in notices { was.justifies(notice.change) }
   claim every trip: Trip, closing: Trip {
@@ -264,7 +548,7 @@ proof fn due_trips_are_issued(was: Assembler, office: Assembler, notices: [Notic
     end = closing.passages[closing.passages.size - 1]
     prove every standing: Trip {
       if books.stands(office.issued, standing) and standing.tag == trip.tag {
-        not trips.reaches_past(standing.passages, end)
+        not trips.reaches_past(was.passages_of(trip.tag), standing.passages, end)
       }
     } by {
       books.only_notices_change_what_stands(was.issued, notices, standing)
@@ -276,30 +560,32 @@ proof fn due_trips_are_issued(was: Assembler, office: Assembler, notices: [Notic
   }
 }
 
-proof fn final_trip_is_kept(
+proof fn final_trip_stays_final(
   was: Assembler,
   office: Assembler,
-  reading: Read,
-  arrived: Moment,
   trip: Trip,
   then: Moment,
+  now: Moment,
 ) {
   require identical(office.roads, was.roads), office.lateness_limit == was.lateness_limit
-  require every other: Read {
-    office.has_seen(other) == (other == reading or was.has_seen(other))
-  }
-
-  require was.is_final(trip, then), then <= arrived
-  require reading.tag != trip.tag or arrived - reading.time <= was.lateness_limit
-  claim office.is_final(trip, arrived)
+  require office.repeat_window == was.repeat_window, office.knows_as_much_as(was)
+  require was.is_final(trip, then), then <= now
+  claim office.is_final(trip, now)
 
   limit = was.lateness_limit.micros()
+  seen = was.passages_of(trip.tag)
   trips.final_stays_final(
     was.roads,
-    was.passages_of(trip.tag),
-    office.passages_of(trip.tag),
+    seen,
+    seen,
     trip.passages,
     then.micros() - limit,
-    arrived.micros() - limit,
+    now.micros() - limit,
+  )
+  repeats.quiet_lasts(
+    was.reads_of(trip.tag),
+    was.repeat_window,
+    trip.passages[trip.passages.size - 1],
+    then.micros() - limit,
   )
 }

@@ -109,15 +109,15 @@ spec fn Timeline.next_issued(self, at: Int) -> Int {
   if not bridged(@marks, at) or @marks[at].is_issued { at } else { @next_issued(at + 1) }
 }
 
-// Whether the standing trip of some issued passage reaches across the gap after `last`.
+// Whether the standing trip of some listed read reaches across the gap after `last`.
 pub spec fn Timeline.reaches_past(self, last: Passage, issued: Passage) -> Bool {
-  @is_issued(issued) and every trip: List<Passage> {
-    if @holds(trip) and trip.has(issued) { trips.reaches_past(trip, last) }
+  @is_listed(issued) and every trip: List<Passage> {
+    if @stands(trip) and trip.has(issued) { trips.reaches_past(@passages, trip, last) }
   }
 }
 
 // As soon as it can be: if no wait is over, every journey stands, up to the end of any final one
-// that no standing trip reaches past.
+// that no standing trip reaches past. Nor does any trip still list a repeat from that far back.
 pub proof fn final_journeys_stand(
   timeline: Timeline,
   roads: Roads,
@@ -128,29 +128,46 @@ pub proof fn final_journeys_stand(
 ) {
   spec passages = timeline.passages
 
-  require timeline.follows(roads), timeline.is_watched_by(roads, waits)
-  require every wait in waits { wait.until.micros() >= horizon }
+  require timeline.is_watched_by(roads, waits)
   require is_journey(roads, passages, trip), is_final(roads, passages, closing, horizon)
   require not trip.is_empty(),
     not closing.is_empty(),
     trip[trip.size - 1] <= closing[closing.size - 1]
+  require every wait in waits {
+    wait.last > closing[closing.size - 1] or wait.until.micros() >= horizon
+  }
+
   require every issued: Passage { not timeline.reaches_past(closing[closing.size - 1], issued) }
 
   claim timeline.holds(trip)
+  claim every reading: Passage, passage: Passage {
+    if timeline.is_set_aside(reading) and is_part_of(passages, reading, passage) {
+      passage > closing[closing.size - 1]
+    }
+  }
 
   trips.journey_is_run(roads, passages, closing)
   end = trips.start_of(passages, closing) + closing.size
   final_run_is_closed(roads, passages, end - closing.size, end, horizon)
   if bridged(timeline.marks, end) { bridge_has_a_trip(timeline, end) }
+  if end < passages.size
+      and timeline.outdated.first_where(known => known.reaches(passages[end])) is some(known) {
+    outdated_trip_reaches_past(timeline, known, end)
+  }
 
-  // A passage that wasn't issued would have a wait, and that wait would be over.
-  prove every i in 0..end { timeline.marks[i].is_issued } by {
+  prove timeline.is_cut(roads, end)
+
+  // A passage with something to settle would have a wait, and that wait would be over.
+  prove every i in 0..end { not timeline.needs_wait(roads, i) } by {
     prove not timeline.has_wait_at(roads, timeline.end_of(roads, i), waits)
   }
 
   trips.journey_is_run(roads, passages, trip)
   start = trips.start_of(passages, trip)
   prove trip[trip.size - 1] == passages[start + trip.size - 1]
+  prove every i in 0..end { timeline.is_in_order(roads, i) }
+  prove timeline.is_cut(roads, end)
+    and every i in 0..=end { bridged(timeline.marks, i) == drives_to(roads, passages, i) }
 }
 
 proof fn bridge_has_a_trip(timeline: Timeline, at: Int) {
@@ -159,4 +176,24 @@ proof fn bridge_has_a_trip(timeline: Timeline, at: Int) {
     timeline.passages[at - 1],
     timeline.passages[timeline.next_issued(at)],
   )
+
+  issued = timeline.passages[timeline.next_issued(at)]
+  prove not timeline.is_set_aside(issued)
+  prove every trip: List<Passage> {
+    if timeline.holds(trip) and trip.has(issued) {
+      trips.reaches_past(timeline.passages, trip, timeline.passages[at - 1])
+    }
+  } by {
+    prove timeline.is_issued(trip[0]) and is_part_of(timeline.passages, trip[0], trip[0])
+    prove trip[0] <= timeline.passages[at - 1] and timeline.passages[at] <= trip[trip.size - 1]
+  }
+}
+
+proof fn outdated_trip_reaches_past(timeline: Timeline, trip: Outdated, at: Int) {
+  require 0 < at < timeline.passages.size, timeline.outdated.has(trip)
+  require trip.reaches(timeline.passages[at])
+  claim timeline.reaches_past(timeline.passages[at - 1], trip.listed[0])
+
+  prove trip.listed.has(trip.listed[0]) and not timeline.is_issued(trip.listed[0])
+  prove trips.reaches_past(timeline.passages, trip.listed, timeline.passages[at - 1])
 }

@@ -34,17 +34,35 @@ pub proof fn standing_trip_is_journey(timeline: Timeline, roads: Roads, trip: [P
   }
 }
 
+pub proof fn nothing_waits_at_last(timeline: Timeline, roads: Roads) {
+  require timeline.is_watched_by(roads, [])
+  claim timeline.outdated.is_empty() and timeline.follows(roads)
+  claim every mark in timeline.marks { mark.is_issued }
+
+  prove every i in 0..timeline.passages.size { not timeline.needs_wait(roads, i) }
+
+  if timeline.outdated.first() is some(trip) {
+    prove is_part_of(timeline.passages, trip.listed[0], trip.current[0])
+    prove timeline.is_in_outdated(trip.current[0])
+  }
+}
+
 // Once nothing is waiting, the standing trips are exactly the journeys.
 pub proof fn journeys_stand_at_last(timeline: Timeline, roads: Roads, trip: [Passage]) {
-  require timeline.follows(roads), timeline.is_watched_by(roads, [])
-  claim timeline.holds(trip) == is_journey(roads, timeline.passages, trip)
+  require timeline.is_watched_by(roads, [])
+  claim timeline.stands(trip) == is_journey(roads, timeline.passages, trip)
 
-  prove every mark in timeline.marks { mark.is_issued }
+  nothing_waits_at_last(timeline, roads)
 
   if timeline.holds(trip) { standing_trip_is_journey(timeline, roads, trip) }
   if is_journey(roads, timeline.passages, trip) {
     trips.journey_is_run(roads, timeline.passages, trip)
   }
+}
+
+// Whether a stretch is one even without any outdated trip.
+spec fn Timeline.is_held_together(self, roads: Roads, start: Int, end: Int) -> Bool {
+  every i in (start + 1)..end { bridged(@marks, i) or drives_to(roads, @passages, i) }
 }
 
 // If a standing trip is still a journey, it's a whole stretch, which has nothing left to issue.
@@ -58,8 +76,8 @@ proof fn right_trip_is_left_alone(
   spec passages = timeline.passages
 
   require 0 <= start < end <= passages.size
-  require every i in (start + 1)..end { not timeline.is_cut(roads, i) }
-  require any i in start..end { not timeline.marks[i].is_issued }
+  require timeline.is_held_together(roads, start, end)
+  require any i in start..end { not timeline.is_in_order(roads, i) }
   require timeline.holds(trip), not trip.is_empty(), timeline.is_issued_in(start, end, trip[0])
 
   claim not is_journey(roads, passages, trip)
@@ -68,7 +86,9 @@ proof fn right_trip_is_left_alone(
     trips.journey_is_run(roads, passages, trip)
     from = trips.start_of(passages, trip)
     to = from + trip.size
-    prove timeline.is_cut(roads, from) and timeline.is_cut(roads, to)
+    prove not bridged(timeline.marks, from) and not bridged(timeline.marks, to)
+    prove from <= start and end <= to
+    prove every i in from..to { timeline.is_in_order(roads, i) }
   }
 }
 
@@ -80,8 +100,8 @@ proof fn replaced_trips_are_wrong(
   replaced: [Trip],
 ) {
   require 0 <= start < end <= timeline.passages.size
-  require every i in (start + 1)..end { not timeline.is_cut(roads, i) }
-  require any i in start..end { not timeline.marks[i].is_issued }
+  require timeline.is_held_together(roads, start, end)
+  require any i in start..end { not timeline.is_in_order(roads, i) }
   require every trip in replaced { timeline.holds(trip.passages) }
   require every passage: Passage {
     covers(replaced, passage) == timeline.is_issued_in(start, end, passage)
@@ -105,7 +125,7 @@ proof fn new_stretch_is_one_trip(
 
   spec stretch = timeline.passages[start..end]
 
-  require every i in (start + 1)..end { not timeline.is_cut(roads, i) }
+  require timeline.is_held_together(roads, start, end)
   require every passage: Passage {
     covers(revision.replaces, passage) == timeline.is_issued_in(start, end, passage)
   }
@@ -125,4 +145,30 @@ proof fn new_stretch_is_one_trip(
       trips.journey_is_run(roads, stretch, trip.passages)
     }
   }
+}
+
+// A stretch that's settled while reads keep within the limit was all new, and is now safe too.
+proof fn settling_keeps_safety(
+  before: Timeline,
+  after: Timeline,
+  roads: Roads,
+  start: Int,
+  end: Int,
+  deadline: Moment,
+  horizon: Int,
+) {
+  require is_cleared(before, after, roads, start, end), before.is_safe_from(roads, horizon)
+  require any i in start..end { before.needs_wait(roads, i) }
+  require roads.is_deadline(before.passages[end - 1], before.passages.get(end), deadline)
+  require deadline.micros() < horizon
+  claim after.is_safe_from(roads, horizon)
+  claim every i in start..end { not before.marks[i].is_issued }
+
+  prove after.outdated.is_empty() by {
+    if after.outdated.first() is some(trip) { prove before.outdated.has(trip) }
+  }
+
+  prove every i in (start + 1)..end { before.marks[i].is_issued == before.marks[i - 1].is_issued }
+  prove every i in start..end { before.marks[i].is_issued == before.marks[start].is_issued }
+  prove after.follows(roads)
 }

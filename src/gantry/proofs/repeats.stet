@@ -226,7 +226,7 @@ proof fn finding_is_right(before: Stays, after: Stays, reading: Passage, finding
 
 // Each read is part of a passage, and no new passage can come between the two.
 pub proof fn read_keeps_its_passage(stays: Stays, reading: Passage) {
-  require stays.reads.has(reading)
+  require stays.reads.has(reading) or is_repeat(stays.reads, stays.window, reading)
   claim any passage in stays.passages() { is_part_of(stays.passages(), reading, passage) }
   claim every passage: Passage, new: Passage {
     if is_part_of(stays.passages(), reading, passage)
@@ -237,4 +237,21 @@ pub proof fn read_keeps_its_passage(stays: Stays, reading: Passage) {
   }
 
   if stays.window > 0s { repeats_are_in_stays(stays) } else { prove stays.passages().has(reading) }
+}
+
+// What's quiet stays so as the horizon moves on, and so is all before it.
+pub proof fn quiet_lasts(reads: [Passage], window: RepeatWindow, last: Passage, horizon: Int) {
+  require is_quiet(reads, window, last, horizon)
+  claim last.time.micros() < horizon
+  claim every earlier: Passage, later: Int {
+    if earlier <= last and horizon <= later { is_quiet(reads, window, earlier, later) }
+  }
+}
+
+// The rule takes no notice of order or of duplicates.
+pub proof fn only_members_matter(a: [Passage], b: [Passage], window: RepeatWindow) {
+  require every reading: Passage { a.has(reading) == b.has(reading) }
+  claim every passage: Passage {
+    passages_among(a, window).has(passage) == passages_among(b, window).has(passage)
+  }
 }

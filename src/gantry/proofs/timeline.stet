@@ -118,6 +118,26 @@ proof fn covered_trip_is_listed(
   }
 }
 
+// Whether a revision has all the journeys of a stretch, in place of all that its marks showed.
+spec fn Revision.regroups(
+  self,
+  before: Timeline,
+  roads: Roads,
+  tag: Name,
+  start: Int,
+  end: Int,
+) -> Bool {
+  if not (0 <= start < end <= before.passages.size) { return false }
+  stretch = before.passages[start..end]
+  @is_well_formed(tag)
+    and (every trip in @replaces { before.holds(trip.passages) })
+    and (every passage: Passage {
+      covers(@replaces, passage) == before.is_issued_in(start, end, passage)
+    })
+    and (every trip in @trips { is_journey(roads, stretch, trip.passages) })
+    and @trips.flat_map(trip => trip.passages) == stretch
+}
+
 proof fn settling_swaps_trips(
   before: Timeline,
   after: Timeline,
@@ -128,23 +148,18 @@ proof fn settling_swaps_trips(
   revision: Revision,
 ) {
   require is_settled(before, after, roads, start, end)
-  require are_apart(revision.replaces), are_apart(revision.trips)
-  require every trip in revision.replaces {
-    trip.tag == tag and trip.has_own_id() and before.holds(trip.passages)
+  require revision.regroups(before, roads, tag, start, end)
+  claim every trip: List<Passage> {
+    after.holds(trip)
+      == (lists(revision.trips, trip)
+        or (before.holds(trip) and not lists(revision.replaces, trip)))
   }
 
-  require every passage: Passage {
-    covers(revision.replaces, passage) == before.is_issued_in(start, end, passage)
+  claim every standing: List<Passage> {
+    if before.holds(standing) and any passage in standing { covers(revision.trips, passage) } {
+      lists(revision.replaces, standing)
+    }
   }
-
-  require every trip in revision.trips {
-    trip.tag == tag
-      and trip.has_own_id()
-      and trips.is_journey(roads, after.passages[start..end], trip.passages)
-  }
-
-  require revision.trips.flat_map(trip => trip.passages) == after.passages[start..end]
-  claim revision.turns(before, after, tag)
 
   prove every trip in revision.trips { after.holds(trip.passages) } by {
     new_trip_stands(before, after, roads, start, end, trip.passages)

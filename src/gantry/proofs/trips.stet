@@ -91,10 +91,75 @@ proof fn later_reads_keep_journey(
 // No journey reaches past the end of another, since its next passage would join that one.
 pub proof fn journeys_end_apart(roads: Roads, seen: [Passage], a: [Passage], b: [Passage]) {
   require is_journey(roads, seen, a), is_journey(roads, seen, b), not b.is_empty()
-  claim not reaches_past(a, b[b.size - 1])
+  claim not reaches_past(seen, a, b[b.size - 1])
 
   end = b[b.size - 1]
-  if reaches_past(a, end) {
+  if reaches_past(seen, a, end) {
+    prove a[0] <= end < a[a.size - 1]
     if a.find(end) is some(at) { prove joins(roads, seen, end, a[at + 1]) }
+  }
+}
+
+// No passage is in two journeys.
+pub proof fn journeys_are_apart(
+  roads: Roads,
+  seen: [Passage],
+  a: [Passage],
+  b: [Passage],
+  passage: Passage,
+) {
+  require is_ascending(seen), is_journey(roads, seen, a), is_journey(roads, seen, b)
+  require a.has(passage), b.has(passage)
+  claim a == b
+
+  journey_is_run(roads, seen, a)
+  journey_is_run(roads, seen, b)
+  prove start_of(seen, a) == start_of(seen, b) and a.size == b.size
+}
+
+// A final journey stays final if passages are taken out, so long as one is left in their way.
+pub proof fn final_outlasts_removal(
+  roads: Roads,
+  seen: [Passage],
+  fewer: [Passage],
+  journey: [Passage],
+  horizon: Int,
+  kept: Passage,
+) {
+  require is_final(roads, seen, journey, horizon), not journey.is_empty()
+  require journey[journey.size - 1] < kept, fewer.has(kept)
+  require (every passage in fewer { seen.has(passage) }),
+    every passage in seen { passage > kept or fewer.has(passage) }
+  claim is_final(roads, fewer, journey, horizon)
+
+  journey_outlasts_removal(roads, seen, fewer, journey, kept)
+  prove every new: Passage {
+    if new.time.micros() >= horizon { is_journey(roads, fewer + [new], journey) }
+  } by {
+    journey_outlasts_removal(roads, seen + [new], fewer + [new], journey, kept)
+  }
+}
+
+proof fn journey_outlasts_removal(
+  roads: Roads,
+  seen: [Passage],
+  fewer: [Passage],
+  journey: [Passage],
+  kept: Passage,
+) {
+  require is_journey(roads, seen, journey), not journey.is_empty()
+  require journey[journey.size - 1] < kept, fewer.has(kept)
+  require (every passage in fewer { seen.has(passage) }),
+    every passage in seen { passage > kept or fewer.has(passage) }
+  claim is_journey(roads, fewer, journey)
+
+  last = journey[journey.size - 1]
+  prove every passage in journey { passage <= last }
+  prove every other in fewer { not joins(roads, fewer, last, other) } by {
+    prove not joins(roads, seen, last, other)
+  }
+
+  prove every other in fewer { not joins(roads, fewer, other, journey[0]) } by {
+    prove not joins(roads, seen, other, journey[0])
   }
 }

@@ -1,4 +1,4 @@
-// Lemmas that every passage that isn't issued has a wait, so that it will be.
+// Lemmas that every stretch with something to settle has a wait, so that it will be.
 part of timeline
 
 // Where the stretch that position `at` is in ends.
@@ -29,12 +29,70 @@ spec fn Timeline.has_wait_at(self, roads: Roads, end: Int, waits: [Wait]) -> Boo
   any wait in waits { @is_wait_at(roads, end, wait) }
 }
 
-// Whether each passage that isn't issued has its stretch's wait in the list.
+spec fn Timeline.is_stretch(self, roads: Roads, start: Int, end: Int) -> Bool {
+  0 <= start < end <= @passages.size
+    and @is_cut(roads, start)
+    and @is_cut(roads, end)
+    and every i in (start + 1)..end { not @is_cut(roads, i) }
+}
+
+// Whether a read of an outdated trip is part of this passage.
+spec fn Timeline.is_in_outdated(self, passage: Passage) -> Bool {
+  any trip in @outdated { trip.current.has(passage) }
+}
+
+// Whether there's something to issue or to replace at position `at`.
+spec fn Timeline.needs_wait(self, roads: Roads, at: Int) -> Bool {
+  0 <= at < @passages.size and (not @is_in_order(roads, at) or @is_in_outdated(@passages[at]))
+}
+
+// Whether each passage that needs a wait has its stretch's wait in the list.
 pub spec fn Timeline.is_watched_by(self, roads: Roads, waits: [Wait]) -> Bool {
   opaque
-  every i, mark in @marks {
-    mark.is_issued or @has_wait_at(roads, @end_of(roads, i), waits)
+  every i in 0..@passages.size {
+    not @needs_wait(roads, i) or @has_wait_at(roads, @end_of(roads, i), waits)
   }
+}
+
+// Whether these are all the waits that a change to a timeline adds to the ones that it needed.
+pub spec fn needs_only(before: Timeline, after: Timeline, roads: Roads, added: [Wait]) -> Bool {
+  opaque
+  every waits: Waits {
+    if before.is_watched_by(roads, waits.list) and every wait in added { waits.list.has(wait) } {
+      after.is_watched_by(roads, waits.list)
+    }
+  }
+}
+
+// A list of any length.
+spec data Waits { list: List<Wait> }
+
+pub proof fn needs_add_up(
+  a: Timeline,
+  b: Timeline,
+  c: Timeline,
+  roads: Roads,
+  first: [Wait],
+  second: [Wait],
+) {
+  require needs_only(a, b, roads, first), needs_only(b, c, roads, second)
+  claim needs_only(a, c, roads, first + second)
+}
+
+pub proof fn new_waits_keep_watch(
+  before: Timeline,
+  after: Timeline,
+  roads: Roads,
+  added: [Wait],
+  earlier: [Wait],
+  waits: [Wait],
+) {
+  require needs_only(before, after, roads, added), before.is_watched_by(roads, earlier)
+  require (every wait in earlier { waits.has(wait) }), every wait in added { waits.has(wait) }
+  claim after.is_watched_by(roads, waits)
+
+  all = Waits { list: waits }
+  more_waits_keep_watch(before, roads, earlier, all.list)
 }
 
 // Whether the list has the waits that a new passage at position `at` calls for.
@@ -58,26 +116,46 @@ pub proof fn more_waits_keep_watch(
   claim timeline.is_watched_by(roads, waits)
 }
 
-pub proof fn adding_keeps_watch(
+pub proof fn adding_needs_waits_around(
   before: Timeline,
   after: Timeline,
   roads: Roads,
   at: Int,
-  earlier: [Wait],
+  added: [Wait],
+) {
+  require is_added(before, after, at), after.outdated == before.outdated
+  require after.has_waits_around(roads, at, added)
+  claim needs_only(before, after, roads, added)
+
+  prove every waits: Waits {
+    if before.is_watched_by(roads, waits.list) and every wait in added { waits.list.has(wait) } {
+      after.is_watched_by(roads, waits.list)
+    }
+  } by {
+    adding_keeps_watch(before, after, roads, at, waits.list)
+  }
+}
+
+proof fn adding_keeps_watch(
+  before: Timeline,
+  after: Timeline,
+  roads: Roads,
+  at: Int,
   waits: [Wait],
 ) {
-  require is_added(before, after, at), before.is_watched_by(roads, earlier)
-  require after.has_waits_around(roads, at, waits), every wait in earlier { waits.has(wait) }
+  require is_added(before, after, at), after.outdated == before.outdated
+  require before.is_watched_by(roads, waits), after.has_waits_around(roads, at, waits)
   claim after.is_watched_by(roads, waits)
 
   prove every i in 0..at { after.is_cut(roads, i) == before.is_cut(roads, i) }
 
   // The stretches of later passages end where they did.
   prove every i in (at + 1)..after.marks.size {
-    after.marks[i].is_issued or after.has_wait_at(roads, after.end_of(roads, i), waits)
+    not after.needs_wait(roads, i) or after.has_wait_at(roads, after.end_of(roads, i), waits)
   } by {
     end = before.end_of(roads, i - 1)
-    prove after.marks[i] == before.marks[i - 1]
+    prove after.marks[i] == before.marks[i - 1] and after.passages[i] == before.passages[i - 1]
+    prove not after.needs_wait(roads, i) or before.needs_wait(roads, i - 1)
     prove after.is_cut(roads, end + 1)
     prove after.end_of(roads, i) == end + 1
     prove after.passages[end] == before.passages[end - 1]
@@ -89,22 +167,23 @@ pub proof fn adding_keeps_watch(
 
   // An earlier passage's stretch is as it was, or ends at the new passage, or takes it in.
   prove every i in 0..at {
-    after.marks[i].is_issued or after.has_wait_at(roads, after.end_of(roads, i), waits)
+    not after.needs_wait(roads, i) or after.has_wait_at(roads, after.end_of(roads, i), waits)
   } by {
     end = after.end_of(roads, i)
     if end < at {
-      prove before.end_of(roads, i) == end and after.marks[i] == before.marks[i]
+      prove before.end_of(roads, i) == end
+        and after.needs_wait(roads, i) == before.needs_wait(roads, i)
     }
   }
 }
 
-// Whether the passages that `after` has still to issue are in stretches that haven't changed, and
+// Whether the passages that `after` has still to settle are in stretches that haven't changed, and
 // that `wait` wasn't for.
 pub spec fn is_spent(before: Timeline, after: Timeline, roads: Roads, wait: Wait) -> Bool {
   opaque
-  after.passages == before.passages and every i, mark in after.marks {
-    mark.is_issued
-      or (not before.marks[i].is_issued
+  after.passages == before.passages and every i in 0..after.passages.size {
+    not after.needs_wait(roads, i)
+      or (before.needs_wait(roads, i)
         and after.end_of(roads, i) == before.end_of(roads, i)
         and not before.is_wait_at(roads, before.end_of(roads, i), wait))
   }
@@ -118,9 +197,18 @@ proof fn settling_spends_wait(
   end: Int,
   wait: Wait,
 ) {
-  require is_settled(before, after, roads, start, end)
-  require every i, passage in before.passages { passage != wait.last or i == end - 1 }
+  require is_cleared(before, after, roads, start, end), before.passages[end - 1] == wait.last
   claim is_spent(before, after, roads, wait)
+
+  outdated_trips_are_in_one_stretch(before, roads, start, end)
+  prove every i in 0..=before.passages.size {
+    start < i < end or after.is_cut(roads, i) == before.is_cut(roads, i)
+  }
+
+  prove every i in start..end { not after.needs_wait(roads, i) }
+  prove every i in 0..before.passages.size {
+    if after.needs_wait(roads, i) { before.needs_wait(roads, i) }
+  }
 }
 
 pub proof fn spending_keeps_watch(
