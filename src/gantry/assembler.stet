@@ -94,7 +94,6 @@ fn Vehicle.record(edit self, roads: Roads, reading: Passage) -> List<Wait> {
   finding = @stays.add(reading)
   var waits = List<Wait>()
   proof new_passage_has_room(before, reading)
-  prove timeline.needs_only(@timeline, @timeline, roads, waits)
   if not finding.is_repeat and @timeline.add(reading) is some(at) {
     if @timeline.wait_before(roads, at) is some(wait) { waits.push(wait) }
     if @timeline.wait_after(roads, at) is some(wait) { waits.push(wait) }
@@ -110,6 +109,8 @@ fn Vehicle.record(edit self, roads: Roads, reading: Passage) -> List<Wait> {
 
   if finding.merge is some(merge) {
     more = @timeline.merge(roads, merge)
+
+    // The waits for the new passage and those for the merge are enough together.
     proof timeline.needs_add_up(before.timeline, added, @timeline, roads, first, more)
     waits.append(more)
   }
@@ -377,7 +378,6 @@ pub fn Assembler.receive(edit self, reading: Read, arrived: Moment) -> List<Noti
 
   @record(reading)
   later = @advance(arrived)
-  prove every i in 0..earlier.size { @issued[..i] == earlier[..i] and @issued[i] == earlier[i] }
   prove every trip: Trip {
     if books.stands(earlier, trip) {
       books.stands(earlier + later, trip) or books.is_replaced_in(later, trip)
@@ -436,11 +436,6 @@ pub fn Assembler.advance(edit self, now: Moment) -> List<Notice> {
     invariant @issued == old @issued + notices
     invariant every notice in notices { (old self).justifies(notice.change) }
     invariant @knows_as_much_as(old self)
-    invariant (old self).moves_reads_from(@issued, old @issued.size)
-    invariant every notice in notices {
-      every trip in books.issued_by(notice.change) { (old self).is_final(trip, now) }
-    }
-
     invariant if (old self).is_undisturbed() {
       @is_safe_from(now.micros() - @lateness_limit.micros()) and has_no_amendment(notices)
     }
@@ -489,9 +484,7 @@ pub fn Assembler.finish(take self) -> List<Notice> {
   while not assembler.timers.is_empty() {
     decreases firings_left(assembler.vehicles, assembler.timers.items())
     invariant assembler.issued == old @issued + notices
-    invariant every notice in notices { (old self).justifies(notice.change) }
     invariant assembler.knows_as_much_as(old self)
-    invariant (old self).moves_reads_from(assembler.issued, old @issued.size)
 
     // No more reads will come, so the horizon is past every Moment.
     invariant if (old self).is_undisturbed() {

@@ -127,8 +127,6 @@ pub proof fn no_read_is_dropped(earlier: [Notice], notice: Notice, reading: Read
         and not any trip in replaced_by(notice.change) { has_read(trip, reading) }) {
     account_for(earlier + [notice], reading)
   }
-
-  prove every trip in issued_by(notice.change) { stands(earlier + [notice], trip) }
 }
 
 // A trip starts to stand only when a notice issues it, and stops only when one replaces it.

@@ -124,12 +124,6 @@ pub fn run(roads: Roads, limit: LatenessLimit, window: RepeatWindow, calls: [Cal
   prove every tag: Name, passage: Passage {
     office.passages_of(tag).has(passage) == passages_in(calls, window, tag).has(passage)
   } by {
-    prove every other: Passage {
-      office.reads_of(tag).has(other) == reads_in(calls, tag).has(other)
-    } by {
-      prove office.has_seen(books.read_at(tag, other)) == delivers(calls, books.read_at(tag, other))
-    }
-
     repeats.only_members_matter(office.reads_of(tag), reads_in(calls, tag), window)
   }
 
@@ -140,7 +134,6 @@ pub fn run(roads: Roads, limit: LatenessLimit, window: RepeatWindow, calls: [Cal
       }
     }
   } by {
-    prove office.has_seen(books.read_at(tag, reading))
     assembler.read_has_a_passage(office, tag, reading)
     known = office.passages_of(tag)
     if known.first_where(it => is_part_of(known, reading, it)) is some(passage) {

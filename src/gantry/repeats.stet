@@ -142,7 +142,6 @@ pub fn Stays.add(edit self, reading: Passage) -> Finding {
       @is_quiet(last, horizon) and not (result.merge is some(merge) and merge.into <= last)
     }
   } by {
-    quiet_means_stays_are_over(old self, last, horizon)
     quiet_means_stays_are_over(self, last, horizon)
   }
 
@@ -233,8 +232,6 @@ fn next_stay(list: [Stay], reading: Passage, until: Moment) -> Size? {
   }
 
   for i in count_up_to(list, reading)..list.size {
-    invariant every j in 0..i { not list[j].follows(reading, until) }
-
     if list[i].passage.time > until { return none }
     if list[i].passage.gantry == reading.gantry { return i }
   }
@@ -253,7 +250,6 @@ fn prolong(edit list: List<Stay>, at: Size, until: Moment) {
   spec before = list
   list[at].until = max(list[at].until, until)
   for i in at..list.size {
-    invariant list.size == before.size
     invariant every j, stay in before {
       list[j].passage == stay.passage
         and list[j].until == (if j == at { max(stay.until, until) } else { stay.until })
@@ -263,6 +259,4 @@ fn prolong(edit list: List<Stay>, at: Size, until: Moment) {
     if list[i].reach >= until { break }
     list[i].reach = until
   }
-
-  prove every j in at..list.size { list[j].reach == max(before[j].reach, until) }
 }

@@ -286,7 +286,6 @@ fn Timeline.issued_between(self, start: Int, end: Int) -> List<Passage> {
 
   var issued = List<Passage>()
   for i in start..end {
-    invariant is_ascending(issued)
     invariant every other: Passage { issued.has(other) == @is_issued_in(start, i, other) }
 
     if @marks[i].is_issued { issued.push(@passages[i]) }
@@ -312,11 +311,7 @@ fn Timeline.remove(edit self, at: Size, into: Passage) {
   spec before = self
   repeat = @passages.remove(at)
   _ = @marks.remove(at)
-  for i, edit trip in @outdated {
-    invariant @outdated.size == before.outdated.size
-    invariant every j in 0..i { @outdated[j].is_merged(before.outdated[j], repeat, into) }
-    invariant every j in i..@outdated.size { @outdated[j] == before.outdated[j] }
-
+  for edit trip in @outdated {
     trip.current = trip.current.map(known => if known == repeat { into } else { known })
   }
 
@@ -351,8 +346,6 @@ pub fn Timeline.wait_after(self, roads: Roads, at: Size) -> Wait? {
 
   var end = at + 1
   while not @is_cut(roads, end) {
-    invariant at < end <= @end_of(roads, at)
-
     if not @marks[end].is_issued { return none }
     end += 1
   }
@@ -532,11 +525,7 @@ fn Timeline.stretch_to_settle(self, roads: Roads, wait: Wait) -> (Int, Int)? {
   if not @is_cut(roads, end) or @wait_for_cut(roads, end).until > wait.until { return none }
 
   var start = end - 1
-  while not @is_cut(roads, start) {
-    invariant every i in (start + 1)..end { not @is_cut(roads, i) }
-
-    start -= 1
-  }
+  while not @is_cut(roads, start) { start -= 1 }
 
   proof outdated_trips_are_in_one_stretch(self, roads, start, end)
   is_done = not @outdated.any(trip => trip.is_in(@passages[start], wait.last))
@@ -591,18 +580,9 @@ fn Revision.replacing(self, outdated: [Trip]) -> Revision {
   claim result.is_net_of(self, outdated)
 
   wrong = @replaces.filter(trip => not @trips.has(trip)) + outdated
-  prove are_apart(@replaces) and are_apart(outdated)
-  prove are_apart(@replaces.filter(trip => not @trips.has(trip)))
-  prove every a in @replaces {
-    every b in outdated {
-      every passage in a.passages { not b.passages.has(passage) }
-    }
-  }
-
   prove are_apart(wrong)
   replaces = wrong.sorted_by(trip => trip.passages[0])
   prove are_apart(replaces)
-  prove are_apart(@trips.filter(trip => not @replaces.has(trip)))
   Revision { replaces, trips: @trips.filter(trip => not @replaces.has(trip)) }
 }
 
@@ -624,15 +604,11 @@ fn Timeline.standing_trips(self, tag: Name, start: Int, end: Int) -> List<Trip> 
   var standing = List<Trip>(), passages = List<Passage>()
   spec var from = start
   for i in start..end {
+    // The trip that's being gathered starts at `from`.
     invariant start <= from <= i and (i < end or from == i)
     invariant not bridged(@marks, from) and every j in (from + 1)..=i { bridged(@marks, j) }
-    invariant is_ascending(passages)
     invariant every other: Passage { passages.has(other) == @is_issued_in(from, i, other) }
     invariant every other: Passage { covers(standing, other) == @is_issued_in(start, from, other) }
-    invariant every trip in standing {
-      trip.tag == tag and trip.has_own_id() and @holds(trip.passages)
-    }
-
     invariant are_apart(standing)
 
     if @marks[i].is_issued { passages.push(@passages[i]) }

@@ -27,7 +27,6 @@ proof fn new_passage_has_room(vehicle: Vehicle, new: Passage) {
     }
   } by {
     repeats.read_keeps_its_passage(vehicle.stays, reading)
-    prove is_part_of(vehicle.stays.passages(), reading, passage)
   }
 }
 
@@ -63,7 +62,6 @@ proof fn harmless_read_is_harmless_passage(
   claim is_journey(roads, seen + [new], trip)
 
   last = trip[trip.size - 1]
-  prove trip[0] <= last < new
   if repeats.is_repeat(stays.reads, stays.window, new) {
     repeats.read_keeps_its_passage(stays, new)
     if stays.passages().first_where(it => is_part_of(stays.passages(), new, it)) is some(passage) {
@@ -72,11 +70,6 @@ proof fn harmless_read_is_harmless_passage(
   } else {
     prove more.has(new) and not trips.joins(roads, more, last, new)
     prove every passage in more { passage == new or seen.has(passage) }
-  }
-
-  prove not trips.joins(roads, seen + [new], last, new)
-  prove every from: Passage, to: Passage {
-    if trips.joins(roads, seen + [new], from, to) { trips.joins(roads, seen, from, to) }
   }
 }
 
@@ -158,10 +151,7 @@ proof fn revision_is_booked(
   prove every trip: Trip { books.stands(earlier + [notice], trip) == holds(after, trip) } by {
     prove (earlier + [notice])[..earlier.size] == earlier
     prove books.stands(earlier, trip) == holds(before, trip)
-    if trip.tag == tag and trip.has_own_id() {
-      timeline.listed_by_passages(revision.trips, trip)
-      timeline.listed_by_passages(revision.replaces, trip)
-    }
+    if trip.tag == tag and trip.has_own_id() { timeline.listed_by_passages(revision.trips, trip) }
   }
 
   prove every standing: Trip {
@@ -239,7 +229,6 @@ proof fn reads_are_moved(
       revision.replaces.has(standing)
     }
   } by {
-    prove holds(was.vehicles, standing)
     timeline.listed_by_passages(revision.replaces, standing)
   }
 
@@ -253,10 +242,10 @@ proof fn reads_are_moved(
   } by {
     if timeline.covers(revision.trips, reading) {
       books.no_read_is_dropped(was.issued, notice, books.read_at(tag, reading))
-      prove is_part_of(passages, reading, reading)
     } else if passages.first_where(
       it => is_part_of(passages, reading, it) and after[tag].timeline.is_listed(it)
     ) is some(passage) {
+      // It's a repeat, and its passage is on the books.
       prove is_listed(after, books.read_at(tag, passage))
     }
   }
@@ -389,9 +378,6 @@ proof fn timer_is_put_off(
   claim firings_left(was.vehicles, timers) < firings_left(was.vehicles, was.timers.items())
 
   earlier = was.timers.items()
-  permutation_sum(left + [timer], earlier, it => firings(was.vehicles, it))
-  permutation_sum(timers, left + [later], it => firings(was.vehicles, it))
-  prove timers.has(later) and every other in earlier { other == timer or timers.has(other) }
   timeline.more_waits_keep_watch(
     was.vehicles[timer.tag].timeline,
     was.roads,
@@ -425,7 +411,6 @@ proof fn timer_is_spent(
   earlier = was.timers.items()
   permutation_sum(timers + [spent], earlier, it => firings(was.vehicles, it))
   prove every timer in timers { firings(vehicles, timer) == firings(was.vehicles, timer) }
-  prove firings_left(vehicles, timers) == firings_left(was.vehicles, timers)
   prove every timer in earlier { timer == spent or timers.has(timer) }
   timeline.spending_keeps_watch(
     was.vehicles[tag].timeline,
@@ -456,7 +441,6 @@ proof fn books_are_complete(office: Assembler) {
         waits_of(office.timers.items(), reading.tag),
         [],
       )
-      timeline.nothing_waits_at_last(known.timeline, office.roads)
     }
   }
 
@@ -571,21 +555,4 @@ proof fn final_trip_stays_final(
   require office.repeat_window == was.repeat_window, office.knows_as_much_as(was)
   require was.is_final(trip, then), then <= now
   claim office.is_final(trip, now)
-
-  limit = was.lateness_limit.micros()
-  seen = was.passages_of(trip.tag)
-  trips.final_stays_final(
-    was.roads,
-    seen,
-    seen,
-    trip.passages,
-    then.micros() - limit,
-    now.micros() - limit,
-  )
-  repeats.quiet_lasts(
-    was.reads_of(trip.tag),
-    was.repeat_window,
-    trip.passages[trip.passages.size - 1],
-    then.micros() - limit,
-  )
 }

@@ -155,17 +155,12 @@ pub proof fn final_journeys_stand(
     outdated_trip_reaches_past(timeline, known, end)
   }
 
-  prove timeline.is_cut(roads, end)
-
   // A passage with something to settle would have a wait, and that wait would be over.
   prove every i in 0..end { not timeline.needs_wait(roads, i) } by {
     prove not timeline.has_wait_at(roads, timeline.end_of(roads, i), waits)
   }
 
   trips.journey_is_run(roads, passages, trip)
-  start = trips.start_of(passages, trip)
-  prove trip[trip.size - 1] == passages[start + trip.size - 1]
-  prove every i in 0..end { timeline.is_in_order(roads, i) }
   prove timeline.is_cut(roads, end)
     and every i in 0..=end { bridged(timeline.marks, i) == drives_to(roads, passages, i) }
 }
@@ -178,14 +173,12 @@ proof fn bridge_has_a_trip(timeline: Timeline, at: Int) {
   )
 
   issued = timeline.passages[timeline.next_issued(at)]
-  prove not timeline.is_set_aside(issued)
   prove every trip: List<Passage> {
     if timeline.holds(trip) and trip.has(issued) {
       trips.reaches_past(timeline.passages, trip, timeline.passages[at - 1])
     }
   } by {
     prove timeline.is_issued(trip[0]) and is_part_of(timeline.passages, trip[0], trip[0])
-    prove trip[0] <= timeline.passages[at - 1] and timeline.passages[at] <= trip[trip.size - 1]
   }
 }
 
@@ -194,6 +187,5 @@ proof fn outdated_trip_reaches_past(timeline: Timeline, trip: Outdated, at: Int)
   require trip.reaches(timeline.passages[at])
   claim timeline.reaches_past(timeline.passages[at - 1], trip.listed[0])
 
-  prove trip.listed.has(trip.listed[0]) and not timeline.is_issued(trip.listed[0])
   prove trips.reaches_past(timeline.passages, trip.listed, timeline.passages[at - 1])
 }

@@ -38,13 +38,6 @@ pub proof fn nothing_waits_at_last(timeline: Timeline, roads: Roads) {
   require timeline.is_watched_by(roads, [])
   claim timeline.outdated.is_empty() and timeline.follows(roads)
   claim every mark in timeline.marks { mark.is_issued }
-
-  prove every i in 0..timeline.passages.size { not timeline.needs_wait(roads, i) }
-
-  if timeline.outdated.first() is some(trip) {
-    prove is_part_of(timeline.passages, trip.listed[0], trip.current[0])
-    prove timeline.is_in_outdated(trip.current[0])
-  }
 }
 
 // Once nothing is waiting, the standing trips are exactly the journeys.
@@ -82,14 +75,7 @@ proof fn right_trip_is_left_alone(
 
   claim not is_journey(roads, passages, trip)
 
-  if is_journey(roads, passages, trip) {
-    trips.journey_is_run(roads, passages, trip)
-    from = trips.start_of(passages, trip)
-    to = from + trip.size
-    prove not bridged(timeline.marks, from) and not bridged(timeline.marks, to)
-    prove from <= start and end <= to
-    prove every i in from..to { timeline.is_in_order(roads, i) }
-  }
+  if is_journey(roads, passages, trip) { trips.journey_is_run(roads, passages, trip) }
 }
 
 proof fn replaced_trips_are_wrong(
@@ -164,11 +150,6 @@ proof fn settling_keeps_safety(
   claim after.is_safe_from(roads, horizon)
   claim every i in start..end { not before.marks[i].is_issued }
 
-  prove after.outdated.is_empty() by {
-    if after.outdated.first() is some(trip) { prove before.outdated.has(trip) }
-  }
-
-  prove every i in (start + 1)..end { before.marks[i].is_issued == before.marks[i - 1].is_issued }
   prove every i in start..end { before.marks[i].is_issued == before.marks[start].is_issued }
   prove after.follows(roads)
 }

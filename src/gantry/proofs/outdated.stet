@@ -74,12 +74,8 @@ proof fn trip_is_moved_aside(
     if trip.first() is some(first) {
       if passages[start..end].has(first) {
         prove not after.is_issued(first) and not after.holds(trip)
-        if before.holds(trip) {
-          prove before.is_issued(first) and listed.has(first)
-          standing_trips_are_apart(before, trip, listed, first)
-        }
+        if before.holds(trip) { standing_trips_are_apart(before, trip, listed, first) }
       } else {
-        if before.holds(trip) { trips_elsewhere_remain(before, after, start, end, trip) }
         if after.holds(trip) { trips_elsewhere_remain(after, before, start, end, trip) }
       }
     }
@@ -92,12 +88,6 @@ proof fn trip_is_moved_aside(
 
   prove every roads: Roads {
     every i in start..end { before.end_of(roads, i) == before.end_of(roads, at) }
-  }
-
-  prove every roads: Roads {
-    every i in 0..=passages.size {
-      start <= i < end or before.needs_wait(roads, i) or not after.needs_wait(roads, i)
-    }
   }
 }
 
@@ -127,10 +117,6 @@ proof fn stretch_has_wait(timeline: Timeline, roads: Roads, at: Int, waits: [Wai
   require 0 <= at < timeline.passages.size, timeline.is_watched_by(roads, waits)
   claim if timeline.has_later_unissued(roads, at) {
     timeline.has_wait_at(roads, timeline.end_of(roads, at), waits)
-  }
-
-  prove every i in at..timeline.end_of(roads, at) {
-    timeline.end_of(roads, i) == timeline.end_of(roads, at)
   }
 }
 
@@ -182,14 +168,6 @@ proof fn outdated_trips_follow_merge(
 
   claim every trip in outdated { trip.matches(passages) }
   claim share_no_read(passages, marks, outdated)
-
-  prove every other: Passage {
-    passages.has(other) == (other != before.passages[at] and before.passages.has(other))
-  }
-
-  prove every i, trip in outdated { trip.matches(passages) } by {
-    prove before.outdated[i].matches(before.passages)
-  }
 }
 
 proof fn removal_keeps_watch(
@@ -249,15 +227,6 @@ proof fn cuts_outlast_removal(
     }
   } by {
     prove trip.matches(before.passages) and after.outdated[k].is_merged(trip, repeat, into)
-    prove every known in trip.current { known <= trip.listed[trip.listed.size - 1] }
-  }
-
-  prove every i in at..after.passages.size {
-    after.passages[i] == before.passages[i + 1] and after.marks[i] == before.marks[i + 1]
-  }
-
-  prove every i in 0..at {
-    after.passages[i] == before.passages[i] and after.marks[i] == before.marks[i]
   }
 }
 
@@ -281,10 +250,7 @@ proof fn watch_outlasts_removal(
     not before.needs_wait(roads, i + 1) or after.has_wait_at(roads, after.end_of(roads, i), waits)
   } by {
     end = after.end_of(roads, i)
-    prove before.is_cut(roads, end + 1)
-    prove every j in (i + 2)..=end { not before.is_cut(roads, j) } by {
-      prove not after.is_cut(roads, j - 1)
-    }
+    prove every j in (i + 2)..=end { not before.is_cut(roads, j) }
 
     prove before.end_of(roads, i + 1) == end + 1
     prove after.passages[end - 1] == before.passages[end]
@@ -299,12 +265,6 @@ proof fn watch_outlasts_removal(
   prove after.has_wait_at(roads, after.end_of(roads, at - 1), waits)
   prove every i in at..after.passages.size {
     not after.needs_wait(roads, i) or after.has_wait_at(roads, after.end_of(roads, i), waits)
-  } by {
-    prove after.passages[i] == before.passages[i + 1] and after.marks[i] == before.marks[i + 1]
-    prove into < after.passages[i]
-    if after.needs_wait(roads, i) and not before.needs_wait(roads, i + 1) {
-      prove i == at and not after.is_cut(roads, at)
-    }
   }
 
   // An earlier passage's stretch is as it was, or is that one.
@@ -312,13 +272,7 @@ proof fn watch_outlasts_removal(
     not after.needs_wait(roads, i) or after.has_wait_at(roads, after.end_of(roads, i), waits)
   } by {
     end = after.end_of(roads, i)
-    if end < at {
-      prove before.end_of(roads, i) == end
-      prove after.passages[i] == before.passages[i] and after.passages[i] < before.passages[end]
-      prove not after.needs_wait(roads, i) or before.needs_wait(roads, i)
-    } else {
-      prove end == after.end_of(roads, at - 1)
-    }
+    if end < at { prove before.end_of(roads, i) == end }
   }
 }
 
@@ -334,20 +288,9 @@ proof fn removal_keeps_safety(
   require every passage: Passage { not before.is_issued(passage) or passage < into }
   claim after.is_safe_from(roads, horizon)
 
-  prove at > 0 and into <= before.passages[at - 1]
   prove every i in (at - 1)..before.passages.size { not before.marks[i].is_issued } by {
     prove not before.is_issued(before.passages[i])
   }
-
-  prove every i in (at - 1)..after.passages.size {
-    not after.marks[i].is_issued and not after.marks[i].is_bridged
-  }
-
-  prove every i in 0..at {
-    after.passages[i] == before.passages[i] and after.marks[i] == before.marks[i]
-  }
-
-  prove after.follows(roads)
 }
 
 // ## Replacing outdated trips
@@ -379,14 +322,6 @@ proof fn outdated_trips_are_in_one_stretch(timeline: Timeline, roads: Roads, sta
     every known in trip.current {
       passages.has(known) and known <= trip.listed[trip.listed.size - 1]
     }
-  } by {
-    prove trip.matches(passages)
-  }
-
-  prove every trip in timeline.outdated {
-    trip.current.has(trip.current[0])
-      and not trip.reaches(passages[start])
-      and (end == passages.size or not trip.reaches(passages[end]))
   }
 }
 
@@ -478,12 +413,6 @@ proof fn stretch_has_whole_trips(
   claim every i in start..end { not taken.is_set_aside(taken.passages[i]) }
 
   outdated_trips_are_in_one_stretch(before, roads, start, end)
-  prove every trip in taken.outdated {
-    every i in start..end { not trip.listed.has(taken.passages[i]) }
-  } by {
-    prove before.outdated.has(trip) and trip.matches(before.passages)
-    prove not trip.current.has(taken.passages[i])
-  }
 }
 
 proof fn stretch_is_settled(
@@ -505,15 +434,6 @@ proof fn stretch_is_settled(
   claim whole.regroups(before, roads, tag, start, end)
   claim every trip in whole.replaces + outdated { not trip.passages.is_empty() }
   claim are_apart(whole.replaces + outdated)
-
-  prove every trip: List<Passage> { before.holds(trip) == taken.holds(trip) }
-  prove every trip in whole.replaces {
-    every passage in trip.passages { before.is_issued(passage) }
-  }
-
-  prove every trip in outdated {
-    every reading in trip.passages { not before.is_issued(reading) }
-  }
 }
 
 // Whether this is `whole` without the trips that it would issue again, and with `outdated`
@@ -562,7 +482,6 @@ proof fn plain_revision_is_net(
 
   outdated_trips_are_in_one_stretch(before, roads, start, end)
   prove before.is_held_together(roads, start, end)
-  prove every i in start..end { not before.is_in_outdated(before.passages[i]) }
   replaced_trips_are_wrong(before, roads, start, end, whole.replaces)
   new_stretch_is_one_trip(before, roads, start, end, whole)
 }
@@ -587,15 +506,12 @@ proof fn revision_is_exact(
   claim every passage: Passage {
     not covers(revision.trips, passage) or passage <= before.passages[end - 1]
   } by {
-    covers_less(revision.trips, whole.trips, passage)
     prove covers(whole.trips, passage) == before.passages[start..end].has(passage)
   }
 
   claim if revision.replaces.is_empty() { revision.trips.size == 1 }
 
-  if outdated.first() is some(trip) {
-    prove outdated.has(trip) and revision.replaces.has(trip)
-  } else {
+  if outdated.is_empty() {
     plain_revision_is_net(before, after, roads, tag, start, end, whole)
   }
 
@@ -639,18 +555,6 @@ proof fn net_revision_lists(whole: Revision, tag: Name, outdated: [Trip], revisi
       and lists(revision.trips, trip)
         == (lists(whole.trips, trip) and not lists(whole.replaces, trip))
   }
-
-  prove every trip in whole.trips {
-    whole.replaces.has(trip) == lists(whole.replaces, trip.passages)
-  } by {
-    listed_by_passages(whole.replaces, trip)
-  }
-
-  prove every trip in whole.replaces {
-    whole.trips.has(trip) == lists(whole.trips, trip.passages)
-  } by {
-    listed_by_passages(whole.trips, trip)
-  }
 }
 
 proof fn net_revision_swaps_trips(
@@ -678,11 +582,6 @@ proof fn net_revision_swaps_trips(
     every b in before.outdated { a.listed != b.listed or a == b }
   } by {
     prove a.listed.has(a.listed[0])
-  }
-
-  prove every trip: List<Passage> {
-    (any known in after.outdated { known.listed == trip })
-      == ((any known in before.outdated { known.listed == trip }) and not lists(outdated, trip))
   }
 }
 
@@ -720,10 +619,6 @@ proof fn net_revision_replaces_enough(
       prove lists(outdated, standing)
     } else {
       prove before.is_issued(reading) and reading == passage
-      prove lists(whole.replaces, standing) and not lists(revision.trips, standing)
-      if revision.trips.first_where(new => new.passages.has(passage)) is some(new) {
-        prove whole.trips.has(new) and not lists(whole.trips, standing)
-      }
     }
   }
 }
@@ -747,9 +642,6 @@ proof fn net_revision_keeps_reads(
   claim revision.keeps_reads(before, after)
 
   outdated_trips_are_in_one_stretch(before, roads, start, end)
-  prove every passage: Passage {
-    covers(whole.trips, passage) == passages[start..end].has(passage)
-  }
 
   prove every passage: Passage {
     after.is_issued(passage) == (before.is_issued(passage) or covers(whole.trips, passage))
@@ -793,9 +685,5 @@ proof fn net_revision_keeps_reads(
     if covers(revision.replaces, reading) {
       covers(outdated, reading) or covers(whole.replaces, reading)
     }
-  }
-
-  prove every reading: Passage {
-    not after.is_set_aside(reading) or before.is_set_aside(reading)
   }
 }

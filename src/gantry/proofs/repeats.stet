@@ -128,12 +128,10 @@ proof fn quiet_means_stays_are_over(stays: Stays, last: Passage, horizon: Int) {
       and every stay in stays.list { stay.passage > last or stay.until.micros() < horizon })
 
   if stays.window > 0s {
-    repeats_are_in_stays(stays)
     if stays.is_quiet(last, horizon) {
       prove every stay in stays.list { stay.passage > last or stay.until.micros() < horizon } by {
         latest = Passage { time: stay.until, gantry: stay.passage.gantry }
         prove stay.has(latest) and is_part_of(stays.passages(), latest, stay.passage)
-        prove latest == stay.passage or is_repeat(stays.reads, stays.window, latest)
       }
     }
   }
@@ -193,18 +191,11 @@ proof fn stays_keep_up(
     or any stay in before.list { stay.passage == list[own].passage and stay.has(reading) }
 
   repeats_are_in_stays(before)
-  prove every new: Passage {
-    if is_repeat(before.reads, window, new) { is_repeat(reads, window, new) }
-  }
 
   prove reads.has(reading)
   prove list[own].has(reading) and reading.time + window <= list[own].until
   prove every earlier in before.list {
     any stay in list { stay.has(earlier.passage) and stay.until >= earlier.until }
-  }
-
-  prove every new: Passage {
-    if list[own].has(new) and new != list[own].passage { is_repeat(reads, window, new) }
   }
 }
 

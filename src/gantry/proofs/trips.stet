@@ -31,10 +31,8 @@ pub proof fn journey_is_run(roads: Roads, passages: [Passage], journey: [Passage
   claim is_run(roads, passages, start, start + journey.size)
   claim journey == passages[start..start + journey.size]
 
-  prove journey.size > 0 and passages.has(journey[0]) and passages.has(journey[journey.size - 1])
   if passages.find(journey[journey.size - 1]) is some(last) {
     run = passages[start..=last]
-    prove every passage in journey { run.has(passage) }
     same_members_sorted(journey, run, (a, b) => a < b)
   }
 }
@@ -95,7 +93,6 @@ pub proof fn journeys_end_apart(roads: Roads, seen: [Passage], a: [Passage], b: 
 
   end = b[b.size - 1]
   if reaches_past(seen, a, end) {
-    prove a[0] <= end < a[a.size - 1]
     if a.find(end) is some(at) { prove joins(roads, seen, end, a[at + 1]) }
   }
 }
@@ -114,7 +111,6 @@ pub proof fn journeys_are_apart(
 
   journey_is_run(roads, seen, a)
   journey_is_run(roads, seen, b)
-  prove start_of(seen, a) == start_of(seen, b) and a.size == b.size
 }
 
 // A final journey stays final if passages are taken out, so long as one is left in their way.
@@ -132,7 +128,6 @@ pub proof fn final_outlasts_removal(
     every passage in seen { passage > kept or fewer.has(passage) }
   claim is_final(roads, fewer, journey, horizon)
 
-  journey_outlasts_removal(roads, seen, fewer, journey, kept)
   prove every new: Passage {
     if new.time.micros() >= horizon { is_journey(roads, fewer + [new], journey) }
   } by {
@@ -152,14 +147,4 @@ proof fn journey_outlasts_removal(
   require (every passage in fewer { seen.has(passage) }),
     every passage in seen { passage > kept or fewer.has(passage) }
   claim is_journey(roads, fewer, journey)
-
-  last = journey[journey.size - 1]
-  prove every passage in journey { passage <= last }
-  prove every other in fewer { not joins(roads, fewer, last, other) } by {
-    prove not joins(roads, seen, last, other)
-  }
-
-  prove every other in fewer { not joins(roads, fewer, other, journey[0]) } by {
-    prove not joins(roads, seen, other, journey[0])
-  }
 }

@@ -90,9 +90,6 @@ pub proof fn new_waits_keep_watch(
   require needs_only(before, after, roads, added), before.is_watched_by(roads, earlier)
   require (every wait in earlier { waits.has(wait) }), every wait in added { waits.has(wait) }
   claim after.is_watched_by(roads, waits)
-
-  all = Waits { list: waits }
-  more_waits_keep_watch(before, roads, earlier, all.list)
 }
 
 // Whether the list has the waits that a new passage at position `at` calls for.
@@ -155,7 +152,6 @@ proof fn adding_keeps_watch(
   } by {
     end = before.end_of(roads, i - 1)
     prove after.marks[i] == before.marks[i - 1] and after.passages[i] == before.passages[i - 1]
-    prove not after.needs_wait(roads, i) or before.needs_wait(roads, i - 1)
     prove after.is_cut(roads, end + 1)
     prove after.end_of(roads, i) == end + 1
     prove after.passages[end] == before.passages[end - 1]
@@ -203,11 +199,6 @@ proof fn settling_spends_wait(
   outdated_trips_are_in_one_stretch(before, roads, start, end)
   prove every i in 0..=before.passages.size {
     start < i < end or after.is_cut(roads, i) == before.is_cut(roads, i)
-  }
-
-  prove every i in start..end { not after.needs_wait(roads, i) }
-  prove every i in 0..before.passages.size {
-    if after.needs_wait(roads, i) { before.needs_wait(roads, i) }
   }
 }
 
