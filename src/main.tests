@@ -246,6 +246,14 @@ test "a very late repeat that makes two passages one merges their trips" with sc
   })
 }
 
+test "an amendment may only withdraw what turns out to be a repeat" with scenarios {
+  rows = plain_drive() + row("C", "08:04:03") + row("C", "08:04:01.5", arrived: "12:00:00")
+  with_abcd(() => {
+    expect replayed(rows)
+      == ["08:14:02: {plain_trip}", "08:19:03: C 08:04:03", "12:00:00: C 08:04:03 > "]
+  })
+}
+
 test "a very late read amends a trip only if it moves a passage" with scenarios {
   rows = plain_drive() + row("B", "08:02:01", arrived: "12:00:00")
   with_abcd(() => {

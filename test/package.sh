@@ -9,7 +9,7 @@ head -n 1 "$project/package.stet" > package.stet
 stet add "$project" toll/gantry
 
 cat > src/main.stet <<'END'
-import toll/gantry { Assembler, BadLink, Link, Notice, OutOfTurn, Read, Roads, Trip }
+import toll/gantry { Assembler, BadLink, Link, Notice, OutOfTurn, Read, RepeatWindow, Roads, Trip }
 
 fn minute(count: Int) -> Moment { Moment.epoch() + count * 1m }
 
@@ -32,12 +32,14 @@ fn main() {
   link = Link { from: "A", to: "B", shortest: 1m, longest: 5m }
   _ = Roads([Link { ..link, shortest: 6m }]) catch BadLink(bad) { Console.print(bad.problem.name) }
 
-  var office = Assembler(Roads([link]), lateness_limit: 10m)
+  window: RepeatWindow = 2s
+  var office = Assembler(Roads([link]), lateness_limit: 10m, repeat_window: window)
   show(office.receive(Read { tag: "car", gantry: "A", time: minute(0) }, minute(0)))
   show(office.advance(minute(60)))
   late = Read { tag: "car", gantry: "B", time: minute(2) }
   _ = office.receive(late, minute(59)) catch OutOfTurn(_) { Console.print("out of turn") }
   show(office.receive(late, minute(61)))
+  show(office.receive(Read { ..late, time: late.time + 1s }, minute(62)))
   show(office.finish())
 }
 END

@@ -149,13 +149,15 @@ test "an amendment is dropped if another late read undoes it while it waits" {
   expect summary(assembler.finish()) == "C"
 }
 
-test "no time, travel time or limit is too extreme to account for every read" (
+test "no time, travel time, limit or window is too extreme to account for every read" (
   times: List<(Moment, Moment)>,
   longest: Duration,
   limit: LatenessLimit,
+  any_window: RepeatWindow,
 ) {
+  window = each(0s, any_window)
   ring = Roads([roads.Link { from: "A", to: "A", shortest: 0s, longest: longest.abs() }])
-  var assembler = Assembler(ring, limit), notices = List<Notice>()
+  var assembler = Assembler(ring, limit, window), notices = List<Notice>()
   for (time, arrived) in times.sorted_by(pair => pair.1) {
     notices.append(assembler.receive(Read { tag: "car", gantry: "A", time }, arrived))
   }
@@ -166,7 +168,10 @@ test "no time, travel time or limit is too extreme to account for every read" (
       - revision.replaces.sum(trip => trip.passages.size)
   })
 
-  expect charged == Set.of(times.map(pair => pair.0)).size
+  passages = times
+    .map(pair => pair.0)
+    .filter(time => not times.any(other => other.0 < time and time - other.0 <= window))
+  expect charged == Set.of(passages).size
 }
 
 test "a trip that an amendment replaced can come back, with its old id" {
@@ -176,4 +181,35 @@ test "a trip that an amendment replaced can come back, with its old id" {
   expect assembler.see("C", 200, arrived: 6000) == "AB>ABC"
   notices = assembler.receive(Read { tag: "car", gantry: "E", time: second(150) }, second(7000))
   expect notices[0].change is :amendment(revision) and revision.trips[0] == first
+}
+
+// An assembler with a window of 2s, that has issued the trips of some reads.
+fn with_issued(reads: [(Name, Int)], issued: Str) -> Assembler {
+  var assembler = Assembler(highway(), lateness_limit: 1000s, repeat_window: 2s)
+  for (gantry, time) in reads { expect assembler.see(gantry, time, arrived: time) == "" }
+  expect summary(assembler.advance(second(5000))) == issued
+  assembler
+}
+
+test "an amendment issues nothing if what it replaces only repeats a trip that stands" {
+  var assembler = with_issued([("A", 0), ("B", 100), ("B", 104)], "AB B")
+  expect assembler.see("B", 102, arrived: 6000) == "B>"
+  expect assembler.finish().is_empty()
+}
+
+test "a repeat leaves alone a trip that's between it and its passage" {
+  var assembler = with_issued([("A", 0), ("X", 1), ("A", 4), ("B", 100)], "A X AB")
+  expect assembler.see("A", 2, arrived: 6000) == "AB>B"
+}
+
+test "two trips join when the read between them turns out to be a repeat" {
+  var assembler = with_issued([("X", 0), ("A", 1), ("X", 4), ("B", 100)], "X A X B")
+  expect assembler.see("X", 2, arrived: 6000) == "A+X+B>AB"
+}
+
+test "the library takes names as they're given" {
+  var assembler = start()
+  expect assembler.see("A", 0, arrived: 0) + assembler.see("B\u{200b}", 100, arrived: 100) == ""
+  expect assembler.see("B", 100, arrived: 100, tag: "car\n") == ""
+  expect summary(assembler.finish()) == "A B\u{200b} B"
 }
