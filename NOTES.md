@@ -1,25 +1,15 @@
 # Notes
 
 ## Open questions
-- **Is a single read chargeable?** It shows no drive, so it's reported as unmatched, and billing
-  decides.
-- **Should a trip step over a read that doesn't fit?** It doesn't: if the tag was seen elsewhere
-  between two reads, the vehicle can't be shown to have driven from one to the other. So a misread
-  or a cloned tag cuts a trip in two.
-- **How late can a read be?** SPEC.md gives no end, so every read is remembered.
-- **Do gantries send a placeholder, such as `UNKNOWN`, for a tag that they couldn't read?** It's
-  taken for one vehicle, so different cars can join in a trip. It's also how one tag could get
-  enough reads to be slow: a million, a tenth of them three days late, take 35 seconds. Such reads
-  could be refused or set aside, given the placeholder's name.
-- **Should very late reads that arrive together share one amendment?** Each is settled as it comes,
-  so a backlog of one trip's 10 reads gives an unmatched read and 9 amendments. A call that took a
-  batch could issue just the outcome.
-- **Can the office's clock jump?** One time of arrival that's far ahead makes all that's open final,
-  and the library then refuses reads with true times until it's rebuilt by a replay. The alternative
-  is a limit on how far the clock may move at once.
+- **Can billing take an amendment that issues nothing?** A very late read can show that an unmatched
+  read, or a whole trip, only repeats passages of trips that are still right. The amendment then
+  names what it withdraws, and has no new trip. The alternative is to replace a right trip with
+  itself.
+- **Should a column that the command ignores be checked too?** Two stray quotes in such a column make
+  one cell of the rows between, and those reads are lost without a word. It's accepted, since it
+  can't be told from a note that has several lines.
 
 ## Rules that must always hold
-1. Nobody is billed for a drive that they couldn't have made.
 These hold with any repeat window. A repeat counts as part of its passage.
 1. Nobody is billed for a drive that they couldn't have made.
 2. Nobody is charged twice: a duplicate changes nothing, a repeat adds no charge, and no read is in
@@ -33,6 +23,15 @@ These hold with any repeat window. A repeat counts as part of its passage.
 6. A final trip changes only by an amendment that names all that it replaces.
 
 ## Other rules
+These are decided:
+- A single passage is unmatched, and billing decides whether to charge it.
+- A read that doesn't fit cuts a trip. A trip never steps over it.
+- Very late reads are settled one by one, even if they arrive together.
+- A read may be any amount late, so all are remembered.
+- Every tag is one vehicle. The office takes out placeholders such as `UNKNOWN` beforehand.
+- The office's clock is trusted.
+
+These are the finer points:
 - A read that arrives exactly the limit after its time is within the limit.
 - A read that arrives before its own time, from a gantry whose clock is ahead, is accepted.
 - A link allows one direction, and both its bounds are inclusive. It may lead back to its own gantry.
@@ -41,9 +40,11 @@ These hold with any repeat window. A repeat counts as part of its passage.
   link with different times.
 - A gantry that isn't in the table has no links, so its read is unmatched, and cuts a trip that it
   falls inside.
-- An unmatched read waits at least until the limit has passed for its own time.
-- A very late read that changes nothing final is issued as an ordinary trip or unmatched read.
+- An unmatched read waits at least until the limit has passed for its own time, plus the window.
+- A very late passage that changes nothing final is issued as an ordinary trip or unmatched read.
 - If another late read undoes a change while its amendment is waiting, there's no amendment.
+- If a trip lists a read that turns out to be a repeat, its amendment also issues all that isn't yet
+  issued back to the passage that was repeated. Trips in between that are still right stay standing.
 - Trips that the clock makes final at the same instant come in order of tag, and then of their last
   read.
 - The library refuses a read that arrives before a time that it has already been given.
