@@ -1,38 +1,50 @@
 # Notes
 
 ## Open questions
-- **Can billing take an amendment that issues nothing?** A very late read can show that an unmatched
-  read, or a whole trip, only repeats passages of trips that are still right. The amendment then
-  names what it withdraws, and has no new trip. The alternative is to replace a right trip with
-  itself.
-- **Should a column that the command ignores be checked too?** Two stray quotes in such a column make
-  one cell of the rows between, and those reads are lost without a word. It's accepted, since it
-  can't be told from a note that has several lines.
+- **How does billing tell that a run was killed just after it saved?** Then its output is whole and
+  its state is new, but there's no exit 0. If it saved over the file that it resumed, only that
+  file's contents show it. So README.md's routine gives each day's state a new name.
 
 ## Rules that must always hold
-These hold with any repeat window. A repeat counts as part of its passage.
+These hold with any repeat window, and across runs that resume one another. A repeat counts as part
+of its passage. A read that's too late is only reported, and counts for nothing in rules 1, 2 and 4
+to 6.
 1. Nobody is billed for a drive that they couldn't have made.
 2. Nobody is charged twice: a duplicate changes nothing, a repeat adds no charge, and no read is in
    two standing trips.
-3. No read is lost: each ends up in a trip, or is reported as unmatched.
+3. No read is lost: each ends up in a trip, or is reported as unmatched or as too late.
 4. In any order of arrival, the final trips and identifiers are those that the same reads give with
    their repeats left out and no window.
 5. A trip is final as soon as no reads within the lateness limit could alter it, alone or together,
    or repeat one of its passages or its tag's earlier ones, and no sooner. So reads that are all
    within the limit never cause an amendment.
 6. A final trip changes only by an amendment that names all that it replaces.
+7. A read that arrives more than the cutoff after its time moves the clock and is reported, every
+   time, after all that's settled by then. It changes nothing else.
+8. However the reads are cut into runs, in order of arrival, the runs together print exactly what
+   one run prints. So forgetting never changes an answer.
+9. A run that's refused, fails or is killed never leaves a damaged state, or one that's ahead of
+   what was printed.
 
 ## Other rules
 These are decided:
 - A single passage is unmatched, and billing decides whether to charge it.
 - A read that doesn't fit cuts a trip. A trip never steps over it.
 - Very late reads are settled one by one, even if they arrive together.
-- A read may be any amount late, so all are remembered.
+- With no cutoff, a read may be any amount late, so all are remembered. With one, a saved state
+  forgets what can no longer matter.
+- An amendment may issue nothing.
+- In either file, a line break inside any cell makes a bad row, even in a column that's ignored.
 - Every tag is one vehicle. The office takes out placeholders such as `UNKNOWN` beforehand.
 - The office's clock is trusted.
 
 These are the finer points:
 - A read that arrives exactly the limit after its time is within the limit.
+- A read that arrives exactly the cutoff after its time isn't too late.
+- A line break is a CR or an LF. One in a heading, or at the edge of a name, is refused too.
+- A run may resume with a read that arrives exactly at the saved clock, or with `--until` that time.
+- Two tables mean the same if they have the same links with the same times, in any order, and
+  however often a row is repeated.
 - A read that arrives before its own time, from a gantry whose clock is ahead, is accepted.
 - A link allows one direction, and both its bounds are inclusive. It may lead back to its own gantry.
 - Two reads at the same instant never join, even if the link's shortest time is zero.
