@@ -28,8 +28,29 @@ data ReadRow is csv.Csv { tag: NameCell, gantry: NameCell, time: Moment, arrived
 // This allows a plain space after any comma, the header's included.
 const trimmed = csv.RecordOptions { trim_cells: true }
 
+// The failure for a row that's good CSV, and is refused all the same.
+pub data BadRow { problem: Text, line: Int }
+
+BadRow is Shown {
+  fn text(self) -> Text { "{@problem}, on line {@line}" }
+}
+
+// Two stray quotes make one cell of all the rows between them, even in a column that's ignored.
+fn refuse_line_breaks(valid_csv: Str) {
+  var line = 1, is_quoted = false
+  for byte in valid_csv.bytes {
+    match byte {
+      '"' => is_quoted = not is_quoted
+      '\n' | '\r' if is_quoted => fail BadRow { problem: "a cell can't hold a line break", line }
+      '\n' => line += 1
+      else => {}
+    }
+  }
+}
+
 pub fn parse_roads(text: Str) -> Roads {
   rows = csv.decode<LinkRow>(text, ',', trimmed)
+  refuse_line_breaks(text)
   Roads(rows.map(row => Link {
     from: name_in(row.from),
     to: name_in(row.to),
@@ -45,6 +66,7 @@ pub fn parse_arrivals(text: Str) -> List<Arrival> {
     arrived: row.arrived,
   })
 
+  refuse_line_breaks(text)
   arrivals.sort_by(arrival => arrival.arrived)
   arrivals
 }

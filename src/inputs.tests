@@ -117,17 +117,44 @@ test "a name in any column is kept exactly, unless it holds a control or an invi
   }
 }
 
-test "a line break or a tab around a name is trimmed, but an invisible character isn't" {
-  expect parse_arrivals(reads_header + "\"\ncar\t\",A\u{2028},{instant},{instant}")[0].reading
+test "a tab around a name is trimmed, but an invisible character isn't" {
+  expect parse_arrivals(reads_header + "\"\tcar\t\",A\u{2028},{instant},{instant}")[0].reading
     == Read { tag: "car", gantry: "A", time: second(0) }
   expect names_read_from(["A", "B", "car", each("\u{200b}", "\u{feff}A", "A\u{2060} ")]) is none
 }
 
+// Puts a line break at the start, in the middle or at the end of one cell of a file.
+fn with_line_break(rows: [Str], row: Int, column: Int) -> Text {
+  var cells = rows.map(line => line.split(',').map(cell => copy cell))
+  cell = cells[row][column]
+  at = each(0, 1, cell.size)
+  cells[row][column] = "\"{cell[..at]}{each("\n", "\r\n", "\r")}{cell[at..]}\""
+  cells.map(line => line.join(",")).join("\n")
+}
+
+test "a line break in any cell of either file is refused" {
+  (row, column) = (each(0, 1), each(0..5))
+  table_rows = ["from,to,shortest,longest,note", "AA,BB,1m,5m,fine"]
+  read_rows = ["tag,gantry,time,arrived,note", "car,AA,{instant},{instant},fine"]
+  if each(false, true) {
+    expect parse_roads(with_line_break(table_rows, row, column)) fails
+  } else {
+    expect parse_arrivals(with_line_break(read_rows, row, column)) fails
+  }
+}
+
+test "a line break is reported on the line where its row starts" {
+  text =
+    "from,to,shortest,longest,note\r\n\r\nA,B,1m,5m,\"a \"\"b\"\"\"\r\nB,C,1m,5m,\"\"\"\n\"\r\n"
+  expect parse_roads(text) fails BadRow { line: 4, .. }
+}
+
 test "wherever two stray quotes land, every row is read or the file is refused" {
-  rows = ["A", "B", "C"].map(gantry => "car,{gantry},{instant},{instant}\n").join("")
+  (heading, note) = each(("", ""), (",note", ",x"))
+  rows = ["A", "B", "C"].map(gantry => "car,{gantry},{instant},{instant}{note}\n").join("")
   for open in 0..rows.size {
     for close in open..rows.size {
-      text = "{reads_header}{rows[..open]}\"{rows[open..close]}\"{rows[close..]}"
+      text = "{reads_header.trim()}{heading}\n{rows[..open]}\"{rows[open..close]}\"{rows[close..]}"
       arrivals = parse_arrivals(text) catch _ { continue }
       expect arrivals.size == 3
     }

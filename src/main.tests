@@ -151,6 +151,24 @@ test "a damaged name is a bad row" with scenarios {
   })
 }
 
+fn plain_drive_with_notes(notes: [Str]) -> Text {
+  rows = plain_drive().lines()
+  "tag,gantry,time,arrived,note\n" + List.filled_by(3, i => "{rows[i]},{notes[i]}\n").join("")
+}
+
+test "stray quotes in a column that's ignored don't swallow reads" with scenarios {
+  with_abcd(() => {
+    expect run_command("roads - --limit 10m", input: plain_drive_with_notes(["\"x", "", "y\""]))
+      == CommandResult {
+        exit_code: 1,
+        stderr: "gantry: -: a cell can't hold a line break, on line 2\n",
+      }
+
+    lines = printed("roads - --limit 10m", plain_drive_with_notes(["\"x, y\"", "", ""]))
+    expect lines.map(line => copy line.at("id").text()) == [plain_id]
+  })
+}
+
 test "either file may begin with a byte-order mark" with scenarios {
   with_tool(() => {
     write_file("roads", "\u{feff}" + abcd)
