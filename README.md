@@ -55,6 +55,7 @@ fn main() {
         for trip in revision.replaces { Console.print("withdraw {trip.id}") }
         for trip in revision.trips { Console.print("issue {trip.id}") }
       }
+      :too_late(reading) => Console.print("{reading.tag} at {reading.gantry} came too late")
     }
   }
 }

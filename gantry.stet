@@ -21,6 +21,7 @@ pub type LinkProblem = roads.LinkProblem
 pub type Assembler = assembler.Assembler
 pub type LatenessLimit = assembler.LatenessLimit
 pub type RepeatWindow = repeats.RepeatWindow
+pub type Cutoff = assembler.Cutoff
 pub type Read = assembler.Read
 pub type OutOfTurn = assembler.OutOfTurn
 

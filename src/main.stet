@@ -2,7 +2,7 @@
 import cli
 import io
 import system
-import ./gantry/assembler { Assembler, LatenessLimit }
+import ./gantry/assembler { Assembler, Cutoff, LatenessLimit }
 import ./gantry/repeats { RepeatWindow }
 import ./inputs { Arrival }
 import ./report
@@ -13,13 +13,15 @@ data Options {
   reads: cli.FileOrDash,  // a CSV file with the columns tag, gantry, time and arrived
   limit: LatenessLimit,  // how late a read may arrive without amending a trip, such as 10m
   repeat_window: RepeatWindow = 0s,  // how soon a second read at a gantry is a repeat, such as 2s
-}
+  cutoff: Cutoff?,  // how late a read may arrive at all, such as 30d
+} where (cutoff else limit) >= limit, "--cutoff can't be below --limit"
 
 Options is cli.Cli {
   roads as "ROADS",
   reads as "READS",
   limit as "--limit DURATION",
-  repeat_window as "--repeat-window DURATION"
+  repeat_window as "--repeat-window DURATION",
+  cutoff as "--cutoff DURATION"
 }
 
 data Failure { exit_code: u8, message: Text }
@@ -52,7 +54,7 @@ fn run(options: Options) {
   roads = load(options.roads.path(), "{options.roads}", inputs.parse_roads)
   arrivals = load(options.reads.path(), "{options.reads}", inputs.parse_arrivals)
   io.with_stdout(print => {
-    replay(Assembler(roads, options.limit, options.repeat_window), arrivals, print)
+    replay(Assembler(roads, options.limit, options.repeat_window, options.cutoff), arrivals, print)
   }) catch e {
     fail Failure { exit_code: 3, message: "the output is incomplete: {e}" }
   }

@@ -297,3 +297,28 @@ test "a bad window is refused as a bad limit is" with scenarios {
     expect window.stderr.lines()[0] == limit.stderr.lines()[0].replace("--limit", "--repeat-window")
   })
 }
+
+const late_c = `{"type":"too_late","at":"2027-01-05T09:04:00.000001Z","tag":"car","gantry":"C",`
+  + `"time":"2027-01-05T08:04:00.000Z"}`
+
+test "a read amends a trip up to the cutoff, and after that it's only reported" with scenarios {
+  rows = row("A", "08:00:00") + row("B", "08:02:00")
+  with_abcd(() => {
+    expect replayed(rows + row("C", "08:04:00", arrived: "09:04:00"), " --cutoff 1h")
+      == ["08:17:00: A 08:00:00, B 08:02:00", "09:04:00: A 08:00:00, B 08:02:00 > {plain_trip}"]
+
+    input = header + rows + row("C", "08:04:00", arrived: "09:04:00.000001")
+    expect run_command("roads - --limit 10m --cutoff 1h", input: input) == CommandResult {
+      stdout: run_command("roads - --limit 10m", input: header + rows).stdout + late_c + "\n",
+    }
+  })
+}
+
+test "the cutoff can equal the limit, but can't be below it" with scenarios {
+  with_tool(() => {
+    expect printed("roads reads --limit 10m --cutoff 600s").size == 4
+    outcome = run_command("roads reads --limit 10m --cutoff 5m")
+    expect outcome.exit_code == 2 and outcome.stdout == ""
+    expect outcome.stderr.lines()[0] == "gantry: --cutoff can't be below --limit (see --help)"
+  })
+}

@@ -4,7 +4,7 @@ import ./gantry/assembler { Notice }
 import ./gantry/roads { Passage }
 import ./gantry/trips { Trip }
 
-type Line = trip(Issued) | unmatched(Issued) | amendment(Amended)
+type Line = trip(Issued) | unmatched(Issued) | amendment(Amended) | too_late(TurnedAway)
 
 Line is Json { tag = :member("type") }
 
@@ -17,6 +17,8 @@ data Amended {
   trips: List<Part>,
   unmatched: List<Part>,
 }
+
+data TurnedAway { at: Moment, tag: Text, gantry: Text, time: Moment }
 
 data Part { id: Text, passages: List<Passage> }
 
@@ -36,6 +38,8 @@ pub fn line(notice: Notice) -> Text {
       trips: revision.trips.filter(trip => not trip.is_unmatched()).map(part),
       unmatched: revision.trips.filter(trip => trip.is_unmatched()).map(part),
     })
+    :too_late(reading) =>
+      :too_late(TurnedAway { at, tag: reading.tag, gantry: reading.gantry, time: reading.time })
   }
 
   json.encode(content) + "\n"

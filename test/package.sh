@@ -24,6 +24,7 @@ fn show(notices: [Notice]) {
       :final(trip) => route(trip)
       :amendment(revision) =>
         "{revision.replaces.map(route).join("+")}>{revision.trips.map(route).join("+")}"
+      :too_late(reading) => "{reading.gantry} is too late"
     })
   }
 }

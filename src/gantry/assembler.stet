@@ -23,18 +23,23 @@ pub data Read { tag: Name, gantry: Name, time: Moment }
 // A read is within the limit if it arrives at most this long after its time.
 pub type LatenessLimit = Duration where it >= 0s, "can't be negative"
 
+// A read is too late if it arrives more than this long after its time.
+pub type Cutoff = Duration where it >= 0s, "can't be negative"
+
 // `at` is when the change was settled, however much later the assembler was called.
 pub data Notice { at: Moment, change: Change }
 
 pub type Change =
   | final(Trip)          // A new trip or unmatched read, which replaces nothing.
   | amendment(Revision)  // Final trips that take the place of ones that were issued before.
+  | too_late(Read)       // A read from beyond the cutoff, which changes no trip.
 
 // Whether the vehicle could have driven every trip that a change issues.
 pub spec fn Change.is_believable(self, roads: Roads) -> Bool {
   match self {
     :final(trip) => is_feasible(roads, trip.passages)
     :amendment(revision) => every trip in revision.trips { is_feasible(roads, trip.passages) }
+    :too_late(_) => true
   }
 }
 
@@ -136,6 +141,7 @@ pub unique type Assembler {
   pub readonly roads: Roads,
   pub readonly lateness_limit: LatenessLimit,
   pub readonly repeat_window: RepeatWindow,
+  pub readonly cutoff: Cutoff?,
   pub readonly now: Moment? = none,  // The latest time that it has been given.
   vehicles: Map<Name, Vehicle> = Map(),
   timers: Heap<Timer> = Heap(),
@@ -143,6 +149,7 @@ pub unique type Assembler {
   // Every notice that it has returned, in order. It's for the claims, and a build leaves it out.
   pub readonly issued: ProofOnly<List<Notice>> = proof_only([]),
 }
+  claim (@cutoff else @lateness_limit) >= @lateness_limit
   // Amendments name exactly what they replace, and no read is charged twice.
   claim books.are_sound(@issued)
   // The timelines remember just what the notices said.
@@ -156,20 +163,21 @@ pub unique type Assembler {
     identical(@roads, old @roads)
       and @lateness_limit == old @lateness_limit
       and @repeat_window == old @repeat_window
+      and @cutoff == old @cutoff
   }
 
-// Whether the assembler has been given this read.
+// Whether the assembler has taken in this read. One that's too late isn't taken in.
 pub spec fn Assembler.has_seen(self, reading: Read) -> Bool {
   @reads_of(reading.tag).has(Passage { time: reading.time, gantry: reading.gantry })
 }
 
-// The reads of one tag that the assembler has been given.
+// The reads of one tag that the assembler has taken in.
 pub spec fn Assembler.reads_of(self, tag: Name) -> [Passage] {
   vehicle = @vehicles.get(tag) else return []
   vehicle.stays.reads
 }
 
-// Whether it has been given this read, and that isn't a repeat.
+// Whether it has taken in this read, and that isn't a repeat.
 pub spec fn Assembler.has_passage(self, reading: Read) -> Bool {
   @passages_of(reading.tag).has(Passage { time: reading.time, gantry: reading.gantry })
 }
@@ -279,20 +287,31 @@ spec fn Assembler.is_safe_from(self, horizon: Int) -> Bool {
 }
 
 pub spec fn has_no_amendment(notices: [Notice]) -> Bool {
-  every notice in notices { notice.change is :final(_) }
+  every notice in notices { notice.change is not :amendment(_) }
+}
+
+pub spec fn has_nothing_too_late(notices: [Notice]) -> Bool {
+  every notice in notices { notice.change is not :too_late(_) }
+}
+
+// The rule for the cutoff, in exact arithmetic.
+pub spec fn is_too_late(reading: Read, arrived: Moment, cutoff: Cutoff?) -> Bool {
+  cutoff is some(longest) and arrived.micros() - reading.time.micros() > longest.micros()
 }
 
 pub fn Assembler.new(
   take roads: Roads,
   lateness_limit: LatenessLimit,
   repeat_window: RepeatWindow = 0s,
+  cutoff: Cutoff? = none,
 ) -> Assembler {
+  require (cutoff else lateness_limit) >= lateness_limit
   claim identical(result.roads, old roads) and result.lateness_limit == lateness_limit
-  claim result.repeat_window == repeat_window
+  claim result.repeat_window == repeat_window and result.cutoff == cutoff
   claim result.is_undisturbed() and every reading: Read { not result.has_seen(reading) }
   claim result.issued.is_empty() and result.now is none
 
-  Assembler { roads, lateness_limit, repeat_window }
+  Assembler { roads, lateness_limit, repeat_window, cutoff }
 }
 
 // Takes in a read, and returns all that's settled by the time that it arrived, oldest first. Reads
@@ -337,7 +356,19 @@ pub fn Assembler.receive(edit self, reading: Read, arrived: Moment) -> List<Noti
 
   claim if succeeds {
     every other: Read {
-      @has_seen(other) == (other == reading or (old self).has_seen(other))
+      @has_seen(other)
+        == ((other == reading and not is_too_late(reading, arrived, @cutoff))
+          or (old self).has_seen(other))
+    }
+  }
+
+  // A read is reported exactly if it's too late, once, and after all else.
+  claim if succeeds {
+    if is_too_late(reading, arrived, @cutoff) {
+      result.last() == Notice { at: arrived, change: :too_late(reading) }
+        and has_nothing_too_late(result[..result.size - 1])
+    } else {
+      has_nothing_too_late(result)
     }
   }
 
@@ -376,6 +407,11 @@ pub fn Assembler.receive(edit self, reading: Read, arrived: Moment) -> List<Noti
     final_trip_stays_final(old self, self, trip, then, arrived)
   }
 
+  if @cutoff is some(cutoff) and arrived - reading.time > cutoff {
+    notices.push(@turn_away(reading, arrived))
+    return notices
+  }
+
   @record(reading)
   later = @advance(arrived)
   prove every trip: Trip {
@@ -396,7 +432,7 @@ pub fn Assembler.advance(edit self, now: Moment) -> List<Notice> {
   claim terminates
   claim @issued == old @issued + result
   claim @now == some(max(now, old @now else now))
-  claim @knows_as_much_as(old self)
+  claim @knows_as_much_as(old self) and has_nothing_too_late(result)
   claim (old self).moves_reads_from(@issued, old @issued.size)
     and @moves_reads_from(@issued, old @issued.size)
   claim if (old self).is_undisturbed() { @is_undisturbed() and has_no_amendment(result) }
@@ -452,7 +488,7 @@ pub fn Assembler.advance(edit self, now: Moment) -> List<Notice> {
 pub fn Assembler.finish(take self) -> List<Notice> {
   claim never panics
   claim terminates
-  claim books.are_sound(old @issued + result)
+  claim books.are_sound(old @issued + result) and has_nothing_too_late(result)
   claim every notice in result { (old self).justifies(notice.change) }
 
   // The trips that stand in the end are the grouping of the reads, however those arrived.
@@ -496,6 +532,12 @@ pub fn Assembler.finish(take self) -> List<Notice> {
 
   proof books_are_complete(assembler)
   notices
+}
+
+fn Assembler.turn_away(edit self, reading: Read, arrived: Moment) -> Notice {
+  notice = Notice { at: arrived, change: :too_late(reading) }
+  @issued = proof_only(@issued + [notice])
+  notice
 }
 
 fn Assembler.record(edit self, reading: Read) {
@@ -546,6 +588,7 @@ fn Assembler.fire_timer(edit self) -> Notice? {
   claim @knows_as_much_as(old self)
   claim if result is some(notice) { (old self).moves_reads(old @issued, notice) }
   claim if result is some(notice) { notice.change.is_believable(@roads) }
+  claim if result is some(notice) { notice.change is not :too_late(_) }
   claim if result is some(notice) { (old self).justifies(notice.change) }
   claim every now: Moment {
     if result is some(notice)

@@ -5,13 +5,14 @@ fn start() -> Assembler { Assembler(highway(), lateness_limit: 1000s) }
 
 fn route(trip: Trip) -> Text { trip.passages.map(passage => passage.gantry).join("") }
 
-// Shows a final trip as "ABC", and an amendment as "AB+D>ABCD".
+// Shows a final trip as "ABC", an amendment as "AB+D>ABCD", and a read that's too late as "C!".
 fn summary(notices: [Notice]) -> Text {
   notices
     .map(notice => match notice.change {
       :final(trip) => route(trip)
       :amendment(revision) =>
         "{revision.replaces.map(route).join("+")}>{revision.trips.map(route).join("+")}"
+      :too_late(reading) => "{reading.gantry}!"
     })
     .join(" ")
 }
@@ -85,6 +86,7 @@ test "trips that become final together come in order of tag and time, however th
   issued = assembler.finish().map(notice => match notice.change {
     :final(trip) => "{trip.tag} {route(trip)}"
     :amendment(_) => "amendment"
+    :too_late(_) => "too late"
   })
 
   expect issued == reads.map(((tag, gantry)) => "{tag} {gantry}")
@@ -166,6 +168,7 @@ test "no time, travel time, limit or window is too extreme to account for every 
     :final(trip) => trip.passages.size
     :amendment(revision) => revision.trips.sum(trip => trip.passages.size)
       - revision.replaces.sum(trip => trip.passages.size)
+    :too_late(_) => panic("there's no cutoff")
   })
 
   passages = times
@@ -212,4 +215,30 @@ test "the library takes names as they're given" {
   expect assembler.see("A", 0, arrived: 0) + assembler.see("B\u{200b}", 100, arrived: 100) == ""
   expect assembler.see("B", 100, arrived: 100, tag: "car\n") == ""
   expect summary(assembler.finish()) == "A B\u{200b} B"
+}
+
+fn with_cutoff() -> Assembler {
+  Assembler(highway(), lateness_limit: 1000s, repeat_window: 2s, cutoff: 5000s)
+}
+
+test "a read that's too late is reported each time, after all that's settled" {
+  var assembler = with_cutoff()
+  expect assembler.see("A", 0, arrived: 0) + assembler.see("B", 100, arrived: 100) == ""
+  expect assembler.see("C", 200, arrived: 5201) == "AB C!"
+  expect assembler.see("C", 200, arrived: 5201) == "C!"
+  expect assembler.see("A", 0, arrived: 6000) == "A!"
+  expect assembler.now == second(6000)
+  expect assembler.finish().is_empty()
+}
+
+test "no read is a repeat of one that was too late" {
+  var assembler = with_cutoff()
+  expect assembler.see("A", 0, arrived: 5001) == "A!"
+  expect assembler.see("A", 1, arrived: 5001) == "A"
+}
+
+test "a read at the cutoff amends a trip that's older than that" {
+  var assembler = with_cutoff()
+  expect assembler.see("A", 0, arrived: 0) + assembler.see("B", 100, arrived: 100) == ""
+  expect assembler.see("C", 200, arrived: 5200) == "AB AB>ABC"
 }

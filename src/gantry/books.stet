@@ -10,12 +10,13 @@ pub spec fn issued_by(change: Change) -> [Trip] {
   match change {
     :final(trip) => [trip]
     :amendment(revision) => revision.trips
+    :too_late(_) => []
   }
 }
 
 pub spec fn replaced_by(change: Change) -> [Trip] {
   match change {
-    :final(_) => []
+    :final(_) | :too_late(_) => []
     :amendment(revision) => revision.replaces
   }
 }
@@ -56,7 +57,7 @@ pub spec fn fits(earlier: [Notice], change: Change) -> Bool {
   replaced = replaced_by(change)
 
   // An amendment names at least one trip, and only trips that stand. Nothing is listed twice.
-  names_standing_trips = (change is :final(_) or not replaced.is_empty())
+  names_standing_trips = (change is not :amendment(_) or not replaced.is_empty())
     and (every trip in replaced { stands(earlier, trip) })
     and are_apart(replaced)
     and are_apart(issued)

@@ -16,8 +16,22 @@ const all_gantries: List<Text> = ["a", "b", "c", "d", "e"]
 type Sighting = (Int, Text)  // A time and a gantry.
 type Journey = List<Sighting>
 data Delivery { tag: Name, sighting: Sighting, arrived: Int }
-data World { links: List<Link>, limit: Int, window: Int, deliveries: List<Delivery> }
-data Entry { at: Int, tag: Text, replaces: List<Journey>, issues: List<Journey> }
+
+data World {
+  links: List<Link>,
+  limit: Int,
+  window: Int,
+  cutoff: Int? = none,
+  deliveries: List<Delivery>,
+}
+
+data Entry {
+  at: Int,
+  tag: Text,
+  replaces: List<Journey> = [],
+  issues: List<Journey> = [],
+  too_late: List<Sighting> = [],
+}
 
 Entry is Ordered
 
@@ -171,6 +185,10 @@ fn Account.update(edit self, world: World, now: Int, at: Int) -> List<Entry> {
   entries
 }
 
+fn World.is_too_late(self, delivery: Delivery) -> Bool {
+  @cutoff is some(cutoff) and delivery.arrived > delivery.sighting.0 + cutoff
+}
+
 // Looks at every account at each tick of the clock, and after each read.
 fn World.expected(self) -> List<Entry> {
   var entries = List<Entry>()
@@ -180,6 +198,11 @@ fn World.expected(self) -> List<Entry> {
     for now in -1..end {
       entries.append(account.update(self, now, at: now - 1))
       for delivery in @deliveries.filter(d => d.tag == tag and d.arrived == now) {
+        if @is_too_late(delivery) {
+          entries.push(Entry { at: now, tag, too_late: [delivery.sighting] })
+          continue
+        }
+
         account.seen.push(delivery.sighting)
         entries.append(account.update(self, now, at: now))
       }
@@ -191,9 +214,13 @@ fn World.expected(self) -> List<Entry> {
 
 // ## The real assembler
 
+fn World.start(self) -> Assembler {
+  Assembler(Roads(@links), @limit * 1us, @window * 1us, @cutoff.map(cutoff => cutoff * 1us))
+}
+
 // Also checks that each notice comes from the first call that could have returned it.
 fn World.assemble(self, is_ticking: Bool) -> List<Notice> {
-  var assembler = Assembler(Roads(@links), @limit * 1us, @window * 1us)
+  var assembler = @start()
   var notices = List<Notice>(), clock = -2
   for delivery in @deliveries {
     while is_ticking and clock < delivery.arrived {
@@ -226,6 +253,11 @@ fn entry_of(notice: Notice) -> Entry {
       replaces: revision.replaces.map(journey_of),
       issues: revision.trips.map(journey_of),
     }
+    :too_late(reading) => Entry {
+      at,
+      tag: reading.tag,
+      too_late: [(reading.time.micros(), reading.gantry)],
+    }
   }
 }
 
@@ -239,6 +271,7 @@ fn books_after(notices: [Notice]) -> Map<Text, Trip> {
         for trip in revision.replaces { expect books.swap_remove(trip.id) == trip }
         for trip in revision.trips { expect books.put(trip.id, trip) is none }
       }
+      :too_late(_) => {}
     }
 
     charged = books.values().flat_map(trip => trip.passages.map(p => (copy trip.tag, copy p)))
@@ -250,7 +283,8 @@ fn books_after(notices: [Notice]) -> Map<Text, Trip> {
 
 test "every notice, and its time, is the model's" (seed: u64) {
   var rng = random.new(seed)
-  world = draw_world(edit rng, has_late_reads: true, has_window: each(false, true))
+  var world = draw_world(edit rng, has_late_reads: true, has_window: each(false, true))
+  if each(false, true) { world.cutoff = world.limit + rng.below(16) }
   notices = world.assemble(is_ticking: false)
   expect notices.map(entry_of).sorted() == world.expected().sorted()
   expect notices.map(notice => notice.at).is_sorted()
@@ -291,6 +325,15 @@ test "the books end as they would with the repeats left out, and no window" (see
   deliveries = world.deliveries.filter(delivery => world.passage_in(delivery) == delivery.sighting)
   expect books_after(world.assemble(is_ticking: false))
     == books_after(World { ..world, window: 0, deliveries }.assemble(is_ticking: false))
+}
+
+test "apart from their reports, reads that are too late might never have come" (seed: u64) {
+  var rng = random.new(seed)
+  var world = draw_world(edit rng, has_late_reads: true, has_window: each(false, true))
+  world.cutoff = world.limit + rng.below(16)
+  deliveries = world.deliveries.filter(delivery => not world.is_too_late(delivery))
+  expect world.assemble(is_ticking: false).filter(notice => notice.change is not :too_late(_))
+    == World { ..world, cutoff: none, deliveries }.assemble(is_ticking: false)
 }
 
 test "the drawn worlds include merges, splits and amendments that had to wait" {

@@ -174,6 +174,7 @@ spec fn is_change_for(change: Change, revision: Revision) -> Bool {
   books.issued_by(change) == revision.trips
     and books.replaced_by(change) == revision.replaces
     and (change is :final(_)) == revision.replaces.is_empty()
+    and change is not :too_late(_)
 }
 
 proof fn reads_are_booked(
