@@ -7,6 +7,7 @@ pub module
 import ./src/gantry/assembler
 import ./src/gantry/repeats
 import ./src/gantry/roads
+import ./src/gantry/state
 import ./src/gantry/timeline
 import ./src/gantry/trips
 
@@ -24,6 +25,11 @@ pub type RepeatWindow = repeats.RepeatWindow
 pub type Cutoff = assembler.Cutoff
 pub type Read = assembler.Read
 pub type OutOfTurn = assembler.OutOfTurn
+
+// Why a saved state isn't resumed.
+pub type DamagedState = state.DamagedState
+pub type OtherSettings = state.OtherSettings
+pub type Setting = state.Setting
 
 // What's issued.
 pub type Notice = assembler.Notice

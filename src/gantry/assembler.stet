@@ -5,16 +5,19 @@
 //     notices = assembler.advance(now)                                   // while none arrives
 //     notices = assembler.finish()                                       // after the last one
 //
+// In place of `finish`, `save` gives bytes that `Assembler.resume` carries on from (saving.stet).
+//
 // It has no clock of its own, so a replay gives the same notices as the live run did.
 //
 // The claims here are about one call, in the words of books.stet and trips.stet. Those about a
 // whole run are in proved.stet, and the lemmas behind them are in proofs/.
-part proofs/assembler
+part saving, proofs/assembler
 
 import ./books
 import ./repeats { RepeatWindow, Stays, is_part_of }
 import ./roads { Name, Passage, Roads }
-import ./timeline { Revision, Timeline, Wait }
+import ./state { DamagedState, OtherSettings, SavedVehicle, Settings, State }
+import ./timeline { Revision, SavedTimeline, Timeline, Wait }
 import ./trips { Trip, is_feasible, is_journey }
 
 // What a gantry recorded. A read that's equal to an earlier one is a duplicate.
@@ -562,22 +565,30 @@ fn Assembler.record(edit self, reading: Read) {
     }
   }
 
-  proof timers_are_ordered()
   tag = reading.tag
   edit vehicle = @vehicles.get_or_insert(tag, Vehicle { stays: Stays(@repeat_window) })
   spec before = vehicle
   waits = vehicle.record(@roads, Passage { time: reading.time, gantry: reading.gantry })
   spec added = waits
-  for done, wait in take waits {
-    invariant is_heap(@timers.items(), is_sooner)
-    invariant are_added(old @timers.items(), @timers.items(), tag, added[..done])
-    invariant done > 0 or identical(@timers, old @timers)
-
-    @timers.push(Timer { tag, until: wait.until, wait }, is_sooner)
-  }
-
+  set_timers(edit @timers, tag, waits)
   proof new_read_leaves_books(@issued, old @vehicles, @vehicles, tag, before)
   proof new_read_is_watched(old self, @vehicles, @timers.items(), tag, before, added)
+}
+
+fn set_timers(edit timers: Heap<Timer>, tag: Name, take waits: List<Wait>) {
+  proved require is_heap(timers.items(), is_sooner)
+  claim is_heap(timers.items(), is_sooner)
+  claim are_added(old timers.items(), timers.items(), tag, old waits)
+  claim if (old waits).is_empty() { identical(timers, old timers) }
+
+  proof timers_are_ordered()
+  for done, wait in take waits {
+    invariant is_heap(timers.items(), is_sooner)
+    invariant are_added(old timers.items(), timers.items(), tag, (old waits)[..done])
+    invariant done > 0 or identical(timers, old timers)
+
+    timers.push(Timer { tag, until: wait.until, wait }, is_sooner)
+  }
 }
 
 // Removes the first timer, and settles its stretch or puts that off.

@@ -241,6 +241,31 @@ fn World.assemble(self, is_ticking: Bool) -> List<Notice> {
   notices + assembler.finish()
 }
 
+fn World.resume(self, state: [u8]) -> Assembler {
+  cutoff = @cutoff.map(cutoff => cutoff * 1us)
+  Assembler.resume(state, Roads(@links), @limit * 1us, @window * 1us, cutoff)
+}
+
+// Saves and resumes before one call in `period`, whether that's a tick of the clock or a read.
+fn World.assemble_in_runs(self, edit rng: random.Rng, period: Int) -> List<Notice> {
+  var assembler = @start(), notices = List<Notice>(), clock = -2
+  for delivery in @deliveries {
+    while clock < delivery.arrived {
+      clock += 1
+      if rng.below(period) > 0 { continue }
+      notices.append(assembler.advance(moment(clock)))
+      assembler = @resume(assembler.save())
+    }
+
+    (time, gantry) = delivery.sighting
+    reading = Read { tag: delivery.tag, gantry, time: moment(time) }
+    notices.append(assembler.receive(reading, moment(delivery.arrived)))
+    if rng.below(period) == 0 { assembler = @resume(assembler.save()) }
+  }
+
+  notices + assembler.finish()
+}
+
 fn journey_of(trip: Trip) -> Journey { trip.passages.map(p => (p.time.micros(), copy p.gantry)) }
 
 fn entry_of(notice: Notice) -> Entry {
@@ -334,6 +359,13 @@ test "apart from their reports, reads that are too late might never have come" (
   deliveries = world.deliveries.filter(delivery => not world.is_too_late(delivery))
   expect world.assemble(is_ticking: false).filter(notice => notice.change is not :too_late(_))
     == World { ..world, cutoff: none, deliveries }.assemble(is_ticking: false)
+}
+
+test "however the reads are cut into runs, the notices are those of one run" (seed: u64) {
+  var rng = random.new(seed)
+  var world = draw_world(edit rng, has_late_reads: true, has_window: each(false, true))
+  if each(false, true) { world.cutoff = world.limit + rng.below(16) }
+  expect world.assemble_in_runs(edit rng, period: each(1, 5)) == world.assemble(is_ticking: false)
 }
 
 test "the drawn worlds include merges, splits and amendments that had to wait" {

@@ -1,7 +1,7 @@
 // Tells a vehicle's passages from the reads that only repeat them.
 part proofs/repeats
 
-import ./roads { Passage }
+import ./roads { Name, Passage }
 
 // How soon after a read another one at the same gantry counts as the same passage.
 pub type RepeatWindow = Duration where it >= 0s, "can't be negative"
@@ -114,6 +114,25 @@ pub fn Stays.new(window: RepeatWindow) -> Stays {
   claim result.window == window and result.reads.is_empty()
 
   Stays { window }
+}
+
+// When each stay ends. With the passages, that's all there is to save.
+pub fn Stays.ends(self) -> List<Moment> { @list.map(stay => stay.until) }
+
+// Returns none unless some reads could have left these passages and `ends`.
+pub fn Stays.restore(window: RepeatWindow, passages: [Passage], ends: [Moment]) -> Stays? {
+  if ends.size != (if window > 0s { passages.size } else { 0 }) { return none }
+
+  var list = List<Stay>(), latest_ends = Map<Name, Moment>()
+  for i, until in ends {
+    passage = passages[i]
+    if until < passage.time + window { return none }
+    if latest_ends.put(passage.gantry, until) is some(end) and passage.time <= end { return none }
+    reach = if i > 0 { max(list[i - 1].reach, until) } else { until }
+    list.push(Stay { passage, until, reach })
+  }
+
+  Stays { window, list }
 }
 
 // Takes in a read. It may bridge the gap to a later passage, or come just before one, which is then

@@ -77,6 +77,13 @@ fn Roads.problem_with(self, link: Link) -> LinkProblem? {
   none
 }
 
+// Each link once, in an order that doesn't depend on how the table was written.
+pub fn Roads.links(self) -> List<Link> {
+  var links = @exits.values().flat_map(exits => exits.values())
+  links.sort_by(link => (link.from[..], link.to[..]))
+  links
+}
+
 fn Roads.link(self, from: Str, to: Str) -> read Link? { (try @exits.get(from)).get(to) }
 
 // Whether a vehicle could have driven straight from one passage to the other. No drive takes no

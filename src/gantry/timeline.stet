@@ -17,7 +17,7 @@ import ./trips { Trip, are_apart, drives_to, is_ascending, is_feasible, is_final
 
 // What has been issued for a passage, apart from outdated trips. A trip is *standing* from when
 // it's issued until it's replaced.
-data Mark {
+pub data Mark {
   is_issued: Bool,   // It's in a standing trip.
   is_bridged: Bool,  // A standing trip reaches across the gap before it.
 }
@@ -117,6 +117,59 @@ pub fn Timeline.new() -> Timeline {
   claim result.passages.is_empty() and result.outdated.is_empty()
 
   Timeline {}
+}
+
+// A timeline as it's saved. Of an outdated trip, it has just the reads that are listed.
+pub data SavedTimeline { passages: List<Passage>, marks: List<Mark>, outdated: List<List<Passage>> }
+
+pub fn Timeline.save(self) -> SavedTimeline {
+  SavedTimeline { passages: @passages, marks: @marks, outdated: @outdated.map(trip => trip.listed) }
+}
+
+// Returns none unless what was saved keeps all the rules of a timeline.
+pub fn Timeline.restore(saved: SavedTimeline) -> Timeline? {
+  if saved.marks.size != saved.passages.size or not ascends(saved.passages) { return none }
+  if not bridges_are_whole(saved.marks) { return none }
+
+  var restored = Timeline { passages: saved.passages, marks: saved.marks }, aside = Set<Passage>()
+  for listed in saved.outdated {
+    if listed.any(reading => aside.has(reading)) { return none }
+    trip = try restored.outdated_trip(listed)
+    restored.outdated.push(trip)
+    aside.extend(listed)
+  }
+
+  restored
+}
+
+fn ascends(passages: [Passage]) -> Bool {
+  every i in 1..passages.size { passages[i - 1] < passages[i] }
+}
+
+// Whether every standing trip starts and ends at a passage that's issued.
+fn bridges_are_whole(marks: [Mark]) -> Bool {
+  if marks.first() is some(first) and first.is_bridged { return false }
+  every i, mark in marks {
+    mark.is_issued or mark.is_bridged == (marks.get(i + 1) is some(next) and next.is_bridged)
+  }
+}
+
+// The outdated trip that lists these reads, if there could be one.
+fn Timeline.outdated_trip(self, listed: [Passage]) -> Outdated? {
+  if not ascends(listed) or listed.all(reading => @has(reading)) { return none }
+
+  var current = List<Passage>()
+  for reading in listed {
+    at = @position(reading)
+    if @has(reading) {
+      if @marks[at].is_issued { return none }
+      current.push(reading)
+    } else {
+      current.push(try @passages[..at].last_where(known => known.gantry == reading.gantry))
+    }
+  }
+
+  Outdated { listed, current }
 }
 
 // Whether nothing that's issued needs amending, and no read at or after `horizon`, in microseconds,
@@ -361,6 +414,18 @@ pub fn Timeline.wait_before(self, roads: Roads, at: Size) -> Wait? {
   claim if result is some(wait) { @is_wait_at(roads, at, wait) }
 
   if at > 0 and @is_cut(roads, at) { @wait_for_cut(roads, at) } else { none }
+}
+
+// The wait of each stretch that has something to settle.
+pub fn Timeline.open_waits(self, roads: Roads) -> List<Wait> {
+  var waits = List<Wait>()
+  for at in 0..@passages.size {
+    if not @is_cut(roads, at + 1) { continue }
+    wait = @wait_for_cut(roads, at + 1)
+    if @stretch_to_settle(roads, wait) is not none { waits.push(wait) }
+  }
+
+  waits
 }
 
 fn Timeline.wait_for_cut(self, roads: Roads, end: Int) -> Wait {

@@ -1,0 +1,74 @@
+// Saves an assembler as bytes, and carries on from them.
+//
+// A state holds each tag's timeline and stays. The timers are worked out again from those.
+part of assembler
+
+// Returns all that's needed to carry on from here, open trips and waiting amendments included.
+// Store it only once the notices so far have been dealt with, since they won't be returned again.
+pub fn Assembler.save(self) -> List<u8> {
+  vehicles = @vehicles.map((tag, vehicle) => SavedVehicle {
+    tag,
+    timeline: vehicle.timeline.save(),
+    stay_ends: vehicle.stays.ends(),
+  })
+
+  state.encode(State { settings: @settings(), now: @now, vehicles })
+}
+
+// Carries on from what `save` returned. The other arguments are those of `new`, and have to mean
+// what they did then.
+pub fn Assembler.resume(
+  encoded: [u8],
+  take roads: Roads,
+  lateness_limit: LatenessLimit,
+  repeat_window: RepeatWindow = 0s,
+  cutoff: Cutoff? = none,
+) -> Assembler fails DamagedState | OtherSettings {
+  require (cutoff else lateness_limit) >= lateness_limit
+  claim never panics
+  claim terminates
+
+  State { settings, now, vehicles } = state.decode(encoded) else fail DamagedState {}
+  var assembler = Assembler { roads, lateness_limit, repeat_window, cutoff, now }
+  differing = settings.differences(assembler.settings())
+  if not differing.is_empty() { fail OtherSettings { differing } }
+
+  // Anyone can make a checksum, so nothing in a state is taken on trust.
+  for saved in take vehicles {
+    if assembler.vehicles.has(saved.tag) { fail DamagedState {} }
+    vehicle = Vehicle.restore(saved.timeline, saved.stay_ends, repeat_window)
+      else fail DamagedState {}
+    assembler.admit(saved.tag, vehicle)
+  }
+
+  assembler
+}
+
+fn Assembler.settings(self) -> Settings {
+  Settings {
+    links: @roads.links(),
+    lateness_limit: @lateness_limit,
+    repeat_window: @repeat_window,
+    cutoff: @cutoff,
+  }
+}
+
+// Returns none unless the parts make up a vehicle.
+fn Vehicle.restore(saved: SavedTimeline, stay_ends: [Moment], window: RepeatWindow) -> Vehicle? {
+  restored = try Timeline.restore(saved)
+  var stays = try Stays.restore(window, restored.passages, stay_ends)
+
+  // Each read that an outdated trip lists has to be one that the stays allow for.
+  for reading in saved.outdated.flat_map(listed => copy listed) {
+    finding = stays.add(reading)
+    if finding.merge is not none or not (finding.is_repeat or restored.has(reading)) { return none }
+  }
+
+  Vehicle { stays, timeline: restored }
+}
+
+// Takes in a restored vehicle, and sets a timer for each stretch that it has still to settle.
+fn Assembler.admit(edit self, tag: Name, take vehicle: Vehicle) {
+  set_timers(edit @timers, tag, vehicle.timeline.open_waits(@roads))
+  @vehicles[tag] = vehicle
+}

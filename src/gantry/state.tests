@@ -1,0 +1,117 @@
+import ./assembler { Assembler, Read }
+import ./roads { Passage, Roads }
+import ./samples { at, highway, link, second }
+
+fn resume(encoded: [u8]) -> Assembler { Assembler.resume(encoded, highway(), 1000s, 2s) }
+
+// The car has two trips that stand, and an amendment of the second that's waiting, since its B has
+// turned out to be a repeat. The van has an open trip.
+fn busy_state() -> List<u8> {
+  var assembler = Assembler(highway(), lateness_limit: 1000s, repeat_window: 2s)
+  for (tag, gantry, time, arrived) in [
+    ("car", "A", 0, 0),
+    ("car", "B", 100, 100),
+    ("car", "B", 104, 104),
+    ("car", "C", 200, 200),
+    ("van", "A", 1600, 1600),
+    ("car", "D", 490, 1600),
+    ("car", "B", 102, 1600),
+  ] {
+    _ = assembler.receive(Read { tag, gantry, time: second(time) }, second(arrived))
+  }
+
+  assembler.save()
+}
+
+test "a resumed assembler has the clock, the open trips and the waiting amendments" {
+  assembler = resume(busy_state())
+  expect assembler.now == second(1600) and assembler.save() == busy_state()
+  [amended, open] = assembler.finish() else panic("expected two notices")
+  expect amended.change is :amendment(revision)
+    and revision.replaces.map(trip => trip.passages)
+      == [[at("A", 0), at("B", 100)], [at("B", 104), at("C", 200)]]
+    and revision.trips.map(trip => trip.passages)
+      == [[at("A", 0), at("B", 100), at("C", 200), at("D", 490)]]
+  expect open.change is :final(trip) and trip.tag == "van"
+}
+
+test "a state that's cut short, added to or changed in any byte is refused" {
+  whole = busy_state()
+  expect resume(whole + [0]) fails DamagedState {}
+  for i in 0..whole.size {
+    expect resume(whole[..i]) fails DamagedState {}
+    for bit in 0..8 {
+      var changed = copy whole
+      changed[i] ^= u8(1 << bit)
+      expect resume(changed) fails DamagedState {}
+    }
+  }
+}
+
+test "bytes that aren't a state are refused" (noise: List<u8>) {
+  expect resume(noise) fails DamagedState {}
+}
+
+test "a changed state with a new checksum is refused, or else runs to the end" {
+  whole = busy_state()
+  var accepted = 0
+  for i in 0..(whole.size - checksum_size) {
+    for bit in 0..8 {
+      var changed = copy whole[..whole.size - checksum_size]
+      changed[i] ^= u8(1 << bit)
+      var assembler = resume(concat([changed, sha256.sha256(changed)])) catch _ { continue }
+      late = Read { tag: "car", gantry: "B", time: second(99) }
+      _ = assembler.receive(late, assembler.now else second(0))
+      _ = assembler.finish()
+      accepted += 1
+    }
+  }
+
+  expect accepted >= 100
+}
+
+fn expect_refusal(forge: fn(edit SavedVehicle)) {
+  var forged = decode(busy_state()) else panic("it's whole")
+  forge(edit forged.vehicles[0])
+  expect resume(encode(forged)) fails DamagedState {}
+}
+
+test "a state that no reads could have left is refused, whatever its checksum" {
+  expect_refusal((edit car) => car.tag = "van")
+  expect_refusal((edit car) => car.timeline.passages.swap(0, 1))
+  expect_refusal((edit car) => car.timeline.marks.truncate(1))
+  expect_refusal((edit car) => car.timeline.marks[0].is_bridged = true)
+  expect_refusal((edit car) => car.timeline.marks[1].is_issued = false)
+  expect_refusal((edit car) => car.timeline.marks[2].is_issued = true)
+  expect_refusal((edit car) => car.timeline.outdated.push([]))
+  expect_refusal((edit car) => car.timeline.outdated.push([at("D", 490)]))
+  expect_refusal((edit car) => car.timeline.outdated.push([at("B", 104)]))
+  expect_refusal((edit car) => car.timeline.outdated.push([at("B", 150)]))
+  expect_refusal((edit car) => car.timeline.outdated.push([at("X", 150)]))
+  expect_refusal((edit car) => car.timeline.outdated[0].reverse())
+  expect_refusal((edit car) => car.stay_ends.truncate(1))
+  expect_refusal((edit car) => car.stay_ends[0] = second(1))
+  expect_refusal((edit car) => car.timeline.passages[3] = at("C", 201))
+}
+
+test "a refusal lists just the settings that differ" {
+  encoded = busy_state()
+  other_roads = Roads(highway().links() + [link("E", "F", 1s, 2s)])
+  expect Assembler.resume(encoded, other_roads, 1000s, 2s) fails OtherSettings {
+    differing: [:roads],
+  }
+
+  expect Assembler.resume(encoded, highway(), 1000s + 1us, 2s) fails OtherSettings {
+    differing: [:lateness_limit],
+  }
+
+  expect Assembler.resume(encoded, highway(), 1000s, cutoff: 1000s) fails OtherSettings {
+    differing: [:repeat_window, :cutoff],
+  }
+}
+
+test "a table means the same in any order, and with a row repeated" {
+  links = highway().links()
+  expect Assembler.resume(busy_state(), Roads(links.reversed() + links), 1000s, 2s).now
+    == second(1600)
+}
