@@ -368,6 +368,30 @@ test "however the reads are cut into runs, the notices are those of one run" (se
   expect world.assemble_in_runs(edit rng, period: each(1, 5)) == world.assemble(is_ticking: false)
 }
 
+test "the drawn worlds include amendments that come after a state has forgotten something" {
+  var count = 0
+  for seed in 0..200 {
+    var rng = random.new(u64(seed))
+    var world = draw_world(edit rng, has_late_reads: true, has_window: true)
+    world.cutoff = world.limit + rng.below(16)
+    var assembler = world.start(), has_forgotten = false
+    for delivery in world.deliveries {
+      size = assembler.save().size
+      is_quiet = assembler.advance(moment(delivery.arrived)).is_empty()
+      if is_quiet and assembler.save().size < size { has_forgotten = true }
+
+      (time, gantry) = delivery.sighting
+      reading = Read { tag: delivery.tag, gantry, time: moment(time) }
+      notices = assembler.receive(reading, moment(delivery.arrived))
+      if has_forgotten {
+        count += notices.count(notice => notice.change is :amendment(_))
+      }
+    }
+  }
+
+  expect count >= 10
+}
+
 test "the drawn worlds include merges, splits and amendments that had to wait" {
   var merges = 0, splits = 0, waits = 0
   for seed in 0..200 {

@@ -116,8 +116,10 @@ pub fn Stays.new(window: RepeatWindow) -> Stays {
   Stays { window }
 }
 
-// When each stay ends. With the passages, that's all there is to save.
-pub fn Stays.ends(self) -> List<Moment> { @list.map(stay => stay.until) }
+// When each stay ends, from the passage `first` on. With the passages, that's all there is to save.
+pub fn Stays.ends_from(self, first: Passage) -> List<Moment> {
+  @list.filter(stay => stay.passage >= first).map(stay => stay.until)
+}
 
 // Returns none unless some reads could have left these passages and `ends`.
 pub fn Stays.restore(window: RepeatWindow, passages: [Passage], ends: [Moment]) -> Stays? {

@@ -5,14 +5,26 @@ part of assembler
 
 // Returns all that's needed to carry on from here, open trips and waiting amendments included.
 // Store it only once the notices so far have been dealt with, since they won't be returned again.
+// With a cutoff, it leaves out what can no longer matter.
 pub fn Assembler.save(self) -> List<u8> {
-  vehicles = @vehicles.map((tag, vehicle) => SavedVehicle {
-    tag,
-    timeline: vehicle.timeline.save(),
-    stay_ends: vehicle.stays.ends(),
-  })
+  var vehicles = List<SavedVehicle>()
+  for tag, vehicle in @vehicles {
+    from = @count_forgettable(vehicle)
+    first = vehicle.timeline.passages.get(from) else continue
+    vehicles.push(SavedVehicle {
+      tag,
+      timeline: vehicle.timeline.save(from),
+      stay_ends: vehicle.stays.ends_from(first),
+    })
+  }
 
   state.encode(State { settings: @settings(), now: @now, vehicles })
+}
+
+// How many of a vehicle's first passages are in trips that only a read that's too late could touch.
+fn Assembler.count_forgettable(self, vehicle: Vehicle) -> Size {
+  (some(now), some(cutoff)) = (@now, @cutoff) else return 0
+  vehicle.timeline.count_closed(@roads, vehicle.stays, horizon: now - cutoff)
 }
 
 // Carries on from what `save` returned. The other arguments are those of `new`, and have to mean

@@ -115,3 +115,31 @@ test "a table means the same in any order, and with a row repeated" {
   expect Assembler.resume(busy_state(), Roads(links.reversed() + links), 1000s, 2s).now
     == second(1600)
 }
+
+// The gantries of the passages that a state keeps, if it's saved at `now` with a cutoff of 5000s.
+fn kept(reads: [(Name, Int)], now: Moment) -> Text {
+  var assembler = Assembler(highway(), lateness_limit: 1000s, repeat_window: 2s, cutoff: 5000s)
+  for (gantry, time) in reads {
+    _ = assembler.receive(Read { tag: "car", gantry, time: second(time) }, second(time))
+  }
+
+  _ = assembler.advance(now)
+  saved = decode(assembler.save()) else panic("it's whole")
+  expect saved.vehicles.all(vehicle => not vehicle.timeline.passages.is_empty())
+  saved.vehicles.flat_map(car => car.timeline.passages.map(passage => passage.gantry)).join("")
+}
+
+test "a trip is forgotten, whole, just after the last instant at which a read could extend it" {
+  expect kept([("A", 0), ("B", 100)], second(5600)) == "AB"
+  expect kept([("A", 0), ("B", 100)], second(5600) + 1us) == ""
+}
+
+test "a passage is kept for as long as a read could repeat it" {
+  reads: List<(Name, Int)> = [("X", 0), ("Y", 1), ("X", 2), ("X", 4)]
+  expect kept(reads, second(5006)) == "XY"
+  expect kept(reads, second(5006) + 1us) == ""
+}
+
+test "a tag's old trips are forgotten while its later ones are kept" {
+  expect kept([("A", 0), ("B", 100), ("D", 150), ("E", 250)], second(5200)) == "DE"
+}

@@ -11,7 +11,7 @@
 // repeated.
 part proofs/timeline, proofs/waits, proofs/journeys, proofs/finality, proofs/outdated
 
-import ./repeats { Merge, is_part_of }
+import ./repeats { Merge, Stays, is_part_of }
 import ./roads { Name, Passage, Roads }
 import ./trips { Trip, are_apart, drives_to, is_ascending, is_feasible, is_final, is_journey }
 
@@ -122,8 +122,13 @@ pub fn Timeline.new() -> Timeline {
 // A timeline as it's saved. Of an outdated trip, it has just the reads that are listed.
 pub data SavedTimeline { passages: List<Passage>, marks: List<Mark>, outdated: List<List<Passage>> }
 
-pub fn Timeline.save(self) -> SavedTimeline {
-  SavedTimeline { passages: @passages, marks: @marks, outdated: @outdated.map(trip => trip.listed) }
+// Leaves out the passages before position `from`, which `count_closed` has to allow.
+pub fn Timeline.save(self, from: Size) -> SavedTimeline {
+  SavedTimeline {
+    passages: @passages[from..],
+    marks: @marks[from..],
+    outdated: @outdated.map(trip => trip.listed),
+  }
 }
 
 // Returns none unless what was saved keeps all the rules of a timeline.
@@ -426,6 +431,21 @@ pub fn Timeline.open_waits(self, roads: Roads) -> List<Wait> {
   }
 
   waits
+}
+
+// How many passages at the start are in stretches that are settled, and that no read at or after
+// `horizon` could alter or repeat. Nothing that comes after them depends on them.
+pub fn Timeline.count_closed(self, roads: Roads, stays: Stays, horizon: Moment) -> Size {
+  var count: Size = 0
+  for at in 0..@passages.size {
+    if not @is_cut(roads, at + 1) { continue }
+    wait = @wait_for_cut(roads, at + 1)
+    if max(wait.until, stays.last_chance(wait.last)) >= horizon { break }
+    if @stretch_to_settle(roads, wait) is not none { break }
+    count = at + 1
+  }
+
+  count
 }
 
 fn Timeline.wait_for_cut(self, roads: Roads, end: Int) -> Wait {
