@@ -59,14 +59,42 @@ pub fn parse_roads(text: Str) -> Roads {
   }))
 }
 
+// When a run's reads may arrive: from the clock that it resumes, up to the time when it stops.
+pub data Period { clock: Moment? = none, until: Moment? = none }
+
+fn Period.problem_with(self, arrived: Moment) -> Text? {
+  if @clock is some(clock) and arrived < clock {
+    return "arrived: it's before the resumed clock, {clock}"
+  }
+
+  if @until is some(until) and arrived > until { return "arrived: it's after --until, {until}" }
+  none
+}
+
+// The line of a read, by its position in the file. `csv.decode` skips a row of empty cells.
+fn line_of(valid_csv: Str, position: Int) -> Int {
+  var rows = csv.named_reader(valid_csv, ','), count = 0
+  while count <= position and rows.next() {
+    if not rows.row.all(cell => cell.is_blank()) { count += 1 }
+  }
+
+  rows.line
+}
+
 // Returns the reads in order of arrival. Those that arrived together keep the file's order.
-pub fn parse_arrivals(text: Str) -> List<Arrival> {
+pub fn parse_arrivals(text: Str, period: Period = Period {}) -> List<Arrival> {
   var arrivals = csv.decode<ReadRow>(text, ',', trimmed).map(row => Arrival {
     reading: Read { tag: name_in(row.tag), gantry: name_in(row.gantry), time: row.time },
     arrived: row.arrived,
   })
 
   refuse_line_breaks(text)
+  for i, arrival in arrivals {
+    if period.problem_with(arrival.arrived) is some(problem) {
+      fail BadRow { problem, line: line_of(text, i) }
+    }
+  }
+
   arrivals.sort_by(arrival => arrival.arrived)
   arrivals
 }

@@ -160,3 +160,16 @@ test "wherever two stray quotes land, every row is read or the file is refused" 
     }
   }
 }
+
+test "a read may arrive at either end of the period, and one outside it is named by its line" {
+  text = reads_header + """
+    car,A,1970-01-01T00:00:00Z,1970-01-01T00:00:20Z
+
+    ,,,
+    car,B,1970-01-01T00:00:00Z,1970-01-01T00:00:30Z
+    car,C,1970-01-01T00:00:00Z,1970-01-01T00:00:10Z
+    """
+  expect parse_arrivals(text, Period { clock: second(10), until: second(30) }).size == 3
+  expect parse_arrivals(text, Period { clock: second(10) + 1us }) fails BadRow { line: 6, .. }
+  expect parse_arrivals(text, Period { until: second(30) - 1us }) fails BadRow { line: 5, .. }
+}

@@ -1,11 +1,16 @@
 // The command: replays a file of reads through the assembler, and prints what it issues.
 import cli
+import file_changes { Snapshot }
 import io
 import system
 import ./gantry/assembler { Assembler, Cutoff, LatenessLimit }
 import ./gantry/repeats { RepeatWindow }
-import ./inputs { Arrival }
+import ./gantry/roads { Roads }
+import ./gantry/state { DamagedState }
+import ./inputs { Arrival, Period }
 import ./report
+
+const output_chunk_size = 64 << 10
 
 // Replays toll gantry reads, and prints trips and amendments as lines of JSON.
 data Options {
@@ -14,14 +19,22 @@ data Options {
   limit: LatenessLimit,  // how late a read may arrive without amending a trip, such as 10m
   repeat_window: RepeatWindow = 0s,  // how soon a second read at a gantry is a repeat, such as 2s
   cutoff: Cutoff?,  // how late a read may arrive at all, such as 30d
-} where (cutoff else limit) >= limit, "--cutoff can't be below --limit"
+  resume: cli.File?,  // a saved state to carry on from
+  save: cli.File?,  // where to save the state, in place of running the clock on to the end
+  until: Moment?,  // when to stop the clock and save, if not at the last arrival
+}
+  where (cutoff else limit) >= limit, "--cutoff can't be below --limit",
+    until is none or save is not none, "--until needs --save"
 
 Options is cli.Cli {
   roads as "ROADS",
   reads as "READS",
   limit as "--limit DURATION",
   repeat_window as "--repeat-window DURATION",
-  cutoff as "--cutoff DURATION"
+  cutoff as "--cutoff DURATION",
+  resume as "--resume FILE",
+  save as "--save FILE",
+  until as "--until TIME"
 }
 
 data Failure { exit_code: u8, message: Text }
@@ -36,27 +49,116 @@ fn load<T: Owned, E: Shown>(path: Path?, name: Str, parse: fn(Str) -> T fails E)
   parse(text) catch e { fail Failure { exit_code: 1, message: "{name}: {e}" } }
 }
 
-fn replay(take assembler: Assembler, arrivals: [Arrival], print: fn([u8]) fails io.Error) {
-  var running = assembler
+// The contents of the file to resume, if there is one.
+fn read_state(options: Options) -> List<u8>? {
+  file = try options.resume
+  io.read(file.path()) catch e { fail Failure { exit_code: 2, message: "{e}" } }
+}
+
+fn start(options: Options, take roads: Roads, state: [u8]?) -> Assembler {
+  Options { limit, repeat_window, cutoff, .. } = options
+  (some(file), some(saved)) =
+    (options.resume, state) else return Assembler(roads, limit, repeat_window, cutoff)
+  resumed = Assembler.resume(saved, roads, limit, repeat_window, cutoff) catch e {
+    fail Failure { exit_code: if e is DamagedState(_) { 1 } else { 2 }, message: "{file}: {e}" }
+  }
+
+  if options.until is some(until) and resumed.now is some(now) and until < now {
+    fail Failure { exit_code: 2, message: "--until can't be before the resumed clock, {now}" }
+  }
+
+  resumed
+}
+
+// Whether the file to save to is there already. It may only be the one that's resumed.
+fn is_replacing(file: cli.File, resume: cli.File?) -> Bool {
+  (exists, is_resumed) = (
+    io.exists(file.path()),
+    resume is some(resumed) and io.is_same_file(resumed.path(), file.path()),
+  ) catch e {
+    fail Failure { exit_code: 3, message: "the state can't be saved: {e}" }
+  }
+
+  if exists and not is_resumed {
+    fail Failure {
+      exit_code: 2,
+      message: "{file}: --save may only replace the file that's resumed",
+    }
+  }
+
+  exists
+}
+
+fn replay(edit assembler: Assembler, arrivals: [Arrival], print: fn([u8]) fails io.Error) {
   for arrival in arrivals {
-    notices = running.receive(arrival.reading, arrival.arrived) catch _ {
+    notices = assembler.receive(arrival.reading, arrival.arrived) catch _ {
       panic("the reads are in order of arrival")
     }
 
     for notice in notices { print(report.line(notice)) }
   }
-
-  for notice in running.finish() { print(report.line(notice)) }
 }
 
-// Both files are checked before anything is printed, so a bad row never leaves half a bill.
+fn print_to_the_end(take assembler: Assembler, arrivals: [Arrival]) {
+  var running = assembler
+  io.with_stdout(print => replay(edit running, arrivals, print))
+  last = running.finish()
+  io.with_stdout(print => for notice in last { print(report.line(notice)) })
+}
+
+// Unlike `with_stdout`, this fails if the reader goes away, as for any other loss of output.
+fn print_until(edit assembler: Assembler, arrivals: [Arrival], until: Moment?) {
+  var unwritten = List<u8>()
+  replay(edit assembler, arrivals, line => add_output(edit unwritten, line))
+  if until is some(end) {
+    for notice in assembler.advance(end) { add_output(edit unwritten, report.line(notice)) }
+  }
+
+  io.write_stdout(unwritten)
+}
+
+fn add_output(edit unwritten: List<u8>, line: [u8]) {
+  unwritten.extend(line)
+  if unwritten.size >= output_chunk_size {
+    io.write_stdout(unwritten)
+    unwritten.clear()
+  }
+}
+
+fn lost_output(e: io.Error) -> Failure {
+  Failure { exit_code: 3, message: "the output is incomplete: {e}" }
+}
+
+// All the files are checked before anything is printed, so a bad row never leaves half a bill.
 fn run(options: Options) {
+  // The state is never ahead of what was printed.
+  claim before save_state(_, _, _) { print_until returned _ }
+  claim never uses files except [files.read, save_state]
+
+  state = read_state(options)
+  replaces = options.save is some(file) and is_replacing(file, options.resume)
   roads = load(options.roads.path(), "{options.roads}", inputs.parse_roads)
-  arrivals = load(options.reads.path(), "{options.reads}", inputs.parse_arrivals)
-  io.with_stdout(print => {
-    replay(Assembler(roads, options.limit, options.repeat_window, options.cutoff), arrivals, print)
-  }) catch e {
-    fail Failure { exit_code: 3, message: "the output is incomplete: {e}" }
+  var assembler = start(options, roads, state)
+  arrivals = load(options.reads.path(), "{options.reads}", text => {
+    inputs.parse_arrivals(text, Period { clock: assembler.now, until: options.until })
+  })
+
+  if options.save is some(file) {
+    print_until(edit assembler, arrivals, options.until) catch e { fail lost_output(e) }
+    save_state(
+      file.path(),
+      Snapshot { bytes: if replaces { state } else { none } },
+      assembler.save(),
+    )
+  } else {
+    print_to_the_end(assembler, arrivals) catch e { fail lost_output(e) }
+  }
+}
+
+// Puts a state in place of `before`. It fails if another run has saved there in the meantime.
+fn save_state(path: Path, before: Snapshot, state: [u8]) {
+  before.replace_if_unchanged(path, state) catch e {
+    fail Failure { exit_code: 3, message: "the state wasn't saved: {e}" }
   }
 }
 

@@ -1,6 +1,7 @@
 // These tests run the real main on a simulated machine.
 import json
-import server/scenarios { CommandResult, run_command, start_command, write_file }
+import time
+import server/scenarios { CommandResult, read_file_bytes, run_command, start_command, write_file }
 
 const example_roads: [u8] = embed "../example/roads.csv"
 const example_reads: [u8] = embed "../example/reads.csv"
@@ -183,8 +184,14 @@ fn clock(time: Str) -> Str {
 
 // Replays rows with a limit of 10m, and shows each notice as "AT: TRIP" or "AT: OLD + OLD > NEW".
 fn replayed(rows: Str, options: Str = " --repeat-window 2s") -> List<Text> {
-  var shown = List<Text>(), routes = Map<Text, Text>()
-  for line in printed("roads - --limit 10m{options}", header + rows) {
+  var routes = Map<Text, Text>()
+  show(printed("roads - --limit 10m{options}", header + rows), edit routes)
+}
+
+// `routes` has the passages of each id that's been issued.
+fn show(lines: [json.Doc], edit routes: Map<Text, Text>) -> List<Text> {
+  var shown = List<Text>()
+  for line in lines {
     var replaced = "", parts = List<Part>()
     if line.at("type").text() == "amendment" {
       replaced = line.at("replaces").decode<List<Text>>().map(id => routes[id]).join(" + ") + " > "
@@ -320,5 +327,192 @@ test "the cutoff can equal the limit, but can't be below it" with scenarios {
     outcome = run_command("roads reads --limit 10m --cutoff 5m")
     expect outcome.exit_code == 2 and outcome.stdout == ""
     expect outcome.stderr.lines()[0] == "gantry: --cutoff can't be below --limit (see --help)"
+  })
+}
+
+// ## Saving and resuming
+
+// A series of runs, each of which resumes the file "state", if it's there, and saves to it.
+data Runs { options: Text = "", routes: Map<Text, Text> = Map() }
+
+fn Runs.command(self, until: Str? = none) -> Text {
+  resume = if read_file_bytes("state") is none { "" } else { " --resume state" }
+  stop = if until is some(time) { " --until 2027-01-05T{time}Z" } else { "" }
+  "roads - --limit 10m{@options}{resume} --save state{stop}"
+}
+
+fn Runs.next(edit self, rows: Str, until: Str? = none) -> List<Text> {
+  show(printed(@command(until), header + rows), edit @routes)
+}
+
+// Checks that a run prints no lines and leaves the state alone, and returns its code and message.
+fn refused(command: Str, rows: Str = "") -> (Int, Text) {
+  before = read_file_bytes("state")
+  outcome = run_command(command, input: header + rows)
+  expect outcome.stdout == "" and read_file_bytes("state") == before
+  (outcome.exit_code, outcome.stderr.trim().trim_prefix("gantry: "))
+}
+
+test "a trip that's open when a run stops is printed once, by a later run" with scenarios {
+  with_abcd(() => {
+    var runs = Runs {}
+    expect runs.next(row("A", "08:00:00") + row("B", "08:02:00")) == []
+    expect runs.next(row("C", "08:04:00"), until: "08:19:00") == []
+    expect runs.next("", until: "08:19:00.000001") == ["08:19:00: {plain_trip}"]
+    expect runs.routes.keys() == [plain_id]
+    expect printed("roads - --limit 10m --resume state", header).is_empty()
+  })
+}
+
+test "a run that resumes and doesn't save goes to the end, and leaves the file" with scenarios {
+  with_abcd(() => {
+    var runs = Runs {}
+    expect runs.next(row("A", "08:00:00") + row("B", "08:02:00")) == []
+    before = read_file_bytes("state")
+    expect replayed(row("C", "08:04:00"), " --resume state") == ["08:19:00: {plain_trip}"]
+    expect read_file_bytes("state") == before
+  })
+}
+
+test "a later run knows an earlier one's duplicates and repeats, and amends it" with scenarios {
+  first = row("A", "08:00:00") + row("B", "08:02:00") + row("D", "08:06:00")
+  second = row("A", "08:00:00", arrived: "11:00:00")
+    + row("B", "08:02:01", arrived: "11:00:00")
+    + row("C", "08:04:00", arrived: "12:00:00")
+  with_abcd(() => {
+    var runs = Runs { options: " --repeat-window 2s" }
+    expect runs.next(first, until: "09:00:00")
+      == ["08:16:00: A 08:00:00, B 08:02:00", "08:16:02: D 08:06:00"]
+    expect runs.next(second)
+      == ["12:00:00: A 08:00:00, B 08:02:00 + D 08:06:00 > {plain_trip}, D 08:06:00"]
+    expect refused(runs.command(), first)
+      == (1, "-: arrived: it's before the resumed clock, 2027-01-05T12:00:00.000Z, on line 2")
+  })
+}
+
+test "an amendment that's waiting is printed by a later run" with scenarios {
+  rows = row("A", "08:00:00") + row("C", "08:04:00") + row("B", "08:02:00", arrived: "08:15:00")
+  with_abcd(() => {
+    var runs = Runs {}
+    expect runs.next(rows, until: "08:16:00") == ["08:14:00: A 08:00:00"]
+    expect runs.next("", until: "09:00:00") == ["08:19:00: A 08:00:00 > {plain_trip}"]
+  })
+}
+
+test "a state keeps a trip that's older than the cutoff, while it can be amended" with scenarios {
+  with_abcd(() => {
+    var runs = Runs { options: " --cutoff 1h" }
+    expect runs.next(row("A", "08:00:00") + row("B", "08:02:00"), until: "09:03:00")
+      == ["08:17:00: A 08:00:00, B 08:02:00"]
+    if each(false, true) {
+      expect runs.next(row("C", "08:04:00", arrived: "09:04:00"))
+        == ["09:04:00: A 08:00:00, B 08:02:00 > {plain_trip}"]
+    } else {
+      input = header + row("C", "08:04:00", arrived: "09:04:00.000001")
+      expect run_command(runs.command(), input: input) == CommandResult { stdout: late_c + "\n" }
+    }
+  })
+}
+
+fn size_of(file: Str) -> Int { (read_file_bytes(file) else panic("it was saved")).size }
+
+test "with a cutoff, the state of a car that drives daily levels off" with scenarios {
+  first_day = time.parse("2027-01-05T00:00:00Z") else panic("it's a time")
+  with_abcd(() => {
+    runs = Runs { options: " --cutoff 2d" }
+    var sizes = List<Int>()
+    for day in 0..100 {
+      midnight = first_day + day * 24h
+      rows = plain_drive().replace("2027-01-05", "{time.date(midnight)}")
+      lines = printed("{runs.command()} --until {midnight + 24h}", header + rows)
+      expect lines.map(line => copy line.at("type").text()) == ["trip"]
+      sizes.push(size_of("state"))
+    }
+
+    expect sizes[99] * 10 <= sizes[9] * 11
+    until = "--until {first_day + 130 * 24h}"
+    expect printed("{runs.command()} {until}", header).is_empty()
+    expect printed("roads - --limit 10m --cutoff 2d --save empty {until}", header).is_empty()
+    expect size_of("state") <= size_of("empty")
+  })
+}
+
+// The plain drive has been saved until 08:05.
+fn with_open_trip(scene: fn()) {
+  with_abcd(() => {
+    var runs = Runs {}
+    expect runs.next(plain_drive(), until: "08:05:00") == []
+    scene()
+  })
+}
+
+const resuming = "roads - --resume state --save state"
+
+fn differs(settings: Str) -> (Int, Text) {
+  (2, "state: {settings} must be the same as when the state was saved")
+}
+
+test "a state is resumed only with settings that mean the same" with scenarios {
+  with_open_trip(() => {
+    expect refused("{resuming} --limit 11m") == differs("the limit")
+    expect refused("{resuming} --limit 10m --repeat-window 2s") == differs("the repeat window")
+    expect refused("{resuming} --limit 10m --cutoff 1h") == differs("the cutoff")
+
+    write_file("roads", abcd.replace("C,D,1m,5m", "C,D,1m,6m"))
+    expect refused("{resuming} --limit 10m") == differs("the table")
+    expect refused("{resuming} --limit 11m") == differs("the table and the limit")
+
+    write_file("roads", "from,to,shortest,longest\nC,D,1m,5m\nB,C,1m,5m\nA,B,60s,300s\n")
+    expect printed("{resuming} --limit 600s --repeat-window 0s", header).is_empty()
+  })
+}
+
+test "a run can't stop before the resumed clock, or before one of its reads" with scenarios {
+  with_open_trip(() => {
+    var runs = Runs {}
+    expect refused(runs.command(until: "08:04:00"))
+      == (2, "--until can't be before the resumed clock, 2027-01-05T08:05:00.000Z")
+    expect refused(runs.command(until: "08:06:00"), row("D", "08:07:00"))
+      == (1, "-: arrived: it's after --until, 2027-01-05T08:06:00.000Z, on line 2")
+    expect runs.next(row("D", "08:05:00"), until: "08:05:00") == []
+  })
+}
+
+test "a state that's cut short, altered or something else exits with 1" with scenarios {
+  with_open_trip(() => {
+    whole = read_file_bytes("state") else panic("it was saved")
+    var damaged: List<List<u8>> = [whole[..whole.size / 2], [], abcd.bytes]
+    for i in 0..whole.size {
+      damaged.push(concat([whole[..i], [whole[i] +% 1], whole[i + 1..]]))
+    }
+
+    for contents in damaged {
+      write_file("state", contents)
+      expect refused("{resuming} --limit 10m") == (1, "state: it's damaged, or isn't a saved state")
+    }
+  })
+}
+
+test "--save makes a new file or replaces the one that's resumed, and no other" with scenarios {
+  with_open_trip(() => {
+    problem = "--save may only replace the file that's resumed"
+    expect refused("roads - --limit 10m --save state") == (2, "state: {problem}")
+    expect refused("roads - --limit 10m --resume state --save roads") == (2, "roads: {problem}")
+
+    before = read_file_bytes("state")
+    expect replayed("", " --resume state --save next --until 2027-01-06T00:00:00Z").size == 1
+    expect read_file_bytes("state") == before and replayed("", " --resume next") == []
+    expect replayed("", " --resume state --save ./state --until 2027-01-06T00:00:00Z").size == 1
+    expect read_file_bytes("state") == read_file_bytes("next")
+  })
+}
+
+test "a missing state, or an --until that's bad or has no --save, exits with 2" with scenarios {
+  with_open_trip(() => {
+    expect refused("roads - --limit 10m --resume x --save x")
+      == (2, "\"x\": no such file or folder")
+    expect refused("roads - --limit 10m --resume state --until 2027-01-05T09:00:00Z")
+      == (2, "--until needs --save (see --help)")
+    expect refused("{resuming} --limit 10m --until {each("soon", "2027-01-05T09:00:00")}").0 == 2
   })
 }
