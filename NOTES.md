@@ -4,6 +4,9 @@
 - **How does billing tell that a run was killed just after it saved?** Then its output is whole and
   its state is new, but there's no exit 0. If it saved over the file that it resumed, only that
   file's contents show it. So README.md's routine gives each day's state a new name.
+- **Has a save failed if it's in place, but can't be synced?** The command takes the new state back
+  and exits with 3. If the disk won't allow even that, it warns and exits with 0, since no later run
+  would print those lines again. A power cut could then bring back the old state.
 
 ## Rules that must always hold
 These hold with any repeat window, and across runs that resume one another. A repeat counts as part
@@ -43,6 +46,8 @@ These are the finer points:
 - A read that arrives exactly the cutoff after its time isn't too late.
 - A line break is a CR or an LF. One in a heading, or at the edge of a name, is refused too.
 - A run may resume with a read that arrives exactly at the saved clock, or with `--until` that time.
+- Of two runs that save to one file at once, the later to finish exits with 3, and saves nothing.
+- With `--save`, a reader that closes the output is exit 3. Without it, that's 141.
 - Two tables mean the same if they have the same links with the same times, in any order, and
   however often a row is repeated.
 - A read that arrives before its own time, from a gantry whose clock is ahead, is accepted.

@@ -70,23 +70,16 @@ fn start(options: Options, take roads: Roads, state: [u8]?) -> Assembler {
   resumed
 }
 
-// Whether the file to save to is there already. It may only be the one that's resumed.
+// Whether the file to save to is the one that's resumed. If it isn't, it has to be new.
 fn is_replacing(file: cli.File, resume: cli.File?) -> Bool {
-  (exists, is_resumed) = (
-    io.exists(file.path()),
-    resume is some(resumed) and io.is_same_file(resumed.path(), file.path()),
-  ) catch e {
-    fail Failure { exit_code: 3, message: "the state can't be saved: {e}" }
+  // Names come first, since a file that another run is replacing can look like two files.
+  if resume is some(resumed)
+      and (resumed.text() == file.text() or io.is_same_file(resumed.path(), file.path())) {
+    return true
   }
 
-  if exists and not is_resumed {
-    fail Failure {
-      exit_code: 2,
-      message: "{file}: --save may only replace the file that's resumed",
-    }
-  }
-
-  exists
+  if not io.exists(file.path()) { return false }
+  fail Failure { exit_code: 2, message: "{file}: --save may only replace the file that's resumed" }
 }
 
 fn replay(edit assembler: Assembler, arrivals: [Arrival], print: fn([u8]) fails io.Error) {
@@ -129,6 +122,10 @@ fn lost_output(e: io.Error) -> Failure {
   Failure { exit_code: 3, message: "the output is incomplete: {e}" }
 }
 
+fn not_saved(e: io.Error) -> Failure {
+  Failure { exit_code: 3, message: "the state wasn't saved: {e}" }
+}
+
 // All the files are checked before anything is printed, so a bad row never leaves half a bill.
 fn run(options: Options) {
   // The state is never ahead of what was printed.
@@ -136,7 +133,10 @@ fn run(options: Options) {
   claim never uses files except [files.read, save_state]
 
   state = read_state(options)
-  replaces = options.save is some(file) and is_replacing(file, options.resume)
+  replaces = (options.save is some(file) and is_replacing(file, options.resume)) catch io.Error(e) {
+    fail not_saved(e)
+  }
+
   roads = load(options.roads.path(), "{options.roads}", inputs.parse_roads)
   var assembler = start(options, roads, state)
   arrivals = load(options.reads.path(), "{options.reads}", text => {
@@ -145,20 +145,33 @@ fn run(options: Options) {
 
   if options.save is some(file) {
     print_until(edit assembler, arrivals, options.until) catch e { fail lost_output(e) }
-    save_state(
-      file.path(),
-      Snapshot { bytes: if replaces { state } else { none } },
-      assembler.save(),
-    )
+    before = Snapshot { bytes: if replaces { state } else { none } }
+    save_state(file.path(), before, Snapshot { bytes: assembler.save() })
   } else {
     print_to_the_end(assembler, arrivals) catch e { fail lost_output(e) }
   }
 }
 
-// Puts a state in place of `before`. It fails if another run has saved there in the meantime.
-fn save_state(path: Path, before: Snapshot, state: [u8]) {
-  before.replace_if_unchanged(path, state) catch e {
-    fail Failure { exit_code: 3, message: "the state wasn't saved: {e}" }
+// Puts a state in place of `before`, or fails and leaves that there. It fails if another run has
+// saved there in the meantime.
+fn save_state(path: Path, before: Snapshot, after: Snapshot) {
+  put(path, before, after) catch e {
+    if e.reason is :changed or before.bytes == after.bytes { fail not_saved(e) }
+
+    // The last sync can fail after the new state has taken its place.
+    put(path, after, before) catch _ {}
+    is_stuck = (file_changes.snapshot(path).bytes == after.bytes) catch _ { false }
+    if not is_stuck { fail not_saved(e) }
+
+    // A failure would tell billing to drop lines that no later run is going to print.
+    io.print_error("gantry: the state was saved, but may not survive a power cut: {e}")
+  }
+}
+
+fn put(path: Path, before: Snapshot, after: Snapshot) {
+  match after.bytes {
+    some(contents) => before.replace_if_unchanged(path, contents)
+    none => before.remove_if_unchanged(path)
   }
 }
 

@@ -1,7 +1,10 @@
 // These tests run the real main on a simulated machine.
 import json
 import time
-import server/scenarios { CommandResult, read_file_bytes, run_command, start_command, write_file }
+import server/scenarios {
+  CommandResult, check_all_or_nothing, check_concurrent, set_disk_fault, read_file_bytes,
+  run_command, start_command, write_file,
+}
 
 const example_roads: [u8] = embed "../example/roads.csv"
 const example_reads: [u8] = embed "../example/reads.csv"
@@ -514,5 +517,68 @@ test "a missing state, or an --until that's bad or has no --save, exits with 2" 
     expect refused("roads - --limit 10m --resume state --until 2027-01-05T09:00:00Z")
       == (2, "--until needs --save (see --help)")
     expect refused("{resuming} --limit 10m --until {each("soon", "2027-01-05T09:00:00")}").0 == 2
+  })
+}
+
+const next_run = "roads none --limit 10m --resume state --until 2027-01-05T09:00:00Z --save"
+
+test "a run whose output is lost exits with 3, and can be run again" with scenarios {
+  with_open_trip(() => {
+    write_file("none", header)
+    before = read_file_bytes("state")
+    process = start_command("{next_run} state")
+    process.close_output()
+    expect process.wait_for_exit(1m) == 3 and read_file_bytes("state") == before
+
+    var routes = Map<Text, Text>()
+    expect show(printed("{next_run} state"), edit routes) == ["08:19:00: {plain_trip}"]
+  })
+}
+
+test "a run whose save fails exits with 3, and leaves the states as they were" with scenarios {
+  target = each("state", "next")
+  with_open_trip(() => {
+    write_file("none", header)
+    before = read_file_bytes("state")
+    set_disk_fault(
+      if target == "next" { each(:full, :error, :error_after(1)) } else { each(:full, :error) }
+    )
+    failed = run_command("{next_run} {target}")
+    expect failed.exit_code == 3
+    expect read_file_bytes("state") == before and read_file_bytes("next") is none
+
+    set_disk_fault(:ok)
+    expect run_command("{next_run} {target}") == CommandResult { stdout: failed.stdout }
+  })
+}
+
+test "a state that replaced the old one, and can't be synced or undone, is saved" with scenarios {
+  with_open_trip(() => {
+    write_file("none", header)
+    expected = run_command("{next_run} next")
+    set_disk_fault(:error_after(1))
+    outcome = run_command("{next_run} state")
+    expect outcome.exit_code == 0 and outcome.stdout == expected.stdout
+    expect outcome.stderr.starts_with(
+      "gantry: the state was saved, but may not survive a power cut"
+    )
+    expect read_file_bytes("state") == read_file_bytes("next")
+  })
+}
+
+// A power cut on top of a failing disk is left out, since it can undo the save in the test above.
+test "whatever fails, the state is the old one or the new one" with scenarios {
+  with_open_trip(() => {
+    write_file("none", header)
+    check_all_or_nothing("{next_run} state", except: [each(:error, :power_loss)])
+  })
+}
+
+test "of two runs that save to one file at once, neither undoes the other" with scenarios {
+  with_open_trip(() => {
+    write_file("one", header + row("A", "08:06:00", tag: "bus"))
+    write_file("two", header + row("A", "08:06:00", tag: "van"))
+    options = "--limit 10m --resume state --save {each("state", "next")}"
+    check_concurrent("roads one {options}", "roads two {options}", busy: ["wasn't saved"])
   })
 }
