@@ -9,7 +9,10 @@ head -n 1 "$project/package.stet" > package.stet
 stet add "$project" toll/gantry
 
 cat > src/main.stet <<'END'
-import toll/gantry { Assembler, BadLink, Link, Notice, OutOfTurn, Read, RepeatWindow, Roads, Trip }
+import toll/gantry {
+  Assembler, BadLink, Cutoff, DamagedState, Link, Notice, OtherSettings, OutOfTurn, Read,
+  RepeatWindow, Roads, Trip,
+}
 
 fn minute(count: Int) -> Moment { Moment.epoch() + count * 1m }
 
@@ -34,16 +37,29 @@ fn main() {
   _ = Roads([Link { ..link, shortest: 6m }]) catch BadLink(bad) { Console.print(bad.problem.name) }
 
   window: RepeatWindow = 2s
-  var office = Assembler(Roads([link]), lateness_limit: 10m, repeat_window: window)
+  cutoff: Cutoff = 1h
+  var office = Assembler(Roads([link]), lateness_limit: 10m, repeat_window: window, cutoff: cutoff)
   show(office.receive(Read { tag: "car", gantry: "A", time: minute(0) }, minute(0)))
   show(office.advance(minute(60)))
+
+  state = office.save()
+  _ = Assembler.resume(state[1..], Roads([link]), 10m) catch DamagedState(_) {
+    Console.print("damaged")
+  }
+
+  _ = Assembler.resume(state, Roads([link]), 10m, window) catch OtherSettings(other) {
+    Console.print(other.differing[0].name)
+  }
+
+  office = Assembler.resume(state, Roads([link]), 10m, window, cutoff)
   late = Read { tag: "car", gantry: "B", time: minute(2) }
   _ = office.receive(late, minute(59)) catch OutOfTurn(_) { Console.print("out of turn") }
   show(office.receive(late, minute(61)))
   show(office.receive(Read { ..late, time: late.time + 1s }, minute(62)))
+  show(office.receive(late, minute(63)))
   show(office.finish())
 }
 END
 
 stet run > out
-printf '%s\n' reversed_times 'A?' 'out of turn' 'A?>AB' | diff - out
+printf '%s\n' reversed_times 'A?' damaged cutoff 'out of turn' 'A?>AB' 'B is too late' | diff - out

@@ -1,0 +1,126 @@
+#!/usr/bin/env python3
+"""Runs $PROGRAM day after day on real files, and checks it against one run of all the reads.
+
+An optional argument sets the number of cars.
+"""
+import datetime, os, random, signal, subprocess, sys, time
+
+CARS = int(sys.argv[1]) if len(sys.argv) > 1 else 1000
+DAYS, DAY, GANTRIES = 20, 86_400, 40
+START = 1_800_000_000 // DAY * DAY
+rng = random.Random(1)
+
+
+def stamp(seconds):
+    return datetime.datetime.fromtimestamp(seconds, datetime.timezone.utc).isoformat()
+
+
+def traffic(day):
+    """Each car drives daily, some of them over midnight, and so do some that are never seen again."""
+    for car in range(CARS):
+        tag = f"T{car}" if car % 10 else f"V{day:02}-{car}"
+        now, gantry = START + day * DAY + rng.randrange(DAY), rng.randrange(GANTRIES)
+        for _ in range(rng.randint(1, 10)):
+            yield tag, f"G{gantry}", now
+            again = now
+            while rng.random() < 0.2:
+                again += rng.randint(0, 3)
+                yield tag, f"G{gantry}", again
+            now, gantry = now + rng.randint(60, 310), (gantry + 1) % GANTRIES
+
+
+def write_reads(name, reads):
+    with open(name, "w") as out:
+        out.write("tag,gantry,time,arrived\n")
+        for tag, gantry, seconds, arrived in reads:
+            out.write(f"{tag},{gantry},{stamp(seconds)},{stamp(arrived)}\n")
+
+
+def command(reads, *options):
+    settings = ["--limit", "10m", "--repeat-window", "2s"]
+    return [os.environ["PROGRAM"], "roads.csv", reads, *settings, *options]
+
+
+def printed(*arguments):
+    return subprocess.run(command(*arguments), stdout=subprocess.PIPE, check=True).stdout
+
+
+def contents(name):
+    with open(name, "rb") as file:
+        return file.read()
+
+
+def check_days(state, *options):
+    """Returns the size of each day's state."""
+    started = time.monotonic()
+    whole = printed("all.csv", *options)
+    print(f"{state}: {len(reads)} reads in one run, {time.monotonic() - started:.1f} s")
+
+    output, sizes = b"", []
+    for day in range(DAYS):
+        resume = ["--resume", state] if day else []
+        until = stamp(START + (day + 1) * DAY)
+        started = time.monotonic()
+        output += printed(f"{day}.csv", *options, *resume, "--save", state, "--until", until)
+        sizes.append(os.path.getsize(state))
+
+    print(f"{state}: the last day takes {time.monotonic() - started:.1f} s, and saves {sizes[-1]} bytes")
+    output += printed("rest.csv", *options, "--resume", state)
+    assert output == whole, f"{state}: the runs don't print what one run does"
+    assert b'"amendment"' in whole and (b'"too_late"' in whole) == bool(options)
+    return sizes
+
+
+with open("roads.csv", "w") as out:
+    out.write("from,to,shortest,longest\n")
+    for n in range(GANTRIES):
+        out.write(f"G{n},G{(n + 1) % GANTRIES},1m,5m\n")
+
+reads = [(*read, read[2] + rng.randrange(3 * DAY if rng.random() < 0.05 else 900))
+         for day in range(DAYS) for read in traffic(day)]
+write_reads("all.csv", reads)
+days = [[] for _ in range(DAYS + 1)]
+for read in reads:
+    days[min((read[3] - START) // DAY, DAYS)].append(read)
+for day, rows in enumerate(days):
+    write_reads(f"{day}.csv" if day < DAYS else "rest.csv", rows)
+
+check_days("remembering")
+sizes = check_days("forgetting", "--cutoff", "2d")
+assert max(sizes[5:]) <= 1.1 * sizes[5], f"the state doesn't level off: {sizes}"
+
+# A run that fails or is killed leaves the state alone, and can be run again.
+printed("0.csv", "--save", "state")
+before = contents("state")
+expected = printed("1.csv", "--resume", "state", "--save", "expected")
+second_day = command("1.csv", "--resume", "state", "--save", "state")
+
+
+def check_failure(name, status, expected_status):
+    assert status == expected_status, f"{name}: it exits with {status}"
+    assert contents("state") == before, f"{name}: the state has changed"
+
+
+for redirection in ["> /dev/full", "1< /dev/null"]:
+    shell = ["sh", "-c", f'exec "$@" {redirection}', "sh"]
+    check_failure(redirection, subprocess.run(shell + second_day).returncode, 3)
+
+# The output is more than a pipe holds, so the run is still writing when its reader stops.
+assert len(expected) > 1 << 17
+with subprocess.Popen(second_day, stdout=subprocess.PIPE) as run:
+    run.stdout.read(1)
+    run.stdout.close()
+    check_failure("a closed pipe", run.wait(), 3)
+
+with subprocess.Popen(second_day, stdout=subprocess.PIPE) as run:
+    run.stdout.read(1)
+    run.kill()
+    check_failure("a kill", run.wait(), -signal.SIGKILL)
+
+nowhere = command("1.csv", "--resume", "state", "--save", "missing/state")
+check_failure("a missing folder", subprocess.run(nowhere, stdout=subprocess.DEVNULL).returncode, 3)
+
+# A link to the resumed file is that file.
+os.symlink("state", "link")
+assert printed("1.csv", "--resume", "state", "--save", "link") == expected
+assert os.path.islink("link") and contents("state") == contents("expected")
