@@ -150,6 +150,7 @@ pub unique type Assembler {
   timers: Heap<Timer> = Heap(),
 
   // Every notice that it has returned, in order. It's for the claims, and a build leaves it out.
+  // If it was resumed, they begin with one for each trip that the state had standing.
   pub readonly issued: ProofOnly<List<Notice>> = proof_only([]),
 }
   claim (@cutoff else @lateness_limit) >= @lateness_limit
@@ -200,6 +201,17 @@ pub spec fn Assembler.knows_as_much_as(self, other: Assembler) -> Bool {
   every tag: Name {
     @reads_of(tag) == other.reads_of(tag) and @passages_of(tag) == other.passages_of(tag)
   }
+}
+
+// Whether two assemblers are the same in all that a build keeps.
+pub spec fn Assembler.will_act_like(self, other: Assembler) -> Bool {
+  identical(@roads, other.roads)
+    and @lateness_limit == other.lateness_limit
+    and @repeat_window == other.repeat_window
+    and @cutoff == other.cutoff
+    and @now == other.now
+    and identical(@vehicles, other.vehicles)
+    and identical(@timers, other.timers)
 }
 
 // Whether a notice loses no read and charges none twice, by the reads so far.
@@ -412,6 +424,7 @@ pub fn Assembler.receive(edit self, reading: Read, arrived: Moment) -> List<Noti
 
   if @cutoff is some(cutoff) and arrived - reading.time > cutoff {
     notices.push(@turn_away(reading, arrived))
+    proof nothing_is_overdue(self, arrived)
     return notices
   }
 
@@ -538,7 +551,17 @@ pub fn Assembler.finish(take self) -> List<Notice> {
 }
 
 fn Assembler.turn_away(edit self, reading: Read, arrived: Moment) -> Notice {
+  claim result == Notice { at: arrived, change: :too_late(reading) }
+  claim @issued == old @issued + [result] and @now == old @now
+  claim identical(@vehicles, old @vehicles) and identical(@timers, old @timers)
+  claim every trip: Trip {
+    books.stands(@issued, trip) == books.stands(old @issued, trip)
+  }
+
+  claim @moves_reads(old @issued, result)
+
   notice = Notice { at: arrived, change: :too_late(reading) }
+  proof report_leaves_books(self, notice)
   @issued = proof_only(@issued + [notice])
   notice
 }

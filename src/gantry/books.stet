@@ -145,3 +145,31 @@ pub proof fn only_notices_change_what_stands(earlier: [Notice], later: [Notice],
     only_notices_change_what_stands(earlier, rest, trip)
   }
 }
+
+// The notices that a resumed assembler's books open with: one for each trip that was standing.
+pub spec fn opening(list: [Trip]) -> [Notice] {
+  last = list.last() else return []
+  opening(list[..list.size - 1]) + [Notice { at: Moment.epoch(), change: :final(last) }]
+}
+
+pub proof fn opening_adds_its_trips(earlier: [Notice], list: [Trip]) {
+  require are_sound(earlier), are_apart(list)
+  require every standing: Trip {
+    not stands(earlier, standing) or every trip in list { trip.tag != standing.tag }
+  }
+
+  claim are_sound(earlier + opening(list))
+  claim every trip: Trip {
+    stands(earlier + opening(list), trip) == (stands(earlier, trip) or list.has(trip))
+  }
+
+  if list.last() is some(last) {
+    rest = list[..list.size - 1]
+    opening_adds_its_trips(earlier, rest)
+    before = earlier + opening(rest)
+    notice = Notice { at: Moment.epoch(), change: :final(last) }
+    prove earlier + opening(list) == before + [notice]
+    prove (before + [notice])[..before.size] == before
+    prove fits(before, notice.change)
+  }
+}

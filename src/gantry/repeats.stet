@@ -2,6 +2,7 @@
 part proofs/repeats
 
 import ./roads { Name, Passage }
+import ./trips { is_ascending }
 
 // How soon after a read another one at the same gantry counts as the same passage.
 pub type RepeatWindow = Duration where it >= 0s, "can't be negative"
@@ -94,7 +95,8 @@ pub type Stays {
   pub readonly window: RepeatWindow,
   list: List<Stay> = [],
 
-  // The reads that it was given. They're for the claims, and a build leaves them out.
+  // The reads that it was given. They're for the claims, and a build leaves them out. If it was
+  // restored, they begin as every read that would have left its stays as they are.
   pub readonly reads: ProofOnly<List<Passage>> = proof_only([]),
 }
   claim has_right_reach(@list)
@@ -123,10 +125,24 @@ pub fn Stays.ends_from(self, first: Passage) -> List<Moment> {
 
 // Returns none unless some reads could have left these passages and `ends`.
 pub fn Stays.restore(window: RepeatWindow, passages: [Passage], ends: [Moment]) -> Stays? {
+  proved require is_ascending(passages)
+  claim if result is some(stays) {
+    stays.window == window
+      and every passage: Passage { stays.passages().has(passage) == passages.has(passage) }
+  }
+
   if ends.size != (if window > 0s { passages.size } else { 0 }) { return none }
+  if window == 0s { return Stays { window, reads: proof_only(passages) } }
 
   var list = List<Stay>(), latest_ends = Map<Name, Moment>()
   for i, until in ends {
+    invariant list.size == i and every j, stay in list { stay.passage == passages[j] }
+    invariant are_in_order(list) and has_right_reach(list)
+    invariant every stay in list { stay.passage.time + window <= stay.until }
+    invariant every stay in list {
+      latest_ends.get(stay.passage.gantry) is some(end) and stay.until <= end
+    }
+
     passage = passages[i]
     if until < passage.time + window { return none }
     if latest_ends.put(passage.gantry, until) is some(end) and passage.time <= end { return none }
@@ -134,7 +150,10 @@ pub fn Stays.restore(window: RepeatWindow, passages: [Passage], ends: [Moment]) 
     list.push(Stay { passage, until, reach })
   }
 
-  Stays { window, list }
+  proof reads_make_their_stays(list, window)
+  stays = Stays { window, list, reads: proof_only(reads_behind(list, window)) }
+  proof repeats_are_in_stays(stays)
+  stays
 }
 
 // Takes in a read. It may bridge the gap to a later passage, or come just before one, which is then

@@ -9,7 +9,7 @@ part of assembler
 pub fn Assembler.save(self) -> List<u8> {
   var vehicles = List<SavedVehicle>()
   for tag, vehicle in @vehicles {
-    from = @count_forgettable(vehicle)
+    from = @count_forgettable(tag)
     first = vehicle.timeline.passages.get(from) else continue
     vehicles.push(SavedVehicle {
       tag,
@@ -21,9 +21,35 @@ pub fn Assembler.save(self) -> List<u8> {
   state.encode(State { settings: @settings(), now: @now, vehicles })
 }
 
-// How many of a vehicle's first passages are in trips that only a read that's too late could touch.
-fn Assembler.count_forgettable(self, vehicle: Vehicle) -> Size {
+// Whether no read that's yet to come, unless it's too late, could alter a trip, or repeat one of
+// its passages or an earlier one.
+spec fn Assembler.is_beyond_amendment(self, trip: Trip) -> Bool {
+  (some(now), some(cutoff), some(last)) = (@now, @cutoff, trip.passages.last()) else return false
+  horizon = now.micros() - cutoff.micros()
+  trips.is_final(@roads, @passages_of(trip.tag), trip.passages, horizon)
+    and repeats.is_quiet(@reads_of(trip.tag), @repeat_window, last, horizon)
+}
+
+// How many of a tag's first passages are in trips that only a read that's too late could touch.
+fn Assembler.count_forgettable(self, tag: Name) -> Size {
+  require @vehicles.has(tag)
+  claim result <= @passages_of(tag).size and (result == 0 or @cutoff is not none)
+
+  // A trip is forgotten only whole, once it's been issued and can never change.
+  claim every trip: Trip {
+    if trip.tag == tag
+        and @calls_for(trip)
+        and any passage in trip.passages { @passages_of(tag)[..result].has(passage) } {
+      books.stands(@issued, trip)
+        and @is_beyond_amendment(trip)
+        and every passage in trip.passages { @passages_of(tag)[..result].has(passage) }
+    }
+  } by {
+    closed_trip_is_beyond_amendment(self, trip, result)
+  }
+
   (some(now), some(cutoff)) = (@now, @cutoff) else return 0
+  vehicle = @vehicles[tag]
   vehicle.timeline.count_closed(@roads, vehicle.stays, horizon: now - cutoff)
 }
 
@@ -37,8 +63,12 @@ pub fn Assembler.resume(
   cutoff: Cutoff? = none,
 ) -> Assembler fails DamagedState | OtherSettings {
   require (cutoff else lateness_limit) >= lateness_limit
-  claim never panics
-  claim terminates
+  claim if succeeds {
+    identical(result.roads, old roads)
+      and result.lateness_limit == lateness_limit
+      and result.repeat_window == repeat_window
+      and result.cutoff == cutoff
+  }
 
   State { settings, now, vehicles } = state.decode(encoded) else fail DamagedState {}
   var assembler = Assembler { roads, lateness_limit, repeat_window, cutoff, now }
@@ -67,11 +97,21 @@ fn Assembler.settings(self) -> Settings {
 
 // Returns none unless the parts make up a vehicle.
 fn Vehicle.restore(saved: SavedTimeline, stay_ends: [Moment], window: RepeatWindow) -> Vehicle? {
+  claim never panics
+  claim terminates
+  claim if result is some(vehicle) { vehicle.stays.window == window }
+
   restored = try Timeline.restore(saved)
   var stays = try Stays.restore(window, restored.passages, stay_ends)
 
   // Each read that an outdated trip lists has to be one that the stays allow for.
-  for reading in saved.outdated.flat_map(listed => copy listed) {
+  aside = saved.outdated.flat_map(listed => copy listed)
+  for done, reading in aside {
+    invariant stays.window == window and every known in aside[..done] { stays.reads.has(known) }
+    invariant every passage: Passage {
+      stays.passages().has(passage) == restored.passages.has(passage)
+    }
+
     finding = stays.add(reading)
     if finding.merge is not none or not (finding.is_repeat or restored.has(reading)) { return none }
   }
@@ -81,6 +121,14 @@ fn Vehicle.restore(saved: SavedTimeline, stay_ends: [Moment], window: RepeatWind
 
 // Takes in a restored vehicle, and sets a timer for each stretch that it has still to settle.
 fn Assembler.admit(edit self, tag: Name, take vehicle: Vehicle) {
-  set_timers(edit @timers, tag, vehicle.timeline.open_waits(@roads))
+  proved require not @vehicles.has(tag) and vehicle.stays.window == @repeat_window
+  claim @now == old @now
+
+  waits = vehicle.timeline.open_waits(@roads)
+  spec added = waits
+  set_timers(edit @timers, tag, waits)
   @vehicles[tag] = vehicle
+  proof admitted_vehicle_is_watched(old self, @vehicles, @timers.items(), tag, added)
+  proof admitted_vehicle_is_booked(old self, @vehicles, tag)
+  @issued = proof_only(@issued + books.opening(@vehicles[tag].timeline.books(tag)))
 }

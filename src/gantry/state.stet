@@ -67,6 +67,9 @@ pub fn encode(state: State) -> List<u8> {
 }
 
 pub fn decode(encoded: [u8]) -> State? {
+  claim never panics
+  claim terminates
+
   end = try Size.of(encoded.size - checksum_size)
   body = try encoded[..end].strip_prefix(heading)
   if sha256.sha256(encoded[..end])[..] != encoded[end..] { return none }

@@ -133,11 +133,27 @@ pub fn Timeline.save(self, from: Size) -> SavedTimeline {
 
 // Returns none unless what was saved keeps all the rules of a timeline.
 pub fn Timeline.restore(saved: SavedTimeline) -> Timeline? {
+  claim if result is some(restored) {
+    restored.passages == saved.passages
+      and restored.marks == saved.marks
+      and restored.sets_aside_only_repeats()
+      and every reading: Passage {
+        restored.is_set_aside(reading) == any listed in saved.outdated { listed.has(reading) }
+      }
+  }
+
   if saved.marks.size != saved.passages.size or not ascends(saved.passages) { return none }
   if not bridges_are_whole(saved.marks) { return none }
 
   var restored = Timeline { passages: saved.passages, marks: saved.marks }, aside = Set<Passage>()
-  for listed in saved.outdated {
+  for done, listed in saved.outdated {
+    invariant restored.passages == saved.passages and restored.marks == saved.marks
+    invariant restored.sets_aside_only_repeats()
+    invariant every reading: Passage { aside.has(reading) == restored.is_set_aside(reading) }
+    invariant every reading: Passage {
+      aside.has(reading) == any earlier in saved.outdated[..done] { earlier.has(reading) }
+    }
+
     if listed.any(reading => aside.has(reading)) { return none }
     trip = try restored.outdated_trip(listed)
     restored.outdated.push(trip)
@@ -148,7 +164,15 @@ pub fn Timeline.restore(saved: SavedTimeline) -> Timeline? {
 }
 
 fn ascends(passages: [Passage]) -> Bool {
-  every i in 1..passages.size { passages[i - 1] < passages[i] }
+  claim result == is_ascending(passages)
+
+  for i in 1..passages.size {
+    invariant is_ascending(passages[..min(i, passages.size)])
+
+    if passages[i - 1] >= passages[i] { return false }
+  }
+
+  true
 }
 
 // Whether every standing trip starts and ends at a passage that's issued.
@@ -161,10 +185,22 @@ fn bridges_are_whole(marks: [Mark]) -> Bool {
 
 // The outdated trip that lists these reads, if there could be one.
 fn Timeline.outdated_trip(self, listed: [Passage]) -> Outdated? {
+  claim if result is some(trip) {
+    trip.listed == listed
+      and trip.matches(@passages)
+      and (any reading in listed { not @passages.has(reading) })
+      and every reading in listed { not @is_issued(reading) }
+  }
+
   if not ascends(listed) or listed.all(reading => @has(reading)) { return none }
 
   var current = List<Passage>()
-  for reading in listed {
+  for done, reading in listed {
+    invariant current.size == done
+    invariant every i in 0..done {
+      is_part_of(@passages, listed[i], current[i]) and not @is_issued(listed[i])
+    }
+
     at = @position(reading)
     if @has(reading) {
       if @marks[at].is_issued { return none }
@@ -423,8 +459,18 @@ pub fn Timeline.wait_before(self, roads: Roads, at: Size) -> Wait? {
 
 // The wait of each stretch that has something to settle.
 pub fn Timeline.open_waits(self, roads: Roads) -> List<Wait> {
+  claim never panics
+  claim terminates
+  claim @is_watched_by(roads, result)
+
   var waits = List<Wait>()
   for at in 0..@passages.size {
+    invariant every i in 0..@passages.size {
+      if @needs_wait(roads, i) and @end_of(roads, i) <= at {
+        @has_wait_at(roads, @end_of(roads, i), waits)
+      }
+    }
+
     if not @is_cut(roads, at + 1) { continue }
     wait = @wait_for_cut(roads, at + 1)
     if @stretch_to_settle(roads, wait) is not none { waits.push(wait) }
@@ -436,8 +482,13 @@ pub fn Timeline.open_waits(self, roads: Roads) -> List<Wait> {
 // How many passages at the start are in stretches that are settled, and that no read at or after
 // `horizon` could alter or repeat. Nothing that comes after them depends on them.
 pub fn Timeline.count_closed(self, roads: Roads, stays: Stays, horizon: Moment) -> Size {
+  claim result <= @passages.size and @is_closed_up_to(roads, stays, result, horizon.micros())
+
   var count: Size = 0
   for at in 0..@passages.size {
+    invariant count <= at and @is_closed_up_to(roads, stays, count, horizon.micros())
+    invariant every i in (count + 1)..=at { not @is_cut(roads, i) }
+
     if not @is_cut(roads, at + 1) { continue }
     wait = @wait_for_cut(roads, at + 1)
     if max(wait.until, stays.last_chance(wait.last)) >= horizon { break }

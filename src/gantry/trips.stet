@@ -24,6 +24,15 @@ pub spec fn Trip.has_own_id(self) -> Bool {
   @id == trip_id(@tag, @passages)
 }
 
+// What `new` returns, for the claims.
+pub spec fn trip_of(tag: Name, passages: List<Passage>) -> Trip {
+  opaque
+
+  claim result.tag == tag and result.passages == passages and result.has_own_id()
+
+  Trip { id: trip_id(tag, passages), tag, passages }
+}
+
 // Whether this is a lone read that joins nothing, and so shows no drive.
 pub fn Trip.is_unmatched(self) -> Bool { @passages.size == 1 }
 

@@ -557,3 +557,91 @@ proof fn final_trip_stays_final(
   require was.is_final(trip, then), then <= now
   claim office.is_final(trip, now)
 }
+
+proof fn admitted_vehicle_is_booked(was: Assembler, vehicles: Map<Name, Vehicle>, tag: Name) {
+  require differ_only_at(was.vehicles, vehicles, tag), not was.vehicles.has(tag), vehicles.has(tag)
+
+  spec list = vehicles[tag].timeline.books(tag)
+  spec notices = was.issued + books.opening(list)
+
+  claim books.are_sound(notices) and books_agree(notices, vehicles)
+  claim reads_agree(notices, vehicles)
+
+  timeline.books_list_what_stands(vehicles[tag].timeline, tag)
+  books.opening_adds_its_trips(was.issued, list)
+  prove every trip: Trip {
+    holds(vehicles, trip) == (holds(was.vehicles, trip) or list.has(trip))
+  }
+
+  prove every reading: Read {
+    if is_listed(vehicles, reading) { books.account_for(notices, reading) }
+  } by {
+    if reading.tag == tag {
+      if list.first_where(trip => books.has_read(trip, reading)) is some(trip) {
+        prove books.stands(notices, trip)
+      }
+    } else {
+      prove is_listed(was.vehicles, reading) and books.account_for(was.issued, reading)
+    }
+  }
+}
+
+proof fn admitted_vehicle_is_watched(
+  was: Assembler,
+  vehicles: Map<Name, Vehicle>,
+  timers: [Timer],
+  tag: Name,
+  added: [Wait],
+) {
+  require differ_only_at(was.vehicles, vehicles, tag), vehicles.has(tag)
+  require vehicles[tag].timeline.is_watched_by(was.roads, added)
+  require are_added(was.timers.items(), timers, tag, added)
+  claim are_watched(vehicles, was.roads, timers)
+
+  prove every wait in added { waits_of(timers, tag).has(wait) } by {
+    prove timers.has(Timer { tag, wait, until: wait.until })
+  }
+
+  timeline.more_waits_keep_watch(vehicles[tag].timeline, was.roads, added, waits_of(timers, tag))
+  others_stay_watched(was.vehicles, vehicles, was.roads, tag, was.timers.items(), timers)
+}
+
+proof fn report_leaves_books(office: Assembler, notice: Notice) {
+  spec notices = office.issued + [notice]
+
+  require notice.change is :too_late(_)
+
+  claim every trip: Trip {
+    books.stands(notices, trip) == books.stands(office.issued, trip)
+  }
+
+  claim books.are_sound(notices) and office.moves_reads(office.issued, notice)
+  claim books_agree(notices, office.vehicles) and reads_agree(notices, office.vehicles)
+
+  prove notices[..office.issued.size] == office.issued
+  prove books.fits(office.issued, notice.change)
+}
+
+proof fn closed_trip_is_beyond_amendment(office: Assembler, trip: Trip, end: Int) {
+  require office.vehicles.has(trip.tag), office.calls_for(trip)
+
+  spec vehicle = office.vehicles[trip.tag]
+  spec passages = vehicle.timeline.passages
+
+  require 0 < end <= passages.size, any passage in trip.passages { passages[..end].has(passage) }
+  require office.now is some(now)
+    and office.cutoff is some(cutoff)
+    and vehicle.timeline.is_closed_up_to(office.roads, vehicle.stays, end, (now - cutoff).micros())
+
+  claim books.stands(office.issued, trip) and office.is_beyond_amendment(trip)
+  claim every passage in trip.passages { passages[..end].has(passage) }
+
+  if office.now is some(now) and office.cutoff is some(cutoff) {
+    horizon = (now - cutoff).micros()
+    timeline.closed_journey_stands(
+      vehicle.timeline, office.roads, vehicle.stays, end, horizon, trip.passages,
+    )
+    prove horizon == now.micros() - cutoff.micros()
+    prove holds(office.vehicles, trip)
+  }
+}

@@ -189,3 +189,46 @@ proof fn outdated_trip_reaches_past(timeline: Timeline, trip: Outdated, at: Int)
 
   prove trips.reaches_past(timeline.passages, trip.listed, timeline.passages[at - 1])
 }
+
+// Whether the stretches before position `end` have nothing to settle, and no read at or after
+// `horizon` could alter or repeat any of them.
+pub spec fn Timeline.is_closed_up_to(
+  self,
+  roads: Roads,
+  stays: Stays,
+  end: Int,
+  horizon: Int,
+) -> Bool {
+  end == 0
+    or (is_closed(roads, @passages, end, horizon)
+      and stays.is_quiet(@passages[end - 1], horizon)
+      and @is_cut(roads, end)
+      and every i in 0..end { not @needs_wait(roads, i) })
+}
+
+pub proof fn closed_journey_stands(
+  timeline: Timeline,
+  roads: Roads,
+  stays: Stays,
+  end: Int,
+  horizon: Int,
+  trip: [Passage],
+) {
+  spec passages = timeline.passages
+
+  require 0 < end <= passages.size, timeline.is_closed_up_to(roads, stays, end, horizon)
+  require is_journey(roads, passages, trip), any passage in trip { passages[..end].has(passage) }
+
+  claim timeline.holds(trip) and is_final(roads, passages, trip, horizon)
+  claim every passage in trip { passages[..end].has(passage) }
+  claim not trip.is_empty() and stays.is_quiet(trip[trip.size - 1], horizon)
+
+  trips.journey_is_run(roads, passages, trip)
+  start = trips.start_of(passages, trip)
+  prove start < end and not drives_to(roads, passages, end)
+  prove start + trip.size <= end
+  prove every i in 0..=end { bridged(timeline.marks, i) == drives_to(roads, passages, i) }
+  prove is_closed(roads, passages, start + trip.size, horizon)
+  closed_run_is_final(roads, passages, start, start + trip.size, horizon)
+  repeats.quiet_lasts(stays.reads, stays.window, passages[end - 1], horizon)
+}

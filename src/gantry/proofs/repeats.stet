@@ -246,3 +246,50 @@ pub proof fn only_members_matter(a: [Passage], b: [Passage], window: RepeatWindo
     passages_among(a, window).has(passage) == passages_among(b, window).has(passage)
   }
 }
+
+// ## Restoring
+
+// Every read that a stay allows for, from the time `from` on.
+spec fn Stay.reads_from(self, from: Moment, window: RepeatWindow) -> [Passage] {
+  claim every reading: Passage {
+    result.has(reading)
+      == (reading.gantry == @passage.gantry
+        and from <= reading.time
+        and reading.time + window <= @until)
+  }
+
+  decreases @until.micros() - from.micros()
+
+  if from + window > @until { return [] }
+  first = Passage { time: from, gantry: @passage.gantry }
+  if from >= @until { [first] } else { [first] + @reads_from(from + 1us, window) }
+}
+
+spec fn reads_behind(list: [Stay], window: RepeatWindow) -> [Passage] {
+  claim every reading: Passage {
+    result.has(reading)
+      == any stay in list { stay.has(reading) and reading.time + window <= stay.until }
+  }
+
+  last = list.last() else return []
+  reads_behind(list[..list.size - 1], window) + last.reads_from(last.passage.time, window)
+}
+
+proof fn reads_make_their_stays(list: [Stay], window: RepeatWindow) {
+  spec reads = reads_behind(list, window)
+
+  require window > 0s, are_in_order(list)
+  require every stay in list { stay.passage.time + window <= stay.until }
+
+  claim are_real(list, reads, window) and are_complete(list, reads, window)
+
+  prove every stay in list {
+    every new: Passage {
+      if stay.has(new) and new != stay.passage { is_repeat(reads, window, new) }
+    }
+  } by {
+    earlier = Passage { time: max(stay.passage.time, new.time - window), gantry: new.gantry }
+    prove stay.has(earlier) and earlier.time + window <= stay.until
+    prove reads.has(earlier)
+  }
+}

@@ -191,3 +191,98 @@ proof fn settling_swaps_trips(
     }
   }
 }
+
+// Whether these are the standing trips, each listed once.
+pub spec fn Timeline.is_booked_as(self, tag: Name, list: [Trip]) -> Bool {
+  are_apart(list)
+    and (every trip: Trip {
+      list.has(trip) == (trip.tag == tag and trip.has_own_id() and @stands(trip.passages))
+    })
+    and every reading: Passage { not @is_listed(reading) or covers(list, reading) }
+}
+
+// The standing trips. Only the claims need them, so a resumed run doesn't work out their ids again.
+pub spec fn Timeline.books(self, tag: Name) -> [Trip] {
+  opaque
+  @marked_trips(tag, 0) + @outdated.map(trip => trips.trip_of(tag, trip.listed))
+}
+
+// The first gap after position `at` that isn't bridged.
+spec fn Timeline.bridge_end(self, at: Int) -> Int {
+  claim if 0 <= at < @marks.size {
+    at < result <= @marks.size
+      and not bridged(@marks, result)
+      and every i in (at + 1)..result { bridged(@marks, i) }
+  }
+
+  decreases @marks.size - at
+
+  if bridged(@marks, at + 1) { @bridge_end(at + 1) } else { at + 1 }
+}
+
+// The trips that the marks show, from position `start` on.
+spec fn Timeline.marked_trips(self, tag: Name, start: Int) -> [Trip] {
+  decreases @marks.size - start
+
+  if start < 0 or start >= @marks.size { return [] }
+  end = @bridge_end(start)
+  rest = @marked_trips(tag, end)
+  if not @marks[start].is_issued { return rest }
+  [trips.trip_of(tag, @issued_between(start, end))] + rest
+}
+
+proof fn marked_trips_stand(timeline: Timeline, tag: Name, start: Int) {
+  spec list = timeline.marked_trips(tag, start)
+  spec size = timeline.passages.size
+
+  require 0 <= start <= size, not bridged(timeline.marks, start)
+
+  claim every trip in list {
+    trip.tag == tag and trip.has_own_id() and timeline.holds(trip.passages)
+  }
+
+  claim every passage: Passage {
+    covers(list, passage) == timeline.is_issued_in(start, size, passage)
+  }
+
+  claim are_apart(list)
+
+  decreases size - start
+
+  if start < size {
+    end = timeline.bridge_end(start)
+    marked_trips_stand(timeline, tag, end)
+    if timeline.marks[start].is_issued {
+      trip = timeline.issued_between(start, end)
+      prove trip.has(timeline.passages[start])
+      bridges_make_a_trip(timeline, start, end, trip)
+    } else {
+      prove end == start + 1
+    }
+  }
+}
+
+pub proof fn books_list_what_stands(timeline: Timeline, tag: Name) {
+  spec list = timeline.books(tag)
+
+  claim timeline.is_booked_as(tag, list)
+
+  marked = timeline.marked_trips(tag, 0)
+  aside = timeline.outdated.map(trip => trips.trip_of(tag, trip.listed))
+  marked_trips_stand(timeline, tag, 0)
+  prove list == marked + aside
+  prove every trip: List<Passage> {
+    if timeline.holds(trip) { lists(marked, trip) }
+  } by {
+    prove timeline.is_issued(trip[0])
+    covered_trip_is_listed(timeline, marked, trip, trip[0])
+  }
+
+  prove are_apart(aside)
+  prove are_apart(list)
+  prove every trip: Trip {
+    list.has(trip) == (trip.tag == tag and trip.has_own_id() and timeline.stands(trip.passages))
+  } by {
+    if trip.tag == tag and trip.has_own_id() { listed_by_passages(list, trip) }
+  }
+}
