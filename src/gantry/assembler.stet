@@ -561,7 +561,6 @@ fn Assembler.turn_away(edit self, reading: Read, arrived: Moment) -> Notice {
   claim @moves_reads(old @issued, result)
 
   notice = Notice { at: arrived, change: :too_late(reading) }
-  proof report_leaves_books(self, notice)
   @issued = proof_only(@issued + [notice])
   notice
 }
@@ -604,11 +603,8 @@ fn set_timers(edit timers: Heap<Timer>, tag: Name, take waits: List<Wait>) {
   claim are_added(old timers.items(), timers.items(), tag, old waits)
   claim if (old waits).is_empty() { identical(timers, old timers) }
 
-  proof timers_are_ordered()
   for done, wait in take waits {
-    invariant is_heap(timers.items(), is_sooner)
     invariant are_added(old timers.items(), timers.items(), tag, (old waits)[..done])
-    invariant done > 0 or identical(timers, old timers)
 
     timers.push(Timer { tag, until: wait.until, wait }, is_sooner)
   }

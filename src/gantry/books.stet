@@ -168,8 +168,6 @@ pub proof fn opening_adds_its_trips(earlier: [Notice], list: [Trip]) {
     opening_adds_its_trips(earlier, rest)
     before = earlier + opening(rest)
     notice = Notice { at: Moment.epoch(), change: :final(last) }
-    prove earlier + opening(list) == before + [notice]
-    prove (before + [notice])[..before.size] == before
     prove fits(before, notice.change)
   }
 }

@@ -137,8 +137,6 @@ pub fn Stays.restore(window: RepeatWindow, passages: [Passage], ends: [Moment]) 
   var list = List<Stay>(), latest_ends = Map<Name, Moment>()
   for i, until in ends {
     invariant list.size == i and every j, stay in list { stay.passage == passages[j] }
-    invariant are_in_order(list) and has_right_reach(list)
-    invariant every stay in list { stay.passage.time + window <= stay.until }
     invariant every stay in list {
       latest_ends.get(stay.passage.gantry) is some(end) and stay.until <= end
     }

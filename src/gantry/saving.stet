@@ -54,7 +54,7 @@ fn Assembler.count_forgettable(self, tag: Name) -> Size {
 }
 
 // Carries on from what `save` returned. The other arguments are those of `new`, and have to mean
-// what they did then.
+// what they did then. No bytes, however damaged, make it panic.
 pub fn Assembler.resume(
   encoded: [u8],
   take roads: Roads,
@@ -108,6 +108,8 @@ fn Vehicle.restore(saved: SavedTimeline, stay_ends: [Moment], window: RepeatWind
   aside = saved.outdated.flat_map(listed => copy listed)
   for done, reading in aside {
     invariant stays.window == window and every known in aside[..done] { stays.reads.has(known) }
+
+    // A read that would change the passages is refused, so the two still agree.
     invariant every passage: Passage {
       stays.passages().has(passage) == restored.passages.has(passage)
     }

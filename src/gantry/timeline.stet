@@ -486,6 +486,7 @@ pub fn Timeline.count_closed(self, roads: Roads, stays: Stays, horizon: Moment) 
 
   var count: Size = 0
   for at in 0..@passages.size {
+    // `count` is the latest cut, and all before it is closed.
     invariant count <= at and @is_closed_up_to(roads, stays, count, horizon.micros())
     invariant every i in (count + 1)..=at { not @is_cut(roads, i) }
 

@@ -569,9 +569,6 @@ proof fn admitted_vehicle_is_booked(was: Assembler, vehicles: Map<Name, Vehicle>
 
   timeline.books_list_what_stands(vehicles[tag].timeline, tag)
   books.opening_adds_its_trips(was.issued, list)
-  prove every trip: Trip {
-    holds(vehicles, trip) == (holds(was.vehicles, trip) or list.has(trip))
-  }
 
   prove every reading: Read {
     if is_listed(vehicles, reading) { books.account_for(notices, reading) }
@@ -602,24 +599,7 @@ proof fn admitted_vehicle_is_watched(
     prove timers.has(Timer { tag, wait, until: wait.until })
   }
 
-  timeline.more_waits_keep_watch(vehicles[tag].timeline, was.roads, added, waits_of(timers, tag))
   others_stay_watched(was.vehicles, vehicles, was.roads, tag, was.timers.items(), timers)
-}
-
-proof fn report_leaves_books(office: Assembler, notice: Notice) {
-  spec notices = office.issued + [notice]
-
-  require notice.change is :too_late(_)
-
-  claim every trip: Trip {
-    books.stands(notices, trip) == books.stands(office.issued, trip)
-  }
-
-  claim books.are_sound(notices) and office.moves_reads(office.issued, notice)
-  claim books_agree(notices, office.vehicles) and reads_agree(notices, office.vehicles)
-
-  prove notices[..office.issued.size] == office.issued
-  prove books.fits(office.issued, notice.change)
 }
 
 proof fn closed_trip_is_beyond_amendment(office: Assembler, trip: Trip, end: Int) {
@@ -641,7 +621,5 @@ proof fn closed_trip_is_beyond_amendment(office: Assembler, trip: Trip, end: Int
     timeline.closed_journey_stands(
       vehicle.timeline, office.roads, vehicle.stays, end, horizon, trip.passages,
     )
-    prove horizon == now.micros() - cutoff.micros()
-    prove holds(office.vehicles, trip)
   }
 }

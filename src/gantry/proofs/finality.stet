@@ -228,7 +228,5 @@ pub proof fn closed_journey_stands(
   prove start < end and not drives_to(roads, passages, end)
   prove start + trip.size <= end
   prove every i in 0..=end { bridged(timeline.marks, i) == drives_to(roads, passages, i) }
-  prove is_closed(roads, passages, start + trip.size, horizon)
   closed_run_is_final(roads, passages, start, start + trip.size, horizon)
-  repeats.quiet_lasts(stays.reads, stays.window, passages[end - 1], horizon)
 }

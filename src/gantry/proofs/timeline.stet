@@ -274,15 +274,8 @@ pub proof fn books_list_what_stands(timeline: Timeline, tag: Name) {
   prove every trip: List<Passage> {
     if timeline.holds(trip) { lists(marked, trip) }
   } by {
-    prove timeline.is_issued(trip[0])
     covered_trip_is_listed(timeline, marked, trip, trip[0])
   }
 
   prove are_apart(aside)
-  prove are_apart(list)
-  prove every trip: Trip {
-    list.has(trip) == (trip.tag == tag and trip.has_own_id() and timeline.stands(trip.passages))
-  } by {
-    if trip.tag == tag and trip.has_own_id() { listed_by_passages(list, trip) }
-  }
 }
