@@ -47,6 +47,7 @@ These are the finer points:
 - A line break is a CR or an LF. One in a heading, or at the edge of a name, is refused too.
 - A run may resume with a read that arrives exactly at the saved clock, or with `--until` that time.
 - Of two runs that save to one file at once, the later to finish exits with 3, and saves nothing.
+- A new state file can be read only by its owner. One that's replaced keeps its permissions.
 - With `--save`, a reader that closes the output is exit 3. Without it, that's 141.
 - Two tables mean the same if they have the same links with the same times, in any order, and
   however often a row is repeated.

@@ -1,7 +1,8 @@
 # Gantry trip assembler
 
 A Stet library that groups late, repeated and out-of-order toll gantry reads into feasible trips,
-and amends a final trip when a very late read changes it. A small command replays a file through it.
+and amends a final trip when a very late read changes it. A small command replays a file through it,
+all at once or a day at a time.
 
 ## The command
 
@@ -11,26 +12,65 @@ and amends a final trip when a very late read changes it. A small command replay
 This prints [example/output.jsonl](example/output.jsonl): two trips, an unmatched read, and then an
 amendment that merges the trips when the read between them arrives three hours late.
 
-- `--limit` is how late a read may arrive without amending a trip. `--repeat-window 2s` says how soon
-  a second read at a gantry is only a repeat. It's zero unless given, and neither can be negative.
+- `--limit` is how late a read may arrive without amending a trip. `--repeat-window 2s` says how
+  soon a second read at a gantry is only a repeat. It's zero unless given, and neither can be
+  negative.
+- `--cutoff 30d` says how late a read may be at all. A later one is only reported. There's none
+  unless given, and it can't be below the limit.
 - The roads file is CSV with the columns `from,to,shortest,longest`, as in `A,B,90s,5m`.
 - The reads file is CSV with the columns `tag,gantry,time,arrived`, or `-` for standard input. Times
   are RFC 3339, with a zone. Rows are replayed in order of `arrived`, and then the clock runs on
-  until all is final.
+  until all is final, unless the run saves.
 - In both files, spaces around a name are trimmed. It's a bad row if the name then holds a control
   character, such as a line break or a tab, or any of U+200B to U+200F, U+2028, U+2029, U+2060 and
-  U+FEFF. A file may begin with a byte-order mark.
+  U+FEFF. So is a row with a line break inside any cell. A file may begin with a byte-order mark.
 - Each line of output has a `type`, a `tag`, and `at`, the time when it was settled. A `trip` or an
   `unmatched` has an `id` and its `passages`. An `amendment` has the ids that it `replaces`, and the
-  `trips` and `unmatched` that take their place, if any.
-- It exits with 1 for a bad row, before it prints anything, with 2 for a bad option or a file that
-  can't be read, and with 3 if output was lost.
+  `trips` and `unmatched` that take their place, if any. A `too_late` has the read's `gantry` and
+  `time`, and is printed every time that it arrives.
+- It exits with 1 for a bad row or a damaged state, and with 2 for a bad option, a file that can't
+  be read or a state that has other settings. Those print nothing and change no file. It exits with
+  3 if output was lost or the save failed.
+
+## Day after day
+
+However the reads are cut into runs, in order of arrival, the runs together print what one run
+would.
+
+- `--save FILE` stops the clock at the last arrival, prints what's settled by then, and saves the
+  rest. The file has to be new, or the one that's resumed. It's replaced whole, after all the
+  output.
+- `--until TIME`, with `--save`, stops the clock at that time instead. A row that arrives after it
+  is a bad row.
+- `--resume FILE` carries on from a state. A row that arrives before its clock is a bad row, and
+  `--until` can't be before it either. The table, limit, window and cutoff are given each time, and
+  have to mean the same. Without `--save`, the run goes on to the end and leaves the file alone.
+- With a cutoff, a state forgets each trip that only a read that's too late could still change.
+
+The daily routine, for the reads that arrived on 6 January. On the first day, leave out `--resume`.
+
+```sh
+yesterday=2027-01-05 day=2027-01-06 midnight=2027-01-07T00:00:00Z
+rm -f states/$day
+tmp/main roads.csv reads/$day.csv --limit 10m --cutoff 30d \
+    --resume states/$yesterday --save states/$day --until $midnight > bills/$day.part &&
+  sync bills/$day.part && mv bills/$day.part bills/$day.jsonl
+```
+
+**Billing applies a run's lines only if it exits with 0,** which here means that the day has a
+.jsonl file. If a run fails or is killed, billing drops all of its lines, even whole ones, and the
+day is run again, which prints the same lines. Applying both would charge twice. Yesterday's state
+can go once today's bill is safe.
+
+`--resume state --save state` works too. But if such a run is killed in the instant after it saves,
+its output is whole and won't be printed again. So keep a copy of the state, and put that back
+before you run the day again.
 
 ## The library
 
 It uses no files and no clock. In your own project, run `stet add THIS_FOLDER toll/gantry`.
-[gantry.stet](gantry.stet) lists its types. `repeat_window` is zero if you leave it out, and names
-are taken as they're given.
+[gantry.stet](gantry.stet) lists its types. `repeat_window` is zero and there's no `cutoff` if you
+leave them out, and names are taken as they're given.
 
 ```stet
 import toll/gantry { Assembler, Link, Read, Roads }
@@ -61,15 +101,20 @@ fn main() {
 }
 ```
 
+To stop and carry on later, deal with the notices so far, and then store the bytes that
+`office.save()` returns. `Assembler.resume(bytes, roads, lateness_limit, repeat_window, cutoff)`
+gives the assembler back, or fails with `DamagedState` or `OtherSettings`. A state has a checksum,
+which catches damage but not forgery.
+
 ## How it decides
 
 - **Repeats.** A *duplicate* has the same tag, gantry and time as another read. A read is a *repeat*
   if its tag has another at the same gantry that's earlier by no more than the window, whichever
   arrived first. That one may be a repeat too, so a car that waits under a gantry makes one
   *passage*, which has the time of its earliest read. Repeats aren't listed.
-- **Trips.** A tag's passages are sorted by time, and then by gantry name. Neighbors join if the table
-  has that link and the time between them is within its bounds. A passage that joins nothing is an
-  *unmatched* read: it has an id and can be amended like a trip.
+- **Trips.** A tag's passages are sorted by time, and then by gantry name. Neighbors join if the
+  table has that link and the time between them is within its bounds. A passage that joins nothing
+  is an *unmatched* read: it has an id and can be amended like a trip.
 - **Finality.** A trip is issued once the limit has passed for the latest read that could alter it.
   That depends on the links from its last gantry, and on the tag's next passage. With a window, it
   also waits until no more repeats could arrive within the limit for its own passages or its tag's
@@ -78,6 +123,10 @@ fn main() {
   two passages one. One that leaves the passages as they were gives no notice. An amendment issues
   only final trips, so it waits if the read reopens a trip that may still go on. Until then the old
   trips stand. It issues none if all that it replaces only repeats trips that are still right.
+- **The cutoff.** A read that arrives more than the cutoff after its time is *too late*. It moves
+  the clock, and is reported after all that's settled by then. It changes no trip, and nothing
+  repeats it. The other reads can still amend a trip that's older than the cutoff, as by extending
+  it.
 - **Ids** are hashes of the tag and the passages. So they don't depend on arrival, and a replaced id
   comes back if a still later read restores that very trip. Apply notices in order.
 
@@ -85,32 +134,42 @@ fn main() {
 
 ## Limits
 
-- **All reads are remembered,** since a read may be any amount late. So memory only grows. Nothing is
-  saved: after a restart, replay the reads to get the same notices.
-- **Every tag is one vehicle.** Take out placeholders such as `UNKNOWN` beforehand, or different cars
-  can join in one trip.
-- **The office's clock is trusted.** One time of arrival that's far ahead makes all that's open final,
-  and the library then refuses reads with true times until it's rebuilt by a replay.
+- **With no cutoff, all passages are remembered,** since a read may be any amount late. So memory
+  and the state only grow. With one, it's the saved state that forgets, so a program that keeps
+  running has to save and resume to free memory. A trip is kept whole for as long as it goes on, and
+  a tag that's stamped without a break keeps all of its later trips too.
+- **Every tag is one vehicle.** Take out placeholders such as `UNKNOWN` beforehand, or different
+  cars can join in one trip.
+- **The office's clock is trusted.** One time of arrival that's far ahead makes all that's open
+  final, and the library then refuses reads with true times, until you go back to an earlier state
+  or replay. An `--until` that's far ahead does the same.
+- **The command doesn't sync its output,** as it does the state. The routine above does that.
 
 The command takes 10 to 16 seconds and 750 MB for 3 million reads, and up to a quarter more with a
 window. A late read costs time in proportion to its own tag's later reads, so 200,000 reads of one
-tag, backwards, take 40 seconds. It also costs the length of any issued trip that it lands in or next
-to, and an amendment repeats its trips whole. So one trip of 4,000 reads that are all very late
-prints 400 MB. A repeat costs time in proportion to its tag's passages since the one that it repeats.
-So a tag that's stamped 200,000 times at one gantry, while it makes 20,000 passages elsewhere, takes
-about 10 seconds, or minutes if the limit is zero.
+tag, backwards, take 40 seconds. It also costs the length of any issued trip that it lands in or
+next to, and an amendment repeats its trips whole. So one trip of 4,000 reads that are all very late
+prints 400 MB. A repeat costs time in proportion to its tag's passages since the one that it
+repeats. So a tag that's stamped 200,000 times at one gantry, while it makes 20,000 passages
+elsewhere, takes about 10 seconds, or minutes if the limit is zero.
+
+At 150,000 reads a day, a day's run takes about 1 second with a cutoff of 2 days, and the state
+stays at 6 MB. With no cutoff, the state is 58 MB after 3 million reads, and the run takes 3 seconds
+and 700 MB. An amendment that's waiting because of a repeat slows a resume by its length times its tag's
+other trips, so 200,000 passages and 20,000 trips take 24 seconds.
 
 ## What's proved, and what's tested
 
-Proved of the library, for every table, limit, window and series of calls. The numbers are those of
-the rules in [NOTES.md](NOTES.md). A trip here may be an unmatched read, and it *stands* from the
-notice that issues it until an amendment names it.
+Proved of the library, for every table, limit, window, cutoff and series of calls. The numbers are
+those of the rules in [NOTES.md](NOTES.md). A trip here may be an unmatched read, and it *stands*
+from the notice that issues it until an amendment names it. In 1 to 6, a read is one that isn't too
+late.
 
-1. **Only real drives.** Every trip that's issued is made of reads that were received for its tag, and
-   each step is a drive that a row of the table allows. The test for a drive accepts all that a row
-   allows, and a table is refused exactly if it has a bad row.
-2. **No double charge.** Receiving a duplicate returns the same notices, and leaves the same state, as
-   just advancing the clock. No read is ever in two standing trips. A passage is issued only by a
+1. **Only real drives.** Every trip that's issued is made of reads that were received for its tag,
+   and each step is a drive that a row of the table allows. The test for a drive accepts all that a
+   row allows, and a table is refused exactly if it has a bad row.
+2. **No double charge.** Receiving a duplicate returns the same notices, and leaves the same state,
+   as just advancing the clock. No read is ever in two standing trips. A passage is issued only by a
    notice that replaces every standing trip that lists it or a repeat of it. After `finish`, no two
    listed reads of one tag at one gantry are within the window of each other.
 3. **No read is lost.** After `finish`, every read is in a standing trip, or repeats a passage that
@@ -127,26 +186,46 @@ notice that issues it until an amendment names it.
    trips that the reads have made wrong, and only a read of its own tag from beyond the limit can do
    that to a final trip. If rule 5 called for a trip by the time that a read arrived, it's issued
    even if you hadn't called `advance`, so the read can change it only by an amendment.
+7. **Too late.** A read is reported as too late exactly if it's beyond the cutoff, once for each
+   time that it arrives, and last among that call's notices. Otherwise it returns the same notices,
+   and leaves the same state, as just advancing the clock.
+
+Rules 8 and 9, on runs that save and resume, are mostly tested. These parts of them are proved:
+- What's proved of each call holds of a resumed assembler too, starting from the passages and
+  standing trips that the state holds, whatever its bytes. A state's decoding, and the checks of
+  each tag in it, end and never panic.
+- The trips that a save picks to forget are whole and have been issued, and no read within the
+  cutoff could alter or repeat them. With no cutoff it picks none.
+- The command changes files only in the function that saves, and calls that only after the one that
+  writes its output has returned without failing.
 
 `receive`, `advance` and `finish` always end, and never panic unless memory runs out. A read is
-refused only if it arrives before a time that the assembler was already given, which changes nothing.
+refused only if it arrives before a time that the assembler was already given, which changes
+nothing.
 
-The claims about one call are in src/gantry/assembler.stet, and those about a whole run in
-proved.stet. They mean what the definitions in books.stet, repeats.stet and trips.stet say, so read
-those too. They take std's sort on trust.
+The claims about one call are in src/gantry/assembler.stet and saving.stet, and those about a whole
+run in proved.stet. They mean what the definitions in books.stet, repeats.stet and trips.stet say,
+so read those too. They take std's sort on trust, and that there's memory to work out any trip's id.
 
 The proofs stop at these, which are only tested:
-- **A notice's `at`,** and that notices come oldest first, against a slow model that tries every read
-  that could still arrive. That model is written apart from the claims, and checks the six rules too.
-  The order of notices that tie has a test of its own.
+- **A notice's `at`,** and that notices come oldest first, against a slow model that tries every
+  read that could still arrive. That model is written apart from the claims, and checks the six
+  rules too. The order of notices that tie has a test of its own.
+- **That runs together give what one run does,** and so that a state holds all that matters, and no
+  read is lost or charged twice across runs. That's tested on the model's random reads, with a save
+  at every tick and every read, and byte for byte on 20 days of files. So is a state's size leveling
+  off.
+- **Refusing a state** that's damaged or has other settings. Every one-bit change and every cut of a
+  sample state is tried.
 - **How an id is spelled.** It's proved to depend on the tag and the passages alone. The text that's
-  hashed is tested against `sha256sum` and Python. That different trips have different ids is tested,
-  and rests on 128 bits of SHA-256.
+  hashed is tested against `sha256sum` and Python. That different trips have different ids is
+  tested, and rests on 128 bits of SHA-256.
 - **Telling a trip from an unmatched read,** which `Trip.is_unmatched` does.
-- **The command:** reading CSV, refusing damaged names, feeding the library, writing JSON and its exit
-  codes. It's tested by examples, by damaged files, and by files of up to 200,000 reads whose printed
-  trips and ids a separate Python version checks.
+- **The command:** reading CSV, refusing damaged names, feeding the library, writing JSON and its
+  exit codes. It's tested by examples, by damaged files, and by files of up to 200,000 reads whose
+  printed trips and ids a separate Python version checks. Its saves are tested with lost output, a
+  failing disk, a kill or a power cut at each file operation, and two runs at once.
 
-Checked at run time: that a name isn't empty, and that the limit and the window aren't negative. Code
-that builds a `Read`, a `Link` or an `Assembler` that breaks those panics, so test outside input
-first, as with `Name.of`.
+Checked at run time: that a name isn't empty, that the limit and the window aren't negative, and
+that the cutoff isn't below the limit. Code that builds a `Read`, a `Link` or an `Assembler` that
+breaks those panics, so test outside input first, as with `Name.of`.

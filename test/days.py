@@ -16,7 +16,7 @@ def stamp(seconds):
 
 
 def traffic(day):
-    """Each car drives daily, some of them over midnight, and so do some that are never seen again."""
+    """Most cars drive daily, some of them over midnight. A tenth are never seen again."""
     for car in range(CARS):
         tag = f"T{car}" if car % 10 else f"V{day:02}-{car}"
         now, gantry = START + day * DAY + rng.randrange(DAY), rng.randrange(GANTRIES)
@@ -64,7 +64,8 @@ def check_days(state, *options):
         output += printed(f"{day}.csv", *options, *resume, "--save", state, "--until", until)
         sizes.append(os.path.getsize(state))
 
-    print(f"{state}: the last day takes {time.monotonic() - started:.1f} s, and saves {sizes[-1]} bytes")
+    elapsed = time.monotonic() - started
+    print(f"{state}: the last day takes {elapsed:.1f} s, and saves {sizes[-1]} bytes")
     output += printed("rest.csv", *options, "--resume", state)
     assert output == whole, f"{state}: the runs don't print what one run does"
     assert b'"amendment"' in whole and (b'"too_late"' in whole) == bool(options)
