@@ -1,17 +1,17 @@
 # Notes
 
 ## Open questions
-- **How does billing tell that a run was killed just after it saved?** Then its output is whole and
-  its state is new, but there's no exit 0. If it saved over the file that it resumed, only that
-  file's contents show it. So README.md's routine gives each day's state a new name.
-- **Has a save failed if it's in place, but can't be synced?** The command takes the new state back
-  and exits with 3. If the disk won't allow even that, it warns and exits with 0, since no later run
-  would print those lines again. A power cut could then bring back the old state.
+- **Should a longer cutoff let in reads from a time that the state has already forgotten?** The
+  ticket says that the new cutoff decides. But such a read may duplicate or alter a trip that was
+  billed and forgotten, which would break rules 2, 4 and 6. So it's still reported as too late
+  (rule 7). That goes for any tag, since a state that kept the tags that it forgot would never level
+  off. So an office has to lengthen its cutoff before the old one passes for the reads that it's
+  waiting for, or else go back to an earlier state.
 
 ## Rules that must always hold
-These hold with any repeat window, and across runs that resume one another. A repeat counts as part
-of its passage. A read that's too late is only reported, and counts for nothing in rules 1, 2 and 4
-to 6.
+These hold with any repeat window, and across runs that resume one another, even if they change the
+cutoff. A repeat counts as part of its passage. A read that's too late is only reported, and counts
+for nothing in rules 1, 2 and 4 to 6.
 1. Nobody is billed for a drive that they couldn't have made.
 2. Nobody is charged twice: a duplicate changes nothing, a repeat adds no charge, and no read is in
    two standing trips.
@@ -22,28 +22,39 @@ to 6.
    or repeat one of its passages or its tag's earlier ones, and no sooner. So reads that are all
    within the limit never cause an amendment.
 6. A final trip changes only by an amendment that names all that it replaces.
-7. A read that arrives more than the cutoff after its time moves the clock and is reported, every
-   time, after all that's settled by then. It changes nothing else.
+7. A read is too late if it arrives more than its run's cutoff after its time, or if a read of that
+   time or later could alter or repeat a forgotten trip. It moves the clock and is reported, every
+   time, after all that's settled by then. It changes nothing else. No read within the limit is too
+   late, and if the cutoff has never changed, nor is any within the cutoff.
 8. However the reads are cut into runs, in order of arrival, the runs together print exactly what
-   one run prints. So forgetting never changes an answer.
+   one run prints. So forgetting never changes an answer, except by rule 7 once the cutoff has been
+   lengthened or dropped. If the cutoff changes, it matters when, but not where else the runs are cut.
 9. A run that's refused, fails or is killed never leaves a damaged state, or one that's ahead of
    what was printed.
+10. Changing the cutoff, by itself, prints nothing and changes no trip.
 
 ## Other rules
 These are decided:
 - A single passage is unmatched, and billing decides whether to charge it.
 - A read that doesn't fit cuts a trip. A trip never steps over it.
 - Very late reads are settled one by one, even if they arrive together.
-- With no cutoff, a read may be any amount late, so all are remembered. With one, a saved state
-  forgets what can no longer matter.
+- With no cutoff, a read may be any amount late, so nothing more is forgotten. With one, a saved
+  state forgets what can no longer matter.
 - An amendment may issue nothing.
 - In either file, a line break inside any cell makes a bad row, even in a column that's ignored.
 - Every tag is one vehicle. The office takes out placeholders such as `UNKNOWN` beforehand.
 - The office's clock is trusted.
+- A run that's killed just after it saves has whole output and a new state, but no exit 0. So
+  README.md's routine gives each day's state a new name.
+- If a save is in place but can't be synced, the command takes it back and exits with 3. If the disk
+  won't allow even that, it warns and exits with 0, though a power cut could bring back the old state.
 
 These are the finer points:
 - A read that arrives exactly the limit after its time is within the limit.
-- A read that arrives exactly the cutoff after its time isn't too late.
+- A read that arrives exactly the cutoff after its time is within the cutoff.
+- A read that was too late is judged afresh if it's sent again, so a longer cutoff may take it in.
+- A state that was saved before `--change-cutoff` existed doesn't say what it forgot. If it has a
+  cutoff, every read from more than that long before its clock stays too late.
 - A line break is a CR or an LF. One in a heading, or at the edge of a name, is refused too.
 - A run may resume with a read that arrives exactly at the saved clock, or with `--until` that time.
 - Of two runs that save to one file at once, the later to finish exits with 3, and saves nothing.
