@@ -15,9 +15,9 @@ part saving, proofs/assembler
 
 import ./books
 import ./repeats { RepeatWindow, Stays, is_part_of }
-import ./roads { Name, Passage, Roads }
+import ./roads { Name, Passage, Roads, earliest_time }
 import ./state { DamagedState, OtherSettings, SavedVehicle, Settings, State }
-import ./timeline { Revision, SavedTimeline, Timeline, Wait }
+import ./timeline { Closed, Revision, SavedTimeline, Timeline, Wait }
 import ./trips { Trip, is_feasible, is_journey }
 
 // What a gantry recorded. A read that's equal to an earlier one is a duplicate.
@@ -146,6 +146,9 @@ pub unique type Assembler {
   pub readonly repeat_window: RepeatWindow,
   pub readonly cutoff: Cutoff?,
   pub readonly now: Moment? = none,  // The latest time that it has been given.
+
+  // No read at or after this time could alter or repeat a trip that an earlier save forgot.
+  pub readonly remembers_from: Moment = earliest_time,
   vehicles: Map<Name, Vehicle> = Map(),
   timers: Heap<Timer> = Heap(),
 

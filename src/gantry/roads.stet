@@ -4,6 +4,9 @@
 // the tags that a gantry failed to read would otherwise pass for one vehicle.
 pub type Name = Text where not it.is_empty(), "can't be empty"
 
+// The first Moment that there is, so no read is before it.
+pub const earliest_time = Moment.epoch() - (1 << 59) * 1us
+
 // A vehicle under a gantry. Passages are ordered by time, and then by the gantry's name.
 pub data Passage { time: Moment, gantry: Name }
 

@@ -19,3 +19,27 @@ pub fn highway() -> Roads {
     link("D", "E", 60s, 300s),
   ])
 }
+
+// States in base64, as the command saved them before they said what they'd forgotten. Each is from
+// a run with A 08:00 and B 08:02 on 2027-01-05, a limit of 10m, and links of 1m to 5m from A to D.
+
+// With a cutoff of 1h, until 08:30.
+pub const old_state_with_trip = """
+  Z2FudHJ5IHN0YXRlCoMOE1kqRrKE1htgYSRzQpoAGwBGwyOjBGEKuBUYJ7tLQUJBQRsAh5MDGwCj4RFBQ0FCGwCH
+  kwMbAKPhEUFEQUMbAIeTAxsAo+ERGwCkk9ahA91popdkvIPkRF/hEfxgogJtBzIhAAEBAaICyyPYxkFBHgDALv5N
+  ZAZBQh4AzlUFTmQGQENjYXIeAJJ4aU5kBrdeQPnWIxViCiTw4HX7kMPoE/wKSQChKf1LhUHCUB58
+  """
+
+// With a cutoff of 1h, until 10:00.
+pub const old_state_without_trip = """
+  Z2FudHJ5IHN0YXRlCoMOE1kqRrKE1htgYSRzQpoAGwBGwyOjBGEKuBUYJ7tLQUJBQRsAh5MDGwCj4RFBQ0FCGwCH
+  kwMbAKPhEUFEQUMbAIeTAxsAo+ERGwCkk9ZgHgAIVqtPZAa00bTjfnjJeB8sSPHKYabl1VPa2Hq+LkMdwzTNAru3
+  mQ==
+  """
+
+// Until 08:30.
+pub const old_state_with_no_cutoff = """
+  Z2FudHJ5IHN0YXRlCoMOE1kqRrKE1htgYSRzQpoAGwBGwyOjBGEKuBUYJ7tLQUJBQRsAh5MDGwCj4RFBQ0FCGwCH
+  kwMbAKPhEUFEQUMbAIeTAxsAo+ER4KED3Wmil2S8g+REX+ER/GCiAm0HMiEAAQEBogLLI9jGQUEeAMAu/k1kBkFC
+  HgDOVQVOZAZAQ2Nhch4AknhpTmQG1eEc52dXQaiwTOw4Lm6XZaoVmiZzl6dmbMKXlYIoXXM=
+  """

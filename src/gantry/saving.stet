@@ -5,20 +5,21 @@ part of assembler
 
 // Returns all that's needed to carry on from here, open trips and waiting amendments included.
 // Store it only once the notices so far have been dealt with, since they won't be returned again.
-// With a cutoff, it leaves out what can no longer matter.
+// With a cutoff, it leaves out what can no longer matter, and records how far that reaches.
 pub fn Assembler.save(self) -> List<u8> {
-  var vehicles = List<SavedVehicle>()
+  var vehicles = List<SavedVehicle>(), remembers_from = @remembers_from
   for tag, vehicle in @vehicles {
-    from = @count_forgettable(tag)
-    first = vehicle.timeline.passages.get(from) else continue
+    forgotten = @forgettable(tag)
+    remembers_from = max(remembers_from, forgotten.from)
+    first = vehicle.timeline.passages.get(forgotten.count) else continue
     vehicles.push(SavedVehicle {
       tag,
-      timeline: vehicle.timeline.save(from),
+      timeline: vehicle.timeline.save(forgotten.count),
       stay_ends: vehicle.stays.ends_from(first),
     })
   }
 
-  state.encode(State { settings: @settings(), now: @now, vehicles })
+  state.encode(State { settings: @settings(), now: @now, vehicles, remembers_from })
 }
 
 // Whether no read that's yet to come, unless it's too late, could alter a trip, or repeat one of
@@ -30,27 +31,27 @@ spec fn Assembler.is_beyond_amendment(self, trip: Trip) -> Bool {
     and repeats.is_quiet(@reads_of(trip.tag), @repeat_window, last, horizon)
 }
 
-// How many of a tag's first passages are in trips that only a read that's too late could touch.
-fn Assembler.count_forgettable(self, tag: Name) -> Size {
+// Those of a tag's first passages that are in trips that only a read that's too late could touch.
+fn Assembler.forgettable(self, tag: Name) -> Closed {
   require @vehicles.has(tag)
-  claim result <= @passages_of(tag).size and (result == 0 or @cutoff is not none)
+  claim result.count <= @passages_of(tag).size and (result.count == 0 or @cutoff is not none)
 
   // A trip is forgotten only whole, once it's been issued and can never change.
   claim every trip: Trip {
     if trip.tag == tag
         and @calls_for(trip)
-        and any passage in trip.passages { @passages_of(tag)[..result].has(passage) } {
+        and any passage in trip.passages { @passages_of(tag)[..result.count].has(passage) } {
       books.stands(@issued, trip)
         and @is_beyond_amendment(trip)
-        and every passage in trip.passages { @passages_of(tag)[..result].has(passage) }
+        and every passage in trip.passages { @passages_of(tag)[..result.count].has(passage) }
     }
   } by {
-    closed_trip_is_beyond_amendment(self, trip, result)
+    closed_trip_is_beyond_amendment(self, trip, result.count)
   }
 
-  (some(now), some(cutoff)) = (@now, @cutoff) else return 0
+  (some(now), some(cutoff)) = (@now, @cutoff) else return Closed {}
   vehicle = @vehicles[tag]
-  vehicle.timeline.count_closed(@roads, vehicle.stays, horizon: now - cutoff)
+  vehicle.timeline.closed(@roads, vehicle.stays, horizon: now - cutoff)
 }
 
 // Carries on from what `save` returned. The other arguments are those of `new`, and have to mean
@@ -70,12 +71,16 @@ pub fn Assembler.resume(
       and result.cutoff == cutoff
   }
 
-  State { settings, now, vehicles } = state.decode(encoded) else fail DamagedState {}
+  decoded = state.decode(encoded) else fail DamagedState {}
+  remembers_from = decoded.horizon()
+  State { settings, now, vehicles, .. } = take decoded
   var assembler = Assembler { roads, lateness_limit, repeat_window, cutoff, now }
   differing = settings.differences(assembler.settings())
   if not differing.is_empty() { fail OtherSettings { differing } }
 
   // Anyone can make a checksum, so nothing in a state is taken on trust.
+  if remembers_from > (now else earliest_time) - lateness_limit { fail DamagedState {} }
+  assembler.remembers_from = remembers_from
   for saved in take vehicles {
     if assembler.vehicles.has(saved.tag) { fail DamagedState {} }
     vehicle = Vehicle.restore(saved.timeline, saved.stay_ends, repeat_window)

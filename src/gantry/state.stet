@@ -4,7 +4,7 @@ import bytes { Bytes }
 import sha256
 import ./assembler { Cutoff, LatenessLimit }
 import ./repeats { RepeatWindow }
-import ./roads { Link, Name }
+import ./roads { Link, Name, earliest_time }
 import ./timeline { SavedTimeline }
 
 const heading = "gantry state\n"
@@ -19,9 +19,23 @@ pub data Settings {
 }
 
 pub data SavedVehicle { tag: Name, timeline: SavedTimeline, stay_ends: List<Moment> }
-pub data State { settings: Settings, now: Moment?, vehicles: List<SavedVehicle> }
+
+pub data State {
+  settings: Settings,
+  now: Moment?,
+  vehicles: List<SavedVehicle>,
+  remembers_from: Moment?,  // States from before the cutoff could be changed have none.
+}
 
 State is Bytes { is_saved = true }
+
+// The time from which no read could touch a trip that the state forgot. One that doesn't say may
+// have forgotten all that its own cutoff allowed.
+pub fn State.horizon(self) -> Moment {
+  if @remembers_from is some(recorded) { return recorded }
+  (some(now), some(cutoff)) = (@now, @settings.cutoff) else return earliest_time
+  now - cutoff
+}
 
 // The failure for bytes that are cut short, altered or not a state at all.
 pub data DamagedState {}

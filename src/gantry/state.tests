@@ -1,3 +1,4 @@
+import codec
 import ./assembler { Assembler, Read }
 import ./roads { Passage, Roads }
 import ./samples { at, highway, link, second }
@@ -116,15 +117,20 @@ test "a table means the same in any order, and with a row repeated" {
     == second(1600)
 }
 
-// The gantries of the passages that a state keeps, if it's saved at `now` with a cutoff of 5000s.
-fn kept(reads: [(Name, Int)], now: Moment) -> Text {
+// The state that's saved at `now` with a cutoff of 5000s.
+fn saved_at(reads: [(Name, Int)], now: Moment) -> List<u8> {
   var assembler = Assembler(highway(), lateness_limit: 1000s, repeat_window: 2s, cutoff: 5000s)
   for (gantry, time) in reads {
     _ = assembler.receive(Read { tag: "car", gantry, time: second(time) }, second(time))
   }
 
   _ = assembler.advance(now)
-  saved = decode(assembler.save()) else panic("it's whole")
+  assembler.save()
+}
+
+// The gantries of the passages that such a state keeps.
+fn kept(reads: [(Name, Int)], now: Moment) -> Text {
+  saved = decode(saved_at(reads, now)) else panic("it's whole")
   expect saved.vehicles.all(vehicle => not vehicle.timeline.passages.is_empty())
   saved.vehicles.flat_map(car => car.timeline.passages.map(passage => passage.gantry)).join("")
 }
@@ -142,4 +148,46 @@ test "a passage is kept for as long as a read could repeat it" {
 
 test "a tag's old trips are forgotten while its later ones are kept" {
   expect kept([("A", 0), ("B", 100), ("D", 150), ("E", 250)], second(5200)) == "DE"
+}
+
+fn resume_with_cutoff(encoded: [u8]) -> Assembler {
+  Assembler.resume(encoded, highway(), 1000s, 2s, 5000s)
+}
+
+fn remembered_from(reads: [(Name, Int)], now: Int) -> Moment {
+  resume_with_cutoff(saved_at(reads, second(now))).remembers_from
+}
+
+test "a state remembers from just after the last read that could touch what it forgot" {
+  expect remembered_from([("A", 0), ("B", 100)], now: 5600) == earliest_time
+  expect remembered_from([("A", 0), ("B", 100)], now: 9000) == second(600) + 1us
+  expect remembered_from([("X", 0), ("Y", 1), ("X", 2), ("X", 4)], now: 9000) == second(6) + 1us
+  expect remembered_from([("A", 0), ("B", 100), ("D", 170), ("E", 250)], now: 5200)
+    == second(170) + 1us
+}
+
+test "a state still knows how far back it remembers after a save that forgets nothing" {
+  first = saved_at([("A", 0), ("B", 100)], second(9000))
+  expect resume_with_cutoff(first).save() == first
+}
+
+test "a state is refused if it says that it forgot what a read within the limit could touch" {
+  var forged = decode(busy_state()) else panic("it's whole")
+  forged.remembers_from = second(600)
+  expect resume(encode(forged)).remembers_from == second(600)
+  expect resume(encode(State { ..forged, now: none })) fails DamagedState {}
+  forged.remembers_from = second(600) + 1us
+  expect resume(encode(forged)) fails DamagedState {}
+}
+
+fn resume_old(base64: Str, cutoff: Cutoff?) -> Assembler {
+  abcd = Roads([link("A", "B", 1m, 5m), link("B", "C", 1m, 5m), link("C", "D", 1m, 5m)])
+  encoded = codec.from_base64(base64) else panic("it's base64")
+  Assembler.resume(encoded, abcd, 10m, cutoff: cutoff)
+}
+
+test "an older state is taken to have forgotten all that its cutoff allowed" {
+  expect resume_old(samples.old_state_with_no_cutoff, none).remembers_from == earliest_time
+  resumed = resume_old(each(samples.old_state_with_trip, samples.old_state_without_trip), 1h)
+  expect resumed.now == resumed.remembers_from + 1h
 }

@@ -12,7 +12,7 @@
 part proofs/timeline, proofs/waits, proofs/journeys, proofs/finality, proofs/outdated
 
 import ./repeats { Merge, Stays, is_part_of }
-import ./roads { Name, Passage, Roads }
+import ./roads { Name, Passage, Roads, earliest_time }
 import ./trips { Trip, are_apart, drives_to, is_ascending, is_feasible, is_final, is_journey }
 
 // What has been issued for a passage, apart from outdated trips. A trip is *standing* from when
@@ -122,7 +122,7 @@ pub fn Timeline.new() -> Timeline {
 // A timeline as it's saved. Of an outdated trip, it has just the reads that are listed.
 pub data SavedTimeline { passages: List<Passage>, marks: List<Mark>, outdated: List<List<Passage>> }
 
-// Leaves out the passages before position `from`, which `count_closed` has to allow.
+// Leaves out the passages before position `from`, which `closed` has to allow.
 pub fn Timeline.save(self, from: Size) -> SavedTimeline {
   SavedTimeline {
     passages: @passages[from..],
@@ -479,12 +479,16 @@ pub fn Timeline.open_waits(self, roads: Roads) -> List<Wait> {
   waits
 }
 
-// How many passages at the start are in stretches that are settled, and that no read at or after
-// `horizon` could alter or repeat. Nothing that comes after them depends on them.
-pub fn Timeline.count_closed(self, roads: Roads, stays: Stays, horizon: Moment) -> Size {
-  claim result <= @passages.size and @is_closed_up_to(roads, stays, result, horizon.micros())
+// A timeline's first `count` passages, which no read at or after `from` could alter or repeat.
+pub data Closed { count: Size = 0, from: Moment = earliest_time }
 
-  var count: Size = 0
+// The passages at the start that are in stretches that are settled, and that no read at or after
+// `horizon` could alter or repeat. Nothing that comes after them depends on them.
+pub fn Timeline.closed(self, roads: Roads, stays: Stays, horizon: Moment) -> Closed {
+  claim result.count <= @passages.size
+    and @is_closed_up_to(roads, stays, result.count, horizon.micros())
+
+  var count: Size = 0, from = earliest_time
   for at in 0..@passages.size {
     // `count` is the latest cut, and all before it is closed.
     invariant count <= at and @is_closed_up_to(roads, stays, count, horizon.micros())
@@ -492,12 +496,13 @@ pub fn Timeline.count_closed(self, roads: Roads, stays: Stays, horizon: Moment) 
 
     if not @is_cut(roads, at + 1) { continue }
     wait = @wait_for_cut(roads, at + 1)
-    if max(wait.until, stays.last_chance(wait.last)) >= horizon { break }
-    if @stretch_to_settle(roads, wait) is not none { break }
+    last_chance = max(wait.until, stays.last_chance(wait.last))
+    if last_chance >= horizon or @stretch_to_settle(roads, wait) is not none { break }
     count = at + 1
+    from = max(from, last_chance + 1us)
   }
 
-  count
+  Closed { count, from }
 }
 
 fn Timeline.wait_for_cut(self, roads: Roads, end: Int) -> Wait {
