@@ -35,7 +35,7 @@ pub data Notice { at: Moment, change: Change }
 pub type Change =
   | final(Trip)          // A new trip or unmatched read, which replaces nothing.
   | amendment(Revision)  // Final trips that take the place of ones that were issued before.
-  | too_late(Read)       // A read from beyond the cutoff, which changes no trip.
+  | too_late(Read)       // A read from beyond the cutoff, or what's remembered. It changes no trip.
 
 // Whether the vehicle could have driven every trip that a change issues.
 pub spec fn Change.is_believable(self, roads: Roads) -> Bool {
@@ -425,7 +425,9 @@ pub fn Assembler.receive(edit self, reading: Read, arrived: Moment) -> List<Noti
     final_trip_stays_final(old self, self, trip, then, arrived)
   }
 
-  if @cutoff is some(cutoff) and arrived - reading.time > cutoff {
+  // A read from before what's remembered may be in a trip that's been billed already.
+  if reading.time < @remembers_from
+      or (@cutoff is some(cutoff) and arrived - reading.time > cutoff) {
     notices.push(@turn_away(reading, arrived))
     proof nothing_is_overdue(self, arrived)
     return notices

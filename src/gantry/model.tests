@@ -1,7 +1,7 @@
 // Compares the assembler with a slow model that's written from the spec, and calls none of its
 // code. Times are a few microseconds, so the model can try every read that could still arrive.
 import random
-import ./assembler { Assembler, Notice, Read }
+import ./assembler { Assembler, Cutoff, Notice, Read }
 import ./roads { Link, Name, Roads }
 import ./trips { Trip }
 
@@ -17,11 +17,15 @@ type Sighting = (Int, Text)  // A time and a gantry.
 type Journey = List<Sighting>
 data Delivery { tag: Name, sighting: Sighting, arrived: Int }
 
+// A new cutoff, for reads that arrive from `at` on. Reads before `remembers_from` stay too late.
+data NewCutoff { at: Int, cutoff: Int?, remembers_from: Int = 0 }
+
 data World {
   links: List<Link>,
   limit: Int,
   window: Int,
   cutoff: Int? = none,
+  new_cutoffs: List<NewCutoff> = [],
   deliveries: List<Delivery>,
 }
 
@@ -186,7 +190,10 @@ fn Account.update(edit self, world: World, now: Int, at: Int) -> List<Entry> {
 }
 
 fn World.is_too_late(self, delivery: Delivery) -> Bool {
-  @cutoff is some(cutoff) and delivery.arrived > delivery.sighting.0 + cutoff
+  rule = @new_cutoffs.last_where(new => new.at <= delivery.arrived)
+    else NewCutoff { at: 0, cutoff: @cutoff }
+  delivery.sighting.0 < rule.remembers_from
+    or (rule.cutoff is some(cutoff) and delivery.arrived > delivery.sighting.0 + cutoff)
 }
 
 // Looks at every account at each tick of the clock, and after each read.
@@ -422,4 +429,99 @@ test "the drawn worlds include final passages that move, and that turn out to be
   }
 
   expect moves >= 20 and merges >= 20 and withdrawals >= 5
+}
+
+// ## Changing the cutoff
+
+fn World.draw_cutoff(self, edit rng: random.Rng) -> Int? {
+  if rng.below(3) == 0 { none } else { @limit + rng.below(12) }
+}
+
+fn draw_changing_world(edit rng: random.Rng, has_window: Bool) -> World {
+  var world = draw_world(edit rng, has_late_reads: true, has_window: has_window), at = 0
+  world.cutoff = world.draw_cutoff(edit rng)
+  for _ in 0..6 {
+    at += rng.below(16)
+    world.new_cutoffs.push(NewCutoff { at, cutoff: world.draw_cutoff(edit rng) })
+  }
+
+  world
+}
+
+fn resumed_with(assembler: Assembler, cutoff: Cutoff?, change_cutoff: Bool = false) -> Assembler {
+  Assembler.resume(
+    assembler.save(),
+    assembler.roads,
+    assembler.lateness_limit,
+    assembler.repeat_window,
+    cutoff,
+    change_cutoff,
+  )
+}
+
+// Makes each change of cutoff, and notes how far back the state then remembered, for the model.
+// That has to be at least as far as every cutoff so far has called for.
+fn World.assemble_with_changes(edit self, saves_each_tick: Bool) -> List<Notice> {
+  var assembler = @start(), notices = List<Notice>(), horizon = moment(0)
+  for now in -1..=max(@deliveries.last()?.arrived else 0, @new_cutoffs.last()?.at else 0) {
+    notices.append(assembler.advance(moment(now)))
+    for edit new in @new_cutoffs {
+      if new.at != now { continue }
+      if assembler.cutoff is some(cutoff) { horizon = max(horizon, moment(now) - cutoff) }
+      assembler = resumed_with(assembler, new.cutoff.map(it => it * 1us), change_cutoff: true)
+      expect assembler.advance(moment(now)).is_empty() and assembler.remembers_from <= horizon
+      new.remembers_from = assembler.remembers_from.micros()
+    }
+
+    for delivery in @deliveries.filter(it => it.arrived == now) {
+      (time, gantry) = delivery.sighting
+      reading = Read { tag: delivery.tag, gantry, time: moment(time) }
+      notices.append(assembler.receive(reading, moment(now)))
+    }
+
+    if saves_each_tick { assembler = resumed_with(assembler, assembler.cutoff) }
+  }
+
+  notices + assembler.finish()
+}
+
+test "however the cutoff changes, the notices are those of a model that never forgets" (seed: u64) {
+  var rng = random.new(seed)
+  var world = draw_changing_world(edit rng, has_window: each(false, true))
+  notices = world.assemble_with_changes(saves_each_tick: false)
+  expect notices.map(entry_of).sorted() == world.expected().sorted()
+  expect world.assemble_with_changes(saves_each_tick: true) == notices
+}
+
+test "however the cutoff changes, each read that isn't reported is billed once" (seed: u64) {
+  var rng = random.new(seed)
+  var world = draw_changing_world(edit rng, has_window: each(false, true))
+  notices = world.assemble_with_changes(saves_each_tick: false)
+  entries = notices.map(entry_of)
+  deliveries = world.deliveries.filter(it => not entries.has(Entry {
+    at: it.arrived,
+    tag: it.tag,
+    too_late: [it.sighting],
+  }))
+
+  expect books_after(notices)
+    == books_after(World { ..world, cutoff: none, deliveries }.assemble(is_ticking: false))
+}
+
+test "the drawn changes let reads in, shut them out, and meet what's been forgotten" {
+  var let_in = 0, shut_out = 0, forgotten = 0
+  for seed in 0..200 {
+    var rng = random.new(u64(seed))
+    drawn = draw_changing_world(edit rng, has_window: true)
+    unchanged = World { ..drawn, new_cutoffs: [] }
+    var world = copy drawn
+    _ = world.assemble_with_changes(saves_each_tick: false)
+    for delivery in world.deliveries {
+      if unchanged.is_too_late(delivery) and not world.is_too_late(delivery) { let_in += 1 }
+      if drawn.is_too_late(delivery) and not unchanged.is_too_late(delivery) { shut_out += 1 }
+      if world.is_too_late(delivery) and not drawn.is_too_late(delivery) { forgotten += 1 }
+    }
+  }
+
+  expect let_in >= 50 and shut_out >= 50 and forgotten >= 20
 }

@@ -56,12 +56,16 @@ fn Assembler.forgettable(self, tag: Name) -> Closed {
 
 // Carries on from what `save` returned. The other arguments are those of `new`, and have to mean
 // what they did then. No bytes, however damaged, make it panic.
+//
+// With `change_cutoff`, `cutoff` takes the place of the saved one, even if it's none. A longer one
+// brings nothing back, so a read from before `remembers_from` is still too late.
 pub fn Assembler.resume(
   encoded: [u8],
   take roads: Roads,
   lateness_limit: LatenessLimit,
   repeat_window: RepeatWindow = 0s,
   cutoff: Cutoff? = none,
+  change_cutoff: Bool = false,
 ) -> Assembler fails DamagedState | OtherSettings {
   require (cutoff else lateness_limit) >= lateness_limit
   claim if succeeds {
@@ -75,7 +79,8 @@ pub fn Assembler.resume(
   remembers_from = decoded.horizon()
   State { settings, now, vehicles, .. } = take decoded
   var assembler = Assembler { roads, lateness_limit, repeat_window, cutoff, now }
-  differing = settings.differences(assembler.settings())
+  expected = if change_cutoff { Settings { ..settings, cutoff } } else { settings }
+  differing = expected.differences(assembler.settings())
   if not differing.is_empty() { fail OtherSettings { differing } }
 
   // Anyone can make a checksum, so nothing in a state is taken on trust.

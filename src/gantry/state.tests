@@ -1,5 +1,5 @@
 import codec
-import ./assembler { Assembler, Read }
+import ./assembler { Assembler, Change, Read }
 import ./roads { Passage, Roads }
 import ./samples { at, highway, link, second }
 
@@ -190,4 +190,45 @@ test "an older state is taken to have forgotten all that its cutoff allowed" {
   expect resume_old(samples.old_state_with_no_cutoff, none).remembers_from == earliest_time
   resumed = resume_old(each(samples.old_state_with_trip, samples.old_state_without_trip), 1h)
   expect resumed.now == resumed.remembers_from + 1h
+}
+
+fn with_new_cutoff(encoded: [u8], cutoff: Cutoff?) -> Assembler {
+  Assembler.resume(encoded, highway(), 1000s, 2s, cutoff, change_cutoff: true)
+}
+
+test "a change of cutoff lets no other setting differ" {
+  expect with_new_cutoff(busy_state(), 2000s).cutoff == 2000s
+  expect with_new_cutoff(busy_state(), none).save() == busy_state()
+  expect Assembler.resume(
+    busy_state(),
+    Roads([]),
+    999s,
+    1s,
+    2000s,
+    change_cutoff: true,
+  ) fails OtherSettings { differing: [:roads, :lateness_limit, :repeat_window] }
+}
+
+// A read arrives long after the trip from A to B was forgotten, and the cutoff was then changed.
+fn change_after_forgetting(cutoff: Cutoff?, gantry: Name, time: Moment) -> Change {
+  changed = with_new_cutoff(saved_at([("A", 0), ("B", 100)], second(9000)), cutoff).save()
+  var assembler = Assembler.resume(changed, highway(), 1000s, 2s, cutoff)
+  notices = assembler.receive(Read { tag: "car", gantry, time }, second(9000))
+  [notice] = (notices + assembler.finish()) else panic("expected one notice")
+  notice.change
+}
+
+test "a longer cutoff lets in no read that would duplicate, repeat or alter a forgotten trip" {
+  cutoff: Cutoff? = each(some(100h), none)
+  for (gantry, time) in [("A", 0), ("A", -1), ("B", 101), ("X", 50), ("C", 200), ("S", 600)] {
+    expect change_after_forgetting(cutoff, gantry, second(time)) is :too_late(_)
+  }
+
+  expect change_after_forgetting(cutoff, "S", second(600) + 1us) is :final(_)
+}
+
+test "if nothing was forgotten, a longer cutoff lets in reads that the old one had passed" {
+  var assembler = with_new_cutoff(saved_at([("B", 100), ("C", 200)], second(5400)), none)
+  notices = assembler.receive(Read { tag: "car", gantry: "A", time: second(0) }, second(5400))
+  expect notices is [notice] and notice.change is :amendment(_)
 }
