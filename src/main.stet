@@ -19,12 +19,14 @@ data Options {
   limit: LatenessLimit,  // how late a read may arrive without amending a trip, such as 10m
   repeat_window: RepeatWindow = 0s,  // how soon a second read at a gantry is a repeat, such as 2s
   cutoff: Cutoff?,  // how late a read may arrive at all, such as 30d
+  change_cutoff: Bool,  // use this run's cutoff, or none, in place of the resumed state's
   resume: cli.File?,  // a saved state to carry on from
   save: cli.File?,  // where to save the state, in place of running the clock on to the end
   until: Moment?,  // when to stop the clock and save, if not at the last arrival
 }
   where (cutoff else limit) >= limit, "--cutoff can't be below --limit",
-    until is none or save is not none, "--until needs --save"
+    until is none or save is not none, "--until needs --save",
+    not change_cutoff or resume is not none, "--change-cutoff needs --resume"
 
 Options is cli.Cli {
   roads as "ROADS",
@@ -32,6 +34,7 @@ Options is cli.Cli {
   limit as "--limit DURATION",
   repeat_window as "--repeat-window DURATION",
   cutoff as "--cutoff DURATION",
+  change_cutoff as "--change-cutoff",
   resume as "--resume FILE",
   save as "--save FILE",
   until as "--until TIME"
@@ -56,10 +59,10 @@ fn read_state(options: Options) -> List<u8>? {
 }
 
 fn start(options: Options, take roads: Roads, state: [u8]?) -> Assembler {
-  Options { limit, repeat_window, cutoff, .. } = options
+  Options { limit, repeat_window, cutoff, change_cutoff, .. } = options
   (some(file), some(saved)) =
     (options.resume, state) else return Assembler(roads, limit, repeat_window, cutoff)
-  resumed = Assembler.resume(saved, roads, limit, repeat_window, cutoff) catch e {
+  resumed = Assembler.resume(saved, roads, limit, repeat_window, cutoff, change_cutoff) catch e {
     fail Failure { exit_code: if e is DamagedState(_) { 1 } else { 2 }, message: "{file}: {e}" }
   }
 

@@ -1,10 +1,12 @@
 // These tests run the real main on a simulated machine.
+import codec
 import json
 import time
 import server/scenarios {
   CommandResult, check_all_or_nothing, check_concurrent, set_disk_fault, read_file_bytes,
   run_command, start_command, write_file,
 }
+import ./gantry/samples
 
 const example_roads: [u8] = embed "../example/roads.csv"
 const example_reads: [u8] = embed "../example/reads.csv"
@@ -195,6 +197,12 @@ fn replayed(rows: Str, options: Str = " --repeat-window 2s") -> List<Text> {
 fn show(lines: [json.Doc], edit routes: Map<Text, Text>) -> List<Text> {
   var shown = List<Text>()
   for line in lines {
+    at = clock(line.at("at").text())
+    if line.at("type").text() == "too_late" {
+      shown.push("{at}: {line.at("gantry").text()} {clock(line.at("time").text())} is too late")
+      continue
+    }
+
     var replaced = "", parts = List<Part>()
     if line.at("type").text() == "amendment" {
       replaced = line.at("replaces").decode<List<Text>>().map(id => routes[id]).join(" + ") + " > "
@@ -208,7 +216,6 @@ fn show(lines: [json.Doc], edit routes: Map<Text, Text>) -> List<Text> {
       routes[part.id] = part.passages.map(it => "{it.gantry} {clock(it.time)}").join(", ")
     }
 
-    at = clock(line.at("at").text())
     shown.push("{at}: {replaced}{parts.map(part => routes[part.id]).join(" + ")}")
   }
 
@@ -580,5 +587,151 @@ test "of two runs that save to one file at once, neither undoes the other" with 
     write_file("two", header + row("A", "08:06:00", tag: "van"))
     options = "--limit 10m --resume state --save {each("state", "next")}"
     check_concurrent("roads one {options}", "roads two {options}", busy: ["wasn't saved"])
+  })
+}
+
+// ## Changing the cutoff
+
+const short_trip = "A 08:00:00, B 08:02:00"
+
+// Prints the trip from A to B, and saves. The runs that it returns have the options `then`.
+fn first_run(cutoff: Str, then: Str, until: Str = "08:30:00") -> Runs {
+  var runs = Runs { options: " --cutoff {cutoff}" }
+  expect runs.next(row("A", "08:00:00") + row("B", "08:02:00"), until) == ["08:17:00: {short_trip}"]
+  Runs { ..runs, options: " {then}" }
+}
+
+test "a cutoff that's made longer or shorter decides which reads are too late" with scenarios {
+  (before, after, deadline) = each(("1h", "3h", "11:04:00"), ("3h", "1h", "09:04:00"))
+  with_abcd(() => {
+    var runs = first_run(before, then: "--change-cutoff --cutoff {after}")
+    if each(false, true) {
+      expect runs.next(row("C", "08:04:00", arrived: deadline))
+        == ["{deadline}: {short_trip} > {plain_trip}"]
+      expect runs.routes[plain_id] == plain_trip
+    } else {
+      expect runs.next(row("C", "08:04:00", arrived: "{deadline}.000001"))
+        == ["{deadline}.000001: C 08:04:00 is too late"]
+    }
+  })
+}
+
+test "a change with no --cutoff leaves none" with scenarios {
+  with_abcd(() => {
+    var runs = first_run("1h", then: "--change-cutoff")
+    expect runs.next("car,C,2027-01-05T08:04:00Z,2027-02-05T08:00:00Z\n")
+      == ["2027-02-05T08:00:00: {short_trip} > {plain_trip}"]
+    expect printed("{resuming} --limit 10m", header).is_empty()
+  })
+}
+
+test "the save that records a first or a shorter cutoff forgets by it" with scenarios {
+  first_day = time.parse("2027-01-05T00:00:00Z") else panic("it's a time")
+  rows = List.filled_by(100, day => {
+    plain_drive().replace("2027-01-05", "{time.date(first_day + day * 24h)}")
+  })
+
+  with_abcd(() => {
+    runs = Runs { options: each("", " --cutoff 200d") }
+    lines = printed("{runs.command()} --until 2027-04-15T00:00:00Z", header + rows.join(""))
+    expect lines.size == 100
+    before = size_of("state")
+    expect printed("{resuming} --limit 10m --change-cutoff --cutoff 2d", header).is_empty()
+    expect size_of("state") * 4 < before
+  })
+}
+
+test "a new cutoff lasts only if it's saved, and later runs have to give it" with scenarios {
+  with_abcd(() => {
+    var runs = first_run("1h", then: "--change-cutoff --cutoff 3h")
+    before = read_file_bytes("state")
+    expect replayed("", " --resume state{runs.options}") == []
+    expect read_file_bytes("state") == before
+
+    expect runs.next("") == []
+    expect refused("{resuming} --limit 10m --cutoff 1h") == differs("the cutoff")
+    expect printed("{resuming} --limit 10m --cutoff 3h", header).is_empty()
+  })
+}
+
+test "a trip that's open when the cutoff changes carries on" with scenarios {
+  with_abcd(() => {
+    var runs = Runs { options: " --cutoff 1h" }
+    expect runs.next(row("A", "08:00:00") + row("B", "08:02:00")) == []
+    runs.options = " --change-cutoff --cutoff {each("2h", "1h", "10m")}"
+    expect runs.next(row("C", "08:04:00"), until: "09:00:00") == ["08:19:00: {plain_trip}"]
+  })
+}
+
+test "an amendment that's waiting outlasts a first cutoff that its reads are beyond"
+    with scenarios {
+  rows = row("A", "08:00:00") + row("C", "08:04:00") + row("B", "08:02:00", arrived: "08:15:00")
+  with_abcd(() => {
+    var runs = Runs {}
+    expect runs.next(rows, until: "08:16:00") == ["08:14:00: A 08:00:00"]
+    runs.options = " --change-cutoff --cutoff 10m"
+    expect runs.next("") == []
+    expect runs.next("", until: "09:00:00") == ["08:19:00: A 08:00:00 > {plain_trip}"]
+  })
+}
+
+test "a change needs the option, a state, and the other settings as they were" with scenarios {
+  with_abcd(() => {
+    runs = first_run("1h", then: "--cutoff 3h")
+    expect refused(runs.command()) == differs("the cutoff")
+    expect refused("{resuming} --limit 10m --change-cutoff --cutoff 5m")
+      == (2, "--cutoff can't be below --limit (see --help)")
+    expect refused("{resuming} --limit 11m --change-cutoff --cutoff 3h") == differs("the limit")
+    expect refused("roads - --limit 10m --change-cutoff --cutoff 3h{each("", " --save next")}")
+      == (2, "--change-cutoff needs --resume (see --help)")
+    expect read_file_bytes("next") is none
+    expect refused("{resuming} --limit 10m --change-cutoff{each("=3h", " 3h")}").0 == 2
+  })
+}
+
+test "a trip that's been forgotten isn't billed again under a longer cutoff" with scenarios {
+  again = row("A", "08:00:00", arrived: "10:01:00") + row("B", "08:02:00", arrived: "10:01:00")
+  with_abcd(() => {
+    var runs = first_run("1h", then: "--change-cutoff{each("", " --cutoff 3h")}", until: "10:00:00")
+    if each(false, true) { expect runs.next("") == [] }
+    expect runs.next(again + row("D", "08:30:00", arrived: "10:01:00")) == [
+      "10:01:00: A 08:00:00 is too late",
+      "10:01:00: B 08:02:00 is too late",
+      "10:01:00: D 08:30:00",
+    ]
+  })
+}
+
+fn write_state(base64: Str) {
+  write_file("state", codec.from_base64(base64) else panic("it's base64"))
+}
+
+test "a state from before the option resumes, with it or without it" with scenarios {
+  (state, options) = each(
+    (samples.old_state_with_trip, "--cutoff 1h"),
+    (samples.old_state_with_trip, "--change-cutoff --cutoff 3h"),
+    (samples.old_state_with_no_cutoff, ""),
+    (samples.old_state_with_no_cutoff, "--change-cutoff --cutoff 1h"),
+  )
+  with_abcd(() => {
+    var runs = first_run("1h", then: options)
+    write_state(state)
+    expect runs.next(row("C", "08:04:00", arrived: "09:04:00"))
+      == ["09:04:00: {short_trip} > {plain_trip}"]
+  })
+}
+
+test "a state from before the option lets in no read that its cutoff had passed" with scenarios {
+  rows = row("A", "08:00:00", arrived: "11:00:00")
+    + row("D", "08:59:59.999999", arrived: "11:00:00")
+    + row("D", "09:00:00", arrived: "11:00:00")
+  with_abcd(() => {
+    write_state(samples.old_state_without_trip)
+    var runs = Runs { options: " --change-cutoff --cutoff 3h" }
+    expect runs.next(rows) == [
+      "11:00:00: A 08:00:00 is too late",
+      "11:00:00: D 08:59:59.999999 is too late",
+      "11:00:00: D 09:00:00",
+    ]
   })
 }
