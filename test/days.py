@@ -3,7 +3,7 @@
 
 An optional argument sets the number of cars.
 """
-import datetime, os, random, signal, subprocess, sys, time
+import datetime, json, os, random, signal, subprocess, sys, time
 
 CARS = int(sys.argv[1]) if len(sys.argv) > 1 else 1000
 DAYS, DAY, GANTRIES = 20, 86_400, 40
@@ -13,6 +13,10 @@ rng = random.Random(1)
 
 def stamp(seconds):
     return datetime.datetime.fromtimestamp(seconds, datetime.timezone.utc).isoformat()
+
+
+def parse(text):
+    return int(datetime.datetime.fromisoformat(text.replace("Z", "+00:00")).timestamp())
 
 
 def traffic(day):
@@ -72,6 +76,45 @@ def check_days(state, *options):
     return sizes
 
 
+def check_changes(cutoffs):
+    """Changes the cutoff, which is in days, at the start of each day that's a key of `cutoffs`."""
+    lines, taken, horizon, held_back = [], [], 0, 0
+    for day in range(DAYS):
+        cutoff = cutoffs[max(start for start in cutoffs if start <= day)]
+        options = ["--cutoff", f"{cutoff}d"] if cutoff else []
+        if day:
+            options += ["--resume", "changing"] + (["--change-cutoff"] if day in cutoffs else [])
+        until = START + (day + 1) * DAY
+        started = time.monotonic()
+        output = printed(f"{day}.csv", *options, "--save", "changing", "--until", stamp(until))
+        if day in cutoffs:
+            print(f"changing: day {day} takes {time.monotonic() - started:.1f} s")
+
+        reported = set()
+        for line in output.splitlines():
+            if b'"too_late"' in line:
+                late = json.loads(line)
+                reported.add((late["tag"], late["gantry"], parse(late["time"]), parse(late["at"])))
+            else:
+                lines.append(line)
+
+        for read in days[day]:
+            if cutoff and read[3] - read[2] > cutoff * DAY:
+                assert read in reported, f"{read} is beyond the cutoff"
+            elif read in reported:
+                assert read[2] < horizon, f"{read} is within every cutoff so far"
+                held_back += 1
+            else:
+                taken.append(read)
+        if cutoff:
+            horizon = max(horizon, until - cutoff * DAY)
+
+    write_reads("taken.csv", taken)
+    whole = printed("taken.csv", "--save", "whole", "--until", stamp(until))
+    assert lines == whole.splitlines(), "changing: the trips aren't those of the reads taken in"
+    assert held_back > 0
+
+
 with open("roads.csv", "w") as out:
     out.write("from,to,shortest,longest\n")
     for n in range(GANTRIES):
@@ -89,6 +132,7 @@ for day, rows in enumerate(days):
 check_days("remembering")
 sizes = check_days("forgetting", "--cutoff", "2d")
 assert max(sizes[5:]) <= 1.1 * sizes[5], f"the state doesn't level off: {sizes}"
+check_changes({0: None, 5: 2, 8: 1, 12: 2, 16: None})
 
 # A run that fails or is killed leaves the state alone, and can be run again.
 printed("0.csv", "--save", "state")

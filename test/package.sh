@@ -57,9 +57,13 @@ fn main() {
   show(office.receive(late, minute(61)))
   show(office.receive(Read { ..late, time: late.time + 1s }, minute(62)))
   show(office.receive(late, minute(63)))
+
+  office = Assembler.resume(office.save(), Roads([link]), 10m, window, 3h, change_cutoff: true)
+  show(office.receive(Read { ..late, gantry: "X", time: minute(3) }, minute(180)))
   show(office.finish())
 }
 END
 
 stet run > out
-printf '%s\n' reversed_times 'A?' damaged cutoff 'out of turn' 'A?>AB' 'B is too late' | diff - out
+printf '%s\n' reversed_times 'A?' damaged cutoff 'out of turn' 'A?>AB' 'B is too late' 'X?' |
+  diff - out
