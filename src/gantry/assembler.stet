@@ -157,6 +157,7 @@ pub unique type Assembler {
   pub readonly issued: ProofOnly<List<Notice>> = proof_only([]),
 }
   claim (@cutoff else @lateness_limit) >= @lateness_limit
+  claim @remembers_from <= (@now else earliest_time) - @lateness_limit
   // Amendments name exactly what they replace, and no read is charged twice.
   claim books.are_sound(@issued)
   // The timelines remember just what the notices said.
@@ -171,6 +172,7 @@ pub unique type Assembler {
       and @lateness_limit == old @lateness_limit
       and @repeat_window == old @repeat_window
       and @cutoff == old @cutoff
+      and @remembers_from == old @remembers_from
   }
 
 // Whether the assembler has taken in this read. One that's too late isn't taken in.
@@ -213,6 +215,7 @@ pub spec fn Assembler.will_act_like(self, other: Assembler) -> Bool {
     and @repeat_window == other.repeat_window
     and @cutoff == other.cutoff
     and @now == other.now
+    and @remembers_from == other.remembers_from
     and identical(@vehicles, other.vehicles)
     and identical(@timers, other.timers)
 }
@@ -317,6 +320,17 @@ pub spec fn is_too_late(reading: Read, arrived: Moment, cutoff: Cutoff?) -> Bool
   cutoff is some(longest) and arrived.micros() - reading.time.micros() > longest.micros()
 }
 
+// Whether a read is too late, by the cutoff or by what's been forgotten.
+pub spec fn Assembler.turns_away(self, reading: Read, arrived: Moment) -> Bool {
+  is_too_late(reading, arrived, @cutoff) or reading.time < @remembers_from
+}
+
+// Whether the cutoff rules out every read that's yet to come from before `time`.
+pub spec fn Assembler.cuts_off(self, time: Moment) -> Bool {
+  (some(now), some(cutoff)) = (@now, @cutoff) else return time == earliest_time
+  time <= now - cutoff
+}
+
 pub fn Assembler.new(
   take roads: Roads,
   lateness_limit: LatenessLimit,
@@ -327,7 +341,7 @@ pub fn Assembler.new(
   claim identical(result.roads, old roads) and result.lateness_limit == lateness_limit
   claim result.repeat_window == repeat_window and result.cutoff == cutoff
   claim result.is_undisturbed() and every reading: Read { not result.has_seen(reading) }
-  claim result.issued.is_empty() and result.now is none
+  claim result.issued.is_empty() and result.now is none and result.remembers_from == earliest_time
 
   Assembler { roads, lateness_limit, repeat_window, cutoff }
 }
@@ -375,19 +389,26 @@ pub fn Assembler.receive(edit self, reading: Read, arrived: Moment) -> List<Noti
   claim if succeeds {
     every other: Read {
       @has_seen(other)
-        == ((other == reading and not is_too_late(reading, arrived, @cutoff))
-          or (old self).has_seen(other))
+        == ((other == reading and not @turns_away(reading, arrived)) or (old self).has_seen(other))
     }
   }
 
   // A read is reported exactly if it's too late, once, and after all else.
   claim if succeeds {
-    if is_too_late(reading, arrived, @cutoff) {
+    if @turns_away(reading, arrived) {
       result.last() == Notice { at: arrived, change: :too_late(reading) }
         and has_nothing_too_late(result[..result.size - 1])
     } else {
       has_nothing_too_late(result)
     }
+  }
+
+  // Forgetting never costs a read that's within the limit. Nor does it cost one that's within the
+  // cutoff, unless a shorter cutoff forgot more than this one would have.
+  claim if succeeds and arrived - reading.time <= @lateness_limit { has_nothing_too_late(result) }
+  claim if succeeds and (old self).cuts_off(@remembers_from) {
+    @cuts_off(@remembers_from)
+      and @turns_away(reading, arrived) == is_too_late(reading, arrived, @cutoff)
   }
 
   // A trip that was due when the read arrived is never changed silently, even if the caller hadn't

@@ -6,7 +6,7 @@ import ./assembler {
 }
 import ./books
 import ./repeats { RepeatWindow, is_part_of, passages_among }
-import ./roads { Name, Passage, Roads }
+import ./roads { Name, Passage, Roads, earliest_time }
 import ./trips { Trip, is_journey }
 
 // A call that a caller can make between `new` and `finish`.
@@ -185,6 +185,7 @@ pub fn run(
 
     invariant office.issued == notices and identical(office.roads, roads)
     invariant office.repeat_window == window and office.cutoff == cutoff
+    invariant office.remembers_from == earliest_time
     invariant reports_in(notices) == reports_for(calls[..done], cutoff)
     invariant if are_within(calls, limit) { office.is_undisturbed() and has_no_amendment(notices) }
     invariant every reading: Read {
@@ -303,8 +304,8 @@ pub proof fn repeats_are_forgotten(
   )
 }
 
-// Within the cutoff, a duplicate only moves the clock on. An assembler that's given one returns the
-// same notices as its twin that's just told the time, and nothing can tell the two apart afterward.
+// Unless it's too late, a duplicate only moves the clock on. An assembler that's given one returns
+// the same notices as its twin that's just told the time, and nothing can then tell the two apart.
 pub fn duplicate_changes_nothing(
   edit office: Assembler,
   edit twin: Assembler,
@@ -312,7 +313,7 @@ pub fn duplicate_changes_nothing(
   arrived: Moment,
 ) -> Bool fails OutOfTurn {
   proved require identical(office, twin) and office.has_seen(reading)
-  proved require not is_too_late(reading, arrived, office.cutoff)
+  proved require not office.turns_away(reading, arrived)
   claim fails == (old office.now is some(latest) and arrived < latest)
   claim if succeeds { result and identical(office, twin) }
 
@@ -327,7 +328,7 @@ pub fn too_late_read_changes_nothing(
   reading: Read,
   arrived: Moment,
 ) -> Bool fails OutOfTurn {
-  proved require identical(office, twin) and is_too_late(reading, arrived, office.cutoff)
+  proved require identical(office, twin) and office.turns_away(reading, arrived)
   claim fails == (old office.now is some(latest) and arrived < latest)
   claim if succeeds { result and office.will_act_like(twin) }
 

@@ -6,7 +6,16 @@ part of assembler
 // Returns all that's needed to carry on from here, open trips and waiting amendments included.
 // Store it only once the notices so far have been dealt with, since they won't be returned again.
 // With a cutoff, it leaves out what can no longer matter, and records how far that reaches.
-pub fn Assembler.save(self) -> List<u8> {
+pub fn Assembler.save(self) -> List<u8> { state.encode(@to_state()) }
+
+fn Assembler.to_state(self) -> State {
+  // The time that it records covers all that's forgotten, by this save or by an earlier one.
+  claim result.horizon() >= @remembers_from
+  claim every tag, _ in @vehicles { result.horizon() >= @forgettable(tag).from }
+
+  // That time moves no further than the cutoff has.
+  claim result.horizon() == @remembers_from or @cuts_off(result.horizon())
+
   var vehicles = List<SavedVehicle>(), remembers_from = @remembers_from
   for tag, vehicle in @vehicles {
     forgotten = @forgettable(tag)
@@ -19,14 +28,19 @@ pub fn Assembler.save(self) -> List<u8> {
     })
   }
 
-  state.encode(State { settings: @settings(), now: @now, vehicles, remembers_from })
+  State { settings: @settings(), now: @now, vehicles, remembers_from }
 }
 
 // Whether no read that's yet to come, unless it's too late, could alter a trip, or repeat one of
 // its passages or an earlier one.
 spec fn Assembler.is_beyond_amendment(self, trip: Trip) -> Bool {
-  (some(now), some(cutoff), some(last)) = (@now, @cutoff, trip.passages.last()) else return false
-  horizon = now.micros() - cutoff.micros()
+  (some(now), some(cutoff)) = (@now, @cutoff) else return false
+  @is_out_of_reach(trip, now.micros() - cutoff.micros())
+}
+
+// The same, of any read at or after `horizon`, in microseconds.
+spec fn Assembler.is_out_of_reach(self, trip: Trip, horizon: Int) -> Bool {
+  last = trip.passages.last() else return false
   trips.is_final(@roads, @passages_of(trip.tag), trip.passages, horizon)
     and repeats.is_quiet(@reads_of(trip.tag), @repeat_window, last, horizon)
 }
@@ -35,18 +49,30 @@ spec fn Assembler.is_beyond_amendment(self, trip: Trip) -> Bool {
 fn Assembler.forgettable(self, tag: Name) -> Closed {
   require @vehicles.has(tag)
   claim result.count <= @passages_of(tag).size and (result.count == 0 or @cutoff is not none)
+  claim @cuts_off(result.from) and (result.count > 0 or result.from == earliest_time)
 
-  // A trip is forgotten only whole, once it's been issued and can never change.
+  // A trip is forgotten only whole, once it's been issued and can never change, whatever cutoff
+  // comes next.
   claim every trip: Trip {
     if trip.tag == tag
         and @calls_for(trip)
         and any passage in trip.passages { @passages_of(tag)[..result.count].has(passage) } {
       books.stands(@issued, trip)
         and @is_beyond_amendment(trip)
+        and @is_out_of_reach(trip, result.from.micros())
         and every passage in trip.passages { @passages_of(tag)[..result.count].has(passage) }
     }
   } by {
     closed_trip_is_beyond_amendment(self, trip, result.count)
+    known = @vehicles[tag]
+    timeline.closed_journey_stands(
+      known.timeline,
+      @roads,
+      known.stays,
+      result.count,
+      result.from.micros(),
+      trip.passages,
+    )
   }
 
   (some(now), some(cutoff)) = (@now, @cutoff) else return Closed {}
@@ -73,6 +99,14 @@ pub fn Assembler.resume(
       and result.lateness_limit == lateness_limit
       and result.repeat_window == repeat_window
       and result.cutoff == cutoff
+  }
+
+  // Whatever the cutoff, it has the state's clock, and remembers no further back than the state.
+  claim if succeeds {
+    state.decode(encoded) is some(given)
+      and result.now == given.now
+      and result.remembers_from == given.horizon()
+      and (change_cutoff or cutoff == given.settings.cutoff)
   }
 
   decoded = state.decode(encoded) else fail DamagedState {}

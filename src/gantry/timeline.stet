@@ -487,11 +487,16 @@ pub data Closed { count: Size = 0, from: Moment = earliest_time }
 pub fn Timeline.closed(self, roads: Roads, stays: Stays, horizon: Moment) -> Closed {
   claim result.count <= @passages.size
     and @is_closed_up_to(roads, stays, result.count, horizon.micros())
+  claim result.from <= horizon
+    and @is_closed_up_to(roads, stays, result.count, result.from.micros())
+  claim result.count > 0 or result.from == earliest_time
 
   var count: Size = 0, from = earliest_time
   for at in 0..@passages.size {
     // `count` is the latest cut, and all before it is closed.
     invariant count <= at and @is_closed_up_to(roads, stays, count, horizon.micros())
+    invariant from <= horizon and @is_closed_up_to(roads, stays, count, from.micros())
+    invariant count > 0 or from == earliest_time
     invariant every i in (count + 1)..=at { not @is_cut(roads, i) }
 
     if not @is_cut(roads, at + 1) { continue }
