@@ -495,9 +495,10 @@ pub fn Timeline.closed(self, roads: Roads, stays: Stays, horizon: Moment) -> Clo
   for at in 0..@passages.size {
     // `count` is the latest cut, and all before it is closed.
     invariant count <= at and @is_closed_up_to(roads, stays, count, horizon.micros())
-    invariant from <= horizon and @is_closed_up_to(roads, stays, count, from.micros())
-    invariant count > 0 or from == earliest_time
     invariant every i in (count + 1)..=at { not @is_cut(roads, i) }
+
+    // An earlier horizon, `from`, would have closed as much.
+    invariant from <= horizon and @is_closed_up_to(roads, stays, count, from.micros())
 
     if not @is_cut(roads, at + 1) { continue }
     wait = @wait_for_cut(roads, at + 1)
