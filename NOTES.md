@@ -28,7 +28,7 @@ for nothing in rules 1, 2 and 4 to 6.
    late, and if the cutoff has never changed, nor is any within the cutoff.
 8. However the reads are cut into runs, in order of arrival, the runs together print exactly what
    one run prints. So forgetting never changes an answer, except by rule 7 once the cutoff has been
-   lengthened or dropped. If the cutoff changes, it matters when, but not where else the runs are cut.
+   lengthened or dropped. It matters when the cutoff changes, but not where else the runs are cut.
 9. A run that's refused, fails or is killed never leaves a damaged state, or one that's ahead of
    what was printed.
 10. Changing the cutoff, by itself, prints nothing and changes no trip.
@@ -47,7 +47,7 @@ These are decided:
 - A run that's killed just after it saves has whole output and a new state, but no exit 0. So
   README.md's routine gives each day's state a new name.
 - If a save is in place but can't be synced, the command takes it back and exits with 3. If the disk
-  won't allow even that, it warns and exits with 0, though a power cut could bring back the old state.
+  won't allow even that, it warns and exits with 0. A power cut could then bring back the old state.
 
 These are the finer points:
 - A read that arrives exactly the limit after its time is within the limit.

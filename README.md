@@ -46,6 +46,8 @@ would.
   `--until` can't be before it either. The table, limit, window and cutoff are given each time, and
   have to mean the same. Without `--save`, the run goes on to the end and leaves the file alone.
 - With a cutoff, a state forgets each trip that only a read that's too late could still change.
+- `--change-cutoff`, with `--resume`, puts this run's `--cutoff` in place of the saved one. If
+  `--cutoff` is left out, there's none from then on. Without `--save`, that's for this run alone.
 
 The daily routine, for the reads that arrived on 6 January. On the first day, leave out `--resume`.
 
@@ -65,6 +67,27 @@ can go once today's bill is safe.
 `--resume state --save state` works too. But if such a run is killed in the instant after it saves,
 its output is whole and won't be printed again. So keep a copy of the state, and put that back
 before you run the day again.
+
+### Changing the cutoff
+
+To go from 30 days to 45 on 7 January, add `--change-cutoff` to that day's run:
+
+```sh
+yesterday=2027-01-06 day=2027-01-07 midnight=2027-01-08T00:00:00Z
+rm -f states/$day
+tmp/main roads.csv reads/$day.csv --limit 10m --cutoff 45d --change-cutoff \
+    --resume states/$yesterday --save states/$day --until $midnight > bills/$day.part &&
+  sync bills/$day.part && mv bills/$day.part bills/$day.jsonl
+```
+
+From the next day on, give `--cutoff 45d` without the option, so that a slip in typing is still
+refused. The change takes effect at the resumed clock, and earlier runs' reads aren't judged again.
+With a shorter cutoff, or a first one, that very save forgets what can no longer matter.
+
+**A longer cutoff doesn't bring back what's been forgotten.** A state records the latest time of a
+read that could alter or repeat a trip that it forgot. Reads up to that time stay too late, for any
+tag and even with no cutoff, since they could be charged twice. So when a gantry's line goes down,
+lengthen the cutoff before it has been down for as long as the old one.
 
 ## The library
 
@@ -104,7 +127,8 @@ fn main() {
 To stop and carry on later, deal with the notices so far, and then store the bytes that
 `office.save()` returns. `Assembler.resume(bytes, roads, lateness_limit, repeat_window, cutoff)`
 gives the assembler back, or fails with `DamagedState` or `OtherSettings`. A state has a checksum,
-which catches damage but not forgery.
+which catches damage but not forgery. To change the cutoff, pass the new one, or `none`, and
+`change_cutoff: true`. Reads from before `office.remembers_from` stay too late.
 
 ## How it decides
 
@@ -123,10 +147,10 @@ which catches damage but not forgery.
   two passages one. One that leaves the passages as they were gives no notice. An amendment issues
   only final trips, so it waits if the read reopens a trip that may still go on. Until then the old
   trips stand. It issues none if all that it replaces only repeats trips that are still right.
-- **The cutoff.** A read that arrives more than the cutoff after its time is *too late*. It moves
-  the clock, and is reported after all that's settled by then. It changes no trip, and nothing
-  repeats it. The other reads can still amend a trip that's older than the cutoff, as by extending
-  it.
+- **The cutoff.** A read that arrives more than the cutoff after its time is *too late*. So is one
+  from a time that a shorter cutoff has forgotten. It moves the clock, and is reported after all
+  that's settled by then. It changes no trip, and nothing repeats it. The other reads can still
+  amend a trip that's older than the cutoff, as by extending it.
 - **Ids** are hashes of the tag and the passages. So they don't depend on arrival, and a replaced id
   comes back if a still later read restores that very trip. Apply notices in order.
 
@@ -138,6 +162,9 @@ which catches damage but not forgery.
   and the state only grow. With one, it's the saved state that forgets, so a program that keeps
   running has to save and resume to free memory. A trip is kept whole for as long as it goes on, and
   a tag that's stamped without a break keeps all of its later trips too.
+- **States from before `--change-cutoff`** still resume, but don't say what they forgot. So if one
+  has a cutoff, every read from more than that long before its clock stays too late. A build from
+  before the option refuses a new state, as damaged.
 - **Every tag is one vehicle.** Take out placeholders such as `UNKNOWN` beforehand, or different
   cars can join in one trip.
 - **The office's clock is trusted.** One time of arrival that's far ahead makes all that's open
@@ -186,16 +213,21 @@ late.
    trips that the reads have made wrong, and only a read of its own tag from beyond the limit can do
    that to a final trip. If rule 5 called for a trip by the time that a read arrived, it's issued
    even if you hadn't called `advance`, so the read can change it only by an amendment.
-7. **Too late.** A read is reported as too late exactly if it's beyond the cutoff, once for each
-   time that it arrives, and last among that call's notices. Otherwise it returns the same notices,
-   and leaves the same state, as just advancing the clock.
+7. **Too late.** A read is reported as too late exactly if it's beyond the cutoff or before
+   `remembers_from`, once for each time that it arrives, and last among that call's notices.
+   Otherwise it returns the same notices, and leaves the same state, as just advancing the clock. No
+   read within the limit is too late, and the cutoff alone decides unless the assembler was resumed.
 
-Rules 8 and 9, on runs that save and resume, are mostly tested. These parts of them are proved:
+Rules 8 to 10, on runs that save, resume and change the cutoff, are mostly tested. These parts of
+them are proved:
 - What's proved of each call holds of a resumed assembler too, starting from the passages and
   standing trips that the state holds, whatever its bytes. A state's decoding, and the checks of
   each tag in it, end and never panic.
 - The trips that a save picks to forget are whole and have been issued, and no read within the
   cutoff could alter or repeat them. With no cutoff it picks none.
+- Nor could any read at or after the `remembers_from` that it records. A save never moves that
+  time back, and moves it on only over reads that its cutoff rules out. A resume takes that time and
+  the clock from the decoded state, and accepts another cutoff only if it's asked to.
 - The command changes files only in the function that saves, and calls that only after the one that
   writes its output has returned without failing.
 
@@ -215,6 +247,9 @@ The proofs stop at these, which are only tested:
   read is lost or charged twice across runs. That's tested on the model's random reads, with a save
   at every tick and every read, and byte for byte on 20 days of files. So is a state's size leveling
   off.
+- **That a change of cutoff prints nothing, changes no trip and charges nothing twice.** That's
+  tested with random changes against the model, which never forgets and is told `remembers_from`,
+  and on the 20 days of files. States from before the option are tested by three samples.
 - **Refusing a state** that's damaged or has other settings. Every one-bit change and every cut of a
   sample state is tried.
 - **How an id is spelled.** It's proved to depend on the tag and the passages alone. The text that's
