@@ -187,10 +187,13 @@ other trips, so 200,000 passages and 20,000 trips take 24 seconds.
 
 ## What's proved, and what's tested
 
-Proved of the library, for every table, limit, window, cutoff and series of calls. The numbers are
-those of the rules in [NOTES.md](NOTES.md). A trip here may be an unmatched read, and it *stands*
-from the notice that issues it until an amendment names it. In 1 to 6, a read is one that isn't too
-late.
+Rules 1 to 7 are proved of the library **within one run,** which starts with a new assembler, for
+every table, limit, window, cutoff and series of calls. Across runs that save and resume, they're
+mostly only tested.
+
+The numbers are those of the rules in [NOTES.md](NOTES.md). A trip here may be an unmatched read,
+and it *stands* from the notice that issues it until an amendment names it. Rules 1 to 6 leave out
+reads that are too late.
 
 1. **Only real drives.** Every trip that's issued is made of reads that were received for its tag,
    and each step is a drive that a row of the table allows. The test for a drive accepts all that a
@@ -213,21 +216,21 @@ late.
    trips that the reads have made wrong, and only a read of its own tag from beyond the limit can do
    that to a final trip. If rule 5 called for a trip by the time that a read arrived, it's issued
    even if you hadn't called `advance`, so the read can change it only by an amendment.
-7. **Too late.** A read is reported as too late exactly if it's beyond the cutoff or before
-   `remembers_from`, once for each time that it arrives, and last among that call's notices.
-   Otherwise it returns the same notices, and leaves the same state, as just advancing the clock. No
-   read within the limit is too late, and the cutoff alone decides unless the assembler was resumed.
+7. **Too late.** A read is reported as too late exactly if it's beyond the cutoff. It's reported
+   each time that it arrives, last among that call's notices. Apart from that report, it only moves
+   the clock. No read within the limit is too late.
 
-Rules 8 to 10, on runs that save, resume and change the cutoff, are mostly tested. These parts of
-them are proved:
-- What's proved of each call holds of a resumed assembler too, starting from the passages and
-  standing trips that the state holds, whatever its bytes. A state's decoding, and the checks of
-  each tag in it, end and never panic.
-- The trips that a save picks to forget are whole and have been issued, and no read within the
-  cutoff could alter or repeat them. With no cutoff it picks none.
-- Nor could any read at or after the `remembers_from` that it records. A save never moves that
-  time back, and moves it on only over reads that its cutoff rules out. A resume takes that time and
-  the clock from the decoded state, and accepts another cutoff only if it's asked to.
+Of saving, resuming and changing the cutoff (rules 8 to 10), just these parts are proved:
+- A resumed assembler keeps the rules for each call, judged by the passages and trips that it starts
+  with. It also reports a read as too late if it's from before `remembers_from`, the time that the
+  state remembers back to. That never catches a read within the limit.
+- The trips that a save picks to forget are whole and have been issued. No read could alter or
+  repeat them if it's within the cutoff, or from the new `remembers_from` on. With no cutoff, a save
+  picks none.
+- A save never moves `remembers_from` back, and moves it on only over times that are beyond its
+  cutoff. A resume takes that time and the clock from the state that it decodes, and accepts another
+  cutoff only if it's asked to.
+- Decoding a state, and checking each tag in it, end and never panic, whatever its bytes.
 - The command changes files only in the function that saves, and calls that only after the one that
   writes its output has returned without failing.
 
@@ -243,10 +246,11 @@ The proofs stop at these, which are only tested:
 - **A notice's `at`,** and that notices come oldest first, against a slow model that tries every
   read that could still arrive. That model is written apart from the claims, and checks the six
   rules too. The order of notices that tie has a test of its own.
-- **That runs together give what one run does,** and so that a state holds all that matters, and no
-  read is lost or charged twice across runs. That's tested on the model's random reads, with a save
-  at every tick and every read, and byte for byte on 20 days of files. So is a state's size leveling
-  off.
+- **That a save keeps all that it didn't pick to forget, and that a resume accepts it and brings it
+  all back.** So it's only tested that runs together give what one run does, and that no read is
+  lost or charged twice across runs. The tests use the model's random reads, with a save at every
+  tick and every read, and 20 days of files, byte for byte. They also check that a state's size
+  levels off.
 - **That a change of cutoff prints nothing, changes no trip and charges nothing twice.** That's
   tested with random changes against the model, which never forgets and is told `remembers_from`,
   and on the 20 days of files. States from before the option are tested by three samples.
@@ -259,7 +263,8 @@ The proofs stop at these, which are only tested:
 - **The command:** reading CSV, refusing damaged names, feeding the library, writing JSON and its
   exit codes. It's tested by examples, by damaged files, and by files of up to 200,000 reads whose
   printed trips and ids a separate Python version checks. Its saves are tested with lost output, a
-  failing disk, a kill or a power cut at each file operation, and two runs at once.
+  failing disk, a kill or a power cut at each file operation, and two runs at once. Two runs at once
+  on a failing disk aren't tested, and can lose a save ([REVIEWS.md](REVIEWS.md)).
 
 Checked at run time: that a name isn't empty, that the limit and the window aren't negative, and
 that the cutoff isn't below the limit. Code that builds a `Read`, a `Link` or an `Assembler` that
