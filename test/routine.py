@@ -1,6 +1,6 @@
 #!/usr/bin/env python3
 """Runs README.md's two routines, exactly as they're printed there, with $PROGRAM as tmp/main."""
-import json, os, pathlib, re, shutil, subprocess
+import itertools, json, os, pathlib, re, select, shlex, shutil, signal, subprocess, time
 
 README = (pathlib.Path(__file__).resolve().parent.parent / "README.md").read_text()
 PROGRAM = os.environ["PROGRAM"]
@@ -40,11 +40,18 @@ class Day:
         self.old_state.write_bytes(self.resumed)
 
     def run(self):
-        return subprocess.run(["sh", "-c", self.routine], cwd=OFFICE, capture_output=True, timeout=120)
+        return subprocess.run(["sh", "-c", self.routine], cwd=OFFICE, input=b"", capture_output=True,
+                              timeout=120)
 
     def check_done(self):
         assert self.bill.read_bytes() == self.lines, f"{self.name}: the bill is wrong"
         assert self.state.read_bytes() == self.saved, f"{self.name}: the state is wrong"
+
+    def check_safe(self):
+        """What has to hold at every moment."""
+        assert self.old_state.read_bytes() == self.resumed, f"{self.name}: the old state has changed"
+        if self.bill.exists():
+            self.check_done()
 
     def finish(self):
         outcome = self.run()
@@ -58,12 +65,85 @@ class Day:
         assert (outcome.returncode, outcome.stdout) == (0, f"{self.name} is done\n".encode()), outcome
 
 
+def add_pauses(path, program):
+    """Wraps a program so that, before and after it, it says where it is and waits for a line."""
+    def pause(when):
+        return f"echo paused {when} {path.name} >&2; read -r _"
+    path.write_text(f'#!/bin/sh\n{pause("before")}\n{shlex.quote(program)} "$@"; status=$?\n'
+                    f'{pause("after")}\nexit $status\n')
+    path.chmod(0o755)
+
+
+class Start:
+    """A start of a day's routine, which pauses before and after each program that it runs."""
+
+    def __init__(self, day):
+        self.day = day
+        self.shell = subprocess.Popen(
+            [shutil.which("sh"), "-c", day.routine], cwd=OFFICE, env={"PATH": str(OFFICE / "pausing")},
+            stdin=subprocess.PIPE, stdout=subprocess.DEVNULL, stderr=subprocess.PIPE, bufsize=0,
+            start_new_session=True)
+        self.wait_for_pause()
+
+    def wait_for_pause(self):
+        self.place = None
+        while select.select([self.shell.stderr], [], [], 120)[0]:
+            line = self.shell.stderr.readline().decode()
+            if not line or line.startswith("paused "):
+                self.place = line.removeprefix("paused ").strip()
+                break
+        self.day.check_safe()
+
+    def step(self, count=1):
+        """Returns whether it has paused again."""
+        for _ in range(count):
+            if self.place:
+                self.shell.stdin.write(b"\n")
+                self.wait_for_pause()
+        return bool(self.place)
+
+    def go_to(self, place):
+        while self.place != place:
+            assert self.step(), f"it never pauses {place}"
+
+    def go_to_printing(self):
+        self.go_to("before main")
+        self.shell.stdin.write(b"\n")
+        deadline = time.monotonic() + 120
+        while not any(path.stat().st_size for path in (OFFICE / "bills").iterdir()):
+            assert time.monotonic() < deadline, "it prints nothing"
+            time.sleep(0.001)
+
+    def kill(self):
+        os.killpg(self.shell.pid, signal.SIGKILL)
+        self.finish()
+
+    def finish(self):
+        self.shell.communicate(timeout=120)
+        self.day.check_safe()
+        return self.shell.returncode
+
+
+def at_each_pause(day):
+    """Yields a new start of the day at its first pause, then one at its second, and so on."""
+    for count in itertools.count():
+        day.begin()
+        start = Start(day)
+        if not start.step(count):
+            assert start.finish() == 0
+            return
+        yield start
+
+
 def new_office(tags):
     """Each tag drives in the morning of 6 January, and again just before midnight."""
     shutil.rmtree(OFFICE, ignore_errors=True)
-    for folder in ["states", "bills", "reads", "tmp"]:
+    for folder in ["states", "bills", "reads", "tmp", "pausing"]:
         (OFFICE / folder).mkdir(parents=True)
-    (OFFICE / "tmp/main").symlink_to(PROGRAM)
+    add_pauses(OFFICE / "tmp/main", PROGRAM)
+    for word in set(re.findall(r"[a-z]+", DAILY + CHANGING)):
+        if shutil.which(word):
+            add_pauses(OFFICE / "pausing" / word, shutil.which(word))
     (OFFICE / "roads.csv").write_text("from,to,shortest,longest\nA,B,1m,5m\n")
     save("", "--cutoff", "30d", "--until", "2027-01-06T00:00:00Z")
 
@@ -72,9 +152,9 @@ def new_office(tags):
                     for gantry, minute in [("A", 55), ("B", 57)])
     days = [Day(6, DAILY, reads, "--cutoff", "30d"),
             Day(7, CHANGING, "", "--cutoff", "45d", "--change-cutoff")]
-    for day, time in zip(days, ["09:07", "00:07"]):
+    for day, at in zip(days, ["09:07", "00:07"]):
         billed = [(line["type"], line["at"], line["tag"]) for line in map(json.loads, day.lines.splitlines())]
-        assert billed == sorted(("trip", f"{day.name}T{time}:00.000Z", f"car{tag}") for tag in range(tags))
+        assert billed == sorted(("trip", f"{day.name}T{at}:00.000Z", f"car{tag}") for tag in range(tags))
     return days
 
 
@@ -88,5 +168,56 @@ def check_finished_days(days):
         day.check_rerun_does_nothing()
 
 
+def check_every_kill(day):
+    for start in at_each_pause(day):
+        start.kill()
+        day.finish()
+        day.old_state.unlink()
+        day.check_rerun_does_nothing()
+
+
+def check_missing_files(day):
+    """Whichever of a finished day's other files have been put away, its state stays."""
+    others = [day.bill, day.old_state, OFFICE / f"reads/{day.name}.csv", OFFICE / "roads.csv"]
+    for choice in itertools.product([False, True], repeat=len(others)):
+        day.begin()
+        day.finish()
+        away = {path: path.read_bytes() for path in itertools.compress(others, choice)}
+        for path in away:
+            path.unlink()
+        status = day.run().returncode
+        assert files().get(day.state) == day.saved, f"no state without {[path.name for path in away]}"
+        assert files().get(day.bill) == (day.lines if status == 0 else None)
+        for path, contents in away.items():
+            path.write_bytes(contents)
+
+
+def check_no_day_is_passed_over(today, tomorrow):
+    for start in at_each_pause(today):
+        start.kill()
+        goes_on = tomorrow.run().returncode == 0
+        assert goes_on == today.bill.exists(), f"a kill {start.place} goes unnoticed"
+        today.finish()
+        tomorrow.finish()
+
+
+def check_busy_kills(today, tomorrow):
+    for go in [Start.go_to_printing, lambda start: start.go_to("after main")]:
+        today.begin()
+        start = Start(today)
+        go(start)
+        start.kill()
+        assert not today.bill.exists()
+        today.finish()
+        tomorrow.finish()
+
+
+quiet_days = new_office(3)
+for quiet_day in quiet_days:
+    check_missing_files(quiet_day)
+    check_every_kill(quiet_day)
+check_no_day_is_passed_over(*quiet_days)
+
 busy_days = new_office(75_000)
 check_finished_days(busy_days)
+check_busy_kills(*busy_days)
