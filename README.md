@@ -53,16 +53,27 @@ The daily routine, for the reads that arrived on 6 January. On the first day, le
 
 ```sh
 yesterday=2027-01-05 day=2027-01-06 midnight=2027-01-07T00:00:00Z
-rm -f states/$day
-tmp/main roads.csv reads/$day.csv --limit 10m --cutoff 30d \
-    --resume states/$yesterday --save states/$day --until $midnight > bills/$day.part &&
-  sync bills/$day.part && mv bills/$day.part bills/$day.jsonl
+(
+  if [ -e bills/$day.jsonl ]; then sync bills && echo "$day is done"; exit; fi
+  if [ -e bills/$yesterday.ready ]; then echo "run $yesterday again first" >&2; exit 2; fi
+  rm -f states/$day.part
+  tmp/main roads.csv reads/$day.csv --limit 10m --cutoff 30d \
+      --resume states/$yesterday --save states/$day.part --until $midnight > bills/$day.part &&
+    mv bills/$day.part bills/$day.ready && sync bills/$day.ready bills &&
+    mv states/$day.part states/$day && sync states &&
+    mv bills/$day.ready bills/$day.jsonl && sync bills
+)
 ```
 
-**Billing applies a run's lines only if it exits with 0,** which here means that the day has a
-.jsonl file. If a run fails or is killed, billing drops all of its lines, even whole ones, and the
-day is run again, which prints the same lines. Applying both would charge twice. Yesterday's state
-can go once today's bill is safe.
+**Billing applies a run's lines only if it exits with 0.** With this routine, it applies a day's
+.jsonl file, and no other. From the moment that it exists, that bill is whole, and the day's state
+goes with it. Yesterday's state can go once the routine has exited with 0.
+
+- **A day that has its bill** is left as it is. The routine says that it's done, and exits with 0.
+  So leave the bills in that folder.
+- **A day with no bill,** because its run failed or was killed, is just run again, which prints the
+  same lines. Billing ignores what the failed run printed, since applying both would charge twice.
+  The next day is refused until then.
 
 `--resume state --save state` works too. But if such a run is killed in the instant after it saves,
 its output is whole and won't be printed again. So keep a copy of the state, and put that back
@@ -74,10 +85,16 @@ To go from 30 days to 45 on 7 January, add `--change-cutoff` to that day's run:
 
 ```sh
 yesterday=2027-01-06 day=2027-01-07 midnight=2027-01-08T00:00:00Z
-rm -f states/$day
-tmp/main roads.csv reads/$day.csv --limit 10m --cutoff 45d --change-cutoff \
-    --resume states/$yesterday --save states/$day --until $midnight > bills/$day.part &&
-  sync bills/$day.part && mv bills/$day.part bills/$day.jsonl
+(
+  if [ -e bills/$day.jsonl ]; then sync bills && echo "$day is done"; exit; fi
+  if [ -e bills/$yesterday.ready ]; then echo "run $yesterday again first" >&2; exit 2; fi
+  rm -f states/$day.part
+  tmp/main roads.csv reads/$day.csv --limit 10m --cutoff 45d --change-cutoff \
+      --resume states/$yesterday --save states/$day.part --until $midnight > bills/$day.part &&
+    mv bills/$day.part bills/$day.ready && sync bills/$day.ready bills &&
+    mv states/$day.part states/$day && sync states &&
+    mv bills/$day.ready bills/$day.jsonl && sync bills
+)
 ```
 
 From the next day on, give `--cutoff 45d` without the option, so that a slip in typing is still

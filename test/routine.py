@@ -218,6 +218,10 @@ for quiet_day in quiet_days:
     check_every_kill(quiet_day)
 check_no_day_is_passed_over(*quiet_days)
 
+first_day = quiet_days[0]
+first_day.routine = DAILY.replace("--resume states/$yesterday", "")
+check_every_kill(first_day)
+
 busy_days = new_office(75_000)
 check_finished_days(busy_days)
 check_busy_kills(*busy_days)
