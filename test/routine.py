@@ -75,10 +75,13 @@ def add_pauses(path, program):
 
 
 class Start:
-    """A start of a day's routine, which pauses before and after each program that it runs."""
+    """A start of a day's routine, which pauses before and after each program that it runs.
 
-    def __init__(self, day):
-        self.day = day
+    If it takes more than `patience` seconds to pause, it's taken to be waiting for another start.
+    """
+
+    def __init__(self, day, patience=120):
+        self.day, self.patience = day, patience
         self.shell = subprocess.Popen(
             [shutil.which("sh"), "-c", day.routine], cwd=OFFICE, env={"PATH": str(OFFICE / "pausing")},
             stdin=subprocess.PIPE, stdout=subprocess.DEVNULL, stderr=subprocess.PIPE, bufsize=0,
@@ -87,7 +90,7 @@ class Start:
 
     def wait_for_pause(self):
         self.place = None
-        while select.select([self.shell.stderr], [], [], 120)[0]:
+        while select.select([self.shell.stderr], [], [], self.patience)[0]:
             line = self.shell.stderr.readline().decode()
             if not line or line.startswith("paused "):
                 self.place = line.removeprefix("paused ").strip()
@@ -113,6 +116,11 @@ class Start:
         while not any(path.stat().st_size for path in (OFFICE / "bills").iterdir()):
             assert time.monotonic() < deadline, "it prints nothing"
             time.sleep(0.001)
+
+    def let_go(self):
+        """It pauses no more."""
+        self.shell.stdin.close()
+        self.shell.stdin = None
 
     def kill(self):
         os.killpg(self.shell.pid, signal.SIGKILL)
@@ -212,6 +220,25 @@ def check_busy_kills(today, tomorrow):
         tomorrow.finish()
 
 
+def check_busy_second_start(today, tomorrow, is_stopped):
+    today.begin()
+    first = Start(today)
+    first.go_to_printing()
+    second = Start(today)
+    second.let_go()
+    time.sleep(0.1)
+    if is_stopped:
+        second.kill()
+
+    first.let_go()
+    while first.shell.poll() is None or second.shell.poll() is None:
+        today.check_safe()
+        time.sleep(0.001)
+    assert first.finish() == 0 and (is_stopped or second.finish() == 0)
+    today.check_done()
+    tomorrow.finish()
+
+
 quiet_days = new_office(3)
 for quiet_day in quiet_days:
     check_missing_files(quiet_day)
@@ -225,3 +252,5 @@ check_every_kill(first_day)
 busy_days = new_office(75_000)
 check_finished_days(busy_days)
 check_busy_kills(*busy_days)
+check_busy_second_start(*busy_days, is_stopped=True)
+check_busy_second_start(*busy_days, is_stopped=False)
