@@ -209,6 +209,25 @@ def check_no_day_is_passed_over(today, tomorrow):
         tomorrow.finish()
 
 
+def check_every_overlap(day, is_stopped):
+    """Wherever one start has got to, a second goes any number of steps, as far as it's let."""
+    for count in itertools.count():
+        can_go_further = False
+        for first in at_each_pause(day):
+            second = Start(day, patience=0.1)
+            can_go_further |= second.step(count)
+            if is_stopped:
+                second.kill()
+            else:
+                second.let_go()
+            while first.step():
+                pass
+            assert first.finish() == 0 and (is_stopped or second.finish() == 0), "one start fails the other"
+            day.check_done()
+        if not can_go_further:
+            return
+
+
 def check_busy_kills(today, tomorrow):
     for go in [Start.go_to_printing, lambda start: start.go_to("after main")]:
         today.begin()
@@ -243,6 +262,8 @@ quiet_days = new_office(3)
 for quiet_day in quiet_days:
     check_missing_files(quiet_day)
     check_every_kill(quiet_day)
+    check_every_overlap(quiet_day, is_stopped=True)
+    check_every_overlap(quiet_day, is_stopped=False)
 check_no_day_is_passed_over(*quiet_days)
 
 first_day = quiet_days[0]
