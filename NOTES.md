@@ -32,8 +32,8 @@ for nothing in rules 1, 2 and 4 to 6.
 9. A run that's refused, fails or is killed never leaves a damaged state, or one that's ahead of
    what was printed.
 10. Changing the cutoff, by itself, prints nothing and changes no trip.
-11. However a routine in README.md is repeated or killed, a day's bill is whole or absent, and the
-    office has the state that it needs to carry on.
+11. However a routine in README.md is repeated, overlapped or killed, a day's bill is whole or
+    absent, and the office has the state that it needs to carry on.
 
 ## Other rules
 These are decided:

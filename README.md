@@ -54,6 +54,7 @@ The daily routine, for the reads that arrived on 6 January. On the first day, le
 ```sh
 yesterday=2027-01-05 day=2027-01-06 midnight=2027-01-07T00:00:00Z
 (
+  flock 9 || exit
   if [ -e bills/$day.jsonl ]; then sync bills && echo "$day is done"; exit; fi
   if [ -e bills/$yesterday.ready ]; then echo "run $yesterday again first" >&2; exit 2; fi
   rm -f states/$day.part
@@ -62,7 +63,7 @@ yesterday=2027-01-05 day=2027-01-06 midnight=2027-01-07T00:00:00Z
     mv bills/$day.part bills/$day.ready && sync bills/$day.ready bills &&
     mv states/$day.part states/$day && sync states &&
     mv bills/$day.ready bills/$day.jsonl && sync bills
-)
+) 9< bills
 ```
 
 **Billing applies a run's lines only if it exits with 0.** With this routine, it applies a day's
@@ -74,6 +75,8 @@ goes with it. Yesterday's state can go once the routine has exited with 0.
 - **A day with no bill,** because its run failed or was killed, is just run again, which prints the
   same lines. Billing ignores what the failed run printed, since applying both would charge twice.
   The next day is refused until then.
+- **A second start** waits for the first to end. The lock is on the folder of bills, so a kill
+  leaves nothing to clear. On a network disk it may hold only within one machine, so keep to one.
 
 `--resume state --save state` works too. But if such a run is killed in the instant after it saves,
 its output is whole and won't be printed again. So keep a copy of the state, and put that back
@@ -86,6 +89,7 @@ To go from 30 days to 45 on 7 January, add `--change-cutoff` to that day's run:
 ```sh
 yesterday=2027-01-06 day=2027-01-07 midnight=2027-01-08T00:00:00Z
 (
+  flock 9 || exit
   if [ -e bills/$day.jsonl ]; then sync bills && echo "$day is done"; exit; fi
   if [ -e bills/$yesterday.ready ]; then echo "run $yesterday again first" >&2; exit 2; fi
   rm -f states/$day.part
@@ -94,7 +98,7 @@ yesterday=2027-01-06 day=2027-01-07 midnight=2027-01-08T00:00:00Z
     mv bills/$day.part bills/$day.ready && sync bills/$day.ready bills &&
     mv states/$day.part states/$day && sync states &&
     mv bills/$day.ready bills/$day.jsonl && sync bills
-)
+) 9< bills
 ```
 
 From the next day on, give `--cutoff 45d` without the option, so that a slip in typing is still

@@ -211,11 +211,15 @@ def check_no_day_is_passed_over(today, tomorrow):
 
 def check_every_overlap(day, is_stopped):
     """Wherever one start has got to, a second goes any number of steps, as far as it's let."""
-    for count in itertools.count():
-        can_go_further = False
-        for first in at_each_pause(day):
+    for lead in itertools.count():
+        for count in itertools.count():
+            day.begin()
+            first = Start(day)
+            if not first.step(lead):
+                assert first.finish() == 0
+                return
             second = Start(day, patience=0.1)
-            can_go_further |= second.step(count)
+            can_go_further = second.step(count)
             if is_stopped:
                 second.kill()
             else:
@@ -224,8 +228,8 @@ def check_every_overlap(day, is_stopped):
                 pass
             assert first.finish() == 0 and (is_stopped or second.finish() == 0), "one start fails the other"
             day.check_done()
-        if not can_go_further:
-            return
+            if not can_go_further:
+                break
 
 
 def check_busy_kills(today, tomorrow):
