@@ -1,10 +1,11 @@
 // These tests run the real main on a simulated machine.
 import codec
 import json
+import sim
 import time
 import server/scenarios {
-  CommandResult, check_all_or_nothing, check_concurrent, set_disk_fault, read_file_bytes,
-  run_command, start_command, write_file,
+  CommandResult, HostProcess, check_all_or_nothing, check_concurrent, main_host, set_disk_fault,
+  read_file_bytes, run_command, start_command, write_file,
 }
 import ./gantry/samples
 
@@ -587,6 +588,56 @@ test "of two runs that save to one file at once, neither undoes the other" with 
     write_file("two", header + row("A", "08:06:00", tag: "van"))
     options = "--limit 10m --resume state --save {each("state", "next")}"
     check_concurrent("roads one {options}", "roads two {options}", busy: ["wasn't saved"])
+  })
+}
+
+fn short_drive() -> Text {
+  row("A", "08:00:00", arrived: "08:03:00") + row("B", "08:02:00", arrived: "08:03:00")
+}
+
+// The only link is A to B, "state" is empty and saved until 00:00, and "day" has a drive.
+fn with_empty_state(scene: fn()) {
+  with_tool(() => {
+    write_file("roads", "from,to,shortest,longest\nA,B,1m,5m\n")
+    write_file("day", header + short_drive())
+    var runs = Runs {}
+    expect runs.next("", until: "00:00:00") == []
+    scene()
+  })
+}
+
+fn saving_to(target: Str, reads: Str = "day", until: Str = "08:05:00") -> Text {
+  "roads {reads} --limit 10m --resume state --save {target} --until 2027-01-05T{until}Z"
+}
+
+// Lets a run go on until it ends, or waits for another.
+fn run_until_stuck(command: Str) -> HostProcess {
+  process = start_command(command)
+  _ = process.wait_for_exit(200ms)
+  process
+}
+
+test "a run that meets a full disk leaves the same state that another has saved" with scenarios {
+  target = each("state", "next")
+  with_empty_state(() => {
+    set_disk_fault(:full)
+    (unlucky, meanwhile) = sim.pause_at_file_operation(
+      each(1..=50),
+      1m,
+      () => run_command(saving_to(target)),
+      _ => {
+        if not main_host().edit_disk(disk => disk.has_met_fault) { return none }
+        set_disk_fault(:ok)
+        some(run_until_stuck(saving_to(target)))
+      },
+    )
+
+    set_disk_fault(:ok)
+    other = if meanwhile is some(some(run)) { run } else { start_command(saving_to(target)) }
+    expect unlucky.exit_code == 3 and other.wait_for_exit(1m) == 0
+    lines = printed("roads - --limit 10m --resume {target}", header)
+    expect lines.map(line => "{clock(line.at("at").text())} {line.at("id").text()}")
+      == ["08:12:00 dbeda3f87d897e887fc4968f52a82104"]
   })
 }
 
