@@ -641,6 +641,83 @@ test "a run that meets a full disk leaves the same state that another has saved"
   })
 }
 
+// A run that resumes "state", and reads its rows from standard input.
+data Saver { rows: Text, until: Text }
+
+fn Saver.start(self, target: Str) -> HostProcess {
+  process = run_until_stuck(saving_to(target, "-", @until))
+  process.type_text(header + @rows)
+  process
+}
+
+// What it saves if it's alone.
+fn Saver.state(self, file: Str) -> List<u8>? {
+  _ = printed(saving_to(file, "-", @until), header + @rows)
+  read_file_bytes(file)
+}
+
+fn end_input(process: HostProcess, patience: Duration) -> HostProcess {
+  process.close_input()
+  _ = process.wait_for_exit(patience)
+  process
+}
+
+// Lets a run save, and lets the one that `other` gives go on before each of its file operations in
+// turn, or after the last. Each change to the disk fails in turn too, or none does. It returns
+// their exit codes.
+fn interrupt_save(process: HostProcess, other: concurrent fn() -> HostProcess) -> (Int?, Int?) {
+  (operation, change) = (each(1..=40), each(0..=12))
+  main_host().edit_disk(disk => { disk.failing_changes = [change] })
+  (_, interrupted) = sim.pause_at_file_operation(
+    operation,
+    1m,
+    () => end_input(process, 1m),
+    _ => end_input(other(), 200ms),
+  )
+  second = interrupted else end_input(other(), 1m)
+  codes = (process.exit_code(), second.wait_for_exit(1m))
+
+  // No operation or change is left out.
+  if operation == 40 { expect interrupted is none }
+  is_sound = main_host().edit_disk(disk => disk.failing_changes.pop()) is not none
+  if change == 12 { expect is_sound }
+
+  if is_sound { expect codes.0 == 0 or codes.1 == 0 }
+  codes
+}
+
+test "whatever fails, at most one of two runs at once exits with 0, and its state stays"
+    with scenarios {
+  set_time_limit(120s)
+  driving = Saver { rows: short_drive(), until: "08:05:00" }
+  unchanged = Saver { rows: "", until: "00:00:00" }
+  (one, two, target) = (each(driving, unchanged), each(driving, unchanged), each("state", "next"))
+  with_empty_state(() => {
+    (before, state_one, state_two) = (read_file_bytes(target), one.state("one"), two.state("two"))
+    (first, second) = (one.start(target), two.start(target))
+    codes = interrupt_save(first, () => second)
+    expect codes is (some(0), some(3)) | (some(3), some(0)) | (some(3), some(3))
+    expect read_file_bytes(target)
+      == if codes.0 == 0 { state_one } else if codes.1 == 0 { state_two } else { before }
+  })
+}
+
+test "no run exits with 0 on top of a save that fails" with scenarios {
+  billing = Saver { rows: short_drive(), until: "09:00:00" }
+  idle = Saver { rows: "", until: each("09:00:00", "10:00:00") }
+  with_empty_state(() => {
+    (before, idle_state) = (read_file_bytes("state"), idle.state("idle"))
+    codes = interrupt_save(billing.start("state"), () => idle.start("state"))
+    if codes.0 != 0 {
+      expect read_file_bytes("state") == if codes.1 == 0 { idle_state } else { before }
+    } else {
+      // The trip that it printed is remembered, so it isn't printed again.
+      again = short_drive().replace("08:03:00", "11:00:00")
+      expect printed("roads - --limit 10m --resume state", header + again).is_empty()
+    }
+  })
+}
+
 // ## Changing the cutoff
 
 const short_trip = "A 08:00:00, B 08:02:00"
