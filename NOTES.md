@@ -34,6 +34,7 @@ for nothing in rules 1, 2 and 4 to 6.
 10. Changing the cutoff, by itself, prints nothing and changes no trip.
 11. However a routine in README.md is repeated, overlapped or killed, a day's bill is whole or
     absent, and the office has the state that it needs to carry on.
+12. Of two runs that save to one file at once, at most one exits with 0, and its state stays.
 
 ## Other rules
 These are decided:
@@ -59,7 +60,8 @@ These are the finer points:
   cutoff, every read from more than that long before its clock stays too late.
 - A line break is a CR or an LF. One in a heading, or at the edge of a name, is refused too.
 - A run may resume with a read that arrives exactly at the saved clock, or with `--until` that time.
-- Of two runs that save to one file at once, the later to finish exits with 3, and saves nothing.
+- A run exits with 3, and saves nothing, if another has replaced its `--save` file since it began,
+  even with the same bytes, or is still saving the state that it resumed from there.
 - A new state file can be read only by its owner. One that's replaced keeps its permissions.
 - With `--save`, a reader that closes the output is exit 3. Without it, that's 141.
 - Two tables mean the same if they have the same links with the same times, in any order, and

@@ -284,8 +284,10 @@ The proofs stop at these, which are only tested:
 - **The command:** reading CSV, refusing damaged names, feeding the library, writing JSON and its
   exit codes. It's tested by examples, by damaged files, and by files of up to 200,000 reads whose
   printed trips and ids a separate Python version checks. Its saves are tested with lost output, a
-  failing disk, a kill or a power cut at each file operation, and two runs at once. Two runs at once
-  on a failing disk aren't tested, and can lose a save ([REVIEWS.md](REVIEWS.md)).
+  failing disk, a kill or a power cut at each file operation, and two runs at once (rule 12). One of
+  those is paused at each file operation, while each change to the disk fails in turn.
+- **The two routines** (rule 11), which a test takes from this page. They're killed, and started a
+  second time, before and after each program that they run. Power cuts aren't tried on them.
 
 Checked at run time: that a name isn't empty, that the limit and the window aren't negative, and
 that the cutoff isn't below the limit. Code that builds a `Read`, a `Link` or an `Assembler` that

@@ -1,6 +1,5 @@
 // The command: replays a file of reads through the assembler, and prints what it issues.
 import cli
-import file_changes { Snapshot }
 import io
 import system
 import ./gantry/assembler { Assembler, Cutoff, LatenessLimit }
@@ -9,6 +8,7 @@ import ./gantry/roads { Roads }
 import ./gantry/state { DamagedState }
 import ./inputs { Arrival, Period }
 import ./report
+import ./state_file { Found }
 
 const output_chunk_size = 64 << 10
 
@@ -85,6 +85,14 @@ fn is_replacing(file: cli.File, resume: cli.File?) -> Bool {
   fail Failure { exit_code: 2, message: "{file}: --save may only replace the file that's resumed" }
 }
 
+fn to_be_replaced(options: Options, state: [u8]?) -> Found {
+  if options.save is some(file) and is_replacing(file, options.resume) and state is some(resumed) {
+    return Found.state(file.path(), resumed)
+  }
+
+  Found.nothing()
+}
+
 fn replay(edit assembler: Assembler, arrivals: [Arrival], print: fn([u8]) fails io.Error) {
   for arrival in arrivals {
     notices = assembler.receive(arrival.reading, arrival.arrived) catch _ {
@@ -132,14 +140,11 @@ fn not_saved(e: io.Error) -> Failure {
 // All the files are checked before anything is printed, so a bad row never leaves half a bill.
 fn run(options: Options) {
   // The state is never ahead of what was printed.
-  claim before save_state(_, _, _) { print_until returned _ }
-  claim never uses files except [files.read, save_state]
+  claim before state_file.save(_, _, _) { print_until returned _ }
+  claim never uses files except [files.read, state_file.save]
 
   state = read_state(options)
-  replaces = (options.save is some(file) and is_replacing(file, options.resume)) catch io.Error(e) {
-    fail not_saved(e)
-  }
-
+  found = to_be_replaced(options, state) catch io.Error(e) { fail not_saved(e) }
   roads = load(options.roads.path(), "{options.roads}", inputs.parse_roads)
   var assembler = start(options, roads, state)
   arrivals = load(options.reads.path(), "{options.reads}", text => {
@@ -148,33 +153,9 @@ fn run(options: Options) {
 
   if options.save is some(file) {
     print_until(edit assembler, arrivals, options.until) catch e { fail lost_output(e) }
-    before = Snapshot { bytes: if replaces { state } else { none } }
-    save_state(file.path(), before, Snapshot { bytes: assembler.save() })
+    state_file.save(file.path(), found, assembler.save()) catch e { fail not_saved(e) }
   } else {
     print_to_the_end(assembler, arrivals) catch e { fail lost_output(e) }
-  }
-}
-
-// Puts a state in place of `before`, or fails and leaves that there. It fails if another run has
-// saved there in the meantime.
-fn save_state(path: Path, before: Snapshot, after: Snapshot) {
-  put(path, before, after) catch e {
-    if e.reason is :changed or before.bytes == after.bytes { fail not_saved(e) }
-
-    // The last sync can fail after the new state has taken its place.
-    put(path, after, before) catch _ {}
-    is_stuck = (file_changes.snapshot(path).bytes == after.bytes) catch _ { false }
-    if not is_stuck { fail not_saved(e) }
-
-    // A failure would tell billing to drop lines that no later run is going to print.
-    io.print_error("gantry: the state was saved, but may not survive a power cut: {e}")
-  }
-}
-
-fn put(path: Path, before: Snapshot, after: Snapshot) {
-  match after.bytes {
-    some(contents) => before.replace_if_unchanged(path, contents)
-    none => before.remove_if_unchanged(path)
   }
 }
 

@@ -554,9 +554,17 @@ test "a run whose save fails exits with 3, and leaves the states as they were" w
     failed = run_command("{next_run} {target}")
     expect failed.exit_code == 3
     expect read_file_bytes("state") == before and read_file_bytes("next") is none
+    expect main_host().edit_disk(disk => disk.files.keys().sorted())
+      == ["none", "reads", "roads", "state"]
 
     set_disk_fault(:ok)
     expect run_command("{next_run} {target}") == CommandResult { stdout: failed.stdout }
+  })
+}
+
+test "a name that ends in a slash isn't saved to" with scenarios {
+  with_open_trip(() => {
+    expect refused("roads - --limit 10m --save next/").0 == 3 and read_file_bytes("next") is none
   })
 }
 
