@@ -103,16 +103,46 @@ fn names_read_from(cells: [Text]) -> List<Text>? {
   [cells[0], cells[1], reading.tag, reading.gantry]
 }
 
+// Unicode's default-ignorable code points, as README.md lists them.
+const ignorable: List<(Int, Int)> = [
+  (0xad, 0xad),
+  (0x34f, 0x34f),
+  (0x61c, 0x61c),
+  (0x115f, 0x1160),
+  (0x17b4, 0x17b5),
+  (0x180b, 0x180f),
+  (0x200b, 0x200f),
+  (0x202a, 0x202e),
+  (0x2060, 0x206f),
+  (0x3164, 0x3164),
+  (0xfe00, 0xfe0f),
+  (0xfeff, 0xfeff),
+  (0xffa0, 0xffa0),
+  (0xfff0, 0xfff8),
+  (0x1bca0, 0x1bca3),
+  (0x1d173, 0x1d17a),
+  (0xe0000, 0xe0fff),
+]
+
+fn is_to_be_refused(code: Int) -> Bool {
+  code is 0..=0x1f | 0x7f..=0x9f | 0x2028 | 0x2029
+    or ignorable.any(((first, last)) => first <= code <= last)
+}
+
+test "of all characters, just the control and invisible ones make a bad name" {
+  for code in 0..=0x10ffff {
+    c = Char.of(u32(code)) else continue
+    expect (NameCell.of("x{c}y") is none) == is_to_be_refused(code)
+  }
+}
+
 test "a name in any column is kept exactly, unless it holds a control or an invisible character" {
   column = each(0..4)
-  controls = List.filled_by(0x20, i => i) + List.filled_by(0x21, i => 0x7f + i)
-  invisible = [0x200b, 0x200c, 0x200d, 0x200e, 0x200f, 0x2028, 0x2029, 0x2060, 0xfeff]
   for (first, last) in [(0, 0x2100), (0xfe00, 0xffff), (0x1f697, 0x1f697)] {
     for code in first..=last {
       var cells: List<Text> = ["A", "B", "car", "A"]
       cells[column] = "x{Char.of(u32(code)) else panic("it's no surrogate")}y"
-      is_damaged = controls.has(code) or invisible.has(code)
-      expect names_read_from(cells) == if is_damaged { none } else { some(cells) }
+      expect names_read_from(cells) == if is_to_be_refused(code) { none } else { some(cells) }
     }
   }
 }

@@ -158,6 +158,47 @@ test "a damaged name is a bad row" with scenarios {
   })
 }
 
+const a_to_b = "from,to,shortest,longest\nA,B,1m,5m\n"
+
+fn drive_by(tag: Str) -> Text {
+  row("A", "08:00:00", tag: tag) + row("B", "08:02:00", tag: tag)
+}
+
+test "an invisible character doesn't bill a drive twice" with scenarios {
+  mark = each("\u{ad}", "\u{202c}", "\u{2069}", "\u{fe0f}", "\u{e0001}")
+  with_tool(() => {
+    write_file("roads", a_to_b)
+    write_file("reads", header + drive_by("car") + drive_by("car{mark}"))
+    expect run_command("roads reads --limit 10m --save state") == refusal("reads", "tag", 4)
+    expect read_file_bytes("state") is none
+
+    write_file("reads", header + row("A{mark}", "08:00:00"))
+    expect run_command("roads reads --limit 10m") == refusal("reads", "gantry", 2)
+
+    write_file("roads", a_to_b.replace("B", "B{mark}"))
+    expect run_command("roads reads --limit 10m") == refusal("roads", "to", 2)
+  })
+}
+
+test "a tag may have accents, spaces and other scripts" with scenarios {
+  tag = each("café", "車-7", "AB 12")
+  with_tool(() => {
+    write_file("roads", a_to_b)
+    expect replayed(drive_by(tag), "") == ["08:12:00: A 08:00:00, B 08:02:00"]
+  })
+}
+
+fn time_and_id(line: json.Doc) -> Text { "{clock(line.at("at").text())} {line.at("id").text()}" }
+
+test "a state still resumes if a tag in it has an invisible character" with scenarios {
+  with_tool(() => {
+    write_file("roads", a_to_b)
+    write_state(samples.state_with_invisible_tag)
+    expect printed("roads - --limit 10m --resume state", header).map(time_and_id)
+      == ["08:12:00 bac8a7b0fab89f51d00f10a00abc1b16"]
+  })
+}
+
 fn plain_drive_with_notes(notes: [Str]) -> Text {
   rows = plain_drive().lines()
   "tag,gantry,time,arrived,note\n" + List.filled_by(3, i => "{rows[i]},{notes[i]}\n").join("")
@@ -606,7 +647,7 @@ fn short_drive() -> Text {
 // The only link is A to B, "state" is empty and saved until 00:00, and "day" has a drive.
 fn with_empty_state(scene: fn()) {
   with_tool(() => {
-    write_file("roads", "from,to,shortest,longest\nA,B,1m,5m\n")
+    write_file("roads", a_to_b)
     write_file("day", header + short_drive())
     var runs = Runs {}
     expect runs.next("", until: "00:00:00") == []
@@ -644,8 +685,7 @@ test "a run that meets a full disk leaves the same state that another has saved"
     other = if meanwhile is some(some(run)) { run } else { start_command(saving_to(target)) }
     expect unlucky.exit_code == 3 and other.wait_for_exit(1m) == 0
     lines = printed("roads - --limit 10m --resume {target}", header)
-    expect lines.map(line => "{clock(line.at("at").text())} {line.at("id").text()}")
-      == ["08:12:00 dbeda3f87d897e887fc4968f52a82104"]
+    expect lines.map(time_and_id) == ["08:12:00 dbeda3f87d897e887fc4968f52a82104"]
   })
 }
 

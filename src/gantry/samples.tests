@@ -43,3 +43,11 @@ pub const old_state_with_no_cutoff = """
   kwMbAKPhEUFEQUMbAIeTAxsAo+ER4KED3Wmil2S8g+REX+ER/GCiAm0HMiEAAQEBogLLI9jGQUEeAMAu/k1kBkFC
   HgDOVQVOZAZAQ2Nhch4AknhpTmQG1eEc52dXQaiwTOw4Lm6XZaoVmiZzl6dmbMKXlYIoXXM=
   """
+
+// A state in base64, from when the command let a tag hold U+00AD. It has A 08:00 and B 08:02 for
+// "car" followed by that, with a limit of 10m and just the link from A to B.
+pub const state_with_invisible_tag = """
+  Z2FudHJ5IHN0YXRlCoQOE1kqRrLm8YTWG2BhJHNCmgAbAEbDI6EEYQq4FRgnu0tBQkFBGwCHkwMbAKPhEeChA91p
+  opdkvIPkRF/hEfxgogJtBzIhAAAAAKICyyPYxkFBHgDALv5NZAZBQh4AzlUFTmQGQEVjYXLCrR4AzlUFTmQGP///
+  //////8HSrfSRULtVF9DJ9Kzc/TDsoVpYfsg2UM3k6Jzo4BjKMU=
+  """
