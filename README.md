@@ -22,8 +22,10 @@ amendment that merges the trips when the read between them arrives three hours l
   are RFC 3339, with a zone. Rows are replayed in order of `arrived`, and then the clock runs on
   until all is final, unless the run saves.
 - In both files, spaces around a name are trimmed. It's a bad row if the name then holds a control
-  character, such as a line break or a tab, or any of U+200B to U+200F, U+2028, U+2029, U+2060 and
-  U+FEFF. So is a row with a line break inside any cell. A file may begin with a byte-order mark.
+  character, such as a line break or a tab, U+2028, U+2029, or any of Unicode's default-ignorable
+  code points: U+00AD, 034F, 061C, 115F–1160, 17B4–17B5, 180B–180F, 200B–200F, 202A–202E, 2060–206F,
+  3164, FE00–FE0F, FEFF, FFA0, FFF0–FFF8, 1BCA0–1BCA3, 1D173–1D17A and E0000–E0FFF. So is a row with
+  a line break inside any cell. A file may begin with a byte-order mark.
 - Each line of output has a `type`, a `tag`, and `at`, the time when it was settled. A `trip` or an
   `unmatched` has an `id` and its `passages`. An `amendment` has the ids that it `replaces`, and the
   `trips` and `unmatched` that take their place, if any. A `too_late` has the read's `gantry` and
@@ -188,6 +190,11 @@ which catches damage but not forgery. To change the cutoff, pass the new one, or
   before the option refuses a new state, as damaged.
 - **Every tag is one vehicle.** Take out placeholders such as `UNKNOWN` beforehand, or different
   cars can join in one trip.
+- **Names that look alike are different names,** unless they're refused. So `é` as one character or
+  as two, or a Latin and a Cyrillic `A`, make two tags, and each is billed.
+- **A table with an invisible character in a name is refused, even on a resume.** Taking it out
+  makes another table, so the command can't carry on from a state that was saved with one. A state
+  that has such a tag still resumes, and its trips are printed under that tag.
 - **The office's clock is trusted.** One time of arrival that's far ahead makes all that's open
   final, and the library then refuses reads with true times, until you go back to an earlier state
   or replay. An `--until` that's far ahead does the same.

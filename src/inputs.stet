@@ -17,7 +17,7 @@ type NameCell = Text
 // makes a second name that looks the same.
 fn is_damage(c: Char) -> Bool {
   is_control = c is '\u{0}'..='\u{1f}' | '\u{7f}'..='\u{9f}'
-  is_control or c is '\u{200b}'..='\u{200f}' | '\u{2028}' | '\u{2029}' | '\u{2060}' | '\u{feff}'
+  is_control or c is '\u{2028}' | '\u{2029}' or unicode.is_default_ignorable(c)
 }
 
 fn name_in(cell: NameCell) -> Name { unicode.trim(cell) }
