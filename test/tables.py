@@ -1,0 +1,71 @@
+#!/usr/bin/env python3
+"""Checks that listing every pair of 300 gantries makes $PROGRAM at most three times as slow.
+
+An optional argument sets the number of reads.
+"""
+import datetime, functools, os, re, resource, subprocess, sys
+
+READS = int(sys.argv[1]) if len(sys.argv) > 1 else 1_000_000
+GANTRIES, START = 300, datetime.datetime(2027, 1, 1)
+HEADER = "tag,gantry,time,arrived\n"
+
+
+@functools.cache
+def stamp(seconds):
+    return f"{(START + datetime.timedelta(seconds=seconds)).isoformat()}Z"
+
+
+def write_table(name, reach):
+    with open(name, "w") as out:
+        out.write("from,to,shortest,longest\n")
+        out.writelines(f"G{a},G{b},{abs(a - b)}m,{5 * abs(a - b)}m\n"
+                       for a in range(GANTRIES) for b in range(GANTRIES) if 0 < abs(a - b) <= reach)
+
+
+def run(table, reads, *options):
+    """Returns the processor time, which other work on the machine disturbs least, and the ids."""
+    def used():
+        return sum(resource.getrusage(resource.RUSAGE_CHILDREN)[:2])
+
+    before = used()
+    command = [os.environ["PROGRAM"], table, reads, "--limit", "10m", "--cutoff", "30d", *options]
+    output = subprocess.check_output(command)
+    return used() - before, re.findall(rb'"id":"(\w+)"', output)
+
+
+def measure(table):
+    state = f"{table}.state"
+    replay, ids = run(table, "reads.csv", "--save", state)
+    resume = min(run(table, "none.csv", "--resume", state, "--save", state)[0] for _ in range(3))
+    ids += run(table, "none.csv", "--resume", state)[1]
+    os.remove(state)
+    return {"the replay": replay, "a resume": resume}, sorted(ids)
+
+
+def check(name, reads):
+    with open("reads.csv", "w") as out:
+        out.write(HEADER)
+        out.writelines(f"car{tag},G{gantry},{stamp(seconds)},{stamp(seconds)}\n"
+                       for tag, gantry, seconds in reads)
+
+    (few, few_ids), (many, many_ids) = measure("neighbors.csv"), measure("all.csv")
+    assert few_ids == many_ids, f"{name}: the trips differ"
+    for job in few:
+        report = f"{name}: {job} takes {many[job]:.2f} s, against {few[job]:.2f}"
+        assert many[job] <= 3 * few[job], report
+        print(report)
+
+
+def daily_trips():
+    tags = READS // 100
+    for trip in range(READS // 5):
+        for step in range(5):
+            yield trip % tags, trip % 295 + step, trip // tags * 86_400 + trip % tags % 24 * 3600 + step * 120
+
+
+write_table("neighbors.csv", 1)
+write_table("all.csv", GANTRIES)
+with open("none.csv", "w") as none:
+    none.write(HEADER)
+
+check("daily trips", daily_trips())
