@@ -382,6 +382,29 @@ test "the cutoff can equal the limit, but can't be below it" with scenarios {
   })
 }
 
+test "with every pair of 300 gantries, a trip waits for just the drives that could extend it"
+    with scenarios {
+  var pairs = "from,to,shortest,longest\n", rows = ""
+  for a in 0..300 {
+    for b in 0..300 {
+      if a != b {
+        pairs.add("G{a},G{b},{(a - b).abs()}m,{5 * (a - b).abs()}m\n")
+      }
+    }
+  }
+
+  for i in 0..5 { rows.add(row("G{i}", "08:0{2 * i}:00")) }
+  trip = "G0 08:00:00, G1 08:02:00, G2 08:04:00, G3 08:06:00, G4 08:08:00"
+  with_tool(() => {
+    write_file("roads", pairs)
+    expect replayed(rows, "") == ["2027-01-06T08:53:00: {trip}"]
+    expect replayed(rows + row("G200", "08:20:00"), "")
+      == ["08:30:00: {trip}", "2027-01-06T01:10:00: G200 08:20:00"]
+    expect replayed(rows + row("G200", "08:08:30"), "")
+      == ["08:18:00: {trip}", "2027-01-06T00:58:30: G200 08:08:30"]
+  })
+}
+
 // ## Saving and resuming
 
 // A series of runs, each of which resumes the file "state", if it's there, and saves to it.

@@ -3,7 +3,7 @@
 
 An optional argument sets the number of reads.
 """
-import datetime, functools, os, re, resource, subprocess, sys
+import datetime, functools, os, random, re, resource, subprocess, sys
 
 READS = int(sys.argv[1]) if len(sys.argv) > 1 else 1_000_000
 GANTRIES, START = 300, datetime.datetime(2027, 1, 1)
@@ -63,9 +63,26 @@ def daily_trips():
             yield trip % tags, trip % 295 + step, trip // tags * 86_400 + trip % tags % 24 * 3600 + step * 120
 
 
+def short_trips(longest_stop, entries):
+    """A stop that some drive could span leaves the most links to choose from."""
+    rng = random.Random(1)
+    for tag in range(READS // 100):
+        now, gantry = rng.randrange(86_400), 0
+        for _ in range(25):
+            while True:
+                stop, entry = rng.randint(1, longest_stop), rng.choice(entries)
+                if not 60 * abs(entry - gantry) <= stop <= 300 * abs(entry - gantry):
+                    break
+            yield tag, entry, now + stop
+            now, gantry = now + stop + 120, entry + 1
+            yield tag, gantry, now
+
+
 write_table("neighbors.csv", 1)
 write_table("all.csv", GANTRIES)
 with open("none.csv", "w") as none:
     none.write(HEADER)
 
+check("stops of up to two days", short_trips(2 * 86_400, range(GANTRIES - 1)))
+check("brief stops, at the names that sort first and last", short_trips(1800, [0, 1, 97, 98]))
 check("daily trips", daily_trips())

@@ -57,3 +57,28 @@ test "at the very time of a later passage, the gantries' names decide" {
   expect roads.last_chance(at("B", 100), at("A", 160)) == second(100)
   expect roads.last_chance(at("B", 100), at("A", 200)) == second(200) - 1us
 }
+
+type Tick = Int where 0 <= it <= 12
+data Exit { one: Tick, other: Tick }
+
+// It tries every read that could extend the trip, near both ends of time too.
+test "with any links, the last chance is the latest read that extends a trip" (exits: [Exit?; 6]) {
+  names: List<Text> = ["D", "A", "F", "C", "B", "E"]
+  var links = List<Link>()
+  for i, exit in exits {
+    Exit { one, other } = exit else continue
+    links.push(link("C", names[i], min(one, other) * 1us, max(one, other) * 1us))
+  }
+
+  roads = Roads(links)
+  for start in [second(0), earliest_time, second(0) + forever - 6us] {
+    last = Passage { time: start, gantry: "C" }
+    reads = List.filled_by(14 * 6, i => Passage { time: start + i / 6 * 1us, gantry: names[i % 6] })
+    drives = reads.filter(new => roads.can_drive(last, new))
+    expect roads.last_chance(last, none) == (drives.last()?.time else start)
+    for next in reads {
+      expect roads.last_chance(last, next)
+        == (drives.last_where(new => new < next)?.time else start)
+    }
+  }
+}
