@@ -213,6 +213,9 @@ stays at 6 MB. With no cutoff, the state is 58 MB after 3 million reads, and the
 and 700 MB. An amendment that's waiting because of a repeat slows a resume by its length times its tag's
 other trips, so 200,000 passages and 20,000 trips take 24 seconds.
 
+With every pair of 300 gantries listed, replaying or resuming 3 million reads takes up to about twice
+as long as with only neighbors. Loading that table adds a tenth of a second to any run.
+
 ## What's proved, and what's tested
 
 Rules 1 to 7 are proved of the library **within one run,** which starts with a new assembler, for
@@ -295,6 +298,8 @@ The proofs stop at these, which are only tested:
   those is paused at each file operation, while each change to the disk fails in turn.
 - **The two routines** (rule 11), which a test takes from this page. They're killed, and started a
   second time, before and after each program that they run. Power cuts aren't tried on them.
+- **Speed with a large table.** Three kinds of traffic, of a million reads each, have to replay and
+  resume in at most three times as long with every pair of 300 gantries as with only neighbors.
 
 Checked at run time: that a name isn't empty, that the limit and the window aren't negative, and
 that the cutoff isn't below the limit. Code that builds a `Read`, a `Link` or an `Assembler` that

@@ -48,12 +48,20 @@ def check(name, reads):
         out.writelines(f"car{tag},G{gantry},{stamp(seconds)},{stamp(seconds)}\n"
                        for tag, gantry, seconds in reads)
 
-    (few, few_ids), (many, many_ids) = measure("neighbors.csv"), measure("all.csv")
-    assert few_ids == many_ids, f"{name}: the trips differ"
-    for job in few:
-        report = f"{name}: {job} takes {many[job]:.2f} s, against {few[job]:.2f}"
-        assert many[job] <= 3 * few[job], report
-        print(report)
+    # A busy machine only ever adds time, so each job counts at its best.
+    best = {}
+    for _ in range(3):
+        (few, few_ids), (many, many_ids) = measure("neighbors.csv"), measure("all.csv")
+        assert few_ids == many_ids, f"{name}: the trips differ"
+        for job in few:
+            times = many[job], few[job]
+            best[job] = tuple(map(min, times, best.get(job, times)))
+        report = name + "".join(f"; {job} takes {slow:.2f} s, against {quick:.2f}"
+                                for job, (slow, quick) in best.items())
+        if all(slow <= 3 * quick for slow, quick in best.values()):
+            print(report)
+            return
+    sys.exit(report)
 
 
 def daily_trips():
@@ -66,7 +74,7 @@ def daily_trips():
 def short_trips(longest_stop, entries):
     """A stop that some drive could span leaves the most links to choose from."""
     rng = random.Random(1)
-    for tag in range(READS // 100):
+    for tag in range(READS // 50):
         now, gantry = rng.randrange(86_400), 0
         for _ in range(25):
             while True:

@@ -1,4 +1,5 @@
 // The operator's table of which gantries can follow which, and how long each drive can take.
+import ./exits { Exits, Span }
 
 // A tag, or a gantry's name. Names are compared byte for byte. An empty one is refused, since all
 // the tags that a gantry failed to read would otherwise pass for one vehicle.
@@ -6,6 +7,9 @@ pub type Name = Text where not it.is_empty(), "can't be empty"
 
 // The first Moment that there is, so no read is before it.
 pub const earliest_time = Moment.epoch() - (1 << 59) * 1us
+
+// The last one.
+const latest_time = Moment.epoch() + (1 << 59) * 1us
 
 // A vehicle under a gantry. Passages are ordered by time, and then by the gantry's name.
 pub data Passage { time: Moment, gantry: Name }
@@ -29,7 +33,12 @@ BadLink is Shown {
   }
 }
 
-pub type Roads { exits: Map<Name, Map<Name, Link>> = Map() }
+fn Link.span(self) -> Span { Span { shortest: @shortest, longest: @longest } }
+
+pub type Roads { exits: Map<Name, Exits> }
+
+// Each link's times, by where it starts and then by where it leads.
+type Rows = Map<Name, Map<Name, Span>>
 
 // What one row means, in exact arithmetic.
 spec fn allows(link: Link, from: Passage, to: Passage) -> Bool {
@@ -56,44 +65,71 @@ pub fn Roads.new(links: [Link]) -> Roads fails BadLink {
     }
   }
 
-  var roads = Roads {}
+  var rows: Rows = Map()
   for done, link in links {
-    invariant every row in links[..done] { roads.link(row.from, row.to) == some(row) }
+    invariant every row in links[..done] { span_in(rows, row.from, row.to) == some(row.span()) }
     invariant every row in links[..done] { 0s <= row.shortest <= row.longest }
     invariant every from: Name, to: Name {
-      if roads.link(from, to) is some(row) {
-        row.from == from and row.to == to and links[..done].has(row)
+      if span_in(rows, from, to) is some(Span { shortest, longest }) {
+        links[..done].has(Link { from, to, shortest, longest })
       }
     }
 
-    if roads.problem_with(link) is some(problem) { fail BadLink { link, problem } }
-    roads.exits.get_or_insert(link.from, Map())[link.to] = link
+    if problem_with(link, rows) is some(problem) { fail BadLink { link, problem } }
+    rows.get_or_insert(link.from, Map())[link.to] = link.span()
   }
 
-  roads
+  Roads.of_rows(rows)
 }
 
-fn Roads.problem_with(self, link: Link) -> LinkProblem? {
+fn problem_with(link: Link, rows: Rows) -> LinkProblem? {
   if link.shortest < 0s { return :negative_time }
   if link.shortest > link.longest { return :reversed_times }
-  if @link(link.from, link.to) is some(listed) and listed != link { return :conflict }
+  if span_in(rows, link.from, link.to) is some(listed) and listed != link.span() {
+    return :conflict
+  }
+
   none
+}
+
+fn span_in(rows: Rows, from: Str, to: Str) -> Span? { (try rows.get(from)).get(to) }
+
+fn Roads.of_rows(rows: Rows) -> Roads {
+  proved require every from: Name, to: Name {
+    if span_in(rows, from, to) is some(span) { 0s <= span.shortest <= span.longest }
+  }
+
+  claim every from: Name, to: Name { result.span(from, to) == span_in(rows, from, to) }
+
+  var index = Map<Name, Exits>()
+  for from, times in rows {
+    invariant every name: Name { index.has(name) == (rows.has(name) and not _rest.has(name)) }
+    invariant every name, onward in index { onward.times == rows[name] }
+
+    prove every to, span in times { span_in(rows, from, to) == some(span) }
+    index[from] = Exits(times)
+  }
+
+  Roads { exits: index }
 }
 
 // Each link once, in an order that doesn't depend on how the table was written.
 pub fn Roads.links(self) -> List<Link> {
-  var links = @exits.values().flat_map(exits => exits.values())
-  links.sort_by(link => (link.from[..], link.to[..]))
-  links
+  @exits.keys().sorted().flat_map(from => @exits[from].by_name.map(exit => Link {
+    from,
+    to: exit.key,
+    shortest: exit.value.shortest,
+    longest: exit.value.longest,
+  }))
 }
 
-fn Roads.link(self, from: Str, to: Str) -> read Link? { (try @exits.get(from)).get(to) }
+fn Roads.span(self, from: Str, to: Str) -> Span? { (try @exits.get(from)).times.get(to) }
 
 // Whether a vehicle could have driven straight from one passage to the other. No drive takes no
 // time, even where the table's shortest time is zero.
 pub fn Roads.can_drive(self, from: Passage, to: Passage) -> Bool {
-  link = @link(from.gantry, to.gantry) else return false
-  from.time < to.time and link.shortest <= to.time - from.time <= link.longest
+  span = @span(from.gantry, to.gantry) else return false
+  from.time < to.time and span.has(to.time - from.time)
 }
 
 // Whether a new passage would extend a trip that ends at `last`. The vehicle's `next` known
@@ -127,22 +163,18 @@ pub fn Roads.last_chance(self, last: Passage, next: Passage?) -> Moment {
   claim result == last.time or any new: Passage { new.time == result and @extends(last, next, new) }
   claim @is_deadline(last, next, result)
 
-  exits = @exits.get(last.gantry) else return last.time
-  var latest = last.time
-  for gantry, link in exits {
-    invariant every new: Passage {
-      if @extends(last, next, new) and not _rest.has(new.gantry) { new.time <= latest }
-    }
+  onward = @exits.get(last.gantry) else return last.time
+  gap = (next?.time else latest_time) - last.time
+  var drive = onward.longest_within(gap)
 
-    var time = last.time + link.longest
-    if next is some(known) { time = min(time, latest_before(known, gantry)) }
-    if @can_drive(last, Passage { time, gantry }) { latest = max(latest, time) }
+  // At the very time of the next passage, the gantries' names decide which comes first.
+  if drive == gap and next is some(known) and not onward.reaches_before(known.gantry, gap) {
+    drive = onward.longest_within(gap - 1us)
   }
 
-  latest
-}
+  prove drive == 0s or any gantry, _ in onward.times {
+    @extends(last, next, Passage { time: last.time + drive, gantry })
+  }
 
-// The latest time at which a passage under `gantry` sorts before `known`.
-fn latest_before(known: Passage, gantry: Str) -> Moment {
-  if gantry < known.gantry { known.time } else { known.time - 1us }
+  last.time + drive
 }

@@ -30,6 +30,18 @@ test "a table that makes no sense is refused" {
   expect Roads([good, good]).can_drive(at("A", 0), at("B", 1))
 }
 
+// A saved state lists them in this order, and a resume compares the two lists.
+test "the links come in order of where they start, and then of where they lead" {
+  links: List<Link> = [
+    link("G10", "G2", 5s, 6s),
+    link("G10", "G9", 1s, 9s),
+    link("G2", "G10", 3s, 4s),
+    link("G2", "G9", 1s, 2s),
+  ]
+
+  expect Roads(links.reversed() + links).links() == links
+}
+
 test "passages are ordered by time, and then by gantry" {
   expect at("B", 1) < at("A", 2) and at("A", 2) < at("B", 2)
 }
@@ -58,6 +70,11 @@ test "at the very time of a later passage, the gantries' names decide" {
   expect roads.last_chance(at("B", 100), at("A", 200)) == second(200) - 1us
 }
 
+test "a trip waits for a drive of any length" {
+  longest = forever + 1us
+  expect Roads([link("A", "B", 0s, longest)]).last_chance(at("A", 0), none) == second(0) + longest
+}
+
 type Tick = Int where 0 <= it <= 12
 data Exit { one: Tick, other: Tick }
 
@@ -71,7 +88,7 @@ test "with any links, the last chance is the latest read that extends a trip" (e
   }
 
   roads = Roads(links)
-  for start in [second(0), earliest_time, second(0) + forever - 6us] {
+  for start in [second(0), earliest_time, latest_time - 6us] {
     last = Passage { time: start, gantry: "C" }
     reads = List.filled_by(14 * 6, i => Passage { time: start + i / 6 * 1us, gantry: names[i % 6] })
     drives = reads.filter(new => roads.can_drive(last, new))
