@@ -60,6 +60,8 @@ fn merge(spans: [Span]) -> List<Span> {
   var merged = List<Span>()
   for done, span in sorted {
     invariant are_apart(merged)
+
+    // No span that's still to come starts before the last, so it can overlap only that one.
     invariant if merged.last() is some(last) {
       done > 0 and last.shortest <= sorted[done - 1].shortest
     }
