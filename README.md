@@ -52,6 +52,7 @@ would.
   `--cutoff` is left out, there's none from then on. Without `--save`, that's for this run alone.
 
 The daily routine, for the reads that arrived on 6 January. On the first day, leave out `--resume`.
+It needs the `flock` command, which is part of util-linux.
 
 ```sh
 yesterday=2027-01-05 day=2027-01-06 midnight=2027-01-07T00:00:00Z
@@ -65,7 +66,7 @@ yesterday=2027-01-05 day=2027-01-06 midnight=2027-01-07T00:00:00Z
     mv bills/$day.part bills/$day.ready && sync bills/$day.ready bills &&
     mv states/$day.part states/$day && sync states &&
     mv bills/$day.ready bills/$day.jsonl && sync bills
-) 9< bills
+) 9< bills  # Billing applies only bills/$day.jsonl
 ```
 
 **Billing applies a run's lines only if it exits with 0.** With this routine, it applies a day's
@@ -100,7 +101,7 @@ yesterday=2027-01-06 day=2027-01-07 midnight=2027-01-08T00:00:00Z
     mv bills/$day.part bills/$day.ready && sync bills/$day.ready bills &&
     mv states/$day.part states/$day && sync states &&
     mv bills/$day.ready bills/$day.jsonl && sync bills
-) 9< bills
+) 9< bills  # Billing applies only bills/$day.jsonl
 ```
 
 From the next day on, give `--cutoff 45d` without the option, so that a slip in typing is still
