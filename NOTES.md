@@ -1,12 +1,7 @@
 # Notes
 
 ## Open questions
-- **Should a longer cutoff let in reads from a time that the state has already forgotten?** The
-  ticket says that the new cutoff decides. But such a read may duplicate or alter a trip that was
-  billed and forgotten, which would break rules 2, 4 and 6. So it's still reported as too late
-  (rule 7). That goes for any tag, since a state that kept the tags that it forgot would never level
-  off. So an office has to lengthen its cutoff before the old one passes for the reads that it's
-  waiting for, or else go back to an earlier state.
+There are none.
 
 ## Rules that must always hold
 These hold with any repeat window, and across runs that resume one another, even if they change the
@@ -43,6 +38,9 @@ These are decided:
 - Very late reads are settled one by one, even if they arrive together.
 - With no cutoff, a read may be any amount late, so nothing more is forgotten. With one, a saved
   state forgets what can no longer matter.
+- A longer cutoff doesn't let in reads from a forgotten time, for any tag (rule 7). Such a read may
+  duplicate or alter a trip that was billed, and a state that kept the tags that it forgot would
+  never level off.
 - An amendment may issue nothing.
 - In either file, a line break inside any cell makes a bad row, even in a column that's ignored.
 - Every tag is one vehicle. The office takes out placeholders such as `UNKNOWN` beforehand.

@@ -178,7 +178,7 @@ which catches damage but not forgery. To change the cutoff, pass the new one, or
 - **Ids** are hashes of the tag and the passages. So they don't depend on arrival, and a replaced id
   comes back if a still later read restores that very trip. Apply notices in order.
 
-[NOTES.md](NOTES.md) has the finer rules, and the open questions.
+[NOTES.md](NOTES.md) has the finer rules.
 
 ## Limits
 
