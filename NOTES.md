@@ -1,8 +1,5 @@
 # Notes
 
-## Open questions
-There are none.
-
 ## Rules that must always hold
 These hold with any repeat window, and across runs that resume one another, even if they change the
 cutoff. A repeat counts as part of its passage. A read that's too late is only reported, and counts
@@ -18,67 +15,58 @@ for nothing in rules 1, 2 and 4 to 6.
    within the limit never cause an amendment.
 6. A final trip changes only by an amendment that names all that it replaces.
 7. A read is too late if it arrives more than its run's cutoff after its time, or if a read of that
-   time or later could alter or repeat a forgotten trip. It moves the clock and is reported, every
-   time, after all that's settled by then. It changes nothing else. No read within the limit is too
-   late, and if the cutoff has never changed, nor is any within the cutoff.
+   time or later could alter or repeat a forgotten trip of any tag. That's the only way in which
+   forgetting changes an answer. It never catches a read within the limit, and catches one within
+   the cutoff only once the cutoff has been lengthened or dropped. A read that's too late moves the
+   clock and is reported, every time, after all that's settled by then. It changes nothing else.
 8. However the reads are cut into runs, in order of arrival, the runs together print exactly what
-   one run prints. So forgetting never changes an answer, except by rule 7 once the cutoff has been
-   lengthened or dropped. It matters when the cutoff changes, but not where else the runs are cut.
+   one run prints. It matters when the cutoff changes, but not where else the runs are cut.
 9. A run that's refused, fails or is killed never leaves a damaged state, or one that's ahead of
    what was printed.
 10. Changing the cutoff, by itself, prints nothing and changes no trip.
-11. However a routine in README.md is repeated, overlapped or killed, a day's bill is whole or
-    absent, and the office has the state that it needs to carry on.
-12. Of two runs that save to one file at once, at most one exits with 0, and its state stays.
+11. However README.md's routine is repeated, overlapped or killed, a day's bill is whole or absent,
+    and the office has the state that it needs to carry on.
+12. Of two runs that save to one file at once, at most one exits with 0, and its state stays. A run
+    exits with 3, and saves nothing, if another has replaced its `--save` file since it began, even
+    with the same bytes, or is still saving the state that it resumed from there.
 
 ## Other rules
-These are decided:
-- A single passage is unmatched, and billing decides whether to charge it.
-- A read that doesn't fit cuts a trip. A trip never steps over it.
-- Very late reads are settled one by one, even if they arrive together.
-- With no cutoff, a read may be any amount late, so nothing more is forgotten. With one, a saved
-  state forgets what can no longer matter.
-- A longer cutoff doesn't let in reads from a forgotten time, for any tag (rule 7). Such a read may
-  duplicate or alter a trip that was billed, and a state that kept the tags that it forgot would
-  never level off.
-- An amendment may issue nothing.
-- In either file, a line break inside any cell makes a bad row, even in a column that's ignored.
-- Every tag is one vehicle. The office takes out placeholders such as `UNKNOWN` beforehand.
-- The office's clock is trusted.
-- A run that's killed just after it saves has whole output and a new state, but no exit 0. So
-  README.md's routine gives each day's state a new name.
-- If a save is in place but can't be synced, the command takes it back and exits with 3. If the disk
-  won't allow even that, it warns and exits with 0. A power cut could then bring back the old state.
+These are the ones that neither SPEC.md nor README.md gives.
 
-These are the finer points:
-- A read that arrives exactly the limit after its time is within the limit.
-- A read that arrives exactly the cutoff after its time is within the cutoff.
-- A read that was too late is judged afresh if it's sent again, so a longer cutoff may take it in.
-- A state that was saved before `--change-cutoff` existed doesn't say what it forgot. If it has a
-  cutoff, every read from more than that long before its clock stays too late.
-- A line break is a CR or an LF. One in a heading, or at the edge of a name, is refused too.
-- A run may resume with a read that arrives exactly at the saved clock, or with `--until` that time.
-- A run exits with 3, and saves nothing, if another has replaced its `--save` file since it began,
-  even with the same bytes, or is still saving the state that it resumed from there.
-- A new state file can be read only by its owner. One that's replaced keeps its permissions.
-- With `--save`, a reader that closes the output is exit 3. Without it, that's 141.
-- Two tables mean the same if they have the same links with the same times, in any order, and
-  however often a row is repeated.
-- A read that arrives before its own time, from a gantry whose clock is ahead, is accepted.
+### The table
 - A link allows one direction, and both its bounds are inclusive. It may lead back to its own gantry.
-- Two reads at the same instant never join, even if the link's shortest time is zero.
 - A table is refused for a negative time, a shortest time above the longest, or two rows for one
   link with different times.
-- A gantry that isn't in the table has no links, so its read is unmatched, and cuts a trip that it
-  falls inside.
+- Two tables mean the same if they have the same links with the same times, in any order, and
+  however often a row is repeated.
+
+### Reads
+- The case of a name matters. The spaces that the command trims include no-break and other Unicode
+  spaces.
+- Times are kept to the microsecond, and finer digits are dropped.
+- A read that arrives exactly the limit after its time is within the limit.
+- A read that arrives before its own time, from a gantry whose clock is ahead, is accepted.
+- A read that was too late is judged afresh if it's sent again.
+
+### Trips
+- Two reads at the same instant never join, even if the link's shortest time is zero.
+- A read that doesn't fit cuts a trip, which never steps over it. That includes a read from a gantry
+  that isn't in the table, which has no links and so is unmatched.
+- Billing decides whether to charge an unmatched read.
 - An unmatched read waits at least until the limit has passed for its own time, plus the window.
+- Trips that the clock makes final at the same instant come in order of tag, and then of their last
+  read.
+
+### Amendments
+- Very late reads are settled one by one, even if they arrive together.
 - A very late passage that changes nothing final is issued as an ordinary trip or unmatched read.
 - If another late read undoes a change while its amendment is waiting, there's no amendment.
 - If a trip lists a read that turns out to be a repeat, its amendment also issues all that isn't yet
   issued back to the passage that was repeated. Trips in between that are still right stay standing.
-- Trips that the clock makes final at the same instant come in order of tag, and then of their last
-  read.
-- The library refuses a read that arrives before a time that it has already been given.
-- Tags and gantry names can't be empty, and their case matters. The command trims spaces around them,
-  no-break and other Unicode spaces included. The library takes them exactly as they're given.
-- Times are kept to the microsecond, and finer digits are dropped.
+
+### Saving
+- A run may resume with a read that arrives exactly at the saved clock, or with `--until` that time.
+- A new state file can be read only by its owner. One that's replaced keeps its permissions.
+- If a save is in place but can't be synced, the command takes it back and exits with 3. If the disk
+  won't allow even that, it warns and exits with 0. A power cut could then bring back the old state.
+- With `--save`, a reader that closes the output is exit 3. Without it, that's 141.

@@ -25,7 +25,8 @@ amendment that merges the trips when the read between them arrives three hours l
   character, such as a line break or a tab, U+2028, U+2029, or any of Unicode's default-ignorable
   code points: U+00AD, 034F, 061C, 115F–1160, 17B4–17B5, 180B–180F, 200B–200F, 202A–202E, 2060–206F,
   3164, FE00–FE0F, FEFF, FFA0, FFF0–FFF8, 1BCA0–1BCA3, 1D173–1D17A and E0000–E0FFF. So is a row with
-  a line break inside any cell. A file may begin with a byte-order mark.
+  a CR or an LF inside any cell, even in a heading, at the edge of a name or in a column that's
+  ignored. A file may begin with a byte-order mark.
 - Each line of output has a `type`, a `tag`, and `at`, the time when it was settled. A `trip` or an
   `unmatched` has an `id` and its `passages`. An `amendment` has the ids that it `replaces`, and the
   `trips` and `unmatched` that take their place, if any. A `too_late` has the read's `gantry` and
