@@ -225,6 +225,17 @@ test "either file may begin with a byte-order mark" with scenarios {
   })
 }
 
+test "a file may have CRLF line ends, its columns in any order and a quoted tag" with scenarios {
+  input = "arrived,time,gantry,tag\r\n"
+    + "2027-01-05T08:00:00Z,2027-01-05T08:00:00Z,A,\"a,\"\"b\"\r\n"
+    + "2027-01-05T08:02:00Z,2027-01-05T08:02:00Z,B,\"a,\"\"b\"\r\n"
+  with_abcd(() => {
+    [line] = printed("roads - --limit 10m", input) else panic("expected one line")
+    expect line.at("type").text() == "trip" and line.at("tag").text() == `a,"b`
+    expect time_and_id(line) == "08:17:00 bf6c2eb9909744e75053104f6b10a097"
+  })
+}
+
 fn clock(time: Str) -> Str {
   time.trim_prefix("2027-01-05T").trim_suffix("Z").trim_suffix(".000")
 }
@@ -272,6 +283,25 @@ fn with_abcd(scene: fn()) {
 }
 
 const plain_trip = "A 08:00:00, B 08:02:00, C 08:04:00"
+
+test "very late reads that arrive together are settled one by one, to the same end" with scenarios {
+  (a, b, c, d) = ("A 08:00:00", "B 08:02:00", "C 08:04:00", "D 08:06:00")
+  (order, changes) = each(
+    (
+      [a, b, c, d],
+      ["{a}", "{a} > {a}, {b}", "{a}, {b} > {a}, {b}, {c}", "{a}, {b}, {c} > {a}, {b}, {c}, {d}"],
+    ),
+    ([a, c, d, b], ["{a}", "{c}", "{c} > {c}, {d}", "{a} + {c}, {d} > {a}, {b}, {c}, {d}"]),
+  )
+  rows = order.map(passage => row(passage[..1], passage[2..], arrived: "12:00:00")).join("")
+  with_abcd(() => {
+    var routes = Map<Text, Text>()
+    lines = printed("roads - --limit 10m", header + rows)
+    expect show(lines, edit routes) == changes.map(change => "12:00:00: {change}")
+    expect lines[0].at("type").text() == "unmatched"
+    expect routes["876670598c73a33ae99079e767b11656"] == "{a}, {b}, {c}, {d}"
+  })
+}
 
 test "a passage that's stamped twice is billed once, whichever read comes first" with scenarios {
   rows = row("A", "08:00:00")
@@ -486,6 +516,19 @@ test "a state keeps a trip that's older than the cutoff, while it can be amended
       input = header + row("C", "08:04:00", arrived: "09:04:00.000001")
       expect run_command(runs.command(), input: input) == CommandResult { stdout: late_c + "\n" }
     }
+  })
+}
+
+test "a read that's dated far ahead stays in the state until that date" with scenarios {
+  rows = row("A", "08:00:00")
+    + row("C", "08:04:00")
+    + "car,B,2072-01-05T08:02:00Z,2027-01-05T08:02:00Z\n"
+  with_abcd(() => {
+    var runs = Runs { options: " --cutoff 2d" }
+    lines = printed("{runs.command()} --until 2027-02-04T00:00:00Z", header + rows)
+    expect show(lines, edit runs.routes) == ["08:14:00: A 08:00:00", "08:19:00: C 08:04:00"]
+    expect replayed("", " --cutoff 2d --resume state")
+      == ["2072-01-05T08:17:00: B 2072-01-05T08:02:00"]
   })
 }
 
@@ -898,6 +941,34 @@ test "a trip that's been forgotten isn't billed again under a longer cutoff" wit
       "10:01:00: B 08:02:00 is too late",
       "10:01:00: D 08:30:00",
     ]
+  })
+}
+
+test "a read that was too late amends its trip if it's sent again under a longer cutoff"
+    with scenarios {
+  rows = row("A", "08:00:00") + row("B", "08:02:00") + row("C", "08:04:00", arrived: "09:05:00")
+  with_abcd(() => {
+    var runs = Runs { options: " --cutoff 1h" }
+    expect runs.next(rows) == ["08:17:00: {short_trip}", "09:05:00: C 08:04:00 is too late"]
+    runs.options = " --change-cutoff --cutoff 3h"
+    expect runs.next(row("C", "08:04:00", arrived: "09:30:00"))
+      == ["09:30:00: {short_trip} > {plain_trip}"]
+    expect runs.routes[plain_id] == plain_trip
+  })
+}
+
+test "a cutoff that's too short forgets for good, and only an earlier state undoes that"
+    with scenarios {
+  late = row("C", "08:04:00", arrived: "12:30:00")
+  with_abcd(() => {
+    var runs = first_run("30d", then: "--change-cutoff --cutoff 45m", until: "12:00:00")
+    earlier = read_file_bytes("state") else panic("it was saved")
+    expect runs.next("") == []
+    runs.options = " --change-cutoff --cutoff 45d"
+    expect runs.next(late) == ["12:30:00: C 08:04:00 is too late"]
+
+    write_file("state", earlier)
+    expect runs.next(late) == ["12:30:00: {short_trip} > {plain_trip}"]
   })
 }
 

@@ -169,3 +169,12 @@ check_failure("a missing folder", subprocess.run(nowhere, stdout=subprocess.DEVN
 os.symlink("state", "link")
 assert printed("1.csv", "--resume", "state", "--save", "link") == expected
 assert os.path.islink("link") and contents("state") == contents("expected")
+
+# A new state is private, and one that's replaced keeps its permissions.
+write_reads("none.csv", [])
+printed("none.csv", "--save", "private", "--until", stamp(START))
+assert os.stat("private").st_mode & 0o777 == 0o600
+os.chmod("private", 0o640)
+before = contents("private")
+printed("none.csv", "--resume", "private", "--save", "private", "--until", stamp(START + DAY))
+assert contents("private") != before and os.stat("private").st_mode & 0o777 == 0o640

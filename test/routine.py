@@ -232,6 +232,31 @@ def check_every_overlap(day, is_stopped):
                 break
 
 
+def check_bad_row_is_put_right():
+    """A day that's refused for a bad row needs nothing cleared by hand before it's run again."""
+    new_office(0)
+    (OFFICE / "roads.csv").write_text("from,to,shortest,longest\nA,B,1m,5m\nB,C,1m,5m\nC,D,1m,5m\n")
+    (OFFICE / "plain").unlink()
+    save("", "--cutoff", "30d", "--until", "2027-01-06T00:00:00Z")
+    a, b = (f"{gantry},2027-01-06T{at}:00Z,2027-01-06T{at}:00Z\n"
+            for gantry, at in [("A", "08:00"), ("B", "08:02")])
+    day = Day(6, DAILY, f"car,{a}car,{b}", "--cutoff", "30d")
+    day.begin()
+
+    reads = OFFICE / f"reads/{day.name}.csv"
+    reads.write_text(f"{HEADER}car,{a},{b}")
+    outcome = day.run()
+    assert outcome.returncode == 1 and b"tag: can't be empty, on line 3\n" in outcome.stderr, outcome
+    assert not day.bill.exists() and list((OFFICE / "states").iterdir()) == [day.old_state]
+    day.check_safe()
+
+    reads.write_text(f"{HEADER}car,{a}car,{b}")
+    day.finish()
+    [line] = map(json.loads, day.bill.read_bytes().splitlines())
+    assert (line["type"], line["at"]) == ("trip", "2027-01-06T08:17:00.000Z"), line
+    assert [passage["gantry"] for passage in line["passages"]] == ["A", "B"], line
+
+
 def check_busy_kills(today, tomorrow):
     for go in [Start.go_to_printing, lambda start: start.go_to("after main")]:
         today.begin()
@@ -273,6 +298,8 @@ check_no_day_is_passed_over(*quiet_days)
 first_day = quiet_days[0]
 first_day.routine = DAILY.replace("--resume states/$yesterday", "")
 check_every_kill(first_day)
+
+check_bad_row_is_put_right()
 
 busy_days = new_office(75_000)
 check_finished_days(busy_days)
