@@ -78,7 +78,7 @@ def check_days(state, *options):
 
 def check_changes(cutoffs):
     """Changes the cutoff, which is in days, at the start of each day that's a key of `cutoffs`."""
-    lines, taken, horizon, held_back = [], [], 0, 0
+    lines, taken, cutoff_horizon, held_back = [], [], 0, 0
     for day in range(DAYS):
         cutoff = cutoffs[max(start for start in cutoffs if start <= day)]
         options = ["--cutoff", f"{cutoff}d"] if cutoff else []
@@ -102,12 +102,12 @@ def check_changes(cutoffs):
             if cutoff and read[3] - read[2] > cutoff * DAY:
                 assert read in reported, f"{read} is beyond the cutoff"
             elif read in reported:
-                assert read[2] < horizon, f"{read} is within every cutoff so far"
+                assert read[2] < cutoff_horizon, f"{read} is within every cutoff so far"
                 held_back += 1
             else:
                 taken.append(read)
         if cutoff:
-            horizon = max(horizon, until - cutoff * DAY)
+            cutoff_horizon = max(cutoff_horizon, until - cutoff * DAY)
 
     write_reads("taken.csv", taken)
     whole = printed("taken.csv", "--save", "whole", "--until", stamp(until))

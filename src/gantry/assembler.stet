@@ -9,6 +9,16 @@
 //
 // It has no clock of its own, so a replay gives the same notices as the live run did.
 //
+// These words mean the same throughout the library:
+// - A *horizon* is a time that no more reads are expected from before. The *limit horizon* is the
+//   clock less the lateness limit, and the *cutoff horizon* is the clock less the cutoff. What
+//   takes a plain `horizon` holds for any.
+// - A trip is *final* once no read from the limit horizon on could alter or repeat it.
+// - It's *forgettable* once it has been issued, and the same is true of the cutoff horizon. A save
+//   then leaves it out.
+// - `remembers_from` is how far back a state remembers. No read from that time on could alter or
+//   repeat a trip that was forgotten, and an earlier read is too late.
+//
 // The claims here are about one call, in the words of books.stet and trips.stet. Those about a
 // whole run are in proved.stet, and the lemmas behind them are in proofs/.
 part saving, proofs/assembler
@@ -17,7 +27,7 @@ import ./books
 import ./repeats { RepeatWindow, Stays, is_part_of }
 import ./roads { Name, Passage, Roads, earliest_time }
 import ./state { DamagedState, OtherSettings, SavedVehicle, Settings, State }
-import ./timeline { Closed, Revision, SavedTimeline, Timeline, Wait }
+import ./timeline { Forgettable, Revision, SavedTimeline, Timeline, Wait }
 import ./trips { Trip, is_feasible, is_journey }
 
 // What a gantry recorded. A read that's equal to an earlier one is a duplicate.
@@ -145,10 +155,8 @@ pub unique type Assembler {
   pub readonly lateness_limit: LatenessLimit,
   pub readonly repeat_window: RepeatWindow,
   pub readonly cutoff: Cutoff?,
-  pub readonly now: Moment? = none,  // The latest time that it has been given.
-
-  // No read at or after this time could alter or repeat a trip that an earlier save forgot.
-  pub readonly remembers_from: Moment = earliest_time,
+  pub readonly now: Moment? = none,                     // The latest time that it has been given.
+  pub readonly remembers_from: Moment = earliest_time,  // How far back it remembers.
   vehicles: Map<Name, Vehicle> = Map(),
   timers: Heap<Timer> = Heap(),
 
@@ -244,11 +252,11 @@ pub spec fn Assembler.justifies(self, change: Change) -> Bool {
 // Whether the reads so far call for this trip, and at `now`, no read within the limit could alter
 // it, or repeat one of its passages or an earlier one.
 pub spec fn Assembler.is_final(self, trip: Trip, now: Moment) -> Bool {
-  horizon = now.micros() - @lateness_limit.micros()
+  limit_horizon = now.micros() - @lateness_limit.micros()
   last = trip.passages.last() else return false
   trip.has_own_id()
-    and trips.is_final(@roads, @passages_of(trip.tag), trip.passages, horizon)
-    and repeats.is_quiet(@reads_of(trip.tag), @repeat_window, last, horizon)
+    and trips.is_final(@roads, @passages_of(trip.tag), trip.passages, limit_horizon)
+    and repeats.is_quiet(@reads_of(trip.tag), @repeat_window, last, limit_horizon)
 }
 
 // Whether a tag's books have to be right by `now`, up to the end of a final trip, `closing`. They
@@ -727,14 +735,15 @@ pub proof fn standing_trips_are_right(office: Assembler, trip: Trip) {
 // Once its repeats are over, a trip waits only for a read that would really alter it, and not for
 // one that would be a repeat.
 pub proof fn only_real_reads_delay_a_trip(office: Assembler, trip: Trip, now: Moment) {
-  spec horizon = now.micros() - office.lateness_limit.micros()
+  spec limit_horizon = now.micros() - office.lateness_limit.micros()
   spec reads = office.reads_of(trip.tag)
   spec window = office.repeat_window
 
   require office.calls_for(trip)
-  require trip.passages.last() is some(last) and repeats.is_quiet(reads, window, last, horizon)
+  require trip.passages.last() is some(last)
+    and repeats.is_quiet(reads, window, last, limit_horizon)
   require every new: Passage {
-    new.time.micros() < horizon
+    new.time.micros() < limit_horizon
       or is_journey(office.roads, repeats.passages_among(reads + [new], window), trip.passages)
   }
 
@@ -742,10 +751,10 @@ pub proof fn only_real_reads_delay_a_trip(office: Assembler, trip: Trip, now: Mo
 
   vehicle = office.vehicles[trip.tag]
   prove every new: Passage {
-    if new.time.micros() >= horizon {
+    if new.time.micros() >= limit_horizon {
       is_journey(office.roads, vehicle.timeline.passages + [new], trip.passages)
     }
   } by {
-    harmless_read_is_harmless_passage(vehicle, office.roads, trip.passages, horizon, new)
+    harmless_read_is_harmless_passage(vehicle, office.roads, trip.passages, limit_horizon, new)
   }
 }

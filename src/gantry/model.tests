@@ -462,14 +462,18 @@ fn resumed_with(assembler: Assembler, cutoff: Cutoff?, change_cutoff: Bool = fal
 // Makes each change of cutoff, and notes how far back the state then remembered, for the model.
 // That has to be at least as far as every cutoff so far has called for.
 fn World.assemble_with_changes(edit self, saves_each_tick: Bool) -> List<Notice> {
-  var assembler = @start(), notices = List<Notice>(), horizon = moment(0)
+  var assembler = @start(), notices = List<Notice>(), cutoff_horizon = moment(0)
   for now in -1..=max(@deliveries.last()?.arrived else 0, @new_cutoffs.last()?.at else 0) {
     notices.append(assembler.advance(moment(now)))
     for edit new in @new_cutoffs {
       if new.at != now { continue }
-      if assembler.cutoff is some(cutoff) { horizon = max(horizon, moment(now) - cutoff) }
+      if assembler.cutoff is some(cutoff) {
+        cutoff_horizon = max(cutoff_horizon, moment(now) - cutoff)
+      }
+
       assembler = resumed_with(assembler, new.cutoff.map(it => it * 1us), change_cutoff: true)
-      expect assembler.advance(moment(now)).is_empty() and assembler.remembers_from <= horizon
+      expect assembler.advance(moment(now)).is_empty()
+        and assembler.remembers_from <= cutoff_horizon
       new.remembers_from = assembler.remembers_from.micros()
     }
 

@@ -10,16 +10,18 @@ pub fn Assembler.save(self) -> List<u8> { state.encode(@to_state()) }
 
 fn Assembler.to_state(self) -> State {
   // The time that it records covers all that's forgotten, by this save or by an earlier one.
-  claim result.horizon() >= @remembers_from
-  claim every tag, _ in @vehicles { result.horizon() >= @forgettable(tag).from }
+  claim state.remembers_from(result) >= @remembers_from
+  claim every tag, _ in @vehicles {
+    state.remembers_from(result) >= @forgettable(tag).remembers_from
+  }
 
   // That time moves no further than the cutoff has.
-  claim result.horizon() == @remembers_from or @cuts_off(result.horizon())
+  claim state.remembers_from(result) == @remembers_from or @cuts_off(state.remembers_from(result))
 
   var vehicles = List<SavedVehicle>(), remembers_from = @remembers_from
   for tag, vehicle in @vehicles {
     forgotten = @forgettable(tag)
-    remembers_from = max(remembers_from, forgotten.from)
+    remembers_from = max(remembers_from, forgotten.remembers_from)
     first = vehicle.timeline.passages.get(forgotten.count) else continue
     vehicles.push(SavedVehicle {
       tag,
@@ -46,10 +48,11 @@ spec fn Assembler.is_out_of_reach(self, trip: Trip, horizon: Int) -> Bool {
 }
 
 // Those of a tag's first passages that are in trips that only a read that's too late could touch.
-fn Assembler.forgettable(self, tag: Name) -> Closed {
+fn Assembler.forgettable(self, tag: Name) -> Forgettable {
   require @vehicles.has(tag)
   claim result.count <= @passages_of(tag).size and (result.count == 0 or @cutoff is not none)
-  claim @cuts_off(result.from) and (result.count > 0 or result.from == earliest_time)
+  claim @cuts_off(result.remembers_from)
+    and (result.count > 0 or result.remembers_from == earliest_time)
 
   // A trip is forgotten only whole, once it's been issued and can never change, whatever cutoff
   // comes next.
@@ -59,25 +62,25 @@ fn Assembler.forgettable(self, tag: Name) -> Closed {
         and any passage in trip.passages { @passages_of(tag)[..result.count].has(passage) } {
       books.stands(@issued, trip)
         and @is_beyond_amendment(trip)
-        and @is_out_of_reach(trip, result.from.micros())
+        and @is_out_of_reach(trip, result.remembers_from.micros())
         and every passage in trip.passages { @passages_of(tag)[..result.count].has(passage) }
     }
   } by {
-    closed_trip_is_beyond_amendment(self, trip, result.count)
+    forgettable_trip_is_beyond_amendment(self, trip, result.count)
     known = @vehicles[tag]
-    timeline.closed_journey_stands(
+    timeline.forgettable_journey_stands(
       known.timeline,
       @roads,
       known.stays,
       result.count,
-      result.from.micros(),
+      result.remembers_from.micros(),
       trip.passages,
     )
   }
 
-  (some(now), some(cutoff)) = (@now, @cutoff) else return Closed {}
+  (some(now), some(cutoff)) = (@now, @cutoff) else return Forgettable {}
   vehicle = @vehicles[tag]
-  vehicle.timeline.closed(@roads, vehicle.stays, horizon: now - cutoff)
+  vehicle.timeline.forgettable(@roads, vehicle.stays, cutoff_horizon: now - cutoff)
 }
 
 // Carries on from what `save` returned. The other arguments are those of `new`, and have to mean
@@ -105,12 +108,12 @@ pub fn Assembler.resume(
   claim if succeeds {
     state.decode(encoded) is some(given)
       and result.now == given.now
-      and result.remembers_from == given.horizon()
+      and result.remembers_from == state.remembers_from(given)
       and (change_cutoff or cutoff == given.settings.cutoff)
   }
 
   decoded = state.decode(encoded) else fail DamagedState {}
-  remembers_from = decoded.horizon()
+  remembers_from = state.remembers_from(decoded)
   State { settings, now, vehicles, .. } = take decoded
   var assembler = Assembler { roads, lateness_limit, repeat_window, cutoff, now }
   expected = if change_cutoff { Settings { ..settings, cutoff } } else { settings }

@@ -29,11 +29,10 @@ pub data State {
 
 State is Bytes { is_saved = true }
 
-// The time from which no read could touch a trip that the state forgot. One that doesn't say may
-// have forgotten all that its own cutoff allowed.
-pub fn State.horizon(self) -> Moment {
-  if @remembers_from is some(recorded) { return recorded }
-  (some(now), some(cutoff)) = (@now, @settings.cutoff) else return earliest_time
+// A state that doesn't record this may have forgotten all that its own cutoff allowed.
+pub fn remembers_from(state: State) -> Moment {
+  if state.remembers_from is some(recorded) { return recorded }
+  (some(now), some(cutoff)) = (state.now, state.settings.cutoff) else return earliest_time
   now - cutoff
 }
 

@@ -122,11 +122,11 @@ pub fn Timeline.new() -> Timeline {
 // A timeline as it's saved. Of an outdated trip, it has just the reads that are listed.
 pub data SavedTimeline { passages: List<Passage>, marks: List<Mark>, outdated: List<List<Passage>> }
 
-// Leaves out the passages before position `from`, which `closed` has to allow.
-pub fn Timeline.save(self, from: Size) -> SavedTimeline {
+// Leaves out the first `forgotten` passages, which `forgettable` has to allow.
+pub fn Timeline.save(self, forgotten: Size) -> SavedTimeline {
   SavedTimeline {
-    passages: @passages[from..],
-    marks: @marks[from..],
+    passages: @passages[forgotten..],
+    marks: @marks[forgotten..],
     outdated: @outdated.map(trip => trip.listed),
   }
 }
@@ -479,36 +479,42 @@ pub fn Timeline.open_waits(self, roads: Roads) -> List<Wait> {
   waits
 }
 
-// A timeline's first `count` passages, which no read at or after `from` could alter or repeat.
-pub data Closed { count: Size = 0, from: Moment = earliest_time }
+// A timeline's first `count` passages, and how far back it would remember without them.
+pub data Forgettable { count: Size = 0, remembers_from: Moment = earliest_time }
 
 // The passages at the start that are in stretches that are settled, and that no read at or after
-// `horizon` could alter or repeat. Nothing that comes after them depends on them.
-pub fn Timeline.closed(self, roads: Roads, stays: Stays, horizon: Moment) -> Closed {
+// `cutoff_horizon` could alter or repeat. Nothing that comes after them depends on them.
+pub fn Timeline.forgettable(
+  self,
+  roads: Roads,
+  stays: Stays,
+  cutoff_horizon: Moment,
+) -> Forgettable {
   claim result.count <= @passages.size
-    and @is_closed_up_to(roads, stays, result.count, horizon.micros())
-  claim result.from <= horizon
-    and @is_closed_up_to(roads, stays, result.count, result.from.micros())
-  claim result.count > 0 or result.from == earliest_time
+    and @is_forgettable_up_to(roads, stays, result.count, cutoff_horizon.micros())
+  claim result.remembers_from <= cutoff_horizon
+    and @is_forgettable_up_to(roads, stays, result.count, result.remembers_from.micros())
+  claim result.count > 0 or result.remembers_from == earliest_time
 
-  var count: Size = 0, from = earliest_time
+  var count: Size = 0, remembers_from = earliest_time
   for at in 0..@passages.size {
-    // `count` is the latest cut, and all before it is closed.
-    invariant count <= at and @is_closed_up_to(roads, stays, count, horizon.micros())
+    // `count` is the latest cut, and all before it can be forgotten.
+    invariant count <= at and @is_forgettable_up_to(roads, stays, count, cutoff_horizon.micros())
     invariant every i in (count + 1)..=at { not @is_cut(roads, i) }
 
-    // An earlier horizon, `from`, would have closed as much.
-    invariant from <= horizon and @is_closed_up_to(roads, stays, count, from.micros())
+    // With `remembers_from` as the horizon, as much could be forgotten.
+    invariant remembers_from <= cutoff_horizon
+      and @is_forgettable_up_to(roads, stays, count, remembers_from.micros())
 
     if not @is_cut(roads, at + 1) { continue }
     wait = @wait_for_cut(roads, at + 1)
     last_chance = max(wait.until, stays.last_chance(wait.last))
-    if last_chance >= horizon or @stretch_to_settle(roads, wait) is not none { break }
+    if last_chance >= cutoff_horizon or @stretch_to_settle(roads, wait) is not none { break }
     count = at + 1
-    from = max(from, last_chance + 1us)
+    remembers_from = max(remembers_from, last_chance + 1us)
   }
 
-  Closed { count, from }
+  Forgettable { count, remembers_from }
 }
 
 fn Timeline.wait_for_cut(self, roads: Roads, end: Int) -> Wait {

@@ -492,9 +492,9 @@ proof fn nothing_is_overdue(office: Assembler, now: Moment) {
 }
 
 proof fn books_are_closed(office: Assembler, now: Moment, trip: Trip, closing: Trip) {
-  spec horizon = now.micros() - office.lateness_limit.micros()
+  spec limit_horizon = now.micros() - office.lateness_limit.micros()
 
-  require every timer in office.timers.items() { timer.until.micros() >= horizon }
+  require every timer in office.timers.items() { timer.until.micros() >= limit_horizon }
   require office.is_due(trip, closing, now)
 
   claim books.stands(office.issued, trip)
@@ -513,11 +513,11 @@ proof fn books_are_closed(office: Assembler, now: Moment, trip: Trip, closing: T
   }
 
   // No timer up to there has been put off this far, since the repeats are over.
-  repeats.quiet_lasts(office.reads_of(trip.tag), office.repeat_window, end, horizon)
+  repeats.quiet_lasts(office.reads_of(trip.tag), office.repeat_window, end, limit_horizon)
   waits = waits_of(office.timers.items(), trip.tag)
-  prove every wait in waits { wait.last > end or wait.until.micros() >= horizon }
+  prove every wait in waits { wait.last > end or wait.until.micros() >= limit_horizon }
   timeline.final_journeys_stand(
-    known, office.roads, waits, horizon, trip.passages, closing.passages,
+    known, office.roads, waits, limit_horizon, trip.passages, closing.passages,
   )
 }
 
@@ -602,7 +602,7 @@ proof fn admitted_vehicle_is_watched(
   others_stay_watched(was.vehicles, vehicles, was.roads, tag, was.timers.items(), timers)
 }
 
-proof fn closed_trip_is_beyond_amendment(office: Assembler, trip: Trip, end: Int) {
+proof fn forgettable_trip_is_beyond_amendment(office: Assembler, trip: Trip, end: Int) {
   require office.vehicles.has(trip.tag), office.calls_for(trip)
 
   spec vehicle = office.vehicles[trip.tag]
@@ -611,15 +611,20 @@ proof fn closed_trip_is_beyond_amendment(office: Assembler, trip: Trip, end: Int
   require 0 < end <= passages.size, any passage in trip.passages { passages[..end].has(passage) }
   require office.now is some(now)
     and office.cutoff is some(cutoff)
-    and vehicle.timeline.is_closed_up_to(office.roads, vehicle.stays, end, (now - cutoff).micros())
+    and vehicle.timeline.is_forgettable_up_to(
+      office.roads,
+      vehicle.stays,
+      end,
+      (now - cutoff).micros(),
+    )
 
   claim books.stands(office.issued, trip) and office.is_beyond_amendment(trip)
   claim every passage in trip.passages { passages[..end].has(passage) }
 
   if office.now is some(now) and office.cutoff is some(cutoff) {
-    horizon = (now - cutoff).micros()
-    timeline.closed_journey_stands(
-      vehicle.timeline, office.roads, vehicle.stays, end, horizon, trip.passages,
+    cutoff_horizon = (now - cutoff).micros()
+    timeline.forgettable_journey_stands(
+      vehicle.timeline, office.roads, vehicle.stays, end, cutoff_horizon, trip.passages,
     )
   }
 }

@@ -2,13 +2,13 @@
 part of timeline
 
 // Whether no read at or after `horizon` could land before position `end` and alter what ends there.
-spec fn is_closed(roads: Roads, passages: [Passage], end: Int, horizon: Int) -> Bool {
+spec fn is_final_end(roads: Roads, passages: [Passage], end: Int, horizon: Int) -> Bool {
   0 < end <= passages.size and passages[end - 1].time.micros() < horizon and every new: Passage {
     if roads.extends(passages[end - 1], passages.get(end), new) { new.time.micros() < horizon }
   }
 }
 
-proof fn closed_run_is_final(
+proof fn final_end_makes_run_final(
   roads: Roads,
   passages: [Passage],
   start: Int,
@@ -16,11 +16,11 @@ proof fn closed_run_is_final(
   horizon: Int,
 ) {
   require is_ascending(passages), trips.is_run(roads, passages, start, end)
-  require is_closed(roads, passages, end, horizon)
+  require is_final_end(roads, passages, end, horizon)
   claim is_final(roads, passages, passages[start..end], horizon)
 }
 
-proof fn final_run_is_closed(
+proof fn final_run_has_final_end(
   roads: Roads,
   passages: [Passage],
   start: Int,
@@ -29,7 +29,7 @@ proof fn final_run_is_closed(
 ) {
   require is_ascending(passages), 0 <= start < end <= passages.size
   require is_final(roads, passages, passages[start..end], horizon)
-  claim is_closed(roads, passages, end, horizon)
+  claim is_final_end(roads, passages, end, horizon)
 }
 
 // No sooner: each trip of a stretch is final once the stretch's wait is over.
@@ -55,7 +55,7 @@ proof fn stretch_is_final(
   trips.journey_is_run(roads, stretch, trip)
   from = start + trips.start_of(stretch, trip)
 
-  closed_run_is_final(roads, passages, from, from + trip.size, horizon)
+  final_end_makes_run_final(roads, passages, from, from + trip.size, horizon)
 }
 
 proof fn new_trips_are_final(
@@ -148,7 +148,7 @@ pub proof fn final_journeys_stand(
 
   trips.journey_is_run(roads, passages, closing)
   end = trips.start_of(passages, closing) + closing.size
-  final_run_is_closed(roads, passages, end - closing.size, end, horizon)
+  final_run_has_final_end(roads, passages, end - closing.size, end, horizon)
   if bridged(timeline.marks, end) { bridge_has_a_trip(timeline, end) }
   if end < passages.size
       and timeline.outdated.first_where(known => known.reaches(passages[end])) is some(known) {
@@ -192,7 +192,7 @@ proof fn outdated_trip_reaches_past(timeline: Timeline, trip: Outdated, at: Int)
 
 // Whether the stretches before position `end` have nothing to settle, and no read at or after
 // `horizon` could alter or repeat any of them.
-pub spec fn Timeline.is_closed_up_to(
+pub spec fn Timeline.is_forgettable_up_to(
   self,
   roads: Roads,
   stays: Stays,
@@ -200,13 +200,13 @@ pub spec fn Timeline.is_closed_up_to(
   horizon: Int,
 ) -> Bool {
   end == 0
-    or (is_closed(roads, @passages, end, horizon)
+    or (is_final_end(roads, @passages, end, horizon)
       and stays.is_quiet(@passages[end - 1], horizon)
       and @is_cut(roads, end)
       and every i in 0..end { not @needs_wait(roads, i) })
 }
 
-pub proof fn closed_journey_stands(
+pub proof fn forgettable_journey_stands(
   timeline: Timeline,
   roads: Roads,
   stays: Stays,
@@ -216,7 +216,7 @@ pub proof fn closed_journey_stands(
 ) {
   spec passages = timeline.passages
 
-  require 0 < end <= passages.size, timeline.is_closed_up_to(roads, stays, end, horizon)
+  require 0 < end <= passages.size, timeline.is_forgettable_up_to(roads, stays, end, horizon)
   require is_journey(roads, passages, trip), any passage in trip { passages[..end].has(passage) }
 
   claim timeline.holds(trip) and is_final(roads, passages, trip, horizon)
@@ -228,5 +228,5 @@ pub proof fn closed_journey_stands(
   prove start < end and not drives_to(roads, passages, end)
   prove start + trip.size <= end
   prove every i in 0..=end { bridged(timeline.marks, i) == drives_to(roads, passages, i) }
-  closed_run_is_final(roads, passages, start, start + trip.size, horizon)
+  final_end_makes_run_final(roads, passages, start, start + trip.size, horizon)
 }
