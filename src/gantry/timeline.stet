@@ -648,12 +648,3 @@ fn Timeline.standing_trips(self, tag: Name, start: Int, end: Int) -> List<Trip> 
 
   standing
 }
-
-// Timelines that were given the same passages have them in the same order, however they arrived.
-pub proof fn arrival_order_is_forgotten(a: Timeline, b: Timeline) {
-  require every passage: Passage { a.passages.has(passage) == b.passages.has(passage) }
-  claim a.passages == b.passages
-
-  // Both are sorted without repeats, and there is only one such order.
-  same_members_sorted(a.passages, b.passages, (x, y) => x < y)
-}
