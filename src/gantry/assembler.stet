@@ -7,7 +7,8 @@
 //
 // In place of `finish`, `save` gives bytes that `Assembler.resume` carries on from (saving.stet).
 //
-// It has no clock of its own, so a replay gives the same notices as the live run did.
+// It has no clock of its own, so a replay gives the same notices as the live run did. A read goes
+// to its tag's vehicle (vehicle.stet), and a timer later issues what that calls for (timers.stet).
 //
 // These words mean the same throughout the library:
 // - A *horizon* is a time that no more reads are expected from before. The *limit horizon* is the
@@ -21,7 +22,7 @@
 //
 // The claims here are about one call, in the words of books.stet and trips.stet. Those about a
 // whole run are in proved.stet, and the lemmas behind them are in proofs/.
-part saving, proofs/assembler
+part vehicle, timers, saving, proofs/assembler
 
 import ./books
 import ./repeats { RepeatWindow, Stays, is_part_of }
@@ -61,92 +62,6 @@ pub data OutOfTurn { arrived: Moment, now: Moment }
 
 OutOfTurn is Shown {
   fn text(self) -> Text { "a read arrived at {@arrived}, but it's already {@now}" }
-}
-
-// A reminder to settle a stretch. One that's overtaken by later reads stays in the heap, and does
-// nothing when its time comes. `until` is the wait's own, unless it has been put off for repeats.
-data Timer { tag: Name, wait: Wait, until: Moment }
-
-// All that's known of one tag. Its stays decide which reads are the passages of its timeline.
-type Vehicle { stays: Stays, timeline: Timeline = Timeline() }
-  claim every passage: Passage {
-    @timeline.passages.has(passage) == @stays.passages().has(passage)
-  }
-  claim every reading: Passage {
-    not @timeline.is_set_aside(reading) or @stays.reads.has(reading)
-  }
-  claim @timeline.sets_aside_only_repeats()
-
-// Takes in a read, and returns the waits that it calls for.
-fn Vehicle.record(edit self, roads: Roads, reading: Passage) -> List<Wait> {
-  claim @stays.window == old @stays.window
-  claim every other: Passage {
-    @stays.reads.has(other) == (other == reading or (old @stays.reads).has(other))
-  }
-
-  claim if (old @stays.reads).has(reading) { identical(self, old self) and result.is_empty() }
-  claim every other: Passage {
-    @timeline.is_listed(other) == (old @timeline).is_listed(other)
-  }
-
-  claim every trip: List<Passage> { @timeline.stands(trip) == (old @timeline).stands(trip) }
-  claim timeline.needs_only(old @timeline, @timeline, roads, result)
-  claim every last: Passage, horizon: Int {
-    if @stays.is_quiet(last, horizon) { (old @stays).is_quiet(last, horizon) }
-  }
-
-  // A read within the limit disturbs nothing that's issued or final.
-  claim every horizon: Int {
-    if (old self).is_safe_from(roads, horizon) and reading.time.micros() >= horizon {
-      @is_safe_from(roads, horizon)
-    }
-  }
-
-  claim every trip: List<Passage>, horizon: Int {
-    if (old self).is_final(roads, trip, horizon) and reading.time.micros() >= horizon {
-      @is_final(roads, trip, horizon)
-    }
-  }
-
-  spec before = self
-  finding = @stays.add(reading)
-  var waits = List<Wait>()
-  proof new_passage_has_room(before, reading)
-  if not finding.is_repeat and @timeline.add(reading) is some(at) {
-    if @timeline.wait_before(roads, at) is some(wait) { waits.push(wait) }
-    if @timeline.wait_after(roads, at) is some(wait) { waits.push(wait) }
-    proof timeline.adding_needs_waits_around(before.timeline, @timeline, roads, at, waits)
-  }
-
-  spec added = @timeline
-  spec first = waits
-  prove every other: Passage {
-    added.passages.has(other)
-      == (before.timeline.passages.has(other) or (other == reading and not finding.is_repeat))
-  }
-
-  if finding.merge is some(merge) {
-    more = @timeline.merge(roads, merge)
-
-    // The waits for the new passage and those for the merge are enough together.
-    proof timeline.needs_add_up(before.timeline, added, @timeline, roads, first, more)
-    waits.append(more)
-  }
-
-  prove every trip: List<Passage>, horizon: Int {
-    if before.is_final(roads, trip, horizon) and reading.time.micros() >= horizon {
-      trips.is_final(roads, @timeline.passages, trip, horizon)
-    }
-  } by {
-    trips.final_stays_final(roads, before.timeline.passages, added.passages, trip, horizon, horizon)
-    if finding.merge is some(merge) {
-      trips.final_outlasts_removal(
-        roads, added.passages, @timeline.passages, trip, horizon, merge.into,
-      )
-    }
-  }
-
-  waits
 }
 
 // It's unique because a copy would issue the same trips again.
@@ -629,99 +544,6 @@ fn Assembler.record(edit self, reading: Read) {
   set_timers(edit @timers, tag, waits)
   proof new_read_leaves_books(@issued, old @vehicles, @vehicles, tag, before)
   proof new_read_is_watched(old self, @vehicles, @timers.items(), tag, before, added)
-}
-
-fn set_timers(edit timers: Heap<Timer>, tag: Name, take waits: List<Wait>) {
-  proved require is_heap(timers.items(), is_sooner)
-  claim is_heap(timers.items(), is_sooner)
-  claim are_added(old timers.items(), timers.items(), tag, old waits)
-  claim if (old waits).is_empty() { identical(timers, old timers) }
-
-  for done, wait in take waits {
-    invariant are_added(old timers.items(), timers.items(), tag, (old waits)[..done])
-
-    timers.push(Timer { tag, until: wait.until, wait }, is_sooner)
-  }
-}
-
-// Removes the first timer, and settles its stretch or puts that off.
-fn Assembler.fire_timer(edit self) -> Notice? {
-  claim old @timers.is_empty()
-    or firings_left(@vehicles, @timers.items()) < firings_left(old @vehicles, old @timers.items())
-  claim @issued == old @issued + if result is some(notice) { [notice] } else { [] }
-  claim @knows_as_much_as(old self)
-  claim if result is some(notice) { (old self).moves_reads(old @issued, notice) }
-  claim if result is some(notice) { notice.change.is_believable(@roads) }
-  claim if result is some(notice) { notice.change is not :too_late(_) }
-  claim if result is some(notice) { (old self).justifies(notice.change) }
-  claim every now: Moment {
-    if result is some(notice)
-        and old @timers.peek() is some(timer)
-        and now - timer.until > @lateness_limit {
-      every trip in books.issued_by(notice.change) { (old self).is_final(trip, now) }
-    }
-  }
-
-  claim every horizon: Int {
-    if (old self).is_safe_from(horizon)
-        and old @timers.peek() is some(timer)
-        and timer.until.micros() < horizon {
-      @is_safe_from(horizon) and (result is none or result?.change is some(:final(_)))
-    }
-  }
-
-  proof timers_are_ordered()
-  timer = try @timers.pop(is_sooner)
-  spec left = @timers.items()
-  spec fired = timer
-  edit vehicle = @vehicles.get(timer.tag) else panic("a timer's tag has been seen")
-
-  // Repeats could still swallow a later passage, and so let the trip go further. A timer for a
-  // passage that's gone isn't kept, or a car that waits under a gantry would pile them up.
-  until = vehicle.stays.last_chance(timer.wait.last)
-  if until > timer.until and vehicle.timeline.has(timer.wait.last) {
-    @timers.push(Timer { ..timer, until }, is_sooner)
-    proof timer_is_put_off(old self, left, @timers.items(), fired, until)
-    return none
-  }
-
-  outcome = vehicle.timeline.settle(@roads, timer.tag, timer.wait)
-  proof timer_is_spent(old self, @vehicles, @timers.items(), timer)
-  prove every horizon: Int {
-    if timer.until.micros() < horizon and vehicle.timeline.passages.has(timer.wait.last) {
-      every passage: Passage {
-        passage > timer.wait.last or vehicle.stays.is_quiet(passage, horizon)
-      }
-    }
-  } by {
-    repeats.quiet_lasts(vehicle.stays.reads, vehicle.stays.window, timer.wait.last, horizon)
-  }
-
-  revision = try outcome
-
-  // If the wait was over already, it's the read that has just arrived that settled it.
-  due = timer.until + @lateness_limit
-  spec settled = revision
-  notice = Notice { at: max(due, @now else due), change: change_for(revision) }
-  proof revision_is_booked(@issued, notice, old @vehicles, @vehicles, timer.tag, settled)
-  proof reads_are_booked(@issued, notice, old @vehicles, @vehicles, timer.tag, settled)
-  proof reads_are_moved(old self, notice, @vehicles, timer.tag, settled)
-  @issued = proof_only(@issued + [notice])
-  notice
-}
-
-fn change_for(take revision: Revision) -> Change {
-  claim is_change_for(result, old revision)
-
-  if not revision.replaces.is_empty() { return :amendment(revision) }
-  [trip] = revision.trips else panic("only a standing trip holds several trips in one stretch")
-  :final(trip)
-}
-
-// Ties are broken so that the order of the notices never depends on the heap's layout.
-fn is_sooner(a: Timer, b: Timer) -> Bool {
-  if a.until != b.until { return a.until < b.until }
-  if a.tag != b.tag { a.tag < b.tag } else { a.wait.last < b.wait.last }
 }
 
 // While reads keep within the limit, every standing trip is one that the reads so far call for.

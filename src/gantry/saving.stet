@@ -142,32 +142,6 @@ fn Assembler.settings(self) -> Settings {
   }
 }
 
-// Returns none unless the parts make up a vehicle.
-fn Vehicle.restore(saved: SavedTimeline, stay_ends: [Moment], window: RepeatWindow) -> Vehicle? {
-  claim never panics
-  claim terminates
-  claim if result is some(vehicle) { vehicle.stays.window == window }
-
-  restored = try Timeline.restore(saved)
-  var stays = try Stays.restore(window, restored.passages, stay_ends)
-
-  // Each read that an outdated trip lists has to be one that the stays allow for.
-  aside = saved.outdated.flat_map(listed => copy listed)
-  for done, reading in aside {
-    invariant stays.window == window and every known in aside[..done] { stays.reads.has(known) }
-
-    // A read that would change the passages is refused, so the two still agree.
-    invariant every passage: Passage {
-      stays.passages().has(passage) == restored.passages.has(passage)
-    }
-
-    finding = stays.add(reading)
-    if finding.merge is not none or not (finding.is_repeat or restored.has(reading)) { return none }
-  }
-
-  Vehicle { stays, timeline: restored }
-}
-
 // Takes in a restored vehicle, and sets a timer for each stretch that it has still to settle.
 fn Assembler.admit(edit self, tag: Name, take vehicle: Vehicle) {
   proved require not @vehicles.has(tag) and vehicle.stays.window == @repeat_window
