@@ -5,6 +5,7 @@
 pub module
 
 import ./src/gantry/assembler
+import ./src/gantry/names
 import ./src/gantry/repeats
 import ./src/gantry/roads
 import ./src/gantry/state
@@ -12,7 +13,7 @@ import ./src/gantry/timeline
 import ./src/gantry/trips
 
 // The operator's table.
-pub type Name = roads.Name
+pub type Name = names.Name
 pub type Link = roads.Link
 pub type Roads = roads.Roads
 pub type BadLink = roads.BadLink

@@ -2,7 +2,8 @@
 import csv
 import unicode
 import ./gantry/assembler { Read }
-import ./gantry/roads { Link, Name, Roads }
+import ./gantry/names { Name }
+import ./gantry/roads { Link, Roads }
 
 // A read, and when it reached the billing office.
 pub data Arrival { reading: Read, arrived: Moment }

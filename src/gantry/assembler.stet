@@ -25,8 +25,9 @@
 part vehicle, timers, saving, terms, proofs/assembler
 
 import ./books
+import ./names { Name }
 import ./repeats { RepeatWindow, Stays, is_part_of }
-import ./roads { Name, Passage, Roads, earliest_time }
+import ./roads { Passage, Roads, earliest_time }
 import ./state { DamagedState, OtherSettings, SavedVehicle, Settings, State }
 import ./timeline { Forgettable, Revision, SavedTimeline, Timeline, Wait }
 import ./trips { Trip, is_feasible, is_journey }

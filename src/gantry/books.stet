@@ -2,8 +2,9 @@
 // assembler's claims about its notices. Apart from `moves_reads`, they look at the notices alone.
 // None is built.
 import ./assembler { Change, Notice, Read }
+import ./names { Name }
 import ./repeats { is_part_of }
-import ./roads { Name, Passage }
+import ./roads { Passage }
 import ./trips { Trip, are_apart }
 
 pub spec fn issued_by(change: Change) -> [Trip] {

@@ -1,6 +1,6 @@
 // The links from one gantry, arranged so that a trip's last chance is found quickly however many
 // there are.
-import ./roads { Name }
+import ./names { Name }
 
 // A range of travel times. Both of its bounds are inclusive.
 pub data Span { shortest: Duration, longest: Duration }

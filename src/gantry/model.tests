@@ -2,7 +2,8 @@
 // code. Times are a few microseconds, so the model can try every read that could still arrive.
 import random
 import ./assembler { Assembler, Cutoff, Notice, Read }
-import ./roads { Link, Name, Roads }
+import ./names { Name }
+import ./roads { Link, Roads }
 import ./trips { Trip }
 
 const gantries: List<Text> = ["b", "c", "d"]

@@ -5,8 +5,9 @@ import ./assembler {
   is_too_late,
 }
 import ./books
+import ./names { Name }
 import ./repeats { RepeatWindow, is_part_of, passages_among }
-import ./roads { Name, Passage, Roads, earliest_time }
+import ./roads { Passage, Roads, earliest_time }
 import ./trips { Trip, is_journey }
 
 // A call that a caller can make between `new` and `finish`.

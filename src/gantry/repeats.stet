@@ -1,7 +1,8 @@
 // Tells a vehicle's passages from the reads that only repeat them.
 part proofs/repeats
 
-import ./roads { Name, Passage }
+import ./names { Name }
+import ./roads { Passage }
 import ./trips { is_ascending }
 
 // How soon after a read another one at the same gantry counts as the same passage.

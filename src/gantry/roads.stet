@@ -1,9 +1,6 @@
 // The operator's table of which gantries can follow which, and how long each drive can take.
 import ./exits { Exits, Span }
-
-// A tag, or a gantry's name. Names are compared byte for byte. An empty one is refused, since all
-// the tags that a gantry failed to read would otherwise pass for one vehicle.
-pub type Name = Text where not it.is_empty(), "can't be empty"
+import ./names { Name }
 
 // The first Moment that there is, so no read is before it.
 pub const earliest_time = Moment.epoch() - (1 << 59) * 1us

@@ -3,8 +3,9 @@
 import bytes { Bytes }
 import sha256
 import ./assembler { Cutoff, LatenessLimit }
+import ./names { Name }
 import ./repeats { RepeatWindow }
-import ./roads { Link, Name, earliest_time }
+import ./roads { Link, earliest_time }
 import ./timeline { SavedTimeline }
 
 const heading = "gantry state\n"

@@ -15,8 +15,9 @@
 part settling, saved_timeline
 part proofs/timeline, proofs/waits, proofs/journeys, proofs/finality, proofs/outdated
 
+import ./names { Name }
 import ./repeats { Merge, Stays, is_part_of }
-import ./roads { Name, Passage, Roads, earliest_time }
+import ./roads { Passage, Roads, earliest_time }
 import ./trips { Trip, are_apart, drives_to, is_ascending, is_feasible, is_final, is_journey }
 
 // What has been issued for a passage, apart from outdated trips. A trip is *standing* from when

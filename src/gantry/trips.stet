@@ -3,8 +3,9 @@ part proofs/trips
 
 import codec
 import sha256
+import ./names { Name }
 import ./repeats { is_part_of }
-import ./roads { Name, Passage, Roads }
+import ./roads { Passage, Roads }
 
 // An identifier is this many bytes of a SHA-256 hash, in hex.
 const id_bytes = 16
