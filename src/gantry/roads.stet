@@ -1,5 +1,9 @@
 // The operator's table of which gantries can follow which, and how long each drive can take.
-import ./exits { Exits, Span }
+//
+// A `Link` is a row as the operator writes it, and as a state saves it. `Roads` files each link
+// under its two gantries, so it keeps only the link's times, as a `Span`. exits.stet has the links
+// from one gantry.
+import ./exits { Exits, Span, Times }
 import ./names { Name }
 
 // The first Moment that there is, so no read is before it.
@@ -34,8 +38,9 @@ fn Link.span(self) -> Span { Span { shortest: @shortest, longest: @longest } }
 
 pub type Roads { exits: Map<Name, Exits> }
 
-// Each link's times, by where it starts and then by where it leads.
-type Rows = Map<Name, Map<Name, Span>>
+// The rows that `new` has checked so far, by where they start. Each gantry's become the `times` of
+// its `Exits`, which can't be arranged until all of them are known.
+type Rows = Map<Name, Times>
 
 // What one row means, in exact arithmetic.
 spec fn allows(link: Link, from: Passage, to: Passage) -> Bool {
@@ -135,7 +140,8 @@ pub spec fn Roads.extends(self, last: Passage, next: Passage?, new: Passage) -> 
   @can_drive(last, new) and (if next is some(known) { new < known } else { true })
 }
 
-// Whether `deadline` is what `last_chance` promises.
+// Whether `deadline` is the last chance to alter a trip that ends at `last`. No later read would
+// extend the trip, and the trip isn't kept waiting for a read that can't exist.
 pub spec fn Roads.is_deadline(self, last: Passage, next: Passage?, deadline: Moment) -> Bool {
   opaque
   deadline >= last.time
@@ -149,15 +155,6 @@ pub spec fn Roads.is_deadline(self, last: Passage, next: Passage?, deadline: Mom
 // The latest time of a read that could alter a trip that ends at `last`. Up to `last`'s own time, a
 // read could land inside the trip, and after that it could only extend it.
 pub fn Roads.last_chance(self, last: Passage, next: Passage?) -> Moment {
-  claim result >= last.time
-
-  // No later read would extend the trip.
-  claim every new: Passage {
-    if @extends(last, next, new) { new.time <= result }
-  }
-
-  // The trip isn't kept waiting for a read that can't exist.
-  claim result == last.time or any new: Passage { new.time == result and @extends(last, next, new) }
   claim @is_deadline(last, next, result)
 
   onward = @exits.get(last.gantry) else return last.time
