@@ -8,7 +8,7 @@ import ./gantry/roads { Roads }
 import ./gantry/state { DamagedState }
 import ./inputs { Arrival, Period }
 import ./report
-import ./state_file { Found }
+import ./state_file { Occupied, Resumed, Target }
 
 const output_chunk_size = 64 << 10
 
@@ -44,53 +44,23 @@ data Failure { exit_code: u8, message: Text }
 
 // Reads a whole file, or standard input if there's no path, and parses it.
 fn load<T: Owned, E: Shown>(path: Path?, name: Str, parse: fn(Str) -> T fails E) -> T {
-  contents = io.reader_or_stdin(path).read_all() catch e {
-    fail Failure { exit_code: 2, message: "{e}" }
-  }
-
+  contents = io.reader_or_stdin(path).read_all() catch e { fail unreadable(e) }
   text = contents.utf8() else fail Failure { exit_code: 1, message: "{name}: it isn't UTF-8" }
   parse(text) catch e { fail Failure { exit_code: 1, message: "{name}: {e}" } }
 }
 
-// The contents of the file to resume, if there is one.
-fn read_state(options: Options) -> List<u8>? {
-  file = try options.resume
-  io.read(file.path()) catch e { fail Failure { exit_code: 2, message: "{e}" } }
-}
-
-fn start(options: Options, take roads: Roads, state: [u8]?) -> Assembler {
+fn start(options: Options, take roads: Roads, resumed: Resumed?) -> Assembler {
   Options { limit, repeat_window, cutoff, change_cutoff, .. } = options
-  (some(file), some(saved)) =
-    (options.resume, state) else return Assembler(roads, limit, repeat_window, cutoff)
-  resumed = Assembler.resume(saved, roads, limit, repeat_window, cutoff, change_cutoff) catch e {
+  Resumed { file, state } = resumed else return Assembler(roads, limit, repeat_window, cutoff)
+  assembler = Assembler.resume(state, roads, limit, repeat_window, cutoff, change_cutoff) catch e {
     fail Failure { exit_code: if e is DamagedState(_) { 1 } else { 2 }, message: "{file}: {e}" }
   }
 
-  if options.until is some(until) and resumed.now is some(now) and until < now {
+  if options.until is some(until) and assembler.now is some(now) and until < now {
     fail Failure { exit_code: 2, message: "--until can't be before the resumed clock, {now}" }
   }
 
-  resumed
-}
-
-// Whether the file to save to is the one that's resumed. If it isn't, it has to be new.
-fn is_replacing(file: cli.File, resume: cli.File?) -> Bool {
-  // Names come first, since a file that another run is replacing can look like two files.
-  if resume is some(resumed)
-      and (resumed.text() == file.text() or io.is_same_file(resumed.path(), file.path())) {
-    return true
-  }
-
-  if not io.exists(file.path()) { return false }
-  fail Failure { exit_code: 2, message: "{file}: --save may only replace the file that's resumed" }
-}
-
-fn to_be_replaced(options: Options, state: [u8]?) -> Found {
-  if options.save is some(file) and is_replacing(file, options.resume) and state is some(resumed) {
-    return Found.state(file.path(), resumed)
-  }
-
-  Found.nothing()
+  assembler
 }
 
 fn replay(edit assembler: Assembler, arrivals: [Arrival], print: fn([u8]) fails io.Error) {
@@ -129,6 +99,8 @@ fn add_output(edit unwritten: List<u8>, line: [u8]) {
   }
 }
 
+fn unreadable(e: io.Error) -> Failure { Failure { exit_code: 2, message: "{e}" } }
+
 fn lost_output(e: io.Error) -> Failure {
   Failure { exit_code: 3, message: "the output is incomplete: {e}" }
 }
@@ -140,20 +112,26 @@ fn not_saved(e: io.Error) -> Failure {
 // All the files are checked before anything is printed, so a bad row never leaves half a bill.
 fn run(options: Options) {
   // The state is never ahead of what was printed.
-  claim before state_file.save(_, _, _) { print_until returned _ }
+  claim before state_file.save(_, _) { print_until returned _ }
   claim never uses files except [files.read, state_file.save]
 
-  state = read_state(options)
-  found = to_be_replaced(options, state) catch io.Error(e) { fail not_saved(e) }
+  resumed = options.resume.map(state_file.read) catch e { fail unreadable(e) }
+  target = options.save.map(file => Target(file, resumed)) catch e {
+    fail match e {
+      Occupied(occupied) => Failure { exit_code: 2, message: "{occupied}" }
+      io.Error(error) => not_saved(error)
+    }
+  }
+
   roads = load(options.roads.path(), "{options.roads}", inputs.parse_roads)
-  var assembler = start(options, roads, state)
+  var assembler = start(options, roads, resumed)
   arrivals = load(options.reads.path(), "{options.reads}", text => {
     inputs.parse_arrivals(text, Period { clock: assembler.now, until: options.until })
   })
 
-  if options.save is some(file) {
+  if target is some(file) {
     print_until(edit assembler, arrivals, options.until) catch e { fail lost_output(e) }
-    state_file.save(file.path(), found, assembler.save()) catch e { fail not_saved(e) }
+    state_file.save(file, assembler.save()) catch e { fail not_saved(e) }
   } else {
     print_to_the_end(assembler, arrivals) catch e { fail lost_output(e) }
   }
