@@ -1,7 +1,7 @@
 // Compares the assembler with a slow model that's written from the spec, and calls none of its
 // code. Times are a few microseconds, so the model can try every read that could still arrive.
 import random
-import ./assembler { Assembler, Cutoff, Notice, Read }
+import ./assembler { Assembler, Notice, Read }
 import ./names { Name }
 import ./roads { Link, Roads }
 import ./trips { Trip }
@@ -226,6 +226,25 @@ fn World.start(self) -> Assembler {
   Assembler(Roads(@links), @limit * 1us, @window * 1us, @cutoff.map(cutoff => cutoff * 1us))
 }
 
+// Saves an assembler, and resumes it with this world's settings and the given cutoff.
+fn World.resume(self, assembler: Assembler, cutoff: Int?, is_change: Bool = false) -> Assembler {
+  (limit, window) = (@limit * 1us, @window * 1us)
+  Assembler.resume(
+    assembler.save(),
+    Roads(@links),
+    limit,
+    window,
+    cutoff.map(it => it * 1us),
+    is_change,
+  )
+}
+
+fn deliver(edit assembler: Assembler, delivery: Delivery) -> List<Notice> {
+  (time, gantry) = delivery.sighting
+  reading = Read { tag: delivery.tag, gantry, time: moment(time) }
+  assembler.receive(reading, moment(delivery.arrived))
+}
+
 // Also checks that each notice comes from the first call that could have returned it.
 fn World.assemble(self, is_ticking: Bool) -> List<Notice> {
   var assembler = @start()
@@ -238,20 +257,13 @@ fn World.assemble(self, is_ticking: Bool) -> List<Notice> {
       notices.append(due)
     }
 
-    (time, gantry) = delivery.sighting
-    reading = Read { tag: delivery.tag, gantry, time: moment(time) }
-    due = assembler.receive(reading, moment(delivery.arrived))
+    due = deliver(edit assembler, delivery)
     expect due.all(notice => moment(clock) <= notice.at <= moment(delivery.arrived))
     notices.append(due)
     clock = delivery.arrived
   }
 
   notices + assembler.finish()
-}
-
-fn World.resume(self, state: [u8]) -> Assembler {
-  cutoff = @cutoff.map(cutoff => cutoff * 1us)
-  Assembler.resume(state, Roads(@links), @limit * 1us, @window * 1us, cutoff)
 }
 
 // Saves and resumes before one call in `period`, whether that's a tick of the clock or a read.
@@ -262,13 +274,11 @@ fn World.assemble_in_runs(self, edit rng: random.Rng, period: Int) -> List<Notic
       clock += 1
       if rng.below(period) > 0 { continue }
       notices.append(assembler.advance(moment(clock)))
-      assembler = @resume(assembler.save())
+      assembler = @resume(assembler, @cutoff)
     }
 
-    (time, gantry) = delivery.sighting
-    reading = Read { tag: delivery.tag, gantry, time: moment(time) }
-    notices.append(assembler.receive(reading, moment(delivery.arrived)))
-    if rng.below(period) == 0 { assembler = @resume(assembler.save()) }
+    notices.append(deliver(edit assembler, delivery))
+    if rng.below(period) == 0 { assembler = @resume(assembler, @cutoff) }
   }
 
   notices + assembler.finish()
@@ -388,9 +398,7 @@ test "the drawn worlds include amendments that come after a state has forgotten 
       is_quiet = assembler.advance(moment(delivery.arrived)).is_empty()
       if is_quiet and assembler.save().size < size { has_forgotten = true }
 
-      (time, gantry) = delivery.sighting
-      reading = Read { tag: delivery.tag, gantry, time: moment(time) }
-      notices = assembler.receive(reading, moment(delivery.arrived))
+      notices = deliver(edit assembler, delivery)
       if has_forgotten {
         count += notices.count(notice => notice.change is :amendment(_))
       }
@@ -449,42 +457,28 @@ fn draw_changing_world(edit rng: random.Rng, has_window: Bool) -> World {
   world
 }
 
-fn resumed_with(assembler: Assembler, cutoff: Cutoff?, change_cutoff: Bool = false) -> Assembler {
-  Assembler.resume(
-    assembler.save(),
-    assembler.roads,
-    assembler.lateness_limit,
-    assembler.repeat_window,
-    cutoff,
-    change_cutoff,
-  )
-}
-
 // Makes each change of cutoff, and notes how far back the state then remembered, for the model.
 // That has to be at least as far as every cutoff so far has called for.
 fn World.assemble_with_changes(edit self, saves_each_tick: Bool) -> List<Notice> {
-  var assembler = @start(), notices = List<Notice>(), cutoff_horizon = moment(0)
+  var assembler = @start(), notices = List<Notice>()
+  var cutoff = @cutoff, cutoff_horizon = moment(0)
   for now in -1..=max(@deliveries.last()?.arrived else 0, @new_cutoffs.last()?.at else 0) {
     notices.append(assembler.advance(moment(now)))
-    for edit new in @new_cutoffs {
-      if new.at != now { continue }
-      if assembler.cutoff is some(cutoff) {
-        cutoff_horizon = max(cutoff_horizon, moment(now) - cutoff)
-      }
-
-      assembler = resumed_with(assembler, new.cutoff.map(it => it * 1us), change_cutoff: true)
+    for i in 0..@new_cutoffs.size {
+      if @new_cutoffs[i].at != now { continue }
+      if cutoff is some(ending) { cutoff_horizon = max(cutoff_horizon, moment(now - ending)) }
+      cutoff = @new_cutoffs[i].cutoff
+      assembler = @resume(assembler, cutoff, is_change: true)
       expect assembler.advance(moment(now)).is_empty()
         and assembler.remembers_from <= cutoff_horizon
-      new.remembers_from = assembler.remembers_from.micros()
+      @new_cutoffs[i].remembers_from = assembler.remembers_from.micros()
     }
 
     for delivery in @deliveries.filter(it => it.arrived == now) {
-      (time, gantry) = delivery.sighting
-      reading = Read { tag: delivery.tag, gantry, time: moment(time) }
-      notices.append(assembler.receive(reading, moment(now)))
+      notices.append(deliver(edit assembler, delivery))
     }
 
-    if saves_each_tick { assembler = resumed_with(assembler, assembler.cutoff) }
+    if saves_each_tick { assembler = @resume(assembler, cutoff) }
   }
 
   notices + assembler.finish()
