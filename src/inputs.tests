@@ -24,7 +24,7 @@ const reads_header = "tag,gantry,time,arrived\n"
 test "reads are put in order of arrival, whatever their time zone" {
   text = reads_header + """
     car,B,1970-01-01T00:00:05Z,1970-01-01T00:00:30Z
-    car,A,1970-01-01T00:00:07Z,1970-01-01T00:00:30Z
+    car,A,1970-01-01T00:00:07+00:00,1970-01-01T00:00:30+00:00
     van,C,1970-01-01T02:00:09+02:00,1970-01-01T02:00:10+02:00
     """
   arrivals = parse_arrivals(text)

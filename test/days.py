@@ -3,20 +3,13 @@
 
 An optional argument sets the number of cars.
 """
-import datetime, json, os, random, signal, subprocess, sys, time
+import json, os, random, signal, subprocess, sys, time
+from common import DAY, PROGRAM, ring_road, seconds_in, stamp, write_reads, write_table
 
 CARS = int(sys.argv[1]) if len(sys.argv) > 1 else 1000
-DAYS, DAY, GANTRIES = 20, 86_400, 40
+DAYS, GANTRIES = 20, 40
 START = 1_800_000_000 // DAY * DAY
 rng = random.Random(1)
-
-
-def stamp(seconds):
-    return datetime.datetime.fromtimestamp(seconds, datetime.timezone.utc).isoformat()
-
-
-def parse(text):
-    return int(datetime.datetime.fromisoformat(text.replace("Z", "+00:00")).timestamp())
 
 
 def traffic(day):
@@ -33,16 +26,9 @@ def traffic(day):
             now, gantry = now + rng.randint(60, 310), (gantry + 1) % GANTRIES
 
 
-def write_reads(name, reads):
-    with open(name, "w") as out:
-        out.write("tag,gantry,time,arrived\n")
-        for tag, gantry, seconds, arrived in reads:
-            out.write(f"{tag},{gantry},{stamp(seconds)},{stamp(arrived)}\n")
-
-
 def command(reads, *options):
     settings = ["--limit", "10m", "--repeat-window", "2s"]
-    return [os.environ["PROGRAM"], "roads.csv", reads, *settings, *options]
+    return [PROGRAM, "roads.csv", reads, *settings, *options]
 
 
 def printed(*arguments):
@@ -94,7 +80,8 @@ def check_changes(cutoffs):
         for line in output.splitlines():
             if b'"too_late"' in line:
                 late = json.loads(line)
-                reported.add((late["tag"], late["gantry"], parse(late["time"]), parse(late["at"])))
+                times = seconds_in(late["time"]), seconds_in(late["at"])
+                reported.add((late["tag"], late["gantry"], *times))
             else:
                 lines.append(line)
 
@@ -115,11 +102,7 @@ def check_changes(cutoffs):
     assert held_back > 0
 
 
-with open("roads.csv", "w") as out:
-    out.write("from,to,shortest,longest\n")
-    for n in range(GANTRIES):
-        out.write(f"G{n},G{(n + 1) % GANTRIES},1m,5m\n")
-
+write_table("roads.csv", ring_road(GANTRIES, 60, 300))
 reads = [(*read, read[2] + rng.randrange(3 * DAY if rng.random() < 0.05 else 900))
          for day in range(DAYS) for read in traffic(day)]
 write_reads("all.csv", reads)

@@ -3,16 +3,13 @@
 
 An optional argument sets the number of reads in each file.
 """
-import datetime, hashlib, json, os, random, subprocess, sys, time
+import hashlib, json, random, subprocess, sys, time
+from common import PROGRAM, ring_road, seconds_in, write_reads, write_table
 
 READS = int(sys.argv[1]) if len(sys.argv) > 1 else 200_000
 GANTRIES, SHORTEST, LONGEST = 40, 60, 300  # The gantries make a ring road.
 START = 1_800_000_000
 rng = random.Random(1)
-
-
-def stamp(seconds):
-    return datetime.datetime.fromtimestamp(seconds, datetime.timezone.utc).isoformat()
 
 
 def drive(tag, count, stop_chance):
@@ -53,19 +50,14 @@ def printed_id(tag, passages):
     """The id of the passages that a line shows, so that it can't show others under a right id."""
     text = [f"{len(tag)}:{tag}"]
     for passage in passages:
-        moment = datetime.datetime.fromisoformat(passage["time"].replace("Z", "+00:00"))
         gantry = passage["gantry"]
-        text.append(f"{int(moment.timestamp()) * 1_000_000} {len(gantry)}:{gantry}")
+        text.append(f"{seconds_in(passage['time']) * 1_000_000} {len(gantry)}:{gantry}")
     return hashlib.sha256(" ".join(text).encode()).hexdigest()[:32]
 
 
 def check(name, reads, limit, arrival, has_amendments, window=0):
-    with open("reads.csv", "w") as out:
-        out.write("tag,gantry,time,arrived\n")
-        for tag, seconds, gantry in reads:
-            out.write(f"{tag},{gantry},{stamp(seconds)},{stamp(arrival(seconds))}\n")
-
-    command = [os.environ["PROGRAM"], "roads.csv", "reads.csv", "--limit", limit]
+    write_reads("reads.csv", ((tag, gantry, seconds, arrival(seconds)) for tag, seconds, gantry in reads))
+    command = [PROGRAM, "roads.csv", "reads.csv", "--limit", limit]
     if window:
         command += ["--repeat-window", f"{window}s"]
     started = time.monotonic()
@@ -92,10 +84,7 @@ def check(name, reads, limit, arrival, has_amendments, window=0):
     print(f"{name}: {len(reads)} reads, {len(books)} trips, {amendments} amendments, {elapsed:.1f} s")
 
 
-with open("roads.csv", "w") as out:
-    out.write("from,to,shortest,longest\n")
-    for n in range(GANTRIES):
-        out.write(f"G{n},G{(n + 1) % GANTRIES},{SHORTEST}s,{LONGEST}s\n")
+write_table("roads.csv", ring_road(GANTRIES, SHORTEST, LONGEST))
 
 fleet = [read for n in range(READS // 22) for read in drive(f"T{n}", 20, 0.2)]
 fleet += rng.sample(fleet, len(fleet) // 10)

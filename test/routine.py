@@ -1,11 +1,10 @@
 #!/usr/bin/env python3
 """Runs README.md's two routines, exactly as they're printed there, with $PROGRAM as tmp/main."""
 import itertools, json, os, pathlib, re, select, shlex, shutil, signal, subprocess, time
+from common import HEADER, PROGRAM, write_table
 
 README = (pathlib.Path(__file__).resolve().parent.parent / "README.md").read_text()
-PROGRAM = os.environ["PROGRAM"]
 OFFICE = pathlib.Path("office").resolve()
-HEADER = "tag,gantry,time,arrived\n"
 DAILY, CHANGING = re.findall(r"^```sh\n(.*?)^```", README, re.M | re.S)
 
 
@@ -152,7 +151,7 @@ def new_office(tags):
     for word in set(re.findall(r"[a-z]+", DAILY + CHANGING)):
         if shutil.which(word):
             add_pauses(OFFICE / "pausing" / word, shutil.which(word))
-    (OFFICE / "roads.csv").write_text("from,to,shortest,longest\nA,B,1m,5m\n")
+    write_table(OFFICE / "roads.csv", [("A", "B", 60, 300)])
     save("", "--cutoff", "30d", "--until", "2027-01-06T00:00:00Z")
 
     reads = "".join(f"car{tag},{gantry},2027-01-06T{hour}:{minute}:00Z,2027-01-06T{hour}:58:00Z\n"
@@ -235,7 +234,7 @@ def check_every_overlap(day, is_stopped):
 def check_bad_row_is_put_right():
     """A day that's refused for a bad row needs nothing cleared by hand before it's run again."""
     new_office(0)
-    (OFFICE / "roads.csv").write_text("from,to,shortest,longest\nA,B,1m,5m\nB,C,1m,5m\nC,D,1m,5m\n")
+    write_table(OFFICE / "roads.csv", [(*pair, 60, 300) for pair in ["AB", "BC", "CD"]])
     (OFFICE / "plain").unlink()
     save("", "--cutoff", "30d", "--until", "2027-01-06T00:00:00Z")
     a, b = (f"{gantry},2027-01-06T{at}:00Z,2027-01-06T{at}:00Z\n"

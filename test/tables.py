@@ -3,23 +3,16 @@
 
 An optional argument sets the number of reads.
 """
-import datetime, functools, os, random, re, resource, subprocess, sys
+import os, random, re, resource, subprocess, sys
+from common import PROGRAM, seconds_in, write_reads, write_table
 
 READS = int(sys.argv[1]) if len(sys.argv) > 1 else 1_000_000
-GANTRIES, START = 300, datetime.datetime(2027, 1, 1)
-HEADER = "tag,gantry,time,arrived\n"
+GANTRIES, START = 300, seconds_in("2027-01-01T00:00:00Z")
 
 
-@functools.cache
-def stamp(seconds):
-    return f"{(START + datetime.timedelta(seconds=seconds)).isoformat()}Z"
-
-
-def write_table(name, reach):
-    with open(name, "w") as out:
-        out.write("from,to,shortest,longest\n")
-        out.writelines(f"G{a},G{b},{abs(a - b)}m,{5 * abs(a - b)}m\n"
-                       for a in range(GANTRIES) for b in range(GANTRIES) if 0 < abs(a - b) <= reach)
+def links_within(reach):
+    return [(f"G{a}", f"G{b}", 60 * abs(a - b), 300 * abs(a - b))
+            for a in range(GANTRIES) for b in range(GANTRIES) if 0 < abs(a - b) <= reach]
 
 
 def run(table, reads, *options):
@@ -28,7 +21,7 @@ def run(table, reads, *options):
         return sum(resource.getrusage(resource.RUSAGE_CHILDREN)[:2])
 
     before = used()
-    command = [os.environ["PROGRAM"], table, reads, "--limit", "10m", "--cutoff", "30d", *options]
+    command = [PROGRAM, table, reads, "--limit", "10m", "--cutoff", "30d", *options]
     output = subprocess.check_output(command)
     return used() - before, re.findall(rb'"id":"(\w+)"', output)
 
@@ -43,10 +36,8 @@ def measure(table):
 
 
 def check(name, reads):
-    with open("reads.csv", "w") as out:
-        out.write(HEADER)
-        out.writelines(f"car{tag},G{gantry},{stamp(seconds)},{stamp(seconds)}\n"
-                       for tag, gantry, seconds in reads)
+    write_reads("reads.csv", ((f"car{tag}", f"G{gantry}", START + seconds, START + seconds)
+                              for tag, gantry, seconds in reads))
 
     # A busy machine only ever adds time, so each job counts at its best.
     best = {}
@@ -86,10 +77,9 @@ def short_trips(longest_stop, entries):
             yield tag, gantry, now
 
 
-write_table("neighbors.csv", 1)
-write_table("all.csv", GANTRIES)
-with open("none.csv", "w") as none:
-    none.write(HEADER)
+write_table("neighbors.csv", links_within(1))
+write_table("all.csv", links_within(GANTRIES))
+write_reads("none.csv", [])
 
 check("stops of up to two days", short_trips(2 * 86_400, range(GANTRIES - 1)))
 check("brief stops, at the names that sort first and last", short_trips(1800, [0, 1, 97, 98]))
