@@ -1,6 +1,9 @@
 #!/usr/bin/env python3
 """Runs $PROGRAM day after day on real files, and checks it against one run of all the reads.
 
+It also checks what only real files and pipes show of a save: that a run which fails or is killed
+leaves the state alone, that a link is followed, and which permissions a state gets.
+
 An optional argument sets the number of cars.
 """
 import json, os, random, signal, subprocess, sys, time
@@ -102,6 +105,60 @@ def check_changes(cutoffs):
     assert held_back > 0
 
 
+def second_day(target="state"):
+    return "1.csv", "--resume", "state", "--save", target
+
+
+def exit_if_redirected(redirection):
+    return subprocess.run(["sh", "-c", f'exec "$@" {redirection}', "sh", *command(*second_day())]).returncode
+
+
+def exit_if_stopped(stop):
+    """Calls `stop` on a run that has begun to print."""
+    with subprocess.Popen(command(*second_day()), stdout=subprocess.PIPE) as run:
+        run.stdout.read(1)
+        stop(run)
+        return run.wait()
+
+
+def check_failures_leave_the_state(lines):
+    before = contents("state")
+
+    def check(name, status, expected_status):
+        assert status == expected_status, f"{name}: it exits with {status}"
+        assert contents("state") == before, f"{name}: the state has changed"
+
+    check("a full disk for the output", exit_if_redirected("> /dev/full"), 3)
+    check("output that's read-only", exit_if_redirected("1< /dev/null"), 3)
+
+    # The output is more than a pipe holds, so the run is still writing when it's stopped.
+    assert len(lines) > 1 << 17
+    check("a closed pipe", exit_if_stopped(lambda run: run.stdout.close()), 3)
+    check("a kill", exit_if_stopped(lambda run: run.kill()), -signal.SIGKILL)
+
+    nowhere = subprocess.run(command(*second_day("missing/state")), stdout=subprocess.DEVNULL)
+    check("a missing folder", nowhere.returncode, 3)
+
+
+def check_save_through_link(lines, saved):
+    """A link to the resumed file is that file."""
+    os.symlink("state", "link")
+    assert printed(*second_day("link")) == lines
+    assert os.path.islink("link") and contents("state") == saved
+
+
+def check_permissions():
+    """A new state is private, and one that's replaced keeps its permissions."""
+    write_reads("none.csv", [])
+    printed("none.csv", "--save", "private", "--until", stamp(START))
+    assert os.stat("private").st_mode & 0o777 == 0o600
+
+    os.chmod("private", 0o640)
+    before = contents("private")
+    printed("none.csv", "--resume", "private", "--save", "private", "--until", stamp(START + DAY))
+    assert contents("private") != before and os.stat("private").st_mode & 0o777 == 0o640
+
+
 write_table("roads.csv", ring_road(GANTRIES, 60, 300))
 reads = [(*read, read[2] + rng.randrange(3 * DAY if rng.random() < 0.05 else 900))
          for day in range(DAYS) for read in traffic(day)]
@@ -117,47 +174,9 @@ sizes = check_days("forgetting", "--cutoff", "2d")
 assert max(sizes[5:]) <= 1.1 * sizes[5], f"the state doesn't level off: {sizes}"
 check_changes({0: None, 5: 2, 8: 1, 12: 2, 16: None})
 
-# A run that fails or is killed leaves the state alone, and can be run again.
+# After all of its failures, the second day is run again, and has to go as if there had been none.
 printed("0.csv", "--save", "state")
-before = contents("state")
-expected = printed("1.csv", "--resume", "state", "--save", "expected")
-second_day = command("1.csv", "--resume", "state", "--save", "state")
-
-
-def check_failure(name, status, expected_status):
-    assert status == expected_status, f"{name}: it exits with {status}"
-    assert contents("state") == before, f"{name}: the state has changed"
-
-
-for redirection in ["> /dev/full", "1< /dev/null"]:
-    shell = ["sh", "-c", f'exec "$@" {redirection}', "sh"]
-    check_failure(redirection, subprocess.run(shell + second_day).returncode, 3)
-
-# The output is more than a pipe holds, so the run is still writing when its reader stops.
-assert len(expected) > 1 << 17
-with subprocess.Popen(second_day, stdout=subprocess.PIPE) as run:
-    run.stdout.read(1)
-    run.stdout.close()
-    check_failure("a closed pipe", run.wait(), 3)
-
-with subprocess.Popen(second_day, stdout=subprocess.PIPE) as run:
-    run.stdout.read(1)
-    run.kill()
-    check_failure("a kill", run.wait(), -signal.SIGKILL)
-
-nowhere = command("1.csv", "--resume", "state", "--save", "missing/state")
-check_failure("a missing folder", subprocess.run(nowhere, stdout=subprocess.DEVNULL).returncode, 3)
-
-# A link to the resumed file is that file.
-os.symlink("state", "link")
-assert printed("1.csv", "--resume", "state", "--save", "link") == expected
-assert os.path.islink("link") and contents("state") == contents("expected")
-
-# A new state is private, and one that's replaced keeps its permissions.
-write_reads("none.csv", [])
-printed("none.csv", "--save", "private", "--until", stamp(START))
-assert os.stat("private").st_mode & 0o777 == 0o600
-os.chmod("private", 0o640)
-before = contents("private")
-printed("none.csv", "--resume", "private", "--save", "private", "--until", stamp(START + DAY))
-assert contents("private") != before and os.stat("private").st_mode & 0o777 == 0o640
+expected = printed(*second_day("expected"))
+check_failures_leave_the_state(expected)
+check_save_through_link(expected, contents("expected"))
+check_permissions()
