@@ -11,9 +11,9 @@
 // to its tag's vehicle (vehicle.stet), and a timer later issues what that calls for (timers.stet).
 //
 // These words mean the same throughout the library:
-// - A *horizon* is a time that no more reads are expected from before. The *limit horizon* is the
-//   clock less the lateness limit, and the *cutoff horizon* is the clock less the cutoff. What
-//   takes a plain `horizon` holds for any.
+// - A *horizon* is the earliest time of a read that's still expected. The *limit horizon* is the
+//   clock less the lateness limit, and the *cutoff horizon* is the clock less the cutoff. A
+//   function or a claim with a plain `horizon` works for any.
 // - A trip is *final* once no read from the limit horizon on could alter or repeat it.
 // - It's *forgettable* once it has been issued, and the same is true of the cutoff horizon. A save
 //   then leaves it out.

@@ -1,5 +1,4 @@
-// Settles a stretch once its wait is over: issues its trips, in place of any that have become
-// wrong.
+// Settles a stretch once its wait is over, by issuing its trips in place of any that are wrong.
 part of timeline
 
 // The new trips of a stretch, and the standing trips that they replace, if any. There's no new trip
