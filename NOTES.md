@@ -33,8 +33,15 @@ for nothing in rules 1, 2 and 4 to 6.
 ## Other rules
 These are the ones that neither SPEC.md nor README.md gives.
 
+### The files
+- In either file, a name is refused if, once it's trimmed, it holds a control character, U+2028,
+  U+2029 or any of Unicode's default-ignorable code points: U+00AD, 034F, 061C, 115F–1160,
+  17B4–17B5, 180B–180F, 200B–200F, 202A–202E, 2060–206F, 3164, FE00–FE0F, FEFF, FFA0, FFF0–FFF8,
+  1BCA0–1BCA3, 1D173–1D17A and E0000–E0FFF.
+- A file may begin with a byte-order mark.
+
 ### The table
-- A link allows one direction, and both its bounds are inclusive. It may lead back to its own gantry.
+- A link allows one direction, and both its bounds are inclusive. It may end where it starts.
 - A table is refused for a negative time, a shortest time above the longest, or two rows for one
   link with different times.
 - Two tables mean the same if they have the same links with the same times, in any order, and
@@ -46,7 +53,9 @@ These are the ones that neither SPEC.md nor README.md gives.
 - Times are kept to the microsecond, and finer digits are dropped.
 - A read that arrives exactly the limit after its time is within the limit.
 - A read that arrives before its own time, from a gantry whose clock is ahead, is accepted.
-- A read that was too late is judged afresh if it's sent again.
+- The read that a repeat follows may arrive after it, and may be a repeat too. So a car that waits
+  under a gantry makes one passage.
+- Nothing is a repeat of a read that was too late. If that's sent again, it's judged afresh.
 
 ### Trips
 - Two reads at the same instant never join, even if the link's shortest time is zero.
@@ -60,12 +69,18 @@ These are the ones that neither SPEC.md nor README.md gives.
 ### Amendments
 - Very late reads are settled one by one, even if they arrive together.
 - A very late passage that changes nothing final is issued as an ordinary trip or unmatched read.
+- A very late read that leaves the passages as they were gives no notice.
+- A read within the cutoff can amend a trip that's older than the cutoff, as by extending it.
+- An amendment issues no trip if all that it replaces only repeats trips that are still right.
 - If another late read undoes a change while its amendment is waiting, there's no amendment.
 - If a trip lists a read that turns out to be a repeat, its amendment also issues all that isn't yet
   issued back to the passage that was repeated. Trips in between that are still right stay standing.
 
 ### Saving
 - A run may resume with a read that arrives exactly at the saved clock, or with `--until` that time.
+- A run without `--save` leaves the resumed file alone, so its `--change-cutoff` is for it alone.
+- A new cutoff takes effect at the resumed clock, and earlier runs' reads aren't judged again. If
+  it's shorter, or the first, that very save forgets by it.
 - A new state file can be read only by its owner. One that's replaced keeps its permissions.
 - If a save is in place but can't be synced, the command takes it back and exits with 3. If the disk
   won't allow even that, it warns and exits with 0. A power cut could then bring back the old state.

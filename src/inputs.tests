@@ -103,7 +103,7 @@ fn names_read_from(cells: [Text]) -> List<Text>? {
   [cells[0], cells[1], reading.tag, reading.gantry]
 }
 
-// Unicode's default-ignorable code points, as README.md lists them.
+// Unicode's default-ignorable code points, as NOTES.md lists them.
 const ignorable: List<(Int, Int)> = [
   (0xad, 0xad),
   (0x34f, 0x34f),

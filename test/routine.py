@@ -1,11 +1,34 @@
 #!/usr/bin/env python3
-"""Runs README.md's two routines, exactly as they're printed there, with $PROGRAM as tmp/main."""
+"""Runs README.md's example and routine as they're printed there, with $PROGRAM as tmp/main.
+
+The routine is also changed as README.md says, for the first day and for a new cutoff.
+"""
 import itertools, json, os, pathlib, re, select, shlex, shutil, signal, subprocess, time
 from common import HEADER, PROGRAM, write_table
 
-README = (pathlib.Path(__file__).resolve().parent.parent / "README.md").read_text()
+PROJECT = pathlib.Path(__file__).resolve().parent.parent
+README = (PROJECT / "README.md").read_text()
 OFFICE = pathlib.Path("office").resolve()
-DAILY, CHANGING = re.findall(r"^```sh\n(.*?)^```", README, re.M | re.S)
+
+
+def in_readme(pattern):
+    [found] = re.findall(pattern, README, re.M | re.S)
+    return found
+
+
+def edited(routine, *changes):
+    for old, new in changes:
+        assert routine.count(old) == 1, f"the routine doesn't have {old} once"
+        routine = routine.replace(old, new)
+    return routine
+
+
+DAILY = in_readme(r"^```sh\n(.*?)^```")
+FIRST = edited(DAILY, (in_readme(r"On the first day,.*?leave out\s+`(.*?)`"), ""))
+NEW_CUTOFF, OLD_CUTOFF = in_readme(r"write `([^`]*)` in place of\s+`(.*?)`")
+CHANGING = edited(DAILY, (OLD_CUTOFF, NEW_CUTOFF), (
+    "yesterday=2027-01-05 day=2027-01-06 midnight=2027-01-07",
+    "yesterday=2027-01-06 day=2027-01-07 midnight=2027-01-08"))
 
 
 def files():
@@ -148,7 +171,7 @@ def new_office(tags):
     for folder in ["states", "bills", "reads", "tmp", "pausing"]:
         (OFFICE / folder).mkdir(parents=True)
     add_pauses(OFFICE / "tmp/main", PROGRAM)
-    for word in set(re.findall(r"[a-z]+", DAILY + CHANGING)):
+    for word in set(re.findall(r"[a-z]+", DAILY)):
         if shutil.which(word):
             add_pauses(OFFICE / "pausing" / word, shutil.which(word))
     write_table(OFFICE / "roads.csv", [("A", "B", 60, 300)])
@@ -163,6 +186,23 @@ def new_office(tags):
         billed = [(line["type"], line["at"], line["tag"]) for line in map(json.loads, day.lines.splitlines())]
         assert billed == sorted(("trip", f"{day.name}T{at}:00.000Z", f"car{tag}") for tag in range(tags))
     return days
+
+
+def check_newcomer():
+    """The example, and then a trial of the routine, in a folder that has only what's been built."""
+    folder = pathlib.Path("newcomer")
+    shutil.copytree(PROJECT / "example", folder / "example")
+    (folder / "tmp").mkdir()
+    (folder / "tmp/main").symlink_to(PROGRAM)
+
+    def shell(commands):
+        return subprocess.check_output(["sh", "-c", commands], cwd=folder, text=True, timeout=120)
+
+    shown = in_readme(r"^```json\n(.*?)^```")
+    assert shell(in_readme(r"^    stet build\n(.*?)\n\n")) == shown
+    shell(in_readme(r"^    (mkdir .*?)\n\n"))
+    shell(FIRST)
+    assert (folder / "bills/2027-01-06.jsonl").read_text() == shown
 
 
 def check_finished_days(days):
@@ -286,6 +326,8 @@ def check_busy_second_start(today, tomorrow, is_stopped):
     tomorrow.finish()
 
 
+check_newcomer()
+
 quiet_days = new_office(3)
 for quiet_day in quiet_days:
     check_missing_files(quiet_day)
@@ -295,7 +337,7 @@ for quiet_day in quiet_days:
 check_no_day_is_passed_over(*quiet_days)
 
 first_day = quiet_days[0]
-first_day.routine = DAILY.replace("--resume states/$yesterday", "")
+first_day.routine = FIRST
 check_every_kill(first_day)
 
 check_bad_row_is_put_right()
